@@ -52,3 +52,46 @@ test "adding and removing runs agrees with a list of Bools" (seed: u32) {
     expect slots.runs() == plain_runs(plain)
   }
 }
+
+fn set_of(plain: [Bool]) -> SlotSet {
+  var slots = SlotSet.empty(plain.size)
+  for slot, is_in in plain {
+    if is_in { slots.add(Run { start: slot, end: slot + 1 }) }
+  }
+
+  slots
+}
+
+// Returns a list that's true apart from a number of gaps.
+fn with_gaps(edit rng: random.Rng, size: Size, gaps: Int) -> List<Bool> {
+  var plain = List.filled(size, true)
+  for _ in 0..gaps {
+    gap = any_run(edit rng, size)
+    plain[gap.start..gap.end].fill(false)
+  }
+
+  plain
+}
+
+test "the intersection of no sets is every slot, and no more" {
+  size = each(0, 1, 63, 64, 65, 2047, 2048, 2049)
+  expect intersection(size, []) == set_of(List.filled(size, true))
+}
+
+test "a single slot that many sets share is kept, wherever it is in its block" {
+  slot = each(0..66) * 63
+  var plain = List.filled(4100, false)
+  plain[slot] = true
+  sets = List.filled(17, set_of(plain))
+  expect intersection(4100, sets.map(set => set)).runs() == [Run { start: slot, end: slot + 1 }]
+}
+
+test "an intersection agrees with a slot-by-slot one" (seed: u32) {
+  var rng = random.new(seed), plain = List<List<Bool>>()
+  size = rng.below(5000)
+  for _ in 0..rng.below(20) { plain.push(with_gaps(edit rng, size, rng.below(4))) }
+
+  sets = plain.map(slots => set_of(slots))
+  expected = List.filled_by(size, slot => plain.all(slots => slots[slot]))
+  expect intersection(size, sets.map(set => set)) == set_of(expected)
+}
