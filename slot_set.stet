@@ -6,7 +6,11 @@ const word_bits = 64
 // eight of the sixteen AVX2 registers. Every set is padded to a whole number of blocks.
 const block_words = 32
 
+// A set is shifted a row of words at a time. A row is 512 slots, or two AVX2 registers.
+const row_words = 8
+
 type Block = [u64; block_words]
+type BitIndex = Int where 0 <= it < word_bits
 
 // The slots from `start` up to, but not including, `end`.
 pub data Run { start: Size, end: Size } where start <= end
@@ -104,4 +108,52 @@ inline fn is_all_zero(block: Block) -> Bool {
   var bits: u64 = 0
   for k in 0..block_words { bits |= block[k] }
   bits == 0
+}
+
+// Keeps only the slots that begin `length` consecutive slots of the set. It takes about
+// log2(length) passes over the words.
+pub fn SlotSet.keep_run_starts(edit self, length: Size) {
+  require length >= 1
+
+  // Each slot that's left begins a run of `covered` slots. Two such runs, at most `covered` apart,
+  // make one longer run. So the shift doubles, and the last one is shortened to land on `length`.
+  var covered: Size = 1
+  while covered < length {
+    shift = min(covered, length - covered)
+    and_shifted(edit @words, shift)
+    covered += shift
+  }
+}
+
+// Keeps bit `n` only if bit `n + shift` is set too. Bits past the last word count as zero. This can
+// work in place because it goes forward, and never reads a word that it has already written.
+simd fn and_shifted(edit words: [u64], shift: Size) {
+  skip = shift / word_bits
+  offset: BitIndex = shift % word_bits
+
+  var at: Size = 0
+  while at + skip + row_words < words.size {
+    var row = [u64(0); row_words]
+    for k in 0..row_words {
+      row[k] = bits_from(words[at + skip + k], words[at + skip + k + 1], offset)
+    }
+
+    for k in 0..row_words { words[at + k] &= row[k] }
+    at += row_words
+  }
+
+  // Less than a row is left before the shifted copy runs out.
+  while at + skip < words.size {
+    next = if at + skip + 1 < words.size { words[at + skip + 1] } else { 0 }
+    words[at] &= bits_from(words[at + skip], next, offset)
+    at += 1
+  }
+
+  words[at..].fill(0)
+}
+
+// Returns the 64 bits that begin at bit `offset` of `low`, and continue into `high`. The left shift
+// takes two steps because it's by 64 when `offset` is 0.
+inline fn bits_from(low: u64, high: u64, offset: BitIndex) -> u64 {
+  (low >> offset) | ((high <<% 1) <<% (word_bits - 1 - offset))
 }

@@ -95,3 +95,65 @@ test "an intersection agrees with a slot-by-slot one" (seed: u32) {
   expected = List.filled_by(size, slot => plain.all(slots => slots[slot]))
   expect intersection(size, sets.map(set => set)) == set_of(expected)
 }
+
+fn plain_run_starts(slots: [Bool], length: Size) -> List<Bool> {
+  List.filled_by(slots.size, start => {
+    start + length <= slots.size and slots[start..start + length].all(is_in => is_in)
+  })
+}
+
+test "a run that's just long enough has one start, wherever it lies across the words" {
+  length = each(1, 2, 3, 24, 63, 64, 65, 127, 128, 129, 192, 513, 1025)
+  for start in 0..=2048 - length {
+    var slots = SlotSet.empty(2048)
+    slots.add(Run { start, end: start + length })
+    var too_short = copy slots
+
+    slots.keep_run_starts(length)
+    too_short.keep_run_starts(length + 1)
+    expect slots.runs() == [Run { start, end: start + 1 }]
+    expect too_short.runs() == []
+  }
+}
+
+test "no run continues past the last slot, whether or not there's padding after it" {
+  size = each(0, 1, 63, 64, 65, 2047, 2048, 2049)
+  for length in 1..=size + 2 {
+    var slots = intersection(size, [])
+    slots.keep_run_starts(length)
+    expect slots.runs()
+      == if length <= size { [Run { start: 0, end: size - length + 1 }] } else { [] }
+  }
+}
+
+test "a length far beyond the set's size leaves nothing" {
+  var slots = intersection(100, [])
+  slots.keep_run_starts(1 << 56)
+  expect slots.runs() == []
+}
+
+test "the starts of runs agree with a slot-by-slot search" (seed: u32) {
+  var rng = random.new(seed)
+  plain = with_gaps(edit rng, rng.below(5000), rng.below(12))
+  length = 1 + rng.below(1 << rng.below(11))
+
+  var slots = set_of(plain)
+  slots.keep_run_starts(length)
+  expect slots == set_of(plain_run_starts(plain, length))
+}
+
+fn has_slot(words: [u64], slot: Int) -> Bool {
+  slot < words.size * 64 and (words[slot / 64] >> (slot % 64)) & 1 == 1
+}
+
+test "a shift by any amount agrees with one that's made a bit at a time" (seed: u32) {
+  var rng = random.new(seed)
+  before = List.filled_by(rng.below(40), _ => rng.next())
+  shift = rng.below(before.size * 64 + 70)
+
+  var after = copy before
+  and_shifted(edit after, shift)
+  for slot in 0..before.size * 64 {
+    expect has_slot(after, slot) == (has_slot(before, slot) and has_slot(before, slot + shift))
+  }
+}
