@@ -1,0 +1,77 @@
+// Converts between times and five-minute slots. A slot that's only partly free counts as busy, so
+// every rounding here goes the way that can't send a singer to a rehearsal that they'd miss.
+
+import ./slot_set { Run }
+
+const slot_micros = 5 * 60 * 1_000_000
+
+// The time from `start` up to, but not including, `end`.
+pub data Span { start: Moment, end: Moment }
+
+// Counts slots from the start of 1970, so that they begin at :00, :05, :10 and so on.
+type SlotNumber = Int where -(1 << 31) <= it <= 1 << 31
+
+// A row of slots, which other modules number from 0.
+pub type Calendar { first: SlotNumber, pub readonly size: Size } where first + size <= 1 << 31
+
+// When a slot begins, in microseconds since the start of 1970.
+spec fn Calendar.begins(self, slot: Int) -> Int { (@first + slot) * 300_000_000 }
+
+spec fn Calendar.is_within(self, slot: Int, span: Span) -> Bool {
+  span.start.micros() <= @begins(slot) and @begins(slot + 1) <= span.end.micros()
+}
+
+// Returns the calendar of every whole slot in the span.
+pub fn Calendar.new(span: Span) -> Calendar {
+  claim every slot: Int { (0 <= slot < result.size) == result.is_within(slot, span) }
+
+  first = span.start.micros().ceil_div(slot_micros)
+  end = span.end.micros().floor_div(slot_micros)
+  Calendar { first, size: max(end - first, 0) }
+}
+
+// Returns the calendar's slots that lie wholly inside the span.
+pub fn Calendar.slots_within(self, span: Span) -> Run {
+  claim result.end <= @size
+  claim every slot in 0..@size {
+    (result.start <= slot < result.end) == @is_within(slot, span)
+  }
+
+  @clip(span.start.micros().ceil_div(slot_micros), span.end.micros().floor_div(slot_micros))
+}
+
+// Returns the calendar's slots that share any time at all with the span.
+pub fn Calendar.slots_touching(self, span: Span) -> Run {
+  claim result.end <= @size
+  claim every slot in 0..@size {
+    (result.start <= slot < result.end)
+      == (max(span.start.micros(), @begins(slot)) < min(span.end.micros(), @begins(slot + 1)))
+  }
+
+  if span.end <= span.start { return Run { start: 0, end: 0 } }
+  @clip(span.start.micros().floor_div(slot_micros), span.end.micros().ceil_div(slot_micros))
+}
+
+// Returns the part of the slots `from..to` that's in the calendar.
+fn Calendar.clip(self, from: SlotNumber, to: SlotNumber) -> Run {
+  start = (from - @first).clamp(0, @size)
+  Run { start, end: (to - @first).clamp(start, @size) }
+}
+
+// Returns when a slot begins. For slot `size`, that's when the calendar ends.
+pub fn Calendar.time_of(self, slot: Size) -> Moment {
+  require slot <= @size
+
+  claim result.micros() == @begins(slot)
+
+  Moment.checked_from_micros((@first + slot) * slot_micros) else panic("a slot is within its span")
+}
+
+// Returns the fewest slots that hold something of this length.
+pub fn slots_needed(length: Duration) -> Size {
+  require length > 0s
+
+  claim (result - 1) * 300_000_000 < length.micros() <= result * 300_000_000
+
+  length.micros().ceil_div(slot_micros)
+}
