@@ -1,0 +1,79 @@
+import time
+
+// Returns a time in January 2027, in UTC.
+fn at(day: Int, hour: Int, minute: Int = 0) -> Moment {
+  new_year = time.parse("2027-01-01T00:00:00Z") else panic("a valid time")
+  new_year + (day - 1) * 24h + hour * 1h + minute * 1m
+}
+
+fn span(start: Moment, end: Moment) -> Span { Span { start, end } }
+
+fn january() -> Span { span(at(1, 0), at(32, 0)) }
+
+test "a rehearsal starts only when every singer can stay to its end" {
+  var choir = Choir(january())
+  choir.add_singer("Ann", [span(at(4, 18), at(4, 21))])
+  choir.add_singer("Bo", [span(at(4, 18, 50), at(4, 22)), span(at(5, 18), at(5, 22))])
+  expect choir.starts(2h) == [at(4, 18, 50), at(4, 18, 55), at(4, 19)]
+  expect choir.starts(2h + 10m) == [at(4, 18, 50)]
+  expect choir.starts(2h + 11m) == []
+}
+
+test "a rehearsal can cross midnight, even if each day is given separately" {
+  var choir = Choir(january())
+  choir.add_singer("Ann", [span(at(5, 0), at(5, 1)), span(at(4, 23), at(5, 0))])
+  expect choir.starts(2h) == [at(4, 23)]
+}
+
+test "a rehearsal can straddle two storage words" {
+  // The second word begins with slot 64, at 5:20.
+  var choir = Choir(january())
+  choir.add_singer("Ann", [span(at(1, 5, 15), at(1, 5, 25))])
+  expect choir.starts(10m) == [at(1, 5, 15)]
+}
+
+test "no rehearsal runs outside the calendar, even if the singers are free there" {
+  var choir = Choir(span(at(4, 17, 58), at(4, 20, 9)))
+  choir.add_singer("Ann", [january()])
+  expect choir.starts(2h) == [at(4, 18), at(4, 18, 5)]
+  expect choir.starts(3h) == []
+}
+
+test "free spans that meet inside a slot cover it, and ones that nearly meet don't" {
+  var choir = Choir(january())
+  choir.add_singer("Ann", [span(at(4, 9), at(4, 9, 32)), span(at(4, 9, 32), at(4, 10))])
+  expect choir.starts(1h) == [at(4, 9)]
+
+  choir.add_singer("Bo", [span(at(4, 9), at(4, 9, 32)), span(at(4, 9, 32) + 1us, at(4, 10))])
+  expect choir.starts(30m) == [at(4, 9)]
+}
+
+test "a moment's business takes the whole slot" {
+  var choir = Choir(span(at(4, 9), at(4, 9, 15)))
+  choir.add_singer("Ann", [january()], busy: [span(at(4, 9, 7), at(4, 9, 7) + 1us)])
+  expect choir.starts(5m) == [at(4, 9), at(4, 9, 10)]
+}
+
+test "with no singers the whole calendar is open, and one who's never free closes it" {
+  var choir = Choir(span(at(4, 9), at(4, 9, 15)))
+  expect choir.starts(10m) == [at(4, 9), at(4, 9, 5)]
+  choir.add_singer("Ann", [])
+  expect choir.starts(5m) == []
+}
+
+test "a calendar with no whole slot has no openings" {
+  expect Choir(span(at(4, 9, 1), at(4, 9, each(1, 4, 9)))).starts(1m) == []
+}
+
+test "bad input is refused, and changes nothing" {
+  backward = span(at(5, 0), at(4, 0))
+  expect Choir(backward) fails :backward_span(_)
+
+  var choir = Choir(january())
+  choir.add_singer("Ann", [span(at(4, 18), at(4, 20))])
+  expect choir.add_singer("Ann", [january()]) fails :duplicate_singer("Ann")
+  expect choir.add_singer("Bo", [backward]) fails :backward_span(_)
+  expect choir.add_singer("Bo", [], busy: [backward]) fails :backward_span(_)
+  expect choir.starts(each(0s, -5m)) fails :length_not_positive(_)
+  expect choir.starts(2h) == [at(4, 18)]
+}
