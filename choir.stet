@@ -52,6 +52,16 @@ pub fn Choir.starts(self, length: Duration) -> List<Moment> fails Problem {
   starts
 }
 
+// Returns each unbroken stretch of shared free time that's long enough for a rehearsal of this
+// length, earliest first. The rehearsal fits anywhere inside one.
+pub fn Choir.stretches(self, length: Duration) -> List<Span> fails Problem {
+  @start_slots(length).map(run => {
+    last_start = run.end - 1
+    end = last_start + slots_needed(length)
+    Span { start: @calendar.time_of(run.start), end: @calendar.time_of(end) }
+  })
+}
+
 // Returns the slots in which a rehearsal can start.
 fn Choir.start_slots(self, length: Duration) -> List<Run> fails Problem {
   if length <= 0s { fail :length_not_positive(length) }

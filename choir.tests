@@ -77,3 +77,24 @@ test "bad input is refused, and changes nothing" {
   expect choir.starts(each(0s, -5m)) fails :length_not_positive(_)
   expect choir.starts(2h) == [at(4, 18)]
 }
+
+test "a stretch is all of the shared time, and one that's too short is left out" {
+  var choir = Choir(january())
+  choir.add_singer("Ann", [span(at(4, 18), at(6, 21)), span(at(31, 21), at(33, 0))])
+  choir.add_singer("Bo", [january()], busy: [span(at(4, 19), at(4, 22)), span(at(5, 2), at(31, 0))])
+  expect choir.stretches(2h) == [span(at(4, 22), at(5, 2)), span(at(31, 21), at(32, 0))]
+  expect choir.stretches(4h) == [span(at(4, 22), at(5, 2))]
+  expect choir.stretches(0s) fails :length_not_positive(_)
+}
+
+test "the earliest and latest times that there are can be searched" {
+  earliest = try Moment.checked_from_micros(-(1 << 59))
+  latest = try Moment.checked_from_micros(1 << 59)
+  days = each(span(earliest, earliest + 24h), span(latest - 24h, latest))
+
+  var choir = Choir(days)
+  choir.add_singer("Ann", [span(earliest, latest)])
+  expect choir.stretches(2h) == [span(days.start.round_up(5m), days.end.round_down(5m))]
+  expect choir.stretches(latest - earliest) == []
+  expect Choir(span(latest, latest)).stretches(5m) == []
+}
