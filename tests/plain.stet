@@ -1,0 +1,59 @@
+// A plain slot-by-slot search, written from the spec, for the tests to compare the package with. It
+// uses no bits, and none of the package's code.
+
+import choir { Span }
+
+pub data Singer { name: Text, free: List<Span>, busy: List<Span> }
+
+// Says whether the singer is free for every moment of the slot that begins at `start`.
+pub fn Singer.can_attend(self, start: Moment) -> Bool {
+  end = start + 5m
+  if @busy.any(span => max(span.start, start) < min(span.end, end)) { return false }
+
+  var reached = start
+  while reached < end {
+    covering = @free.first_where(span => span.start <= reached < span.end) else return false
+    reached = covering.end
+  }
+
+  true
+}
+
+pub data Slot { start: Moment, is_free: Bool }
+
+// Returns each of the calendar's slots, and whether all of the singers can attend it.
+pub fn shared_slots(calendar: Span, singers: [Singer]) -> List<Slot> {
+  var slots = List<Slot>(), start = calendar.start.round_up(5m)
+  while start + 5m <= calendar.end {
+    slots.push(Slot { start, is_free: singers.all(singer => singer.can_attend(start)) })
+    start += 5m
+  }
+
+  slots
+}
+
+pub fn starts(slots: [Slot], length: Duration) -> List<Moment> {
+  var found = List<Moment>()
+  for first, slot in slots {
+    var next = first
+    while next < slots.size and slots[next].is_free and (next - first) * 5m < length { next += 1 }
+    if (next - first) * 5m >= length { found.push(slot.start) }
+  }
+
+  found
+}
+
+pub fn stretches(slots: [Slot], length: Duration) -> List<Span> {
+  var found = List<Span>()
+  for slot in slots {
+    if not slot.is_free { continue }
+
+    if edit found.last() is some(last) and last.end == slot.start {
+      last.end += 5m
+    } else {
+      found.push(Span { start: slot.start, end: slot.start + 5m })
+    }
+  }
+
+  found.filter(span => span.end - span.start >= length)
+}

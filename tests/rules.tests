@@ -1,0 +1,101 @@
+// Tries the package's rules on made-up choirs, through the calls that its users make.
+
+import choir { Choir, Span }
+import random
+import ./plain { Singer }
+
+// Short durations are as likely as long ones. Half are whole slots, so that edges often meet.
+fn any_duration(edit rng: random.Rng, most_slots: Int) -> Duration {
+  slots = rng.below(min(most_slots, 1 << rng.below(13)) + 1)
+  slots * 5m + if rng.chance(0.5) { 0s } else { [1us, 2m, 5m - 1us][rng.below(3)] }
+}
+
+fn any_length(edit rng: random.Rng) -> Duration { max(any_duration(edit rng, 300), 1us) }
+
+// A calendar has up to three blocks of words, and may begin before 1970.
+fn any_calendar(edit rng: random.Rng) -> Span {
+  start = Moment.epoch() - 24h + any_duration(edit rng, 600)
+  Span { start, end: start + rng.below(4200) * 5m + any_duration(edit rng, 1) }
+}
+
+// The span may reach outside the calendar.
+fn any_span(edit rng: random.Rng, calendar: Span) -> Span {
+  slot = rng.between(-20, (calendar.end - calendar.start) / 5m + 20)
+  start = calendar.start.round_down(5m) + slot * 5m + any_duration(edit rng, 0)
+  Span { start, end: start + any_duration(edit rng, 200) }
+}
+
+// The singer is free for most of the time, so that even a large choir has openings. Their free time
+// comes in shuffled pieces that meet, overlap or leave a gap.
+fn any_singer(edit rng: random.Rng, name: Str, calendar: Span) -> Singer {
+  var free = List<Span>(), start = calendar.start - 1h
+  while start < calendar.end {
+    end = start + any_duration(edit rng, 4000)
+    free.push(Span { start, end })
+    start = if rng.chance(0.9) { end } else { end + any_duration(edit rng, 12) }
+  }
+
+  free.push(any_span(edit rng, calendar))
+  rng.shuffle(edit free)
+
+  var busy = List<Span>()
+  for _ in 0..rng.below(3) { busy.push(any_span(edit rng, calendar)) }
+  Singer { name, free, busy }
+}
+
+fn any_singers(edit rng: random.Rng, calendar: Span) -> List<Singer> {
+  var singers = List<Singer>()
+  for number in 0..rng.below(12) {
+    singers.push(any_singer(edit rng, "singer {number}", calendar))
+  }
+
+  singers
+}
+
+fn choir_of(calendar: Span, singers: [Singer]) -> Choir {
+  var made = Choir(calendar)
+  for singer in singers { made.add_singer(singer.name, singer.free, singer.busy) }
+  made
+}
+
+test "starts and stretches are exactly those of a slot-by-slot search" (seed: u32) {
+  var rng = random.new(seed)
+  calendar = any_calendar(edit rng)
+  singers = any_singers(edit rng, calendar)
+  made = choir_of(calendar, singers)
+  slots = plain.shared_slots(calendar, singers)
+
+  for _ in 0..4 {
+    length = any_length(edit rng)
+    expect made.starts(length) == plain.starts(slots, length)
+    expect made.stretches(length) == plain.stretches(slots, length)
+  }
+}
+
+test "no suggestion leaves the calendar or meets anyone's busy time" (seed: u32) {
+  var rng = random.new(seed)
+  calendar = any_calendar(edit rng)
+  singers = any_singers(edit rng, calendar)
+  made = choir_of(calendar, singers)
+  length = any_length(edit rng)
+
+  rehearsals = made.starts(length).map(start => Span { start, end: start + length })
+  all_busy = singers.flat_map(singer => singer.busy)
+  for suggestion in rehearsals + made.stretches(length) {
+    expect calendar.start <= suggestion.start and suggestion.end <= calendar.end
+    expect all_busy.all(busy => min(busy.end, suggestion.end) <= max(busy.start, suggestion.start))
+  }
+}
+
+test "adding a singer never creates an opening" (seed: u32) {
+  var rng = random.new(seed)
+  calendar = any_calendar(edit rng)
+  length = any_length(edit rng)
+
+  var growing = Choir(calendar)
+  for singer in any_singers(edit rng, calendar) {
+    before = Set.of(growing.starts(length))
+    growing.add_singer(singer.name, singer.free, singer.busy)
+    expect growing.starts(length).all(start => before.has(start))
+  }
+}
