@@ -12,13 +12,18 @@ import ./slot_set { Run, SlotSet, intersection }
 pub type Span = calendar.Span
 
 // Why a call was refused. A refused call changes nothing.
-pub type Problem = backward_span(Span) | duplicate_singer(Text) | length_not_positive(Duration)
+pub type Problem =
+  | backward_span(Span)
+  | duplicate_singer(Text)
+  | unknown_singer(Text)
+  | length_not_positive(Duration)
 
 Problem is Shown {
   fn text(self) -> Text {
     match self {
       :backward_span(span) => "the span from {span.start} to {span.end} ends before it starts"
       :duplicate_singer(name) => "the choir already has a singer named {name}"
+      :unknown_singer(name) => "the choir has no singer named {name}"
       :length_not_positive(length) => "a rehearsal can't last {length}"
     }
   }
@@ -40,6 +45,20 @@ pub fn Choir.add_singer(edit self, name: Str, free: [Span], busy: [Span] = []) f
 
   if @singers.has(name) { fail :duplicate_singer(name) }
   @singers[name] = free_slots(@calendar, free, busy)
+}
+
+// Replaces all of a singer's availability. The spans mean what they do in `add_singer`.
+pub fn Choir.update_singer(edit self, name: Str, free: [Span], busy: [Span] = []) fails Problem {
+  claim if fails { identical(self, old self) }
+
+  if not @singers.has(name) { fail :unknown_singer(name) }
+  @singers[name] = free_slots(@calendar, free, busy)
+}
+
+pub fn Choir.remove_singer(edit self, name: Str) fails Problem {
+  claim if fails { identical(self, old self) }
+
+  if @singers.swap_remove(name) is none { fail :unknown_singer(name) }
 }
 
 // Returns every time at which a rehearsal of this length can start, earliest first.

@@ -98,3 +98,20 @@ test "the earliest and latest times that there are can be searched" {
   expect choir.stretches(latest - earliest) == []
   expect Choir(span(latest, latest)).stretches(5m) == []
 }
+
+test "a singer who isn't in the choir can't be updated or removed" {
+  var choir = Choir(january())
+  choir.add_singer("Ann", [span(at(4, 18), at(4, 20))])
+  expect choir.update_singer("ann", [january()]) fails :unknown_singer("ann")
+  expect choir.remove_singer("Bo") fails :unknown_singer("Bo")
+  expect choir.update_singer("Ann", [span(at(5, 0), at(4, 0))]) fails :backward_span(_)
+  expect choir.starts(2h) == [at(4, 18)]
+}
+
+test "each problem says what's wrong" {
+  expect "{Problem.duplicate_singer("Ann")}" == "the choir already has a singer named Ann"
+  expect "{Problem.unknown_singer("Bo")}" == "the choir has no singer named Bo"
+  expect "{Problem.length_not_positive(-5m)}" == "a rehearsal can't last -300s"
+  expect "{Problem.backward_span(span(at(2, 0), at(1, 0)))}"
+    == "the span from 2027-01-02T00:00:00.000Z to 2027-01-01T00:00:00.000Z ends before it starts"
+}

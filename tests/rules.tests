@@ -99,3 +99,25 @@ test "adding a singer never creates an opening" (seed: u32) {
     expect growing.starts(length).all(start => before.has(start))
   }
 }
+
+test "searches follow the singers who are updated and removed" (seed: u32) {
+  var rng = random.new(seed)
+  calendar = any_calendar(edit rng)
+  var singers = any_singers(edit rng, calendar)
+  var changing = choir_of(calendar, singers)
+
+  for _ in 0..min(singers.size, 3) {
+    index = rng.below(singers.size)
+    name = singers[index].name
+    if rng.chance(0.5) {
+      changing.remove_singer(name)
+      singers.remove(index)
+    } else {
+      singers[index] = any_singer(edit rng, name, calendar)
+      changing.update_singer(name, singers[index].free, singers[index].busy)
+    }
+
+    length = any_length(edit rng)
+    expect changing.starts(length) == plain.starts(plain.shared_slots(calendar, singers), length)
+  }
+}
