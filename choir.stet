@@ -61,10 +61,11 @@ pub fn Choir.remove_singer(edit self, name: Str) fails Problem {
   if @singers.swap_remove(name) is none { fail :unknown_singer(name) }
 }
 
-// Returns every time at which a rehearsal of this length can start, earliest first.
-pub fn Choir.starts(self, length: Duration) -> List<Moment> fails Problem {
+// Returns every time at which a rehearsal of this length can start, earliest first. It's for the
+// whole choir, unless `only` names the singers who have to be there.
+pub fn Choir.starts(self, length: Duration, only: [Text]? = none) -> List<Moment> fails Problem {
   var starts = List<Moment>()
-  for run in @start_slots(length) {
+  for run in @start_slots(length, only) {
     for slot in run.start..run.end { starts.push(@calendar.time_of(slot)) }
   }
 
@@ -72,9 +73,9 @@ pub fn Choir.starts(self, length: Duration) -> List<Moment> fails Problem {
 }
 
 // Returns each unbroken stretch of shared free time that's long enough for a rehearsal of this
-// length, earliest first. The rehearsal fits anywhere inside one.
-pub fn Choir.stretches(self, length: Duration) -> List<Span> fails Problem {
-  @start_slots(length).map(run => {
+// length, earliest first. The rehearsal fits anywhere inside one. `only` is as in `starts`.
+pub fn Choir.stretches(self, length: Duration, only: [Text]? = none) -> List<Span> fails Problem {
+  @start_slots(length, only).map(run => {
     last_start = run.end - 1
     end = last_start + slots_needed(length)
     Span { start: @calendar.time_of(run.start), end: @calendar.time_of(end) }
@@ -82,11 +83,17 @@ pub fn Choir.stretches(self, length: Duration) -> List<Span> fails Problem {
 }
 
 // Returns the slots in which a rehearsal can start.
-fn Choir.start_slots(self, length: Duration) -> List<Run> fails Problem {
+fn Choir.start_slots(self, length: Duration, only: [Text]?) -> List<Run> fails Problem {
   if length <= 0s { fail :length_not_positive(length) }
 
   var sets = List<read SlotSet>()
-  for _, slots in @singers { sets.push(slots) }
+  if only is some(names) {
+    for name in names {
+      sets.push(@singers.get(name) else fail :unknown_singer(name))
+    }
+  } else {
+    for _, slots in @singers { sets.push(slots) }
+  }
 
   var common = intersection(@calendar.size, sets)
   common.keep_run_starts(slots_needed(length))

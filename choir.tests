@@ -115,3 +115,15 @@ test "each problem says what's wrong" {
   expect "{Problem.backward_span(span(at(2, 0), at(1, 0)))}"
     == "the span from 2027-01-02T00:00:00.000Z to 2027-01-01T00:00:00.000Z ends before it starts"
 }
+
+test "a search can be for only some of the singers" {
+  var choir = Choir(january())
+  choir.add_singer("Ann", [span(at(4, 18), at(4, 21))])
+  choir.add_singer("Bo", [span(at(4, 19), at(4, 22))])
+  choir.add_singer("Cy", [])
+  expect choir.starts(2h) == []
+  expect choir.starts(2h, only: ["Bo", "Ann", "Bo"]) == [at(4, 19)]
+  expect choir.stretches(2h, only: ["Bo"]) == [span(at(4, 19), at(4, 22))]
+  expect choir.stretches(2h, only: []) == [january()]
+  expect choir.starts(2h, only: ["Ann", "Di"]) fails :unknown_singer("Di")
+}

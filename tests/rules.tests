@@ -121,3 +121,17 @@ test "searches follow the singers who are updated and removed" (seed: u32) {
     expect changing.starts(length) == plain.starts(plain.shared_slots(calendar, singers), length)
   }
 }
+
+test "a search for some of the singers agrees with a slot-by-slot one for them" (seed: u32) {
+  var rng = random.new(seed)
+  calendar = any_calendar(edit rng)
+  singers = any_singers(edit rng, calendar)
+  section = rng.sample(singers, rng.below(singers.size + 1))
+  names = section.map(singer => singer.name)
+  length = any_length(edit rng)
+
+  made = choir_of(calendar, singers)
+  slots = plain.shared_slots(calendar, section)
+  expect made.starts(length, only: names) == plain.starts(slots, length)
+  expect made.stretches(length, only: names) == plain.stretches(slots, length)
+}
