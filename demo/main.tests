@@ -1,0 +1,18 @@
+import system { FakeStdout }
+
+test "the demo finds the quartet's evenings" {
+  var stdout = FakeStdout.new()
+  code = with Console = edit stdout { main() }
+  expect code == 0
+  expect stdout.out.utf8_lossy().lines() == [
+    "Everyone can spare two hours:",
+    "  Mon 19:15 to Tue 01:00",
+    "  Thu 20:30 to Fri 01:00",
+    "  Fri 22:30 to Sat 01:00",
+    "Ann and Bo can spare six:",
+    "  Fri 18:00 to Sat 01:00",
+    "  Sat 18:00 to Sun 01:00",
+    "  Sun 18:00 to Mon 00:00",
+    "The first rehearsal can start on Monday at 19:15.",
+  ]
+}
