@@ -95,6 +95,7 @@ fn Choir.start_slots(self, length: Duration, only: [Text]?) -> List<Run> fails P
     for _, slots in @singers { sets.push(slots) }
   }
 
+  // allow(slow-guard): It compares one size for each singer, beside reading all of their slots.
   var common = intersection(@calendar.size, sets)
   common.keep_run_starts(slots_needed(length))
   common.runs()
