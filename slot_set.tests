@@ -78,12 +78,16 @@ test "the intersection of no sets is every slot, and no more" {
   expect intersection(size, []) == set_of(List.filled(size, true))
 }
 
-test "a single slot that many sets share is kept, wherever it is in its block" {
+test "a lone slot is kept, wherever it is, until some set lacks it" {
   slot = each(0..66) * 63
   var plain = List.filled(4100, false)
   plain[slot] = true
-  sets = List.filled(17, set_of(plain))
+  var sets = List.filled(17, set_of(plain))
   expect intersection(4100, sets.map(set => set)).runs() == [Run { start: slot, end: slot + 1 }]
+
+  // The last set is only read if the block wasn't taken to be empty.
+  sets.push(SlotSet.empty(4100))
+  expect intersection(4100, sets.map(set => set)).runs() == []
 }
 
 test "an intersection agrees with a slot-by-slot one" (seed: u32) {
