@@ -10,3 +10,12 @@ None.
 3. No suggestion begins before the calendar does, or runs past its end.
 4. Adding a singer never creates a new opening.
 5. A call that's refused changes nothing.
+
+## Other rules
+- A search with no singers, or with an empty `only`, finds the whole calendar open. Otherwise the
+  first singer would create openings.
+- A singer with no free spans is never free.
+- Names are compared exactly, so "Ann" and "ann" are two singers. Naming one twice in `only` is allowed.
+- A span of no length is allowed, and has no effect. A calendar with no whole slot has no openings.
+- A rehearsal that's longer than the calendar has no openings, and isn't refused.
+- A calendar's length has no limit, and every singer takes memory for all of it.
