@@ -1,15 +1,17 @@
-// A set of slots, with one bit for each. Slot `n` is bit `n % 64` of word `n / 64`.
+// A set of slots, with one bit for each. Slot `n` is bit `n % 8` of byte `n / 8`. The bits are kept
+// as bytes so that a word of 64 can be read from any byte on.
 
 const word_bits = 64
 
-// Sets are combined a block of words at a time. A block is 2,048 slots, or about a week, and fills
-// eight of the sixteen AVX2 registers. Every set is padded to a whole number of blocks.
-const block_words = 32
-
-// A set is shifted a row of words at a time. A row is 512 slots, or two AVX2 registers.
+// Sets are worked on a row at a time. A row is 512 slots, and fills one AVX-512 register or two
+// AVX2 ones.
 const row_words = 8
+const row_bytes = 64
 
-type Block = [u64; block_words]
+// A run of up to this many slots that begins in a word's lower half ends in the same word.
+const short_run = 32
+
+type Row = [u64; row_words]
 type BitIndex = Int where 0 <= it < word_bits
 
 // The slots from `start` up to, but not including, `end`.
@@ -17,24 +19,43 @@ pub data Run { start: Size, end: Size } where start <= end
 
 // A set of the slots below `size`. Every bit from `size` on is zero, so that no run of slots can
 // continue past the end of the calendar.
-pub type SlotSet { pub readonly size: Size, words: List<u64> } where words.size == words_for(size)
+pub type SlotSet { pub readonly size: Size, bytes: List<u8> } where bytes.size == bytes_for(size)
 
-fn words_for(slots: Size) -> Size { slots.ceil_div(block_words * word_bits) * block_words }
+// There's a spare row at the end, so that a loop can read a little past the last slot.
+fn bytes_for(slots: Size) -> Size { (slots.ceil_div(row_bytes * 8) + 1) * row_bytes }
+
+inline fn load_row(bytes: [u8], at: Size) -> Row {
+  require at + row_bytes <= bytes.size
+
+  var row: Row = [0; row_words]
+  for k in 0..row_words { row[k] = bytes.load_le64(at + 8 * k) }
+  row
+}
+
+inline fn store_row(edit bytes: [u8], at: Size, row: Row) {
+  require at + row_bytes <= bytes.size
+
+  for k in 0..row_words { bytes.store_le64(at + 8 * k, row[k]) }
+}
 
 pub fn SlotSet.empty(size: Size) -> SlotSet {
-  SlotSet { size, words: List.filled(words_for(size), u64(0)) }
+  SlotSet { size, bytes: List.filled(bytes_for(size), u8(0)) }
 }
 
 pub fn SlotSet.add(edit self, run: Run) {
   require run.end <= @size
 
-  for at in run.start / word_bits..run.end.ceil_div(word_bits) { @words[at] |= run.mask(at) }
+  for at in run.start / word_bits..run.end.ceil_div(word_bits) {
+    @bytes.store_le64(8 * at, @bytes.load_le64(8 * at) | run.mask(at))
+  }
 }
 
 pub fn SlotSet.remove(edit self, run: Run) {
   require run.end <= @size
 
-  for at in run.start / word_bits..run.end.ceil_div(word_bits) { @words[at] &= ~run.mask(at) }
+  for at in run.start / word_bits..run.end.ceil_div(word_bits) {
+    @bytes.store_le64(8 * at, @bytes.load_le64(8 * at) & ~run.mask(at))
+  }
 }
 
 // Returns the bits of word `at` that belong to the run.
@@ -52,9 +73,10 @@ fn bits_below(position: Int) -> u64 {
 // Returns each unbroken run of the set's slots, earliest first.
 pub fn SlotSet.runs(self) -> List<Run> {
   var runs = List<Run>(), open_since: Size? = none, carry: u64 = 0
-  for at, word in @words {
+  for at in 0..@bytes.size / 8 {
     // An edge is a slot that differs from the one before it, so it either opens a run or closes
     // one.
+    word = @bytes.load_le64(8 * at)
     var edges = word ^ ((word <<% 1) | carry)
     carry = word >> (word_bits - 1)
 
@@ -69,7 +91,6 @@ pub fn SlotSet.runs(self) -> List<Run> {
     }
   }
 
-  if open_since is some(start) { runs.push(Run { start, end: @size }) }
   runs
 }
 
@@ -77,79 +98,125 @@ pub fn SlotSet.runs(self) -> List<Run> {
 pub fn intersection(size: Size, sets: [read SlotSet]) -> SlotSet {
   require sets.all(set => set.size == size)
 
-  var common = SlotSet.empty(size)
   if sets.is_empty() {
-    common.add(Run { start: 0, end: size })
-  } else {
-    intersect_words(sets.map(set => set.words[..]), edit common.words)
+    var all = SlotSet.empty(size)
+    all.add(Run { start: 0, end: size })
+    return all
+  }
+
+  var common = copy sets[0]
+  last = sets.size - 1
+  for next in 1..sets.size by 4 {
+    // The last group may be short, and then it has its last set more than once.
+    has_slots = and_four(
+      edit common.bytes,
+      sets[next].bytes,
+      sets[min(next + 1, last)].bytes,
+      sets[min(next + 2, last)].bytes,
+      sets[min(next + 3, last)].bytes,
+    )
+    if not has_slots { break }
   }
 
   common
 }
 
-// Each block stays in registers while all the sets are combined into it, and is stored only once.
-simd fn intersect_words(sets: [[u64]], edit out: [u64]) {
-  for at in 0..out.size by block_words {
-    var block: Block = [u64.max_value(); block_words]
-    for index, words in sets {
-      other = words[at..at + block_words]
-      for k in 0..block_words { block[k] &= other[k] }
+// Keeps the bits that all four of the others have too, and says whether any are left.
+simd fn and_four(edit common: [u8], a: [u8], b: [u8], c: [u8], d: [u8]) -> Bool {
+  require a.size == common.size, b.size == common.size
+  require c.size == common.size, d.size == common.size
 
-      // Once a block is empty, the other sets needn't be read. Asking after each costs too much.
-      if index % 8 == 7 and is_all_zero(block) { break }
+  var left: Row = [0; row_words], at: Size = 0
+  while at + row_bytes <= common.size {
+    var row = load_row(common, at)
+    for k in 0..row_words {
+      word = at + 8 * k
+      row[k] &= a.load_le64(word) & b.load_le64(word) & c.load_le64(word) & d.load_le64(word)
+      left[k] |= row[k]
     }
 
-    edit target = out[at..at + block_words]
-    for k in 0..block_words { target[k] = block[k] }
+    store_row(edit common, at, row)
+    at += row_bytes
   }
-}
 
-inline fn is_all_zero(block: Block) -> Bool {
   var bits: u64 = 0
-  for k in 0..block_words { bits |= block[k] }
-  bits == 0
+  for k in 0..row_words { bits |= left[k] }
+  bits != 0
 }
 
 // Keeps only the slots that begin `length` consecutive slots of the set. It takes about
-// log2(length) passes over the words.
+// log2(length) shifts.
 pub fn SlotSet.keep_run_starts(edit self, length: Size) {
   require length >= 1
 
   // Each slot that's left begins a run of `covered` slots. Two such runs, at most `covered` apart,
   // make one longer run. So the shift doubles, and the last one is shortened to land on `length`.
-  var covered: Size = 1
+  var covered: Size = min(length, short_run)
+  keep_short_run_starts(edit @bytes, covered)
   while covered < length {
     shift = min(covered, length - covered)
-    and_shifted(edit @words, shift)
+    and_shifted(edit @bytes, shift)
     covered += shift
   }
 }
 
+// Makes the first shifts in one pass, in registers. A short run that begins in a word's lower half
+// lies within that word, and one that begins in its upper half lies within the word that's read
+// from four bytes further on. So no bits have to be carried between lanes.
+simd fn keep_short_run_starts(edit bytes: [u8], length: Size) {
+  require 1 <= length <= short_run
+
+  var at: Size = 0
+  while at + 2 * row_bytes <= bytes.size {
+    var lower = load_row(bytes, at), upper = load_row(bytes, at + 4)
+    for k in 0..row_words {
+      lower[k] =
+        (run_starts(lower[k], length) & 0xffff_ffff) | (run_starts(upper[k], length) <<% 32)
+    }
+
+    store_row(edit bytes, at, lower)
+    at += row_bytes
+  }
+}
+
+// Returns the bits that begin `length` consecutive ones. Once `length` is reached, the shifts that
+// are left are by 0, and change nothing.
+inline fn run_starts(word: u64, length: Size) -> u64 {
+  require 1 <= length <= short_run
+
+  var starts = word
+  starts &= starts >> (length - 1).clamp(0, 1)
+  starts &= starts >> (length - 2).clamp(0, 2)
+  starts &= starts >> (length - 4).clamp(0, 4)
+  starts &= starts >> (length - 8).clamp(0, 8)
+  starts & (starts >> (length - 16).clamp(0, 16))
+}
+
 // Keeps bit `n` only if bit `n + shift` is set too. Bits past the last word count as zero. This can
 // work in place because it goes forward, and never reads a word that it has already written.
-simd fn and_shifted(edit words: [u64], shift: Size) {
-  skip = shift / word_bits
+simd fn and_shifted(edit bytes: [u8], shift: Size) {
+  skip = shift / word_bits * 8
   offset: BitIndex = shift % word_bits
 
   var at: Size = 0
-  while at + skip + row_words < words.size {
-    var row = [u64(0); row_words]
-    for k in 0..row_words {
-      row[k] = bits_from(words[at + skip + k], words[at + skip + k + 1], offset)
-    }
-
-    for k in 0..row_words { words[at + k] &= row[k] }
-    at += row_words
+  while at + skip + row_bytes + 8 <= bytes.size {
+    var row = load_row(bytes, at)
+    low = load_row(bytes, at + skip)
+    high = load_row(bytes, at + skip + 8)
+    for k in 0..row_words { row[k] &= bits_from(low[k], high[k], offset) }
+    store_row(edit bytes, at, row)
+    at += row_bytes
   }
 
   // Less than a row is left before the shifted copy runs out.
-  while at + skip < words.size {
-    next = if at + skip + 1 < words.size { words[at + skip + 1] } else { 0 }
-    words[at] &= bits_from(words[at + skip], next, offset)
-    at += 1
+  while at + skip + 8 <= bytes.size {
+    low = bytes.load_le64(at + skip)
+    high = if at + skip + 16 <= bytes.size { bytes.load_le64(at + skip + 8) } else { 0 }
+    bytes.store_le64(at, bytes.load_le64(at) & bits_from(low, high, offset))
+    at += 8
   }
 
-  words[at..].fill(0)
+  bytes[at..].fill(0)
 }
 
 // Returns the 64 bits that begin at bit `offset` of `low`, and continue into `high`. The left shift

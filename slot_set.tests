@@ -107,7 +107,7 @@ fn plain_run_starts(slots: [Bool], length: Size) -> List<Bool> {
 }
 
 test "a run that's just long enough has one start, wherever it lies across the words" {
-  length = each(1, 2, 3, 24, 63, 64, 65, 127, 128, 129, 192, 513, 1025)
+  length = each(1, 2, 3, 24, 31, 32, 33, 63, 64, 65, 127, 128, 129, 192, 513, 1025)
   for start in 0..=2048 - length {
     var slots = SlotSet.empty(2048)
     slots.add(Run { start, end: start + length })
@@ -146,18 +146,18 @@ test "the starts of runs agree with a slot-by-slot search" (seed: u32) {
   expect slots == set_of(plain_run_starts(plain, length))
 }
 
-fn has_slot(words: [u64], slot: Int) -> Bool {
-  slot < words.size * 64 and (words[slot / 64] >> (slot % 64)) & 1 == 1
+fn has_slot(bytes: [u8], slot: Int) -> Bool {
+  slot < bytes.size * 8 and (bytes[slot / 8] >> (slot % 8)) & 1 == 1
 }
 
 test "a shift by any amount agrees with one that's made a bit at a time" (seed: u32) {
   var rng = random.new(seed)
-  before = List.filled_by(rng.below(40), _ => rng.next())
-  shift = rng.below(before.size * 64 + 70)
+  before = rng.bytes(8 * rng.below(40))
+  shift = rng.below(before.size * 8 + 70)
 
   var after = copy before
   and_shifted(edit after, shift)
-  for slot in 0..before.size * 64 {
+  for slot in 0..before.size * 8 {
     expect has_slot(after, slot) == (has_slot(before, slot) and has_slot(before, slot + shift))
   }
 }
