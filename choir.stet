@@ -6,7 +6,7 @@
 pub module
 
 import ./calendar { Calendar, slots_needed }
-import ./slot_set { Run, SlotSet, intersection }
+import ./slot_set { Run, SlotSet, Tally, intersection }
 
 // The time from `start` up to, but not including, `end`.
 pub type Span = calendar.Span
@@ -30,35 +30,41 @@ Problem is Shown {
 }
 
 // A calendar, and each singer's free time in it.
-pub type Choir { calendar: Calendar, singers: Map<Text, SlotSet> }
+pub type Choir { calendar: Calendar, singers: Map<Text, SlotSet>, everyone: Tally }
 
 // Returns a choir with no singers, whose calendar has every whole slot in the span.
 pub fn Choir.new(span: Span) -> Choir fails Problem {
   check_spans([span])
-  Choir { calendar: Calendar(span), singers: Map() }
+  grid = Calendar(span)
+  Choir { calendar: grid, singers: Map(), everyone: Tally(grid.size) }
 }
 
 // Adds a singer who's free during the `free` spans, except during the `busy` ones. Spans may come
 // in any order, overlap, and reach outside the calendar.
 pub fn Choir.add_singer(edit self, name: Str, free: [Span], busy: [Span] = []) fails Problem {
-  claim if fails { identical(self, old self) }
+  tested claim if fails { identical(self, old self) }
 
   if @singers.has(name) { fail :duplicate_singer(name) }
-  @singers[name] = free_slots(@calendar, free, busy)
+  slots = free_slots(@calendar, free, busy)
+  @everyone.add(slots)
+  @singers[name] = slots
 }
 
 // Replaces all of a singer's availability. The spans mean what they do in `add_singer`.
 pub fn Choir.update_singer(edit self, name: Str, free: [Span], busy: [Span] = []) fails Problem {
-  claim if fails { identical(self, old self) }
+  tested claim if fails { identical(self, old self) }
 
   if not @singers.has(name) { fail :unknown_singer(name) }
-  @singers[name] = free_slots(@calendar, free, busy)
+  slots = free_slots(@calendar, free, busy)
+  @everyone.replace(@singers[name], slots)
+  @singers[name] = slots
 }
 
 pub fn Choir.remove_singer(edit self, name: Str) fails Problem {
-  claim if fails { identical(self, old self) }
+  tested claim if fails { identical(self, old self) }
 
-  if @singers.swap_remove(name) is none { fail :unknown_singer(name) }
+  slots = @singers.swap_remove(name) else fail :unknown_singer(name)
+  @everyone.remove(slots)
 }
 
 // Returns every time at which a rehearsal of this length can start, earliest first. It's for the
@@ -92,7 +98,7 @@ fn Choir.start_slots(self, length: Duration, only: [Text]?) -> List<Run> fails P
       sets.push(@singers.get(name) else fail :unknown_singer(name))
     }
   } else {
-    for _, slots in @singers { sets.push(slots) }
+    sets.push(@everyone.common)
   }
 
   // allow(slow-guard): It compares one size for each singer, beside reading all of their slots.

@@ -161,3 +161,43 @@ test "a shift by any amount agrees with one that's made a bit at a time" (seed: 
     expect has_slot(after, slot) == (has_slot(before, slot) and has_slot(before, slot + shift))
   }
 }
+
+test "a tally has the intersection of its sets, as they come, change and go" (seed: u32) {
+  var rng = random.new(seed), sets = List<SlotSet>()
+  size = rng.below(1200)
+  var tally = Tally(size)
+  for _ in 0..40 {
+    set = set_of(with_gaps(edit rng, size, rng.below(2)))
+    if sets.is_empty() or rng.chance(0.5) {
+      tally.add(set)
+      sets.push(set)
+    } else if rng.chance(0.5) {
+      index = rng.below(sets.size)
+      tally.replace(sets[index], set)
+      sets[index] = set
+    } else {
+      tally.remove(sets.remove(rng.below(sets.size)))
+    }
+
+    expect tally.common == intersection(size, sets.map(each_set => each_set))
+  }
+}
+
+test "a tally counts past every power of two, and back down to no sets" {
+  both = set_of([true, true, false])
+  first = set_of([true, false, false])
+  var tally = Tally(3)
+  tally.add(first)
+  for _ in 0..300 {
+    tally.add(both)
+    expect tally.common == first
+  }
+
+  tally.remove(first)
+  for _ in 0..300 {
+    expect tally.common == both
+    tally.remove(both)
+  }
+
+  expect tally.common == set_of([true, true, true])
+}
