@@ -6,6 +6,7 @@
 pub module
 
 import ./calendar { Calendar, slots_needed }
+import ./layout { Layout }
 import ./slot_set { Run, SlotSet, Tally, intersection }
 
 // The time from `start` up to, but not including, `end`.
@@ -29,14 +30,19 @@ Problem is Shown {
   }
 }
 
-// A calendar, and each singer's free time in it.
-pub type Choir { calendar: Calendar, singers: Map<Text, SlotSet>, everyone: Tally }
+// Widening the layout repacks every singer. A choir with more singers than this goes straight to
+// the whole calendar, so that loading it can't take time in proportion to the square of their
+// number.
+const most_singers_repacked = 128
+
+// A calendar, and each singer's free time in it. All of the sets are packed by the layout.
+pub type Choir { calendar: Calendar, layout: Layout, singers: Map<Text, SlotSet>, everyone: Tally }
 
 // Returns a choir with no singers, whose calendar has every whole slot in the span.
 pub fn Choir.new(span: Span) -> Choir fails Problem {
   check_spans([span])
   grid = Calendar(span)
-  Choir { calendar: grid, singers: Map(), everyone: Tally(grid.size) }
+  Choir { calendar: grid, layout: Layout.empty(grid.size), singers: Map(), everyone: Tally(0) }
 }
 
 // Adds a singer who's free during the `free` spans, except during the `busy` ones. Spans may come
@@ -45,7 +51,7 @@ pub fn Choir.add_singer(edit self, name: Str, free: [Span], busy: [Span] = []) f
   tested claim if fails { identical(self, old self) }
 
   if @singers.has(name) { fail :duplicate_singer(name) }
-  slots = free_slots(@calendar, free, busy)
+  slots = @pack(free_slots(@calendar, free, busy))
   @everyone.add(slots)
   @singers[name] = slots
 }
@@ -55,7 +61,7 @@ pub fn Choir.update_singer(edit self, name: Str, free: [Span], busy: [Span] = []
   tested claim if fails { identical(self, old self) }
 
   if not @singers.has(name) { fail :unknown_singer(name) }
-  slots = free_slots(@calendar, free, busy)
+  slots = @pack(free_slots(@calendar, free, busy))
   @everyone.replace(@singers[name], slots)
   @singers[name] = slots
 }
@@ -65,6 +71,19 @@ pub fn Choir.remove_singer(edit self, name: Str) fails Problem {
 
   slots = @singers.swap_remove(name) else fail :unknown_singer(name)
   @everyone.remove(slots)
+}
+
+// Packs a singer's free slots, after widening the layout if they need it.
+fn Choir.pack(edit self, slots: SlotSet) -> SlotSet {
+  if @layout.widened_for(slots) is some(needed) {
+    wider = if @singers.size > most_singers_repacked { Layout.whole(slots.size) } else { needed }
+    moves = @layout.moves_to(wider)
+    for _, edit packed in @singers { packed = packed.moved(moves, wider.size) }
+    @everyone.move(moves, wider.size)
+    @layout = wider
+  }
+
+  @layout.pack(slots)
 }
 
 // Returns every time at which a rehearsal of this length can start, earliest first. It's for the
@@ -97,14 +116,24 @@ fn Choir.start_slots(self, length: Duration, only: [Text]?) -> List<Run> fails P
     for name in names {
       sets.push(@singers.get(name) else fail :unknown_singer(name))
     }
-  } else {
+  } else if not @singers.is_empty() {
     sets.push(@everyone.common)
   }
 
+  needed = slots_needed(length)
+  if sets.is_empty() {
+    // With nobody to suit, the whole calendar is open, even the parts that the layout leaves out.
+    return if needed <= @calendar.size {
+      [Run { start: 0, end: @calendar.size - needed + 1 }]
+    } else {
+      []
+    }
+  }
+
   // allow(slow-guard): It compares one size for each singer, beside reading all of their slots.
-  var common = intersection(@calendar.size, sets)
-  common.keep_run_starts(slots_needed(length))
-  common.runs()
+  var common = intersection(@layout.size, sets)
+  common.keep_run_starts(needed)
+  common.runs().map(run => @layout.unpack(run))
 }
 
 fn free_slots(grid: Calendar, free: [Span], busy: [Span]) -> SlotSet fails Problem {

@@ -127,3 +127,29 @@ test "a search can be for only some of the singers" {
   expect choir.stretches(2h, only: []) == [january()]
   expect choir.starts(2h, only: ["Ann", "Di"]) fails :unknown_singer("Di")
 }
+
+test "a large choir keeps its answers while each singer brings a new time" {
+  own_time = List.filled_by(most_singers_repacked + 20, number => {
+    span(at(2, 4 * number), at(2, 4 * number + 1))
+  })
+
+  shared = span(at(1, 18), at(1, 20))
+  var choir = Choir(january())
+  for number, own in own_time {
+    choir.add_singer("singer {number}", [shared, own])
+    expect choir.stretches(1h, only: ["singer {number}"]) == [shared, own]
+    expect choir.stretches(1h, only: ["singer 0"]) == [shared, own_time[0]]
+    expect choir.starts(2h) == [shared.start]
+  }
+}
+
+test "the whole calendar is open again when the last singer leaves" {
+  var choir = Choir(january())
+  choir.add_singer("Ann", [span(at(4, 18), at(4, 20))])
+  choir.remove_singer("Ann")
+  expect choir.stretches(31 * 24h) == [january()]
+  expect choir.stretches(31 * 24h + 1us) == []
+
+  choir.add_singer("Bo", [span(at(9, 18), at(9, 20))])
+  expect choir.stretches(5m) == [span(at(9, 18), at(9, 20))]
+}

@@ -1,6 +1,8 @@
 // A set of slots, with one bit for each. Slot `n` is bit `n % 8` of byte `n / 8`. The bits are kept
 // as bytes so that a word of 64 can be read from any byte on.
 
+import masks
+
 const word_bits = 64
 
 // Sets are worked on a row at a time. A row is 512 slots, and fills one AVX-512 register or two
@@ -42,6 +44,12 @@ pub fn SlotSet.empty(size: Size) -> SlotSet {
   SlotSet { size, bytes: List.filled(bytes_for(size), u8(0)) }
 }
 
+pub fn SlotSet.full(size: Size) -> SlotSet {
+  var slots = SlotSet.empty(size)
+  slots.add(Run { start: 0, end: size })
+  slots
+}
+
 pub fn SlotSet.add(edit self, run: Run) {
   require run.end <= @size
 
@@ -56,6 +64,12 @@ pub fn SlotSet.remove(edit self, run: Run) {
   for at in run.start / word_bits..run.end.ceil_div(word_bits) {
     @bytes.store_le64(8 * at, @bytes.load_le64(8 * at) & ~run.mask(at))
   }
+}
+
+pub fn SlotSet.add_all(edit self, other: SlotSet) {
+  require other.size == @size
+
+  for at, byte in other.bytes { @bytes[at] |= byte }
 }
 
 // Returns the bits of word `at` that belong to the run.
@@ -98,11 +112,7 @@ pub fn SlotSet.runs(self) -> List<Run> {
 pub fn intersection(size: Size, sets: [read SlotSet]) -> SlotSet {
   require sets.all(set => set.size == size)
 
-  if sets.is_empty() {
-    var all = SlotSet.empty(size)
-    all.add(Run { start: 0, end: size })
-    return all
-  }
+  if sets.is_empty() { return SlotSet.full(size) }
 
   var common = copy sets[0]
   last = sets.size - 1
@@ -225,6 +235,54 @@ inline fn bits_from(low: u64, high: u64, offset: BitIndex) -> u64 {
   (low >> offset) | ((high <<% 1) <<% (word_bits - 1 - offset))
 }
 
+// Slots are packed a cell at a time (layout.stet).
+pub const cell_slots = 16
+const cell_bytes = 2
+
+// Cells are copied in chunks of this size, which is enough for most of a day.
+const chunk_bytes = 32
+
+// Takes `count` cells from one position to another.
+pub data Move { from: u32, to: u32, count: u32 }
+
+// The count includes the cell of the slot after the last.
+pub fn cells_for(slots: Size) -> Size { slots / cell_slots + 1 }
+
+// Returns the numbers of the cells that have one of the set's slots, or the slot after one.
+pub simd fn SlotSet.cells_needed(self) -> SlotSet {
+  var cells = SlotSet.empty(cells_for(@size)), carry: u32 = 0
+  for row in 0..@bytes.size / row_bytes {
+    bytes = @bytes[row * row_bytes..(row + 1) * row_bytes]
+    used = masks.bitmask_x32(k => bytes.load_le16(k * cell_bytes) != 0)
+    with_last_slot = masks.bitmask_x32(k => bytes.load_le16(k * cell_bytes) >= 0x8000)
+    cells.bytes.store_le32(row * 4, used | (with_last_slot <<% 1) | carry)
+    carry = with_last_slot >> 31
+  }
+
+  cells
+}
+
+// Returns a set of `size` slots that has only the moved cells. The moves have to be in order.
+pub simd fn SlotSet.moved(self, moves: [Move], size: Size) -> SlotSet {
+  var result = SlotSet.empty(size)
+  for move in moves {
+    from = Int(move.from) * cell_bytes
+    to = Int(move.to) * cell_bytes
+    count = Int(move.count) * cell_bytes
+
+    // Copying whole chunks, and then clearing the excess, is faster than copying an exact size.
+    for at in 0..count by chunk_bytes {
+      result.bytes[to + at..to + at + chunk_bytes].copy_from(
+        @bytes[from + at..from + at + chunk_bytes]
+      )
+    }
+
+    result.bytes[to + count..to + count + chunk_bytes].fill(0)
+  }
+
+  result
+}
+
 // How many of a group of sets have each slot. It keeps the slots that they all share up to date as
 // sets come and go, without reading the other sets again.
 //
@@ -233,7 +291,7 @@ pub type Tally { set_count: Size, digits: List<SlotSet>, pub readonly common: Sl
 
 // Returns the tally of no sets, which have all `size` slots in common.
 pub fn Tally.new(size: Size) -> Tally {
-  Tally { set_count: 0, digits: [], common: intersection(size, []) }
+  Tally { set_count: 0, digits: [], common: SlotSet.full(size) }
 }
 
 pub fn Tally.add(edit self, set: SlotSet) {
@@ -246,12 +304,18 @@ pub fn Tally.remove(edit self, set: SlotSet) {
   @set_count -= 1
   @replace(set, SlotSet.empty(set.size))
   if @digits.size > @set_count.bit_width() { @digits.pop() }
-  if @set_count == 0 { @common = intersection(set.size, []) }
+  if @set_count == 0 { @common = SlotSet.full(set.size) }
 }
 
 // Counts `after` in place of `before`, which is one of the group's sets.
 pub fn Tally.replace(edit self, before: SlotSet, after: SlotSet) {
   recount(edit @digits, edit @common.bytes, before.bytes, after.bytes, @set_count)
+}
+
+// Follows the group's sets, when each is replaced by what `moved` returns.
+pub fn Tally.move(edit self, moves: [Move], size: Size) {
+  for edit digit in @digits { digit = digit.moved(moves, size) }
+  @common = if @set_count == 0 { SlotSet.full(size) } else { @common.moved(moves, size) }
 }
 
 // Adds 1 to the count of each slot that's gained, and takes 1 from each that's lost. Then `common`

@@ -12,7 +12,7 @@ fn any_duration(edit rng: random.Rng, most_slots: Int) -> Duration {
 
 fn any_length(edit rng: random.Rng) -> Duration { max(any_duration(edit rng, 300), 1us) }
 
-// A calendar has up to three blocks of words, and may begin before 1970.
+// A calendar has up to nine rows of words, and may begin before 1970.
 fn any_calendar(edit rng: random.Rng) -> Span {
   start = Moment.epoch() - 24h + any_duration(edit rng, 600)
   Span { start, end: start + rng.below(4200) * 5m + any_duration(edit rng, 1) }
@@ -43,10 +43,33 @@ fn any_singer(edit rng: random.Rng, name: Str, calendar: Span) -> Singer {
   Singer { name, free, busy }
 }
 
+// The singer is free only around some of the choir's usual times, so that there are times at which
+// nobody is, and each new singer changes which those are.
+fn any_regular(edit rng: random.Rng, name: Str, calendar: Span, usual_times: [Span]) -> Singer {
+  var free: List<Span> = [any_span(edit rng, calendar)]
+  for usual in usual_times {
+    start = usual.start - any_duration(edit rng, 20)
+    if rng.chance(0.9) {
+      free.push(Span { start, end: usual.end + any_duration(edit rng, 20) })
+    }
+  }
+
+  Singer { name, free, busy: [any_span(edit rng, calendar)] }
+}
+
 fn any_singers(edit rng: random.Rng, calendar: Span) -> List<Singer> {
-  var singers = List<Singer>()
+  var singers = List<Singer>(), usual_times = List<Span>()
+  for _ in 0..rng.below(20) { usual_times.push(any_span(edit rng, calendar)) }
+
+  are_regulars = rng.chance(0.5)
   for number in 0..rng.below(12) {
-    singers.push(any_singer(edit rng, "singer {number}", calendar))
+    singers.push(
+      if are_regulars {
+        any_regular(edit rng, "singer {number}", calendar, usual_times)
+      } else {
+        any_singer(edit rng, "singer {number}", calendar)
+      }
+    )
   }
 
   singers

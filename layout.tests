@@ -1,0 +1,63 @@
+import random
+
+fn set_of(size: Size, runs: [Run]) -> SlotSet {
+  var slots = SlotSet.empty(size)
+  for run in runs { slots.add(run) }
+  slots
+}
+
+// Half of the runs begin and end where a cell does.
+fn any_set(edit rng: random.Rng, size: Size) -> SlotSet {
+  var slots = SlotSet.empty(size)
+  for _ in 0..rng.below(1 << rng.below(7)) {
+    step = if rng.chance(0.5) { 1 } else { cell_slots }
+    start = rng.below(size / step + 1) * step
+    slots.add(Run { start, end: min(start + rng.below(1 << rng.below(7)) * step, size) })
+  }
+
+  slots
+}
+
+fn Layout.unpacked_runs(self, packed: SlotSet) -> List<Run> {
+  packed.runs().map(run => @unpack(run))
+}
+
+test "only the cells that are needed take room" {
+  evenings = set_of(1000, [Run { start: 200, end: 230 }, Run { start: 500, end: 510 }])
+  layout = try Layout.empty(1000).widened_for(evenings)
+  expect layout.size == 4 * cell_slots
+  expect layout.pack(evenings).runs() == [Run { start: 8, end: 38 }, Run { start: 52, end: 62 }]
+  expect layout.widened_for(set_of(1000, [Run { start: 192, end: 239 }])) is none
+  expect layout.widened_for(set_of(1000, [Run { start: 192, end: 240 }])) is not none
+}
+
+test "runs that fill their cells aren't joined across a gap" {
+  runs = [Run { start: 0, end: 16 }, Run { start: 160, end: 176 }, Run { start: 496, end: 512 }]
+  slots = set_of(512, runs)
+  layout = try Layout.empty(512).widened_for(slots)
+  expect layout.unpacked_runs(layout.pack(slots)) == runs
+}
+
+test "the whole layout holds any set" {
+  size = each(0, 1, 15, 16, 17, 511, 512, 513, 1024)
+  expect Layout.whole(size).widened_for(SlotSet.full(size)) is none
+}
+
+test "packed sets keep their runs, however the layout widens" (seed: u32) {
+  var rng = random.new(seed), sets = List<SlotSet>(), packed = List<SlotSet>()
+  size = rng.below(20_000)
+  var layout = Layout.empty(size)
+  for _ in 0..8 {
+    slots = any_set(edit rng, size)
+    if layout.widened_for(slots) is some(needed) {
+      wider = if rng.chance(0.1) { Layout.whole(size) } else { needed }
+      moves = layout.moves_to(wider)
+      packed = packed.map(set => set.moved(moves, wider.size))
+      layout = wider
+    }
+
+    packed.push(layout.pack(slots))
+    sets.push(slots)
+    for index, set in sets { expect layout.unpacked_runs(packed[index]) == set.runs() }
+  }
+}
