@@ -3,7 +3,11 @@
 
 import ./slot_set { Run }
 
-const slot_micros = 5 * 60 * 1_000_000
+const slot_seconds = 5 * 60
+const slot_micros = slot_seconds * 1_000_000
+
+// How many times are listed at once. Most runs of starts need only one batch.
+const batch_size = 32
 
 // The time from `start` up to, but not including, `end`.
 pub data Span { start: Moment, end: Moment }
@@ -11,8 +15,12 @@ pub data Span { start: Moment, end: Moment }
 // Counts slots from the start of 1970, so that they begin at :00, :05, :10 and so on.
 type SlotNumber = Int where -(1 << 31) <= it <= 1 << 31
 
+// The last five-minute mark that a Moment can hold. The first is as far before 1970.
+const last_mark = (1 << 59) / slot_micros
+
 // A row of slots, which other modules number from 0.
-pub type Calendar { first: SlotNumber, pub readonly size: Size } where first + size <= 1 << 31
+pub type Calendar { first: SlotNumber, pub readonly size: Size }
+  where -last_mark <= first and first + size <= last_mark
 
 // When a slot begins, in microseconds since the start of 1970.
 spec fn Calendar.begins(self, slot: Int) -> Int { (@first + slot) * 300_000_000 }
@@ -25,7 +33,7 @@ spec fn Calendar.is_within(self, slot: Int, span: Span) -> Bool {
 pub fn Calendar.new(span: Span) -> Calendar {
   claim every slot: Int { (0 <= slot < result.size) == result.is_within(slot, span) }
 
-  first = span.start.micros().ceil_div(slot_micros)
+  first = min(span.start.micros().ceil_div(slot_micros), last_mark)
   end = span.end.micros().floor_div(slot_micros)
   Calendar { first, size: max(end - first, 0) }
 }
@@ -64,7 +72,41 @@ pub fn Calendar.time_of(self, slot: Size) -> Moment {
 
   claim result.micros() == @begins(slot)
 
-  Moment.checked_from_micros((@first + slot) * slot_micros) else panic("a slot is within its span")
+  Moment.from_seconds((@first + slot) * slot_seconds)
+}
+
+// Returns when each slot of some runs begins. `edges` has the start and then the end of each run.
+pub simd fn Calendar.times_in(self, edges: [u32]) -> List<Moment> {
+  var count = 0
+  for run in 0..edges.size / 2 { count += edges[2 * run + 1] - edges[2 * run] }
+
+  // A loop that stopped at each run's end would be mispredicted too often. So this lists whole
+  // batches, and then drops the excess.
+  var times = List<Moment>()
+  if count > 0 { times.reserve_exact(count + batch_size) }
+  for run in 0..edges.size / 2 {
+    var first = @time_of(edges[2 * run])
+    done = times.size + (edges[2 * run + 1] - edges[2 * run])
+    loop {
+      var batch = [first; batch_size]
+      for k in 0..batch_size { batch[k] = first + k * 5m }
+      times.extend(batch)
+      if times.size >= done { break }
+      first += batch_size * 5m
+    }
+
+    times.truncate(done)
+  }
+
+  times
+}
+
+// Returns the span of each run, with `extra` more slots at its end. `edges` is as in `times_in`.
+pub simd fn Calendar.spans_of(self, edges: [u32], extra: Size) -> List<Span> {
+  List.filled_by(edges.size / 2, run => Span {
+    start: @time_of(edges[2 * run]),
+    end: @time_of(edges[2 * run + 1] + extra),
+  })
 }
 
 // Returns the fewest slots that hold something of this length.

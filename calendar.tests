@@ -33,3 +33,16 @@ test slots_needed {
   5m + 1us => 2
   2h       => 24
 }
+
+test "every slot of a run is listed, however many batches that takes" {
+  count = each(1..=2 * batch_size + 1)
+  calendar = Calendar(minutes(-60, 600))
+  expected = List.filled_by(count, n => minutes(5 * n - 50, 0).start) + [minutes(590, 0).start]
+  expect calendar.times_in([2, u32(2 + count), 130, 131]) == expected
+}
+
+test "a run's span includes the extra slots" {
+  calendar = Calendar(minutes(0, 60))
+  expect calendar.spans_of([0, 1, 5, 10], extra: 2) == [minutes(0, 15), minutes(25, 60)]
+  expect calendar.spans_of([], extra: 1 << 40) == []
+}

@@ -7,7 +7,7 @@ pub module
 
 import ./calendar { Calendar, slots_needed }
 import ./layout { Layout }
-import ./slot_set { Run, SlotSet, Tally, intersection }
+import ./slot_set { SlotSet, Tally, intersection }
 
 // The time from `start` up to, but not including, `end`.
 pub type Span = calendar.Span
@@ -89,26 +89,18 @@ fn Choir.pack(edit self, slots: SlotSet) -> SlotSet {
 // Returns every time at which a rehearsal of this length can start, earliest first. It's for the
 // whole choir, unless `only` names the singers who have to be there.
 pub fn Choir.starts(self, length: Duration, only: [Text]? = none) -> List<Moment> fails Problem {
-  var starts = List<Moment>()
-  for run in @start_slots(length, only) {
-    for slot in run.start..run.end { starts.push(@calendar.time_of(slot)) }
-  }
-
-  starts
+  @calendar.times_in(@start_slots(length, only))
 }
 
 // Returns each unbroken stretch of shared free time that's long enough for a rehearsal of this
 // length, earliest first. The rehearsal fits anywhere inside one. `only` is as in `starts`.
 pub fn Choir.stretches(self, length: Duration, only: [Text]? = none) -> List<Span> fails Problem {
-  @start_slots(length, only).map(run => {
-    last_start = run.end - 1
-    end = last_start + slots_needed(length)
-    Span { start: @calendar.time_of(run.start), end: @calendar.time_of(end) }
-  })
+  edges = @start_slots(length, only)
+  @calendar.spans_of(edges, extra: slots_needed(length) - 1)
 }
 
-// Returns the slots in which a rehearsal can start.
-fn Choir.start_slots(self, length: Duration, only: [Text]?) -> List<Run> fails Problem {
+// Returns the start and then the end of each run of slots in which a rehearsal can start.
+fn Choir.start_slots(self, length: Duration, only: [Text]?) -> List<u32> fails Problem {
   if length <= 0s { fail :length_not_positive(length) }
 
   var sets = List<read SlotSet>()
@@ -123,17 +115,15 @@ fn Choir.start_slots(self, length: Duration, only: [Text]?) -> List<Run> fails P
   needed = slots_needed(length)
   if sets.is_empty() {
     // With nobody to suit, the whole calendar is open, even the parts that the layout leaves out.
-    return if needed <= @calendar.size {
-      [Run { start: 0, end: @calendar.size - needed + 1 }]
-    } else {
-      []
-    }
+    return if needed <= @calendar.size { [0, u32(@calendar.size - needed + 1)] } else { [] }
   }
 
   // allow(slow-guard): It compares one size for each singer, beside reading all of their slots.
   var common = intersection(@layout.size, sets)
   common.keep_run_starts(needed)
-  common.runs().map(run => @layout.unpack(run))
+  var edges = common.into_edges()
+  @layout.unpack(edit edges)
+  edges
 }
 
 fn free_slots(grid: Calendar, free: [Span], busy: [Span]) -> SlotSet fails Problem {

@@ -5,17 +5,13 @@
 // just those, in order. Wherever cells are left out, the slot before them is one that no packed set
 // has. So a run in a packed set is a run in the calendar too, and can't jump a gap.
 
-import ./slot_set { Move, Run, SlotSet, cell_slots, cells_for }
+import ./slot_set { Move, SlotSet, cell_slots, cells_for }
 
 // `pieces` takes each unbroken run of the kept cells to its place in a packed set, which has `size`
-// slots.
-pub type Layout { kept: SlotSet, pieces: List<Move>, groups: List<Group>, pub readonly size: Size }
-
-// Finds the piece that each of 32 packed cells is in. `piece_starts` has a bit for each cell that
-// begins one, and `pieces_before` is how many begin in earlier groups.
-data Group { piece_starts: u32 = 0, pieces_before: u32 = 0 }
-
-const group_cells = 32
+// slots. `left_out` says how many slots are left out before each packed cell. It stops at the first
+// cell of the last piece, since the rest are the same.
+pub type Layout { kept: SlotSet, pieces: List<Move>, left_out: List<u32>, pub readonly size: Size }
+  where left_out.size > 0
 
 // Returns the layout that keeps none of a calendar's cells.
 pub fn Layout.empty(calendar_size: Size) -> Layout {
@@ -35,18 +31,16 @@ fn keeping(take kept: SlotSet) -> Layout {
     piece
   })
 
-  var groups = List.filled(cell_count.ceil_div(group_cells), Group {})
+  var left_out = List<u32>()
+  left_out.reserve_exact((pieces.last()?.to else 0) + 1)
+  var before_piece: u32 = 0
   for piece in pieces {
-    groups[piece.to / group_cells].piece_starts |= u32(1) << (piece.to % group_cells)
+    left_out.grow_to(piece.to, before_piece)
+    before_piece = (piece.from - piece.to) * cell_slots
   }
 
-  var pieces_before: u32 = 0
-  for edit group in groups {
-    group.pieces_before = pieces_before
-    pieces_before += u32(group.piece_starts.count_ones())
-  }
-
-  Layout { kept, pieces, groups, size: cell_count * cell_slots }
+  left_out.push(before_piece)
+  Layout { kept, pieces, left_out, size: cell_count * cell_slots }
 }
 
 // Returns the smallest layout that holds these slots as well as all that this one does, or none if
@@ -78,13 +72,11 @@ pub fn Layout.moves_to(self, wider: Layout) -> List<Move> {
 // Packs a set of the calendar's slots, which the layout has to be wide enough for.
 pub fn Layout.pack(self, slots: SlotSet) -> SlotSet { slots.moved(@pieces, @size) }
 
-// Returns the calendar's slots for a run of a packed set.
-pub inline fn Layout.unpack(self, run: Run) -> Run {
-  cell = run.start / cell_slots
-  group = @groups[cell / group_cells]
-  begun = group.piece_starts <<% (group_cells - 1 - cell % group_cells)
-  piece = @pieces[Int(group.pieces_before) + begun.count_ones() - 1]
-
-  left_out = Int(piece.from - piece.to) * cell_slots
-  Run { start: run.start + left_out, end: run.end + left_out }
+// Renumbers the starts and ends of a packed set's runs as the calendar's slots.
+pub fn Layout.unpack(self, edit edges: [u32]) {
+  for run in 0..edges.size / 2 {
+    left_out = @left_out[min(Int(edges[2 * run]) / cell_slots, @left_out.size - 1)]
+    edges[2 * run] += left_out
+    edges[2 * run + 1] += left_out
+  }
 }

@@ -1,4 +1,5 @@
 import random
+import ./slot_set { Run }
 
 fn set_of(size: Size, runs: [Run]) -> SlotSet {
   var slots = SlotSet.empty(size)
@@ -18,8 +19,10 @@ fn any_set(edit rng: random.Rng, size: Size) -> SlotSet {
   slots
 }
 
-fn Layout.unpacked_runs(self, packed: SlotSet) -> List<Run> {
-  packed.runs().map(run => @unpack(run))
+fn Layout.unpacked_runs(self, take packed: SlotSet) -> List<Run> {
+  var edges = packed.into_edges()
+  @unpack(edit edges)
+  edges.chunks(2).map(pair => Run { start: pair[0], end: pair[1] })
 }
 
 test "only the cells that are needed take room" {

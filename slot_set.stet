@@ -86,26 +86,75 @@ fn bits_below(position: Int) -> u64 {
 
 // Returns each unbroken run of the set's slots, earliest first.
 pub fn SlotSet.runs(self) -> List<Run> {
-  var runs = List<Run>(), open_since: Size? = none, carry: u64 = 0
-  for at in 0..@bytes.size / 8 {
-    // An edge is a slot that differs from the one before it, so it either opens a run or closes
-    // one.
-    word = @bytes.load_le64(8 * at)
-    var edges = word ^ ((word <<% 1) | carry)
-    carry = word >> (word_bits - 1)
+  edges = (copy self).into_edges()
+  List.filled_by(edges.size / 2, n => Run { start: edges[2 * n], end: edges[2 * n + 1] })
+}
 
-    while edges != 0 {
-      slot = at * word_bits + edges.trailing_zeros()
-      edges &= edges - 1
-      if open_since.take() is some(start) {
-        runs.push(Run { start, end: slot })
-      } else {
-        open_since = slot
-      }
+// Returns the start and then the end of each unbroken run, earliest first. Even the longest
+// calendar's slots can be numbered in 32 bits.
+pub simd fn SlotSet.into_edges(take self) -> List<u32> {
+  require @size <= u32.max_value()
+
+  // No slot comes before the first, so if it's in the set, the list begins with an extra 0.
+  var bytes = take @bytes, done: Size = Int(bytes[0] & 1)
+  var marked_words = List.filled(bytes.size / row_bytes + 8, u8(0))
+  count = done + mark_edges(edit bytes, edit marked_words)
+
+  var edges = List.filled(count + 4, u32(0))
+  for group in 0..marked_words.size / 8 {
+    var words = marked_words.load_le64(8 * group)
+    while words != 0 {
+      word = group * word_bits + words.trailing_zeros()
+      words &= words - 1
+      marks = bytes.load_le64(8 * word)
+      list_bits(marks, word * word_bits + 1, edit edges, done)
+      done += marks.count_ones()
     }
   }
 
-  runs
+  edges.truncate(count)
+  edges
+}
+
+// Replaces the slots with a mark on each that differs from the next, and returns how many do. It
+// sets a bit in `marked_words` for each word that has a mark.
+inline fn mark_edges(edit bytes: [u8], edit marked_words: [u8]) -> Size {
+  require marked_words.size >= bytes.size / row_bytes
+
+  var counts: Row = [0; row_words]
+  for number in 0..bytes.size / row_bytes - 1 {
+    var row = load_row(bytes, number * row_bytes), marked: u8 = 0
+    next = load_row(bytes, number * row_bytes + 8)
+    for k in 0..row_words {
+      row[k] ^= bits_from(row[k], next[k], 1)
+      counts[k] = counts[k] +% u64(row[k].count_ones())
+    }
+
+    for k in 0..row_words {
+      marked |= if row[k] != 0 { u8(1) << k } else { 0 }
+    }
+
+    store_row(edit bytes, number * row_bytes, row)
+    marked_words[number] = marked
+  }
+
+  Int(counts.sum())
+}
+
+// Writes `base` plus the position of each bit, from `out[at]` on. A branch for each bit would be
+// mispredicted too often, so this writes four numbers at a time, and the last three may be junk.
+inline fn list_bits(word: u64, base: Size, edit out: [u32], at: Size) {
+  var bits = word, next = at
+  loop {
+    edit four = out[next..next + 4]
+    for k in 0..4 {
+      four[k] = u32.wrap(base + bits.trailing_zeros())
+      bits &= bits -% 1
+    }
+
+    if bits == 0 { break }
+    next += 4
+  }
 }
 
 // Returns the slots that are in every one of the sets. With no sets, that's all `size` of them.

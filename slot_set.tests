@@ -53,6 +53,13 @@ test "adding and removing runs agrees with a list of Bools" (seed: u32) {
   }
 }
 
+test "runs are listed however many there are in a word" (seed: u32) {
+  var rng = random.new(seed)
+  odds = rng.float()
+  plain = List.filled_by(rng.below(9000), _ => rng.chance(odds))
+  expect set_of(plain).runs() == plain_runs(plain)
+}
+
 fn set_of(plain: [Bool]) -> SlotSet {
   var slots = SlotSet.empty(plain.size)
   for slot, is_in in plain {
