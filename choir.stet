@@ -5,6 +5,7 @@
 
 pub module
 
+import ./availability { free_slots }
 import ./calendar { Calendar, slots_needed }
 import ./layout { Layout }
 import ./slot_set { SlotSet, Tally, intersection }
@@ -51,7 +52,7 @@ pub fn Choir.add_singer(edit self, name: Str, free: [Span], busy: [Span] = []) f
   tested claim if fails { identical(self, old self) }
 
   if @singers.has(name) { fail :duplicate_singer(name) }
-  slots = @pack(free_slots(@calendar, free, busy))
+  slots = @pack(free, busy)
   @everyone.add(slots)
   @singers[name] = slots
 }
@@ -61,7 +62,7 @@ pub fn Choir.update_singer(edit self, name: Str, free: [Span], busy: [Span] = []
   tested claim if fails { identical(self, old self) }
 
   if not @singers.has(name) { fail :unknown_singer(name) }
-  slots = @pack(free_slots(@calendar, free, busy))
+  slots = @pack(free, busy)
   @everyone.replace(@singers[name], slots)
   @singers[name] = slots
 }
@@ -73,8 +74,12 @@ pub fn Choir.remove_singer(edit self, name: Str) fails Problem {
   @everyone.remove(slots)
 }
 
-// Packs a singer's free slots, after widening the layout if they need it.
-fn Choir.pack(edit self, slots: SlotSet) -> SlotSet {
+// Returns a singer's free slots as a packed set, after widening the layout if they need it.
+fn Choir.pack(edit self, free: [Span], busy: [Span]) -> SlotSet fails Problem {
+  check_spans(free)
+  check_spans(busy)
+
+  slots = free_slots(@calendar, free, busy)
   if @layout.widened_for(slots) is some(needed) {
     wider = if @singers.size > most_singers_repacked { Layout.whole(slots.size) } else { needed }
     moves = @layout.moves_to(wider)
@@ -124,31 +129,6 @@ fn Choir.start_slots(self, length: Duration, only: [Text]?) -> List<u32> fails P
   var edges = common.into_edges()
   @layout.unpack(edit edges)
   edges
-}
-
-fn free_slots(grid: Calendar, free: [Span], busy: [Span]) -> SlotSet fails Problem {
-  check_spans(free)
-  check_spans(busy)
-
-  var slots = SlotSet.empty(grid.size)
-  for span in merged(free) { slots.add(grid.slots_within(span)) }
-  for span in busy { slots.remove(grid.slots_touching(span)) }
-  slots
-}
-
-// Joins the spans that meet or overlap. Without this, rounding would lose a slot that two of them
-// cover between them, as 9:00 to 9:32 and 9:32 to 10:00 do.
-fn merged(spans: [Span]) -> List<Span> {
-  var joined = List<Span>()
-  for span in spans.sorted_by(span => span.start) {
-    if edit joined.last() is some(last) and span.start <= last.end {
-      last.end = max(last.end, span.end)
-    } else {
-      joined.push(span)
-    }
-  }
-
-  joined
 }
 
 fn check_spans(spans: [Span]) fails Problem {

@@ -10,6 +10,10 @@ const word_bits = 64
 const row_words = 8
 const row_bytes = 64
 
+// Runs are painted and copied a chunk at a time. A chunk is 256 slots, which is most of a day.
+const chunk_words = 4
+const chunk_bytes = 32
+
 // A run of up to this many slots that begins in a word's lower half ends in the same word.
 const short_run = 32
 
@@ -18,6 +22,8 @@ type BitIndex = Int where 0 <= it < word_bits
 
 // The slots from `start` up to, but not including, `end`.
 pub data Run { start: Size, end: Size } where start <= end
+
+pub fn Run.is_empty(self) -> Bool { @start == @end }
 
 // A set of the slots below `size`. Every bit from `size` on is zero, so that no run of slots can
 // continue past the end of the calendar.
@@ -50,19 +56,43 @@ pub fn SlotSet.full(size: Size) -> SlotSet {
   slots
 }
 
-pub fn SlotSet.add(edit self, run: Run) {
+pub inline fn SlotSet.add(edit self, run: Run) {
   require run.end <= @size
 
-  for at in run.start / word_bits..run.end.ceil_div(word_bits) {
-    @bytes.store_le64(8 * at, @bytes.load_le64(8 * at) | run.mask(at))
-  }
+  @paint(run, u64.max_value())
 }
 
-pub fn SlotSet.remove(edit self, run: Run) {
+pub inline fn SlotSet.remove(edit self, run: Run) {
   require run.end <= @size
 
-  for at in run.start / word_bits..run.end.ceil_div(word_bits) {
-    @bytes.store_le64(8 * at, @bytes.load_le64(8 * at) & ~run.mask(at))
+  @paint(run, 0)
+}
+
+// Row `n` of this table is a chunk whose first `n` bits are set.
+const chunk_prefixes = List.filled_by((chunk_bytes * 8 + 1) * chunk_words, index => {
+  count = index / chunk_words - index % chunk_words * word_bits
+  if count >= word_bits { u64.max_value() } else { (u64(1) << max(count, 0)) - 1 }
+})
+
+// Gives the run's slots the bits of `value`. Most runs need only one chunk.
+inline fn SlotSet.paint(edit self, run: Run, value: u64) {
+  require run.end <= @size
+
+  var at: Size = run.start / 8, skipped: Size = run.start % 8
+  loop {
+    reach: Size = run.end - 8 * at
+    before = chunk_prefixes.chunk(skipped, chunk_words)
+    upto = chunk_prefixes.chunk(min(reach, chunk_bytes * 8), chunk_words)
+
+    var chunk = [u64(0); chunk_words]
+    for k in 0..chunk_words {
+      mask = upto[k] & ~before[k]
+      chunk[k] = (@bytes.load_le64(at + 8 * k) & ~mask) | (value & mask)
+    }
+
+    for k in 0..chunk_words { @bytes.store_le64(at + 8 * k, chunk[k]) }
+    if reach <= chunk_bytes * 8 { break }
+    (at, skipped) = (at + chunk_bytes, 0)
   }
 }
 
@@ -72,16 +102,35 @@ pub fn SlotSet.add_all(edit self, other: SlotSet) {
   for at, byte in other.bytes { @bytes[at] |= byte }
 }
 
-// Returns the bits of word `at` that belong to the run.
-fn Run.mask(self, at: Size) -> u64 {
-  first_slot = at * word_bits
-  bits_below(@end - first_slot) & ~bits_below(@start - first_slot)
+pub fn SlotSet.has(self, slot: Int) -> Bool {
+  0 <= slot < @size and (@bytes[slot / 8] >> (slot % 8)) & 1 == 1
 }
 
-fn bits_below(position: Int) -> u64 {
-  if position <= 0 { return 0 }
-  if position >= word_bits { return u64.max_value() }
-  (u64(1) << position) - 1
+pub simd fn SlotSet.is_empty(self) -> Bool {
+  var bits: u8 = 0
+  for byte in @bytes { bits |= byte }
+  bits == 0
+}
+
+// Returns the slots that aren't in the set, though both of their neighbors are.
+pub simd fn SlotSet.lone_gaps(self) -> SlotSet {
+  var gaps = SlotSet.empty(@size)
+  first = @bytes[0]
+  gaps.bytes[0] = ~first & (first <<% 1) & ((first >> 1) | (@bytes[1] <<% 7))
+
+  // The rows begin at the second byte, so that each word has one before it.
+  for at in 1..@bytes.size - row_bytes by row_bytes {
+    var row = load_row(@bytes, at)
+    earlier = load_row(@bytes, at - 1)
+    later = load_row(@bytes, at + 1)
+    for k in 0..row_words {
+      row[k] = ~row[k] & ((row[k] <<% 1) | (earlier[k] >> 7)) & ((row[k] >> 1) | (later[k] <<% 7))
+    }
+
+    store_row(edit gaps.bytes, at, row)
+  }
+
+  gaps
 }
 
 // Returns each unbroken run of the set's slots, earliest first.
@@ -287,9 +336,6 @@ inline fn bits_from(low: u64, high: u64, offset: BitIndex) -> u64 {
 // Slots are packed a cell at a time (layout.stet).
 pub const cell_slots = 16
 const cell_bytes = 2
-
-// Cells are copied in chunks of this size, which is enough for most of a day.
-const chunk_bytes = 32
 
 // Takes `count` cells from one position to another.
 pub data Move { from: u32, to: u32, count: u32 }

@@ -24,8 +24,8 @@ fn any_run(edit rng: random.Rng, size: Size) -> Run {
 
 test "a new set is empty" { expect SlotSet.empty(each(0, 1, 64, 65)).runs() == [] }
 
-test "every run within three words can be added, and cut out of a full set" {
-  size = each(191, 192)
+test "every run within three words, or a chunk and a bit, can be added and cut out" {
+  size = each(191, 192, 280)
   for start in 0..size {
     for end in start + 1..=size {
       var slots = SlotSet.empty(size)
@@ -78,6 +78,19 @@ fn with_gaps(edit rng: random.Rng, size: Size, gaps: Int) -> List<Bool> {
   }
 
   plain
+}
+
+test "lone gaps agree with a slot-by-slot search" (seed: u32) {
+  var rng = random.new(seed)
+  plain = List.filled_by(rng.below(5) * 256 + rng.below(3), _ => rng.chance(0.7))
+  gaps = set_of(plain).lone_gaps()
+  expected = List.filled_by(plain.size, slot => {
+    plain.get(slot - 1) == true and not plain[slot] and plain.get(slot + 1) == true
+  })
+
+  expect gaps == set_of(expected)
+  expect gaps.is_empty() == not expected.has(true)
+  for slot in -1..=plain.size { expect gaps.has(slot) == (expected.get(slot) == true) }
 }
 
 test "the intersection of no sets is every slot, and no more" {
