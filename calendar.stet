@@ -18,6 +18,9 @@ type SlotNumber = Int where -(1 << 31) <= it <= 1 << 31
 // The last five-minute mark that a Moment can hold. The first is as far before 1970.
 const last_mark = (1 << 59) / slot_micros
 
+// Microseconds since a calendar began. A number that can't be negative is faster to divide.
+type Offset = Int where 0 <= it < 1 << 60
+
 // A row of slots, which other modules number from 0.
 pub type Calendar { first: SlotNumber, pub readonly size: Size }
   where -last_mark <= first and first + size <= last_mark
@@ -39,17 +42,18 @@ pub fn Calendar.new(span: Span) -> Calendar {
 }
 
 // Returns the calendar's slots that lie wholly inside the span.
-pub fn Calendar.slots_within(self, span: Span) -> Run {
+pub inline fn Calendar.slots_within(self, span: Span) -> Run {
   claim result.end <= @size
   claim every slot in 0..@size {
     (result.start <= slot < result.end) == @is_within(slot, span)
   }
 
-  @clip(span.start.micros().ceil_div(slot_micros), span.end.micros().floor_div(slot_micros))
+  start = (@offset_of(span.start) + slot_micros - 1) / slot_micros
+  Run { start, end: max(@offset_of(span.end) / slot_micros, start) }
 }
 
 // Returns the calendar's slots that share any time at all with the span.
-pub fn Calendar.slots_touching(self, span: Span) -> Run {
+pub inline fn Calendar.slots_touching(self, span: Span) -> Run {
   claim result.end <= @size
   claim every slot in 0..@size {
     (result.start <= slot < result.end)
@@ -57,13 +61,14 @@ pub fn Calendar.slots_touching(self, span: Span) -> Run {
   }
 
   if span.end <= span.start { return Run { start: 0, end: 0 } }
-  @clip(span.start.micros().floor_div(slot_micros), span.end.micros().ceil_div(slot_micros))
+  start = @offset_of(span.start) / slot_micros
+  end = (@offset_of(span.end) + slot_micros - 1) / slot_micros
+  Run { start, end }
 }
 
-// Returns the part of the slots `from..to` that's in the calendar.
-fn Calendar.clip(self, from: SlotNumber, to: SlotNumber) -> Run {
-  start = (from - @first).clamp(0, @size)
-  Run { start, end: (to - @first).clamp(start, @size) }
+// Returns how much of the calendar comes before this time.
+inline fn Calendar.offset_of(self, time: Moment) -> Offset {
+  (time.micros() - @first * slot_micros).clamp(0, @size * slot_micros)
 }
 
 // Returns when a slot begins. For slot `size`, that's when the calendar ends.

@@ -359,22 +359,22 @@ pub simd fn SlotSet.cells_needed(self) -> SlotSet {
 
 // Returns a set of `size` slots that has only the moved cells. The moves have to be in order.
 pub simd fn SlotSet.moved(self, moves: [Move], size: Size) -> SlotSet {
-  var result = SlotSet.empty(size)
+  var result = SlotSet.empty(size), end: Size = 0
   for move in moves {
-    from = Int(move.from) * cell_bytes
-    to = Int(move.to) * cell_bytes
-    count = Int(move.count) * cell_bytes
+    // Copying whole chunks is faster than copying an exact size. The excess has to be cleared,
+    // unless the next move overwrites it.
+    var from: Size = Int(move.from) * cell_bytes, to: Size = Int(move.to) * cell_bytes
+    if to != end { result.bytes[end..end + chunk_bytes].fill(0) }
 
-    // Copying whole chunks, and then clearing the excess, is faster than copying an exact size.
-    for at in 0..count by chunk_bytes {
-      result.bytes[to + at..to + at + chunk_bytes].copy_from(
-        @bytes[from + at..from + at + chunk_bytes]
-      )
+    end = to + Int(move.count) * cell_bytes
+    loop {
+      result.bytes[to..to + chunk_bytes].copy_from(@bytes[from..from + chunk_bytes])
+      (from, to) = (from + chunk_bytes, to + chunk_bytes)
+      if to >= end { break }
     }
-
-    result.bytes[to + count..to + count + chunk_bytes].fill(0)
   }
 
+  result.bytes[end..end + chunk_bytes].fill(0)
   result
 }
 
