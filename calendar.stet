@@ -7,7 +7,7 @@ const slot_seconds = 5 * 60
 const slot_micros = slot_seconds * 1_000_000
 
 // How many times are listed at once. Most runs of starts need only one batch.
-const batch_size = 32
+const batch_size = 24
 
 // The time from `start` up to, but not including, `end`.
 pub data Span { start: Moment, end: Moment }
@@ -15,8 +15,9 @@ pub data Span { start: Moment, end: Moment }
 // Counts slots from the start of 1970, so that they begin at :00, :05, :10 and so on.
 type SlotNumber = Int where -(1 << 31) <= it <= 1 << 31
 
-// The last five-minute mark that a Moment can hold. The first is as far before 1970.
-const last_mark = (1 << 59) / slot_micros
+// How far a Moment can be from 1970, either way, in microseconds and in whole slots.
+const max_micros = 1 << 59
+const last_mark = max_micros / slot_micros
 
 // Microseconds since a calendar began. A number that can't be negative is faster to divide.
 type Offset = Int where 0 <= it < 1 << 60
@@ -90,16 +91,22 @@ pub simd fn Calendar.times_in(self, edges: [u32]) -> List<Moment> {
   var times = List<Moment>()
   if count > 0 { times.reserve_exact(count + batch_size) }
   for run in 0..edges.size / 2 {
-    var first = @time_of(edges[2 * run])
-    done = times.size + (edges[2 * run + 1] - edges[2 * run])
-    loop {
-      var batch = [first; batch_size]
-      for k in 0..batch_size { batch[k] = first + k * 5m }
+    end = edges[2 * run + 1]
+    done = times.size + (end - edges[2 * run])
+    var next = (@first + edges[2 * run]) * slot_micros
+    while times.size < done and -max_micros <= next < max_micros - batch_size * slot_micros {
+      // These are all in range. Making them this way is faster than adding Durations, which clamps.
+      var batch = [Moment.epoch(); batch_size]
+      for k in 0..batch_size {
+        batch[k] = Moment.checked_from_micros(next + k * slot_micros) else Moment.epoch()
+      }
+
       times.extend(batch)
-      if times.size >= done { break }
-      first += batch_size * 5m
+      next += batch_size * slot_micros
     }
 
+    // There's no room for a batch just before the last Moment.
+    while times.size < done { times.push(@time_of(end - (done - times.size))) }
     times.truncate(done)
   }
 

@@ -95,8 +95,7 @@ test "the earliest and latest times that there are can be searched" {
   var choir = Choir(days)
   choir.add_singer("Ann", [span(earliest, latest)])
   expect choir.stretches(2h) == [span(days.start.round_up(5m), days.end.round_down(5m))]
-  expect choir.starts(5m).first() == days.start.round_up(5m)
-  expect choir.starts(5m).last() == days.end.round_down(5m) - 5m
+  expect choir.starts(5m) == List.filled_by(287, slot => days.start.round_up(5m) + slot * 5m)
   expect choir.stretches(latest - earliest) == []
   expect Choir(span(latest, latest)).stretches(5m) == []
 }

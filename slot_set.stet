@@ -147,38 +147,46 @@ pub simd fn SlotSet.into_edges(take self) -> List<u32> {
   // No slot comes before the first, so if it's in the set, the list begins with an extra 0.
   var bytes = take @bytes, done: Size = Int(bytes[0] & 1)
   var marked_words = List.filled(bytes.size / row_bytes + 8, u8(0))
-  count = done + mark_edges(edit bytes, edit marked_words)
+  word_count = mark_edges(edit bytes, edit marked_words)
 
-  var edges = List.filled(count + 4, u32(0))
+  // A branch for each edge would be mispredicted too often. So each word has room for four, and
+  // writes them whether or not it has that many. The next word overwrites the excess.
+  var edges = List.filled(done + 4 * word_count, u32(0))
   for group in 0..marked_words.size / 8 {
     var words = marked_words.load_le64(8 * group)
     while words != 0 {
       word = group * word_bits + words.trailing_zeros()
       words &= words - 1
-      marks = bytes.load_le64(8 * word)
-      list_bits(marks, word * word_bits + 1, edit edges, done)
+
+      var marks = bytes.load_le64(8 * word), at = done
       done += marks.count_ones()
+      loop {
+        edit four = edges[at..at + 4]
+        for k in 0..4 {
+          four[k] = u32.wrap(word * word_bits + marks.trailing_zeros() + 1)
+          marks &= marks -% 1
+        }
+
+        if marks == 0 { break }
+        edges.grow_by(4, 0)
+        at += 4
+      }
     }
   }
 
-  edges.truncate(count)
+  edges.truncate(done)
   edges
 }
 
-// Replaces the slots with a mark on each that differs from the next, and returns how many do. It
-// sets a bit in `marked_words` for each word that has a mark.
+// Replaces the slots with a mark on each that differs from the next. It sets a bit in
+// `marked_words` for each word that has a mark, and returns how many do.
 inline fn mark_edges(edit bytes: [u8], edit marked_words: [u8]) -> Size {
   require marked_words.size >= bytes.size / row_bytes
 
-  var counts: Row = [0; row_words]
   for number in 0..bytes.size / row_bytes - 1 {
     var row = load_row(bytes, number * row_bytes), marked: u8 = 0
     next = load_row(bytes, number * row_bytes + 8)
-    for k in 0..row_words {
-      row[k] ^= bits_from(row[k], next[k], 1)
-      counts[k] = counts[k] +% u64(row[k].count_ones())
-    }
-
+    for k in 0..row_words { row[k] ^= bits_from(row[k], next[k], 1) }
     for k in 0..row_words {
       marked |= if row[k] != 0 { u8(1) << k } else { 0 }
     }
@@ -187,23 +195,9 @@ inline fn mark_edges(edit bytes: [u8], edit marked_words: [u8]) -> Size {
     marked_words[number] = marked
   }
 
-  Int(counts.sum())
-}
-
-// Writes `base` plus the position of each bit, from `out[at]` on. A branch for each bit would be
-// mispredicted too often, so this writes four numbers at a time, and the last three may be junk.
-inline fn list_bits(word: u64, base: Size, edit out: [u32], at: Size) {
-  var bits = word, next = at
-  loop {
-    edit four = out[next..next + 4]
-    for k in 0..4 {
-      four[k] = u32.wrap(base + bits.trailing_zeros())
-      bits &= bits -% 1
-    }
-
-    if bits == 0 { break }
-    next += 4
-  }
+  var count: Size = 0
+  for group in 0..marked_words.size / 8 { count += marked_words.load_le64(8 * group).count_ones() }
+  count
 }
 
 // Returns the slots that are in every one of the sets. With no sets, that's all `size` of them.
