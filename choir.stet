@@ -7,7 +7,7 @@ pub module
 
 import ./availability { free_slots }
 import ./calendar { Calendar, slots_needed }
-import ./layout { Layout }
+import ./layout { Gaps, Layout, Squeezed }
 import ./slot_set { SlotSet, Tally, intersection }
 
 // The time from `start` up to, but not including, `end`.
@@ -37,7 +37,14 @@ Problem is Shown {
 const most_singers_repacked = 128
 
 // A calendar, and each singer's free time in it. All of the sets are packed by the layout.
-pub type Choir { calendar: Calendar, layout: Layout, singers: Map<Text, SlotSet>, everyone: Tally }
+// `shared` is a shorter copy of `everyone.common`, if one is worth having.
+pub type Choir {
+  calendar: Calendar,
+  layout: Layout,
+  singers: Map<Text, SlotSet>,
+  everyone: Tally,
+  shared: Squeezed? = none,
+}
 
 // Returns a choir with no singers, whose calendar has every whole slot in the span.
 pub fn Choir.new(span: Span) -> Choir fails Problem {
@@ -55,6 +62,7 @@ pub fn Choir.add_singer(edit self, name: Str, free: [Span], busy: [Span] = []) f
   slots = @pack(free, busy)
   @everyone.add(slots)
   @singers[name] = slots
+  @shared = @layout.squeeze(@everyone.common)
 }
 
 // Replaces all of a singer's availability. The spans mean what they do in `add_singer`.
@@ -65,6 +73,7 @@ pub fn Choir.update_singer(edit self, name: Str, free: [Span], busy: [Span] = []
   slots = @pack(free, busy)
   @everyone.replace(@singers[name], slots)
   @singers[name] = slots
+  @shared = @layout.squeeze(@everyone.common)
 }
 
 pub fn Choir.remove_singer(edit self, name: Str) fails Problem {
@@ -72,6 +81,7 @@ pub fn Choir.remove_singer(edit self, name: Str) fails Problem {
 
   slots = @singers.swap_remove(name) else fail :unknown_singer(name)
   @everyone.remove(slots)
+  @shared = @layout.squeeze(@everyone.common)
 }
 
 // Returns a singer's free slots as a packed set, after widening the layout if they need it.
@@ -108,26 +118,35 @@ pub fn Choir.stretches(self, length: Duration, only: [Text]? = none) -> List<Spa
 fn Choir.start_slots(self, length: Duration, only: [Text]?) -> List<u32> fails Problem {
   if length <= 0s { fail :length_not_positive(length) }
 
-  var sets = List<read SlotSet>()
+  needed = slots_needed(length)
+  if (only?.size else @singers.size) == 0 {
+    // With nobody to suit, the whole calendar is open, even the parts that the layout leaves out.
+    return if needed > @calendar.size { [] } else { [0, u32(@calendar.size - needed + 1)] }
+  }
+
   if only is some(names) {
+    var sets = List<read SlotSet>()
+    sets.reserve_exact(names.size)
     for name in names {
       sets.push(@singers.get(name) else fail :unknown_singer(name))
     }
-  } else if not @singers.is_empty() {
-    sets.push(@everyone.common)
-  }
 
-  needed = slots_needed(length)
-  if sets.is_empty() {
-    // With nobody to suit, the whole calendar is open, even the parts that the layout leaves out.
-    return if needed <= @calendar.size { [0, u32(@calendar.size - needed + 1)] } else { [] }
+    // allow(slow-guard): It compares one size for each singer, beside reading all of their slots.
+    common = intersection(@layout.size, sets)
+    runs_of_starts(common, needed, @layout.gaps)
+  } else if @shared is some(squeezed) {
+    runs_of_starts(squeezed.slots, needed, squeezed.gaps)
+  } else {
+    runs_of_starts(@everyone.common, needed, @layout.gaps)
   }
+}
 
-  // allow(slow-guard): It compares one size for each singer, beside reading all of their slots.
-  var common = intersection(@layout.size, sets)
+fn runs_of_starts(take common: SlotSet, needed: Size, gaps: Gaps) -> List<u32> {
+  require needed >= 1
+
   common.keep_run_starts(needed)
   var edges = common.into_edges()
-  @layout.unpack(edit edges)
+  gaps.unpack(edit edges)
   edges
 }
 

@@ -5,13 +5,25 @@
 // just those, in order. Wherever cells are left out, the slot before them is one that no packed set
 // has. So a run in a packed set is a run in the calendar too, and can't jump a gap.
 
-import ./slot_set { Move, SlotSet, cell_slots, cells_for }
+import ./slot_set { Move, SlotSet, cell_slots, cells_for, word_bits }
+
+const word_cells = word_bits / cell_slots
 
 // `pieces` takes each unbroken run of the kept cells to its place in a packed set, which has `size`
-// slots. `left_out` says how many slots are left out before each packed cell. It stops at the first
-// cell of the last piece, since the rest are the same.
-pub type Layout { kept: SlotSet, pieces: List<Move>, left_out: List<u32>, pub readonly size: Size }
-  where left_out.size > 0
+// slots.
+pub type Layout {
+  kept: SlotSet,
+  pieces: List<Move>,
+  pub readonly gaps: Gaps,
+  pub readonly size: Size,
+}
+
+// How many of the calendar's slots are left out before each cell of a packed set. The list may stop
+// early, if the rest are the same as its last.
+pub type Gaps { before_cell: List<u32> } where before_cell.size > 0
+
+// A set that's packed more tightly than its layout would pack it.
+pub data Squeezed { slots: SlotSet, gaps: Gaps }
 
 // Returns the layout that keeps none of a calendar's cells.
 pub fn Layout.empty(calendar_size: Size) -> Layout {
@@ -40,7 +52,7 @@ fn keeping(take kept: SlotSet) -> Layout {
   }
 
   left_out.push(before_piece)
-  Layout { kept, pieces, left_out, size: cell_count * cell_slots }
+  Layout { kept, pieces, gaps: Gaps { before_cell: left_out }, size: cell_count * cell_slots }
 }
 
 // Returns the smallest layout that holds these slots as well as all that this one does, or none if
@@ -72,10 +84,28 @@ pub fn Layout.moves_to(self, wider: Layout) -> List<Move> {
 // Packs a set of the calendar's slots, which the layout has to be wide enough for.
 pub fn Layout.pack(self, slots: SlotSet) -> SlotSet { slots.moved(@pieces, @size) }
 
+// Leaves out the rest of a packed set's empty time, or returns none if there's too little to
+// matter.
+pub simd fn Layout.squeeze(self, packed: SlotSet) -> Squeezed? {
+  (slots, words) = try packed.without_empty_words()
+
+  var before_cell = List.filled(max(words.size * word_cells, 1), u32(0))
+  for place, word in words {
+    dropped = (word - u32(place)) * word_bits
+    for k in 0..word_cells {
+      before_cell[place * word_cells + k] = @gaps.before(Int(word) * word_cells + k) + dropped
+    }
+  }
+
+  Squeezed { slots, gaps: Gaps { before_cell } }
+}
+
+inline fn Gaps.before(self, cell: Size) -> u32 { @before_cell[min(cell, @before_cell.size - 1)] }
+
 // Renumbers the starts and ends of a packed set's runs as the calendar's slots.
-pub fn Layout.unpack(self, edit edges: [u32]) {
+pub fn Gaps.unpack(self, edit edges: [u32]) {
   for run in 0..edges.size / 2 {
-    left_out = @left_out[min(Int(edges[2 * run]) / cell_slots, @left_out.size - 1)]
+    left_out = @before(edges[2 * run] / cell_slots)
     edges[2 * run] += left_out
     edges[2 * run + 1] += left_out
   }

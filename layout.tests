@@ -19,7 +19,7 @@ fn any_set(edit rng: random.Rng, size: Size) -> SlotSet {
   slots
 }
 
-fn Layout.unpacked_runs(self, take packed: SlotSet) -> List<Run> {
+fn Gaps.unpacked_runs(self, take packed: SlotSet) -> List<Run> {
   var edges = packed.into_edges()
   @unpack(edit edges)
   edges.chunks(2).map(pair => Run { start: pair[0], end: pair[1] })
@@ -38,7 +38,7 @@ test "runs that fill their cells aren't joined across a gap" {
   runs = [Run { start: 0, end: 16 }, Run { start: 160, end: 176 }, Run { start: 496, end: 512 }]
   slots = set_of(512, runs)
   layout = try Layout.empty(512).widened_for(slots)
-  expect layout.unpacked_runs(layout.pack(slots)) == runs
+  expect layout.gaps.unpacked_runs(layout.pack(slots)) == runs
 }
 
 test "the whole layout holds any set" {
@@ -61,6 +61,29 @@ test "packed sets keep their runs, however the layout widens" (seed: u32) {
 
     packed.push(layout.pack(slots))
     sets.push(slots)
-    for index, set in sets { expect layout.unpacked_runs(packed[index]) == set.runs() }
+    for index, set in sets {
+      expect layout.gaps.unpacked_runs(packed[index]) == set.runs()
+    }
   }
+}
+
+test "a squeezed set keeps its runs" (seed: u32) {
+  var rng = random.new(seed)
+  slots = any_set(edit rng, rng.below(20_000))
+  var anyone = any_set(edit rng, slots.size)
+  anyone.add_all(slots)
+
+  layout = Layout.empty(slots.size).widened_for(anyone) else Layout.whole(slots.size)
+  if layout.squeeze(layout.pack(slots)) is some(squeezed) {
+    expect squeezed.gaps.unpacked_runs(squeezed.slots) == slots.runs()
+  }
+}
+
+test "a set is squeezed if it's mostly empty, and runs that fill their words stay apart" {
+  layout = Layout.whole(2000)
+  runs = [Run { start: 448, end: 512 }, Run { start: 1024, end: 1088 }]
+  squeezed = try layout.squeeze(layout.pack(set_of(2000, runs)))
+  expect squeezed.slots.size == 4 * word_bits
+  expect squeezed.gaps.unpacked_runs(squeezed.slots) == runs
+  expect layout.squeeze(layout.pack(SlotSet.full(2000))) is none
 }

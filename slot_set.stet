@@ -3,7 +3,7 @@
 
 import masks
 
-const word_bits = 64
+pub const word_bits = 64
 
 // Sets are worked on a row at a time. A row is 512 slots, and fills one AVX-512 register or two
 // AVX2 ones.
@@ -146,58 +146,93 @@ pub simd fn SlotSet.into_edges(take self) -> List<u32> {
 
   // No slot comes before the first, so if it's in the set, the list begins with an extra 0.
   var bytes = take @bytes, done: Size = Int(bytes[0] & 1)
-  var marked_words = List.filled(bytes.size / row_bytes + 8, u8(0))
-  word_count = mark_edges(edit bytes, edit marked_words)
+
+  // Each slot is replaced with a mark that says whether it differs from the next.
+  var marked_words = flag_for_each_word(bytes)
+  for number in 0..bytes.size / row_bytes - 1 {
+    var row = load_row(bytes, number * row_bytes)
+    next = load_row(bytes, number * row_bytes + 8)
+    for k in 0..row_words { row[k] ^= bits_from(row[k], next[k], 1) }
+    store_row(edit bytes, number * row_bytes, row)
+    marked_words[number] = flags_of(k => row[k] != 0)
+  }
 
   // A branch for each edge would be mispredicted too often. So each word has room for four, and
   // writes them whether or not it has that many. The next word overwrites the excess.
-  var edges = List.filled(done + 4 * word_count, u32(0))
-  for group in 0..marked_words.size / 8 {
-    var words = marked_words.load_le64(8 * group)
-    while words != 0 {
-      word = group * word_bits + words.trailing_zeros()
-      words &= words - 1
-
-      var marks = bytes.load_le64(8 * word), at = done
-      done += marks.count_ones()
-      loop {
-        edit four = edges[at..at + 4]
-        for k in 0..4 {
-          four[k] = u32.wrap(word * word_bits + marks.trailing_zeros() + 1)
-          marks &= marks -% 1
-        }
-
-        if marks == 0 { break }
-        edges.grow_by(4, 0)
-        at += 4
+  var edges = List.filled(done + 4 * count_flags(marked_words), u32(0))
+  each_flag(marked_words, word => {
+    var marks = bytes.load_le64(8 * word), at = done
+    done += marks.count_ones()
+    loop {
+      edit four = edges[at..at + 4]
+      for k in 0..4 {
+        four[k] = u32.wrap(word * word_bits + marks.trailing_zeros() + 1)
+        marks &= marks -% 1
       }
+
+      if marks == 0 { break }
+      edges.grow_by(4, 0)
+      at += 4
     }
-  }
+  })
 
   edges.truncate(done)
   edges
 }
 
-// Replaces the slots with a mark on each that differs from the next. It sets a bit in
-// `marked_words` for each word that has a mark, and returns how many do.
-inline fn mark_edges(edit bytes: [u8], edit marked_words: [u8]) -> Size {
-  require marked_words.size >= bytes.size / row_bytes
-
-  for number in 0..bytes.size / row_bytes - 1 {
-    var row = load_row(bytes, number * row_bytes), marked: u8 = 0
-    next = load_row(bytes, number * row_bytes + 8)
-    for k in 0..row_words { row[k] ^= bits_from(row[k], next[k], 1) }
-    for k in 0..row_words {
-      marked |= if row[k] != 0 { u8(1) << k } else { 0 }
-    }
-
-    store_row(edit bytes, number * row_bytes, row)
-    marked_words[number] = marked
+// Returns the set without the words that have none of its slots, nor the slot after one, and the
+// numbers of the words that are left. It returns none if that wouldn't save a quarter of them.
+pub simd fn SlotSet.without_empty_words(self) -> (SlotSet, List<u32>)? {
+  var needed = flag_for_each_word(@bytes), carry: u8 = 0
+  for number in 0..@bytes.size / row_bytes {
+    row = load_row(@bytes, number * row_bytes)
+    with_last_slot = flags_of(k => row[k] >= 1 << 63)
+    needed[number] = flags_of(k => row[k] != 0) | (with_last_slot <<% 1) | carry
+    carry = with_last_slot >> 7
   }
 
+  count = count_flags(needed)
+  if count * word_bits > @size / 4 * 3 { return none }
+
+  var kept = SlotSet.empty(count * word_bits), numbers = List<u32>()
+  numbers.reserve_exact(count)
+  each_flag(needed, word => {
+    kept.bytes.store_le64(8 * numbers.size, @bytes.load_le64(8 * word))
+    numbers.push(u32(word))
+  })
+
+  (kept, numbers)
+}
+
+// Returns a clear bit for each word. They're written a byte at a time, and read a word at a time.
+inline fn flag_for_each_word(bytes: [u8]) -> List<u8> {
+  List.filled(bytes.size / row_bytes + 7, u8(0))
+}
+
+// Returns a bit for each word of a row.
+inline fn flags_of(is_set: fn(Int) -> Bool) -> u8 {
+  var flags: u8 = 0
+  for k in 0..row_words {
+    flags |= if is_set(k) { u8(1) << k } else { 0 }
+  }
+
+  flags
+}
+
+inline fn count_flags(flags: [u8]) -> Size {
   var count: Size = 0
-  for group in 0..marked_words.size / 8 { count += marked_words.load_le64(8 * group).count_ones() }
+  for group in 0..flags.size / 8 { count += flags.load_le64(8 * group).count_ones() }
   count
+}
+
+inline fn each_flag(flags: [u8], visit: fn(Size)) {
+  for group in 0..flags.size / 8 {
+    var bits = flags.load_le64(8 * group)
+    while bits != 0 {
+      visit(group * word_bits + bits.trailing_zeros())
+      bits &= bits - 1
+    }
+  }
 }
 
 // Returns the slots that are in every one of the sets. With no sets, that's all `size` of them.
