@@ -157,22 +157,22 @@ pub simd fn SlotSet.into_edges(take self) -> List<u32> {
     marked_words[number] = flags_of(k => row[k] != 0)
   }
 
-  // A branch for each edge would be mispredicted too often. So each word has room for four, and
+  // A branch for each edge would be mispredicted too often. So each word has room for two, and
   // writes them whether or not it has that many. The next word overwrites the excess.
-  var edges = List.filled(done + 4 * count_flags(marked_words), u32(0))
+  var edges = List.filled(done + 2 * count_flags(marked_words), u32(0))
   each_flag(marked_words, word => {
     var marks = bytes.load_le64(8 * word), at = done
     done += marks.count_ones()
     loop {
-      edit four = edges[at..at + 4]
-      for k in 0..4 {
-        four[k] = u32.wrap(word * word_bits + marks.trailing_zeros() + 1)
+      edit pair = edges[at..at + 2]
+      for k in 0..2 {
+        pair[k] = u32.wrap(word * word_bits + marks.trailing_zeros() + 1)
         marks &= marks -% 1
       }
 
       if marks == 0 { break }
-      edges.grow_by(4, 0)
-      at += 4
+      edges.grow_by(2, 0)
+      at += 2
     }
   })
 
