@@ -1,12 +1,13 @@
 // Leaves out of a choir's bit sets the times at which nobody is free, such as nights and working
 // hours. That makes every set smaller, and every search shorter.
 //
-// The calendar is divided into cells of 16 slots. A layout keeps some of them, and a packed set has
+// The calendar is divided into cells of 8 slots. A layout keeps some of them, and a packed set has
 // just those, in order. Wherever cells are left out, the slot before them is one that no packed set
 // has. So a run in a packed set is a run in the calendar too, and can't jump a gap.
 
-import ./slot_set { Move, SlotSet, cell_slots, cells_for, word_bits }
+import ./slot_set { Move, Run, SlotSet, cell_slots, cells_for, word_bits }
 
+const week_cells = 7 * 24 * 12 / cell_slots
 const word_cells = word_bits / cell_slots
 
 // `pieces` takes each unbroken run of the kept cells to its place in a packed set, which has `size`
@@ -55,12 +56,35 @@ fn keeping(take kept: SlotSet) -> Layout {
   Layout { kept, pieces, gaps: Gaps { before_cell: left_out }, size: cell_count * cell_slots }
 }
 
-// Returns the smallest layout that holds these slots as well as all that this one does, or none if
-// this one already holds them.
+// Returns a layout that holds these slots as well as all that this one does, or none if this one
+// already holds them.
 pub fn Layout.widened_for(self, slots: SlotSet) -> Layout? {
   var kept = slots.cells_needed()
+  kept.remove_all(@kept)
+  if kept.is_empty() { return none }
+
+  if @size > 0 and kept.size > 2 * week_cells { @repeat_weekly(edit kept) }
   kept.add_all(@kept)
-  if kept == @kept { none } else { keeping(kept) }
+  keeping(kept)
+}
+
+// If someone stays late on one Monday, someone soon will on another. So this adds the new cells'
+// times in every week where they're next to a kept cell, which saves widening again for each.
+fn Layout.repeat_weekly(self, edit new_cells: SlotSet) {
+  var is_new = [false; week_cells]
+  for run in new_cells.runs() {
+    for cell in run.start..min(run.end, run.start + week_cells) { is_new[cell % week_cells] = true }
+  }
+
+  for first in 0..week_cells {
+    if not is_new[first] { continue }
+
+    for cell in first..new_cells.size by week_cells {
+      if @kept.has(cell - 1) or @kept.has(cell + 1) {
+        new_cells.add(Run { start: cell, end: cell + 1 })
+      }
+    }
+  }
 }
 
 // Returns the moves that repack a set for a layout that keeps every cell that this one does.

@@ -28,10 +28,25 @@ fn Gaps.unpacked_runs(self, take packed: SlotSet) -> List<Run> {
 test "only the cells that are needed take room" {
   evenings = set_of(1000, [Run { start: 200, end: 230 }, Run { start: 500, end: 510 }])
   layout = try Layout.empty(1000).widened_for(evenings)
-  expect layout.size == 4 * cell_slots
-  expect layout.pack(evenings).runs() == [Run { start: 8, end: 38 }, Run { start: 52, end: 62 }]
-  expect layout.widened_for(set_of(1000, [Run { start: 192, end: 239 }])) is none
-  expect layout.widened_for(set_of(1000, [Run { start: 192, end: 240 }])) is not none
+  expect layout.size == 6 * cell_slots
+  expect layout.pack(evenings).runs() == [Run { start: 0, end: 30 }, Run { start: 36, end: 46 }]
+  expect layout.widened_for(set_of(1000, [Run { start: 200, end: 231 }])) is none
+  expect layout.widened_for(set_of(1000, [Run { start: 200, end: 232 }])) is not none
+}
+
+fn late_evening(day: Size) -> SlotSet {
+  set_of(4 * week_cells * cell_slots, [Run { start: day * 288 + 216, end: day * 288 + 260 }])
+}
+
+test "one late evening makes room for the same in other weeks, but not on other days" {
+  week = week_cells * cell_slots
+  evenings = List.filled_by(21, day => Run { start: day * 288 + 216, end: day * 288 + 250 })
+  usual = try Layout.empty(4 * week).widened_for(set_of(4 * week, evenings))
+
+  wider = try usual.widened_for(late_evening(7))
+  expect wider.size == usual.size + 3 * cell_slots
+  expect wider.widened_for(late_evening(each(0, 14))) is none
+  expect wider.widened_for(late_evening(8)) is not none
 }
 
 test "runs that fill their cells aren't joined across a gap" {

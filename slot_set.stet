@@ -102,6 +102,12 @@ pub fn SlotSet.add_all(edit self, other: SlotSet) {
   for at, byte in other.bytes { @bytes[at] |= byte }
 }
 
+pub fn SlotSet.remove_all(edit self, other: SlotSet) {
+  require other.size == @size
+
+  for at, byte in other.bytes { @bytes[at] &= ~byte }
+}
+
 pub fn SlotSet.has(self, slot: Int) -> Bool {
   0 <= slot < @size and (@bytes[slot / 8] >> (slot % 8)) & 1 == 1
 }
@@ -362,9 +368,8 @@ inline fn bits_from(low: u64, high: u64, offset: BitIndex) -> u64 {
   (low >> offset) | ((high <<% 1) <<% (word_bits - 1 - offset))
 }
 
-// Slots are packed a cell at a time (layout.stet).
-pub const cell_slots = 16
-const cell_bytes = 2
+// Slots are packed a cell at a time (layout.stet). A cell is one byte.
+pub const cell_slots = 8
 
 // Takes `count` cells from one position to another.
 pub data Move { from: u32, to: u32, count: u32 }
@@ -374,13 +379,13 @@ pub fn cells_for(slots: Size) -> Size { slots / cell_slots + 1 }
 
 // Returns the numbers of the cells that have one of the set's slots, or the slot after one.
 pub simd fn SlotSet.cells_needed(self) -> SlotSet {
-  var cells = SlotSet.empty(cells_for(@size)), carry: u32 = 0
+  var cells = SlotSet.empty(cells_for(@size)), carry: u64 = 0
   for row in 0..@bytes.size / row_bytes {
     bytes = @bytes[row * row_bytes..(row + 1) * row_bytes]
-    used = masks.bitmask_x32(k => bytes.load_le16(k * cell_bytes) != 0)
-    with_last_slot = masks.bitmask_x32(k => bytes.load_le16(k * cell_bytes) >= 0x8000)
-    cells.bytes.store_le32(row * 4, used | (with_last_slot <<% 1) | carry)
-    carry = with_last_slot >> 31
+    used = masks.bitmask_x64(k => bytes[k] != 0)
+    with_last_slot = masks.bitmask_x64(k => bytes[k] >= 0x80)
+    cells.bytes.store_le64(row * 8, used | (with_last_slot <<% 1) | carry)
+    carry = with_last_slot >> 63
   }
 
   cells
@@ -392,10 +397,10 @@ pub simd fn SlotSet.moved(self, moves: [Move], size: Size) -> SlotSet {
   for move in moves {
     // Copying whole chunks is faster than copying an exact size. The excess has to be cleared,
     // unless the next move overwrites it.
-    var from: Size = Int(move.from) * cell_bytes, to: Size = Int(move.to) * cell_bytes
+    var from: Size = move.from, to: Size = move.to
     if to != end { result.bytes[end..end + chunk_bytes].fill(0) }
 
-    end = to + Int(move.count) * cell_bytes
+    end = to + move.count
     loop {
       result.bytes[to..to + chunk_bytes].copy_from(@bytes[from..from + chunk_bytes])
       (from, to) = (from + chunk_bytes, to + chunk_bytes)
