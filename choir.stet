@@ -131,8 +131,7 @@ fn Choir.start_slots(self, length: Duration, only: [Text]?) -> List<u32> fails P
       sets.push(@singers.get(name) else fail :unknown_singer(name))
     }
 
-    // allow(slow-guard): It compares one size for each singer, beside reading all of their slots.
-    common = intersection(@layout.size, sets)
+    common = intersection(sets) else return []
     runs_of_starts(common, needed, @layout.gaps)
   } else if @shared is some(squeezed) {
     runs_of_starts(squeezed.slots, needed, squeezed.gaps)

@@ -241,14 +241,14 @@ inline fn each_flag(flags: [u8], visit: fn(Size)) {
   }
 }
 
-// Returns the slots that are in every one of the sets. With no sets, that's all `size` of them.
-pub fn intersection(size: Size, sets: [read SlotSet]) -> SlotSet {
-  require sets.all(set => set.size == size)
-
-  if sets.is_empty() { return SlotSet.full(size) }
+// Returns the slots that are in every one of the sets, or none if there aren't any.
+pub fn intersection(sets: [read SlotSet]) -> SlotSet? {
+  require not sets.is_empty()
 
   var common = copy sets[0]
   last = sets.size - 1
+  if last == 0 and common.is_empty() { return none }
+
   for next in 1..sets.size by 4 {
     // The last group may be short, and then it has its last set more than once.
     has_slots = and_four(
@@ -258,7 +258,7 @@ pub fn intersection(size: Size, sets: [read SlotSet]) -> SlotSet {
       sets[min(next + 2, last)].bytes,
       sets[min(next + 3, last)].bytes,
     )
-    if not has_slots { break }
+    if not has_slots { return none }
   }
 
   common

@@ -93,9 +93,9 @@ test "lone gaps agree with a slot-by-slot search" (seed: u32) {
   for slot in -1..=plain.size { expect gaps.has(slot) == (expected.get(slot) == true) }
 }
 
-test "the intersection of no sets is every slot, and no more" {
+test "a full set has every slot, and no more" {
   size = each(0, 1, 63, 64, 65, 2047, 2048, 2049)
-  expect intersection(size, []) == set_of(List.filled(size, true))
+  expect SlotSet.full(size) == set_of(List.filled(size, true))
 }
 
 test "a lone slot is kept, wherever it is, until some set lacks it" {
@@ -103,21 +103,22 @@ test "a lone slot is kept, wherever it is, until some set lacks it" {
   var plain = List.filled(4100, false)
   plain[slot] = true
   var sets = List.filled(17, set_of(plain))
-  expect intersection(4100, sets.map(set => set)).runs() == [Run { start: slot, end: slot + 1 }]
+  expect intersection(sets.map(set => set))?.runs() == [Run { start: slot, end: slot + 1 }]
 
-  // The last set is only read if the block wasn't taken to be empty.
+  // The last set is only read if the set wasn't taken to be empty.
   sets.push(SlotSet.empty(4100))
-  expect intersection(4100, sets.map(set => set)).runs() == []
+  expect intersection(sets.map(set => set)) is none
 }
 
 test "an intersection agrees with a slot-by-slot one" (seed: u32) {
   var rng = random.new(seed), plain = List<List<Bool>>()
   size = rng.below(5000)
-  for _ in 0..rng.below(20) { plain.push(with_gaps(edit rng, size, rng.below(4))) }
+  for _ in 0..=rng.below(20) { plain.push(with_gaps(edit rng, size, rng.below(4))) }
 
   sets = plain.map(slots => set_of(slots))
   expected = List.filled_by(size, slot => plain.all(slots => slots[slot]))
-  expect intersection(size, sets.map(set => set)) == set_of(expected)
+  expect intersection(sets.map(set => set))
+    == if expected.has(true) { set_of(expected) } else { none }
 }
 
 fn plain_run_starts(slots: [Bool], length: Size) -> List<Bool> {
@@ -143,7 +144,7 @@ test "a run that's just long enough has one start, wherever it lies across the w
 test "no run continues past the last slot, whether or not there's padding after it" {
   size = each(0, 1, 63, 64, 65, 2047, 2048, 2049)
   for length in 1..=size + 2 {
-    var slots = intersection(size, [])
+    var slots = SlotSet.full(size)
     slots.keep_run_starts(length)
     expect slots.runs()
       == if length <= size { [Run { start: 0, end: size - length + 1 }] } else { [] }
@@ -151,7 +152,7 @@ test "no run continues past the last slot, whether or not there's padding after 
 }
 
 test "a length far beyond the set's size leaves nothing" {
-  var slots = intersection(100, [])
+  var slots = SlotSet.full(100)
   slots.keep_run_starts(1 << 56)
   expect slots.runs() == []
 }
@@ -199,7 +200,7 @@ test "a tally has the intersection of its sets, as they come, change and go" (se
       tally.remove(sets.remove(rng.below(sets.size)))
     }
 
-    expect tally.common == intersection(size, sets.map(each_set => each_set))
+    expect tally.common == set_of(List.filled_by(size, slot => sets.all(other => other.has(slot))))
   }
 }
 
