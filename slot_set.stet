@@ -145,10 +145,10 @@ pub fn SlotSet.runs(self) -> List<Run> {
   List.filled_by(edges.size / 2, n => Run { start: edges[2 * n], end: edges[2 * n + 1] })
 }
 
-// Returns the start and then the end of each unbroken run, earliest first. Even the longest
-// calendar's slots can be numbered in 32 bits.
+// Returns the start and then the end of each unbroken run, earliest first. The numbers fit in 32
+// bits, since the longest calendar that Moments can span has under four billion slots.
 pub simd fn SlotSet.into_edges(take self) -> List<u32> {
-  require @size <= u32.max_value()
+  require @size <= 4_000_000_000
 
   // No slot comes before the first, so if it's in the set, the list begins with an extra 0.
   var bytes = take @bytes, done: Size = Int(bytes[0] & 1)
@@ -172,7 +172,7 @@ pub simd fn SlotSet.into_edges(take self) -> List<u32> {
     loop {
       edit pair = edges[at..at + 2]
       for k in 0..2 {
-        pair[k] = u32.wrap(word * word_bits + marks.trailing_zeros() + 1)
+        pair[k] = u32(word * word_bits + marks.trailing_zeros() + 1)
         marks &= marks -% 1
       }
 
