@@ -56,7 +56,7 @@ pub fn Choir.new(span: Span) -> Choir fails Problem {
 // Adds a singer who's free during the `free` spans, except during the `busy` ones. Spans may come
 // in any order, overlap, and reach outside the calendar.
 pub fn Choir.add_singer(edit self, name: Str, free: [Span], busy: [Span] = []) fails Problem {
-  tested claim if fails { identical(self, old self) }
+  claim if fails { identical(self, old self) }
 
   if @singers.has(name) { fail :duplicate_singer(name) }
   slots = @pack(free, busy)
@@ -67,7 +67,7 @@ pub fn Choir.add_singer(edit self, name: Str, free: [Span], busy: [Span] = []) f
 
 // Replaces all of a singer's availability. The spans mean what they do in `add_singer`.
 pub fn Choir.update_singer(edit self, name: Str, free: [Span], busy: [Span] = []) fails Problem {
-  tested claim if fails { identical(self, old self) }
+  claim if fails { identical(self, old self) }
 
   if not @singers.has(name) { fail :unknown_singer(name) }
   slots = @pack(free, busy)
@@ -77,7 +77,7 @@ pub fn Choir.update_singer(edit self, name: Str, free: [Span], busy: [Span] = []
 }
 
 pub fn Choir.remove_singer(edit self, name: Str) fails Problem {
-  tested claim if fails { identical(self, old self) }
+  claim if fails { identical(self, old self) }
 
   slots = @singers.swap_remove(name) else fail :unknown_singer(name)
   @everyone.remove(slots)

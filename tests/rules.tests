@@ -142,6 +142,11 @@ test "searches follow the singers who are updated and removed" (seed: u32) {
 
     length = any_length(edit rng)
     expect changing.starts(length) == plain.starts(plain.shared_slots(calendar, singers), length)
+
+    // An edit may repack the other singers.
+    section = rng.sample(singers, min(singers.size, 2))
+    expect changing.stretches(length, only: section.map(singer => singer.name))
+      == plain.stretches(plain.shared_slots(calendar, section), length)
   }
 }
 
