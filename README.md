@@ -44,28 +44,35 @@ For a longer example, run `stet build demo/main.stet -o tmp/demo && tmp/demo`.
   is already taken or isn't known.
 
 ## How it works
-Each singer's free time is a bit set with a bit for each slot, which takes 13 KB for a year. A search
-ANDs the sets together, 2,048 slots at a time. It then ANDs the result with shifted copies of itself,
-until only the starts of long enough runs are left. For two hours, which is 24 slots, the shifts are
-1, 2, 4, 8 and then 8 again. Both steps use vector instructions, and are in slot_set.stet.
+Each singer's free time is a bit set with a bit for each slot. A search ANDs the sets together, and
+then ANDs the result with shifted copies of itself, until only the starts of long enough runs are
+left. For two hours, which is 24 slots, the shifts are 1, 2, 4, 8 and then 8 again. Both steps use
+vector instructions, and are in slot_search.stet. Two things make them shorter:
+- The sets leave out times at which nobody is free (layout.stet). A year of evenings and weekends
+  takes about 6 KB for each singer, and a year with nothing left out takes 13 KB.
+- Each edit keeps the slots that everyone shares up to date (slot_tally.stet), so a search for the
+  whole choir begins at the shifts.
 
-For sixty singers and a year, 5,000 searches for stretches took 0.09 s on one Xeon core with AVX2,
-and 0.06 s with AVX-512. To time yours, run `stet build bench/year.stet -o tmp/year && tmp/year`.
+bench/choirs.stet loads 300 choirs of sixty singers, each with a year's calendar, and makes 3,000
+searches and 150 updates in each. On one Xeon core, that took 3.5 s with AVX-512 and 4.0 s with AVX2,
+and 125 MB. A search took about 3 microseconds, including reading its results, and an update about
+12. To time yours, run `stet build bench/choirs.stet -o tmp/choirs && tmp/choirs`.
 
 ## What's proved, and what's tested
 Proved, for calls that return:
-- A calendar has exactly the slots that lie wholly inside its span, and each slot converts back to
-  the right time.
+- A calendar has exactly the slots that lie wholly inside its span, and one slot converts back to
+  the right time. The ends of stretches are converted that way. Starts are converted in batches,
+  which is only tested.
 - A free span is turned into exactly the calendar's slots that it covers, and a busy span into
   exactly those that it touches.
 - A length is turned into the fewest slots that hold it.
 - A refused add, update or removal leaves the choir as it was.
 
-The rest is only tested. That's joining a singer's spans, the bit sets, the vector code, and so the
-searches' answers:
-- Starts and stretches match a plain slot-by-slot search (tests/plain.stet) on made-up choirs, and on
-  a year for sixty singers in an optimized build. Other tests cover rehearsals that cross midnight
-  or straddle storage words.
+The rest is only tested. That's joining a singer's spans, the bit sets and their packing, keeping the
+shared slots up to date, the vector code, and so the searches' answers:
+- Starts and stretches match a plain slot-by-slot search (tests/plain.stet) on made-up choirs, also
+  after edits, and on a year for sixty singers in an optimized build. Other tests cover rehearsals
+  that cross midnight or straddle storage words.
 - No suggestion leaves the calendar, or meets anyone's busy time.
 - Adding a singer never creates an opening.
 
