@@ -1,6 +1,7 @@
 // Converts between times and five-minute slots. A slot that's only partly free counts as busy, so
 // every rounding here goes the way that can't send a singer to a rehearsal that they'd miss.
 
+import ./edges { slots_of }
 import ./slot_set { Run }
 
 const slot_seconds = 5 * 60
@@ -27,7 +28,7 @@ pub type Calendar { first: SlotNumber, pub readonly size: Size }
   where -last_mark <= first and first + size <= last_mark
 
 // When a slot begins, in microseconds since the start of 1970.
-spec fn Calendar.begins(self, slot: Int) -> Int { (@first + slot) * 300_000_000 }
+pub spec fn Calendar.begins(self, slot: Int) -> Int { (@first + slot) * 300_000_000 }
 
 spec fn Calendar.is_within(self, slot: Int, span: Span) -> Bool {
   span.start.micros() <= @begins(slot) and @begins(slot + 1) <= span.end.micros()
@@ -83,6 +84,11 @@ pub fn Calendar.time_of(self, slot: Size) -> Moment {
 
 // Returns when each slot of some runs begins. `edges` has the start and then the end of each run.
 pub simd fn Calendar.times_in(self, edges: [u32]) -> List<Moment> {
+  spec slots = slots_of(edges, edges.size / 2)
+
+  claim result.size == slots.size
+  claim every i, slot in slots { result[i].micros() == @begins(slot) }
+
   var count = 0
   for run in 0..edges.size / 2 { count += edges[2 * run + 1] - edges[2 * run] }
 
@@ -91,13 +97,25 @@ pub simd fn Calendar.times_in(self, edges: [u32]) -> List<Moment> {
   var times = List<Moment>()
   if count > 0 { times.reserve_exact(count + batch_size) }
   for run in 0..edges.size / 2 {
+    invariant times.size == slots_of(edges, run).size
+    invariant every i, slot in slots_of(edges, run) { times[i].micros() == @begins(slot) }
+
+    spec earlier = times
     end = edges[2 * run + 1]
     done = times.size + (end - edges[2 * run])
     var next = (@first + edges[2 * run]) * slot_micros
     while times.size < done and -max_micros <= next < max_micros - batch_size * slot_micros {
+      invariant times.size >= earlier.size and times[..earlier.size] == earlier
+      invariant next == @begins(end - (done - times.size))
+      invariant every i in earlier.size..times.size {
+        times[i].micros() == @begins(end - (done - i))
+      }
+
       // These are all in range. Making them this way is faster than adding Durations, which clamps.
       var batch = [Moment.epoch(); batch_size]
       for k in 0..batch_size {
+        invariant every i in 0..k { batch[i].micros() == next + i * slot_micros }
+
         batch[k] = Moment.checked_from_micros(next + k * slot_micros) else Moment.epoch()
       }
 
@@ -106,7 +124,15 @@ pub simd fn Calendar.times_in(self, edges: [u32]) -> List<Moment> {
     }
 
     // There's no room for a batch just before the last Moment.
-    while times.size < done { times.push(@time_of(end - (done - times.size))) }
+    while times.size < done {
+      invariant times.size >= earlier.size and times[..earlier.size] == earlier
+      invariant every i in earlier.size..times.size {
+        times[i].micros() == @begins(end - (done - i))
+      }
+
+      times.push(@time_of(end - (done - times.size)))
+    }
+
     times.truncate(done)
   }
 
@@ -115,6 +141,12 @@ pub simd fn Calendar.times_in(self, edges: [u32]) -> List<Moment> {
 
 // Returns the span of each run, with `extra` more slots at its end. `edges` is as in `times_in`.
 pub simd fn Calendar.spans_of(self, edges: [u32], extra: Size) -> List<Span> {
+  claim result.size == edges.size / 2
+  claim every run, span in result {
+    span.start.micros() == @begins(edges[2 * run])
+      and span.end.micros() == @begins(edges[2 * run + 1] + extra)
+  }
+
   List.filled_by(edges.size / 2, run => Span {
     start: @time_of(edges[2 * run]),
     end: @time_of(edges[2 * run + 1] + extra),

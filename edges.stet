@@ -1,0 +1,24 @@
+// Words for claims about a list of edges, which has the start and then the end of each run of
+// slots.
+
+// Each edge is above those before it. So no run is empty, and no two runs touch.
+pub spec fn is_rising(edges: [u32]) -> Bool {
+  every j in 0..edges.size {
+    every i in 0..j { edges[i] < edges[j] }
+  }
+}
+
+// Whether one of the runs has this slot. If the last run has no end yet, it goes on forever.
+pub spec fn in_runs(edges: [u32], slot: Int) -> Bool {
+  if edges.size == 0 { return false }
+  last = edges.size - 1
+  if edges[last] <= slot { last % 2 == 0 } else { in_runs(edges[..last], slot) }
+}
+
+// The slots of the first `count` runs, in order.
+pub spec fn slots_of(edges: [u32], count: Int) -> [Int] {
+  require 0 <= 2 * count <= edges.size
+
+  if count == 0 { return [] }
+  slots_of(edges, count - 1) + range_list(edges[2 * count - 2], edges[2 * count - 1])
+}
