@@ -1,7 +1,7 @@
 // A set of slots, with one bit for each. Slot `n` is bit `n % 8` of byte `n / 8`. The bits are kept
 // as bytes so that a word of 64 can be read from any byte on.
 
-part slot_search, slot_runs, slot_packing, slot_tally
+part slot_search, slot_runs, slot_packing, slot_tally, proofs/slot_bits
 
 pub const word_bits = 64
 
@@ -20,6 +20,8 @@ type BitIndex = Int where 0 <= it < word_bits
 // The slots from `start` up to, but not including, `end`.
 pub data Run { start: Size, end: Size } where start <= end
 
+pub spec fn Run.holds(self, slot: Int) -> Bool { @start <= slot < @end }
+
 pub fn Run.is_empty(self) -> Bool { @start == @end }
 
 // A set of the slots below `size`. Every bit from `size` on is zero, so that no run of slots can
@@ -29,25 +31,85 @@ pub type SlotSet { pub readonly size: Size, bytes: List<u8> } where bytes.size =
 // There's a spare row at the end, so that a loop can read a little past the last slot.
 fn bytes_for(slots: Size) -> Size { (slots.ceil_div(row_bytes * 8) + 1) * row_bytes }
 
+// Whether the set has this slot. It's what every claim about a set is written in.
+pub spec fn SlotSet.holds(self, slot: Int) -> Bool { bit(@bytes, slot) }
+
+spec fn bit(bytes: [u8], n: Int) -> Bool {
+  opaque
+
+  claim if result { 0 <= n < 8 * bytes.size }
+
+  0 <= n < 8 * bytes.size and has_bit(bytes[n / 8], n % 8)
+}
+
+spec fn row_bit(row: Row, n: Int) -> Bool { 0 <= n < 512 and has_bit(row[n / 64], n % 64) }
+
+inline fn load_word(bytes: [u8], at: Size) -> u64 {
+  require at + 8 <= bytes.size
+
+  claim every i in 0..64 { has_bit(result, i) == bit(bytes, 8 * at + i) }
+
+  proof bits_of_word(bytes, at)
+  bytes.load_le64(at)
+}
+
+inline fn store_word(edit bytes: [u8], at: Size, word: u64) {
+  require at + 8 <= bytes.size
+
+  claim every n: Int {
+    bit(bytes, n)
+      == if 0 <= n - 8 * at < 64 { has_bit(word, n - 8 * at) } else { bit(old bytes, n) }
+  }
+
+  bytes.store_le64(at, word)
+  prove bytes.load_le64(at) == word
+  proof bits_of_word(bytes, at)
+}
+
 inline fn load_row(bytes: [u8], at: Size) -> Row {
   require at + row_bytes <= bytes.size
 
+  claim every n in 0..512 { row_bit(result, n) == bit(bytes, 8 * at + n) }
+
   var row: Row = [0; row_words]
-  for k in 0..row_words { row[k] = bytes.load_le64(at + 8 * k) }
+  for k in 0..row_words {
+    invariant every n in 0..64 * k { row_bit(row, n) == bit(bytes, 8 * at + n) }
+
+    row[k] = load_word(bytes, at + 8 * k)
+  }
+
   row
 }
 
 inline fn store_row(edit bytes: [u8], at: Size, row: Row) {
   require at + row_bytes <= bytes.size
 
-  for k in 0..row_words { bytes.store_le64(at + 8 * k, row[k]) }
+  claim every n: Int {
+    bit(bytes, n)
+      == if 0 <= n - 8 * at < 512 { row_bit(row, n - 8 * at) } else { bit(old bytes, n) }
+  }
+
+  for k in 0..row_words {
+    invariant every n: Int {
+      bit(bytes, n)
+        == if 0 <= n - 8 * at < 64 * k { row_bit(row, n - 8 * at) } else { bit(old bytes, n) }
+    }
+
+    store_word(edit bytes, at + 8 * k, row[k])
+  }
 }
 
 pub fn SlotSet.empty(size: Size) -> SlotSet {
+  claim result.size == size
+  claim every slot: Int { not result.holds(slot) }
+
   SlotSet { size, bytes: List.filled(bytes_for(size), u8(0)) }
 }
 
 pub fn SlotSet.full(size: Size) -> SlotSet {
+  claim result.size == size
+  claim every slot: Int { result.holds(slot) == (0 <= slot < size) }
+
   var slots = SlotSet.empty(size)
   slots.add(Run { start: 0, end: size })
   slots
@@ -56,11 +118,19 @@ pub fn SlotSet.full(size: Size) -> SlotSet {
 pub inline fn SlotSet.add(edit self, run: Run) {
   require run.end <= @size
 
+  claim @size == old @size
+  claim every slot: Int { @holds(slot) == ((old self).holds(slot) or run.holds(slot)) }
+
   @paint(run, u64.max_value())
 }
 
 pub inline fn SlotSet.remove(edit self, run: Run) {
   require run.end <= @size
+
+  claim @size == old @size
+  claim every slot: Int {
+    @holds(slot) == ((old self).holds(slot) and not run.holds(slot))
+  }
 
   @paint(run, 0)
 }
@@ -75,26 +145,74 @@ const chunk_prefixes = List.filled_by((chunk_bytes * 8 + 1) * chunk_words, index
 inline fn SlotSet.paint(edit self, run: Run, value: u64) {
   require run.end <= @size
 
+  proved require value == 0 or value == u64.max_value()
+
+  claim @size == old @size
+  claim every slot: Int {
+    @holds(slot) == if run.holds(slot) { value != 0 } else { (old self).holds(slot) }
+  }
+
   var at: Size = run.start / 8, skipped: Size = run.start % 8
   loop {
-    reach: Size = run.end - 8 * at
-    before = chunk_prefixes.chunk(skipped, chunk_words)
-    upto = chunk_prefixes.chunk(min(reach, chunk_bytes * 8), chunk_words)
-
-    var chunk = [u64(0); chunk_words]
-    for k in 0..chunk_words {
-      mask = upto[k] & ~before[k]
-      chunk[k] = (@bytes.load_le64(at + 8 * k) & ~mask) | (value & mask)
+    invariant skipped < 8 and run.start <= 8 * at + skipped <= run.end
+    invariant skipped == 0 or 8 * at + skipped == run.start
+    invariant every n: Int {
+      bit(@bytes, n)
+        == if run.start <= n < 8 * at + skipped { value != 0 } else { bit(old @bytes, n) }
     }
 
-    for k in 0..chunk_words { @bytes.store_le64(at + 8 * k, chunk[k]) }
+    reach: Size = run.end - 8 * at
+    paint_chunk(edit @bytes, at, skipped, min(reach, chunk_bytes * 8), value)
     if reach <= chunk_bytes * 8 { break }
     (at, skipped) = (at + chunk_bytes, 0)
   }
 }
 
+// Paints bits `start..end` of the chunk that begins at byte `at`.
+inline fn paint_chunk(edit bytes: [u8], at: Size, start: Size, end: Size, value: u64) {
+  require start <= chunk_bytes * 8, end <= chunk_bytes * 8
+  proved require value == 0 or value == u64.max_value()
+
+  claim every n: Int {
+    bit(bytes, n) == if start <= n - 8 * at < end { value != 0 } else { bit(old bytes, n) }
+  }
+
+  before = chunk_prefixes.chunk(start, chunk_words)
+  upto = chunk_prefixes.chunk(end, chunk_words)
+
+  var chunk = [u64(0); chunk_words]
+  for k in 0..chunk_words {
+    invariant every n in 0..64 * k {
+      has_bit(chunk[n / 64], n % 64)
+        == if start <= n < end { value != 0 } else { bit(bytes, 8 * at + n) }
+    }
+
+    proof {
+      bits_of_prefix(start, k)
+      bits_of_prefix(end, k)
+    }
+
+    mask = upto[k] & ~before[k]
+    chunk[k] = (load_word(bytes, at + 8 * k) & ~mask) | (value & mask)
+  }
+
+  for k in 0..chunk_words {
+    invariant every n: Int {
+      bit(bytes, n)
+        == if start <= n - 8 * at < min(end, 64 * k) { value != 0 } else { bit(old bytes, n) }
+    }
+
+    store_word(edit bytes, at + 8 * k, chunk[k])
+  }
+}
+
 pub fn SlotSet.add_all(edit self, other: SlotSet) {
   require other.size == @size
+
+  claim @size == old @size
+  claim every slot: Int {
+    @holds(slot) == ((old self).holds(slot) or other.holds(slot))
+  }
 
   for at, byte in other.bytes { @bytes[at] |= byte }
 }
@@ -102,14 +220,23 @@ pub fn SlotSet.add_all(edit self, other: SlotSet) {
 pub fn SlotSet.remove_all(edit self, other: SlotSet) {
   require other.size == @size
 
+  claim @size == old @size
+  claim every slot: Int {
+    @holds(slot) == ((old self).holds(slot) and not other.holds(slot))
+  }
+
   for at, byte in other.bytes { @bytes[at] &= ~byte }
 }
 
 pub fn SlotSet.has(self, slot: Int) -> Bool {
+  claim result == (slot < @size and @holds(slot))
+
   0 <= slot < @size and (@bytes[slot / 8] >> (slot % 8)) & 1 == 1
 }
 
 pub simd fn SlotSet.is_empty(self) -> Bool {
+  claim result == every slot: Int { not @holds(slot) }
+
   var bits: u8 = 0
   for byte in @bytes { bits |= byte }
   bits == 0
