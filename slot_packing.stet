@@ -10,17 +10,64 @@ pub const cell_slots = 8
 // Takes `count` cells from one position to another.
 pub data Move { from: u32, to: u32, count: u32 }
 
+// Whether the moves write to cells in rising order, without overlap, and stay below slot `size`.
+pub spec fn are_in_order(moves: [Move], size: Int) -> Bool {
+  (every move in moves { 8 * (move.to + move.count) <= size }) and every j in 0..moves.size {
+    every i in 0..j { moves[i].to + moves[i].count <= moves[j].to }
+  }
+}
+
+// Which slot is moved to this one, or -1 if none is.
+pub spec fn source(moves: [Move], slot: Int) -> Int {
+  last = moves.last() else return -1
+  if 8 * last.to <= slot < 8 * (last.to + last.count) {
+    slot + 8 * (last.from - last.to)
+  } else {
+    source(moves[..moves.size - 1], slot)
+  }
+}
+
 // The count includes the cell of the slot after the last.
 pub fn cells_for(slots: Size) -> Size { slots / cell_slots + 1 }
 
+spec fn has_any(bytes: [u8], start: Int, end: Int) -> Bool {
+  any n in start..end { bit(bytes, n) }
+}
+
+spec fn needs_cell(bytes: [u8], cell: Int) -> Bool {
+  bit(bytes, 8 * cell - 1) or has_any(bytes, 8 * cell, 8 * cell + 8)
+}
+
 // Returns the numbers of the cells that have one of the set's slots, or the slot after one.
 pub simd fn SlotSet.cells_needed(self) -> SlotSet {
+  claim result.size == cells_for(@size)
+  claim every cell: Int {
+    result.holds(cell) == (cell < @bytes.size and needs_cell(@bytes, cell))
+  }
+
   var cells = SlotSet.empty(cells_for(@size)), carry: u64 = 0
   for row in 0..@bytes.size / row_bytes {
+    invariant carry == Int(bit(@bytes, 512 * row - 1))
+    invariant every cell: Int {
+      cells.holds(cell) == (cell < 64 * row and needs_cell(@bytes, cell))
+    }
+
     bytes = @bytes[row * row_bytes..(row + 1) * row_bytes]
     used = masks.bitmask_x64(k => bytes[k] != 0)
     with_last_slot = masks.bitmask_x64(k => bytes[k] >= 0x80)
-    cells.bytes.store_le64(row * 8, used | (with_last_slot <<% 1) | carry)
+    prove every k in 0..64 {
+      has_bit(with_last_slot, k) == bit(@bytes, 8 * (64 * row + k) + 7)
+    } by {
+      ends_of_byte(@bytes, 64 * row + k)
+    }
+
+    prove every k in 0..64 {
+      has_bit(used, k) == has_any(@bytes, 8 * (64 * row + k), 8 * (64 * row + k) + 8)
+    } by {
+      ends_of_byte(@bytes, 64 * row + k)
+    }
+
+    store_word(edit cells.bytes, row * 8, used | (with_last_slot <<% 1) | carry)
     carry = with_last_slot >> 63
   }
 
@@ -29,23 +76,67 @@ pub simd fn SlotSet.cells_needed(self) -> SlotSet {
 
 // Returns a set of `size` slots that has only the moved cells. The moves have to be in order.
 pub simd fn SlotSet.moved(self, moves: [Move], size: Size) -> SlotSet {
+  claim result.size == size
+  claim if are_in_order(moves, size) {
+    every slot: Int { result.holds(slot) == @holds(source(moves, slot)) }
+  }
+
   var result = SlotSet.empty(size), end: Size = 0
-  for move in moves {
+  for done, move in moves {
+    invariant end == if done == 0 { 0 } else { moves[done - 1].to + moves[done - 1].count }
+    invariant if are_in_order(moves, size) {
+      every n: Int {
+        0 <= n - 8 * end < 256 or result.holds(n) == @holds(source(moves[..done], n))
+      }
+    }
+
+    invariant if are_in_order(moves, size) {
+      every n: Int { n < 8 * end or source(moves[..done], n) == -1 }
+    }
+
     // Copying whole chunks is faster than copying an exact size. The excess has to be cleared,
     // unless the next move overwrites it.
     var from: Size = move.from, to: Size = move.to
-    if to != end { result.bytes[end..end + chunk_bytes].fill(0) }
+    if to != end { clear_chunk(edit result.bytes, end) }
 
+    spec cleared = result.bytes
     end = to + move.count
     loop {
-      result.bytes[to..to + chunk_bytes].copy_from(@bytes[from..from + chunk_bytes])
+      invariant from - to == move.from - move.to and move.to <= to <= end
+      invariant every n: Int {
+        result.holds(n)
+          == if 8 * move.to <= n < 8 * to {
+            @holds(n + 8 * (move.from - move.to))
+          } else {
+            bit(cleared, n)
+          }
+      }
+
+      copy_chunk(edit result.bytes, to, @bytes, from)
       (from, to) = (from + chunk_bytes, to + chunk_bytes)
       if to >= end { break }
     }
   }
 
-  result.bytes[end..end + chunk_bytes].fill(0)
+  clear_chunk(edit result.bytes, end)
   result
+}
+
+inline fn clear_chunk(edit bytes: [u8], at: Size) {
+  claim every n: Int {
+    bit(bytes, n) == (bit(old bytes, n) and not (0 <= n - 8 * at < 256))
+  }
+
+  bytes[at..at + chunk_bytes].fill(0)
+}
+
+inline fn copy_chunk(edit bytes: [u8], to: Size, other: [u8], from: Size) {
+  claim every n: Int {
+    bit(bytes, n)
+      == if 0 <= n - 8 * to < 256 { bit(other, n + 8 * (from - to)) } else { bit(old bytes, n) }
+  }
+
+  bytes[to..to + chunk_bytes].copy_from(other[from..from + chunk_bytes])
 }
 
 // Returns the set without the words that have none of its slots, nor the slot after one, and the

@@ -1,7 +1,8 @@
 // A set of slots, with one bit for each. Slot `n` is bit `n % 8` of byte `n / 8`. The bits are kept
 // as bytes so that a word of 64 can be read from any byte on.
 
-part slot_search, slot_runs, slot_packing, slot_tally, proofs/slot_bits
+part slot_search, slot_runs, slot_packing, slot_tally
+part proofs/slot_bits, proofs/slot_packing
 
 pub const word_bits = 64
 
