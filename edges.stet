@@ -1,7 +1,9 @@
 // Words for claims about a list of edges, which has the start and then the end of each run of
 // slots.
 
-// Each edge is above those before it. So no run is empty, and no two runs touch.
+// Every run has an end, no run is empty, and no two runs touch.
+pub spec fn are_edges(edges: [u32]) -> Bool { edges.size % 2 == 0 and is_rising(edges) }
+
 pub spec fn is_rising(edges: [u32]) -> Bool {
   every j in 0..edges.size {
     every i in 0..j { edges[i] < edges[j] }

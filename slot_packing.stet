@@ -142,11 +142,33 @@ inline fn copy_chunk(edit bytes: [u8], to: Size, other: [u8], from: Size) {
 // Returns the set without the words that have none of its slots, nor the slot after one, and the
 // numbers of the words that are left. It returns none if that wouldn't save a quarter of them.
 pub simd fn SlotSet.without_empty_words(self) -> (SlotSet, List<u32>)? {
+  claim if result is some((kept, numbers)) {
+    kept.size == 64 * numbers.size
+      and is_rising(numbers)
+      and has_words(kept.bytes, @bytes, numbers)
+      and every slot in 0..@size {
+        if @holds(slot) {
+          has_number(numbers, slot / 64) and has_number(numbers, (slot + 1) / 64)
+        }
+      }
+  }
+
   var needed = flag_for_each_word(@bytes), carry: u8 = 0
   for number in 0..@bytes.size / row_bytes {
+    invariant carry == Int(bit(@bytes, 512 * number - 1))
+    invariant every word: Int {
+      bit(needed, word) == (word < 8 * number and needs_word(@bytes, word))
+    }
+
     row = load_row(@bytes, number * row_bytes)
     with_last_slot = flags_of(k => row[k] >= 1 << 63)
-    needed[number] = flags_of(k => row[k] != 0) | (with_last_slot <<% 1) | carry
+    used = flags_of(k => row[k] != 0)
+    proof words_of_row(@bytes, number, row)
+    prove every k in 0..8 {
+      has_bit(with_last_slot, k) == (row[k] >= 1 << 63) and has_bit(used, k) == (row[k] != 0)
+    }
+
+    store_flags(edit needed, number, used | (with_last_slot <<% 1) | carry)
     carry = with_last_slot >> 7
   }
 
@@ -155,10 +177,29 @@ pub simd fn SlotSet.without_empty_words(self) -> (SlotSet, List<u32>)? {
 
   var kept = SlotSet.empty(count * word_bits), numbers = List<u32>()
   numbers.reserve_exact(count)
-  each_flag(needed, word => {
-    kept.bytes.store_le64(8 * numbers.size, @bytes.load_le64(8 * word))
-    numbers.push(u32(word))
-  })
+  for group in 0..needed.size / 8 {
+    invariant numbers.size == ones_in(needed, group)
+    invariant lists_flags(numbers, needed, 64 * group) and has_words(kept.bytes, @bytes, numbers)
+
+    var flags = load_word(needed, 8 * group)
+    spec var next = 64 * group
+    while flags != 0 {
+      invariant numbers.size + flags.count_ones() == ones_in(needed, group + 1)
+      invariant 64 * group <= next <= 64 * group + 64
+      invariant every k in 0..64 {
+        has_bit(flags, k) == (64 * group + k >= next and bit(needed, 64 * group + k))
+      }
+
+      invariant lists_flags(numbers, needed, next) and has_words(kept.bytes, @bytes, numbers)
+
+      word = group * word_bits + masks.first_set_bit(flags)
+      store_word(edit kept.bytes, 8 * numbers.size, load_word(@bytes, 8 * word))
+      numbers.push(u32(word))
+      proof clearing_a_bit(flags)
+      flags = masks.clear_first_set_bit(flags)
+      spec next = word + 1
+    }
+  }
 
   (kept, numbers)
 }

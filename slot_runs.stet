@@ -2,6 +2,8 @@
 
 part of slot_set
 
+import masks
+
 // Returns each unbroken run of the set's slots, earliest first.
 pub fn SlotSet.runs(self) -> List<Run> {
   edges = (copy self).into_edges()
@@ -13,44 +15,147 @@ pub fn SlotSet.runs(self) -> List<Run> {
 pub simd fn SlotSet.into_edges(take self) -> List<u32> {
   require @size <= 4_000_000_000
 
-  // No slot comes before the first, so if it's in the set, the list begins with an extra 0.
-  var bytes = take @bytes, done: Size = Int(bytes[0] & 1)
-
-  // Each slot is replaced with a mark that says whether it differs from the next.
-  var marked_words = flag_for_each_word(bytes)
-  for number in 0..bytes.size / row_bytes - 1 {
-    var row = load_row(bytes, number * row_bytes)
-    next = load_row(bytes, number * row_bytes + 8)
-    for k in 0..row_words { row[k] ^= bits_from(row[k], next[k], 1) }
-    store_row(edit bytes, number * row_bytes, row)
-    marked_words[number] = flags_of(k => row[k] != 0)
+  claim if @is_padded() {
+    are_edges(result) and every slot: Int { in_runs(result, slot) == @holds(slot) }
   }
+
+  // No slot comes before the first, so if it's in the set, the list begins with an extra 0.
+  spec slots = @bytes
+  spec is_padded = @is_padded()
+  var bytes = take @bytes, done: Size = Int(bytes[0] & 1)
+  marked_words = mark_changes(edit bytes)
+  prove if is_padded { are_marks_of(bytes, slots) }
 
   // A branch for each edge would be mispredicted too often. So each word has room for two, and
   // writes them whether or not it has that many. The next word overwrites the excess.
   var edges = List.filled(done + 2 * count_flags(marked_words), u32(0))
-  each_flag(marked_words, word => {
-    var marks = bytes.load_le64(8 * word), at = done
-    done += marks.count_ones()
-    loop {
-      edit pair = edges[at..at + 2]
-      for k in 0..2 {
-        pair[k] = u32(word * word_bits + marks.trailing_zeros() + 1)
-        marks &= marks -% 1
+  proof first_edge(edges[..done], slots)
+  for group in 0..marked_words.size / 8 {
+    invariant done <= edges.size
+    invariant if is_padded { lists_edges(edges[..done], slots, 4096 * group) }
+
+    var flags = load_word(marked_words, 8 * group)
+    spec var next = 64 * group
+    while flags != 0 {
+      invariant done <= edges.size and 64 * group <= next <= 64 * group + 64
+      invariant every k in 0..64 {
+        has_bit(flags, k) == (64 * group + k >= next and bit(marked_words, 64 * group + k))
       }
 
-      if marks == 0 { break }
-      edges.grow_by(2, 0)
-      at += 2
+      invariant if is_padded { lists_edges(edges[..done], slots, 64 * next) }
+
+      word = group * word_bits + masks.first_set_bit(flags)
+      marks = load_word(bytes, 8 * word)
+      proof if is_padded {
+        no_edges(edges[..done], slots, bytes, 64 * next, 64 * word)
+        marked_word(edges[..done], slots, bytes, word, marks, 0)
+      }
+
+      list_marks(edit edges, done, word, marks)
+      done += marks.count_ones()
+      flags = masks.clear_first_set_bit(flags)
+      spec next = word + 1
     }
-  })
+
+    proof if is_padded {
+      no_edges(edges[..done], slots, bytes, 64 * next, 4096 * (group + 1))
+    }
+  }
+
+  proof if is_padded {
+    last_edge(edges[..done], slots, 4096 * (marked_words.size / 8))
+  }
 
   edges.truncate(done)
   edges
 }
 
+// Replaces each slot with a mark that says whether it differs from the next. Returns a flag for
+// each word, which says whether it has any marks.
+inline fn mark_changes(edit bytes: [u8]) -> List<u8> {
+  proved require bytes.size % row_bytes == 0 and bytes.size > 0
+
+  claim result.size == bytes.size / row_bytes + 7
+  claim is_marked(old bytes, bytes, result, bytes.size / row_bytes - 1)
+
+  var marked_words = flag_for_each_word(bytes)
+  for number in 0..bytes.size / row_bytes - 1 {
+    invariant is_marked(old bytes, bytes, marked_words, number)
+
+    var row = load_row(bytes, number * row_bytes)
+    next = load_row(bytes, number * row_bytes + 8)
+    for k in 0..row_words {
+      invariant every n in 0..512 {
+        row_bit(row, n)
+          == (bit(bytes, 512 * number + n) != (n < 64 * k and bit(bytes, 512 * number + n + 1)))
+      }
+
+      prove every i in 0..64 {
+        has_bit(row[k], i) == row_bit(row, 64 * k + i)
+          and has_bit(next[k], i) == row_bit(next, 64 * k + i)
+      }
+
+      row[k] ^= bits_from(row[k], next[k], 1)
+    }
+
+    store_row(edit bytes, number * row_bytes, row)
+    flags = flags_of(k => row[k] != 0)
+    prove every n in 0..512 {
+      if row_bit(row, n) { has_bit(flags, n / 64) }
+    }
+
+    store_flags(edit marked_words, number, flags)
+  }
+
+  marked_words
+}
+
+// Writes the edges that a word's marks stand for, from index `start` on, and may write one more.
+inline fn list_marks(edit edges: List<u32>, start: Size, word: Size, word_marks: u64) {
+  proved require word < 65_000_000
+
+  claim start + word_marks.count_ones() <= edges.size and start <= old edges.size
+  claim edges[..start + word_marks.count_ones()]
+    == (old edges)[..start] + edges_of(word, word_marks)
+
+  var marks = word_marks, at = start
+  loop {
+    invariant start <= at and at - start + marks.count_ones() == word_marks.count_ones()
+    invariant at == start or start <= old edges.size
+    invariant if at == start { edges == old edges }
+    invariant if at <= edges.size and start <= old edges.size {
+      edges[..at] + edges_of(word, marks) == (old edges)[..start] + edges_of(word, word_marks)
+    }
+
+    spec (first, earlier) = (marks, edges)
+    proof {
+      clearing_a_bit(marks)
+      clearing_a_bit(marks & (marks -% 1))
+    }
+
+    edit pair = edges[at..at + 2]
+    for k in 0..2 {
+      pair[k] = u32(word * word_bits + marks.trailing_zeros() + 1)
+      marks &= marks -% 1
+    }
+
+    prove edges[..at] == earlier[..at]
+    prove edges[at..at + min(2, first.count_ones())] + edges_of(word, marks)
+        == edges_of(word, first) by {
+      unfold edges_of(word, first) 3
+    }
+
+    if marks == 0 { break }
+    edges.grow_by(2, 0)
+    at += 2
+  }
+}
+
 // Returns a clear bit for each word. They're written a byte at a time, and read a word at a time.
 inline fn flag_for_each_word(bytes: [u8]) -> List<u8> {
+  claim result.size == bytes.size / row_bytes + 7
+  claim every word: Int { not bit(result, word) }
+
   List.filled(bytes.size / row_bytes + 7, u8(0))
 }
 
@@ -64,18 +169,24 @@ inline fn flags_of(is_set: fn(Int) -> Bool) -> u8 {
   flags
 }
 
-inline fn count_flags(flags: [u8]) -> Size {
-  var count: Size = 0
-  for group in 0..flags.size / 8 { count += flags.load_le64(8 * group).count_ones() }
-  count
+inline fn store_flags(edit flags: [u8], row: Size, byte: u8) {
+  claim every word: Int {
+    bit(flags, word)
+      == if 0 <= word - 8 * row < 8 { has_bit(byte, word - 8 * row) } else { bit(old flags, word) }
+  }
+
+  flags[row] = byte
 }
 
-inline fn each_flag(flags: [u8], visit: fn(Size)) {
+inline fn count_flags(flags: [u8]) -> Size {
+  claim result == ones_in(flags, flags.size / 8)
+
+  var count: Size = 0
   for group in 0..flags.size / 8 {
-    var bits = flags.load_le64(8 * group)
-    while bits != 0 {
-      visit(group * word_bits + bits.trailing_zeros())
-      bits &= bits - 1
-    }
+    invariant count == ones_in(flags, group)
+
+    count += flags.load_le64(8 * group).count_ones()
   }
+
+  count
 }

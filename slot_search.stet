@@ -129,5 +129,10 @@ simd fn and_shifted(edit bytes: [u8], shift: Size) {
 // Returns the 64 bits that begin at bit `offset` of `low`, and continue into `high`. The left shift
 // takes two steps because it's by 64 when `offset` is 0.
 inline fn bits_from(low: u64, high: u64, offset: BitIndex) -> u64 {
+  claim every i in 0..64 {
+    has_bit(result, i)
+      == if i + offset < 64 { has_bit(low, i + offset) } else { has_bit(high, i + offset - 64) }
+  }
+
   (low >> offset) | ((high <<% 1) <<% (word_bits - 1 - offset))
 }

@@ -1,8 +1,10 @@
 // A set of slots, with one bit for each. Slot `n` is bit `n % 8` of byte `n / 8`. The bits are kept
 // as bytes so that a word of 64 can be read from any byte on.
 
+import ./edges { are_edges, in_runs, is_rising }
+
 part slot_search, slot_runs, slot_packing, slot_tally
-part proofs/slot_bits, proofs/slot_packing
+part proofs/slot_bits, proofs/slot_packing, proofs/slot_runs
 
 pub const word_bits = 64
 
@@ -34,6 +36,12 @@ fn bytes_for(slots: Size) -> Size { (slots.ceil_div(row_bytes * 8) + 1) * row_by
 
 // Whether the set has this slot. It's what every claim about a set is written in.
 pub spec fn SlotSet.holds(self, slot: Int) -> Bool { bit(@bytes, slot) }
+
+spec fn SlotSet.is_padded(self) -> Bool {
+  every slot: Int {
+    if @holds(slot) { slot < @size }
+  }
+}
 
 spec fn bit(bytes: [u8], n: Int) -> Bool {
   opaque
