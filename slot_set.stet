@@ -4,7 +4,7 @@
 import ./edges { are_edges, in_runs, is_rising }
 
 part slot_search, slot_runs, slot_packing, slot_tally
-part proofs/slot_bits, proofs/slot_packing, proofs/slot_runs
+part proofs/slot_bits, proofs/slot_packing, proofs/slot_runs, proofs/slot_search
 
 pub const word_bits = 64
 
