@@ -24,3 +24,33 @@ pub spec fn slots_of(edges: [u32], count: Int) -> [Int] {
   if count == 0 { return [] }
   slots_of(edges, count - 1) + range_list(edges[2 * count - 2], edges[2 * count - 1])
 }
+
+pub proof fn runs_of_edges(edges: [u32]) {
+  require are_edges(edges)
+
+  claim every run in 0..edges.size / 2 {
+    every slot in edges[2 * run]..edges[2 * run + 1] { in_runs(edges, slot) }
+  }
+
+  claim every slot: Int {
+    if in_runs(edges, slot) {
+      any run in 0..edges.size / 2 { edges[2 * run] <= slot < edges[2 * run + 1] }
+    }
+  }
+
+  if edges.size > 0 {
+    earlier = edges[..edges.size - 2]
+    runs_of_edges(earlier)
+    prove edges[..edges.size - 1][..edges.size - 2] == earlier
+    prove every slot: Int {
+      in_runs(edges, slot)
+        == if slot < edges[edges.size - 2] {
+          in_runs(earlier, slot)
+        } else {
+          slot < edges[edges.size - 1]
+        }
+    } by {
+      unfold in_runs(edges, slot) 2
+    }
+  }
+}

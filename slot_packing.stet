@@ -41,15 +41,13 @@ spec fn needs_cell(bytes: [u8], cell: Int) -> Bool {
 // Returns the numbers of the cells that have one of the set's slots, or the slot after one.
 pub simd fn SlotSet.cells_needed(self) -> SlotSet {
   claim result.size == cells_for(@size)
-  claim every cell: Int {
-    result.holds(cell) == (cell < @bytes.size and needs_cell(@bytes, cell))
-  }
+  claim every cell: Int { result.holds(cell) == needs_cell(@bytes, cell) }
 
   var cells = SlotSet.empty(cells_for(@size)), carry: u64 = 0
   for row in 0..@bytes.size / row_bytes {
     invariant carry == Int(bit(@bytes, 512 * row - 1))
     invariant every cell: Int {
-      cells.holds(cell) == (cell < 64 * row and needs_cell(@bytes, cell))
+      bit(cells.bytes, cell) == (cell < 64 * row and needs_cell(@bytes, cell))
     }
 
     bytes = @bytes[row * row_bytes..(row + 1) * row_bytes]
@@ -76,23 +74,21 @@ pub simd fn SlotSet.cells_needed(self) -> SlotSet {
 
 // Returns a set of `size` slots that has only the moved cells. The moves have to be in order.
 pub simd fn SlotSet.moved(self, moves: [Move], size: Size) -> SlotSet {
+  proved require are_in_order(moves, size)
+
   claim result.size == size
-  claim if are_in_order(moves, size) {
-    every slot: Int { result.holds(slot) == @holds(source(moves, slot)) }
-  }
+  claim every slot: Int { result.holds(slot) == @holds(source(moves, slot)) }
 
   var result = SlotSet.empty(size), end: Size = 0
   for done, move in moves {
     invariant end == if done == 0 { 0 } else { moves[done - 1].to + moves[done - 1].count }
     invariant if are_in_order(moves, size) {
       every n: Int {
-        0 <= n - 8 * end < 256 or result.holds(n) == @holds(source(moves[..done], n))
+        0 <= n - 8 * end < 256 or bit(result.bytes, n) == @holds(source(moves[..done], n))
       }
     }
 
-    invariant if are_in_order(moves, size) {
-      every n: Int { n < 8 * end or source(moves[..done], n) == -1 }
-    }
+    invariant every n: Int { n < 8 * end or source(moves[..done], n) == -1 }
 
     // Copying whole chunks is faster than copying an exact size. The excess has to be cleared,
     // unless the next move overwrites it.
@@ -104,7 +100,7 @@ pub simd fn SlotSet.moved(self, moves: [Move], size: Size) -> SlotSet {
     loop {
       invariant from - to == move.from - move.to and move.to <= to <= end
       invariant every n: Int {
-        result.holds(n)
+        bit(result.bytes, n)
           == if 8 * move.to <= n < 8 * to {
             @holds(n + 8 * (move.from - move.to))
           } else {
@@ -168,7 +164,7 @@ pub simd fn SlotSet.without_empty_words(self) -> (SlotSet, List<u32>)? {
       has_bit(with_last_slot, k) == (row[k] >= 1 << 63) and has_bit(used, k) == (row[k] != 0)
     }
 
-    store_flags(edit needed, number, used | (with_last_slot <<% 1) | carry)
+    store_byte(edit needed, number, used | (with_last_slot <<% 1) | carry)
     carry = with_last_slot >> 7
   }
 

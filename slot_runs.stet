@@ -6,7 +6,18 @@ import masks
 
 // Returns each unbroken run of the set's slots, earliest first.
 pub fn SlotSet.runs(self) -> List<Run> {
+  claim every run in result { run.start < run.end <= @size }
+  claim every j in 0..result.size {
+    every i in 0..j { result[i].end < result[j].start }
+  }
+
+  claim every slot: Int {
+    @holds(slot) == any run in result { run.holds(slot) }
+  }
+
   edges = (copy self).into_edges()
+  proof runs_of_edges(edges)
+  prove every n in 0..edges.size / 2 { in_runs(edges, edges[2 * n + 1] - 1) }
   List.filled_by(edges.size / 2, n => Run { start: edges[2 * n], end: edges[2 * n + 1] })
 }
 
@@ -15,16 +26,14 @@ pub fn SlotSet.runs(self) -> List<Run> {
 pub simd fn SlotSet.into_edges(take self) -> List<u32> {
   require @size <= 4_000_000_000
 
-  claim if @is_padded() {
-    are_edges(result) and every slot: Int { in_runs(result, slot) == @holds(slot) }
-  }
+  claim are_edges(result)
+  claim every slot: Int { in_runs(result, slot) == @holds(slot) }
 
   // No slot comes before the first, so if it's in the set, the list begins with an extra 0.
   spec slots = @bytes
-  spec is_padded = @is_padded()
   var bytes = take @bytes, done: Size = Int(bytes[0] & 1)
   marked_words = mark_changes(edit bytes)
-  prove if is_padded { are_marks_of(bytes, slots) }
+  prove are_marks_of(bytes, slots)
 
   // A branch for each edge would be mispredicted too often. So each word has room for two, and
   // writes them whether or not it has that many. The next word overwrites the excess.
@@ -32,7 +41,7 @@ pub simd fn SlotSet.into_edges(take self) -> List<u32> {
   proof first_edge(edges[..done], slots)
   for group in 0..marked_words.size / 8 {
     invariant done <= edges.size
-    invariant if is_padded { lists_edges(edges[..done], slots, 4096 * group) }
+    invariant lists_edges(edges[..done], slots, 4096 * group)
 
     var flags = load_word(marked_words, 8 * group)
     spec var next = 64 * group
@@ -42,11 +51,11 @@ pub simd fn SlotSet.into_edges(take self) -> List<u32> {
         has_bit(flags, k) == (64 * group + k >= next and bit(marked_words, 64 * group + k))
       }
 
-      invariant if is_padded { lists_edges(edges[..done], slots, 64 * next) }
+      invariant lists_edges(edges[..done], slots, 64 * next)
 
       word = group * word_bits + masks.first_set_bit(flags)
       marks = load_word(bytes, 8 * word)
-      proof if is_padded {
+      proof {
         no_edges(edges[..done], slots, bytes, 64 * next, 64 * word)
         marked_word(edges[..done], slots, bytes, word, marks, 0)
       }
@@ -57,14 +66,10 @@ pub simd fn SlotSet.into_edges(take self) -> List<u32> {
       spec next = word + 1
     }
 
-    proof if is_padded {
-      no_edges(edges[..done], slots, bytes, 64 * next, 4096 * (group + 1))
-    }
+    proof no_edges(edges[..done], slots, bytes, 64 * next, 4096 * (group + 1))
   }
 
-  proof if is_padded {
-    last_edge(edges[..done], slots, 4096 * (marked_words.size / 8))
-  }
+  proof last_edge(edges[..done], slots, 4096 * (marked_words.size / 8))
 
   edges.truncate(done)
   edges
@@ -104,7 +109,7 @@ inline fn mark_changes(edit bytes: [u8]) -> List<u8> {
       if row_bit(row, n) { has_bit(flags, n / 64) }
     }
 
-    store_flags(edit marked_words, number, flags)
+    store_byte(edit marked_words, number, flags)
   }
 
   marked_words
@@ -167,15 +172,6 @@ inline fn flags_of(is_set: fn(Int) -> Bool) -> u8 {
   }
 
   flags
-}
-
-inline fn store_flags(edit flags: [u8], row: Size, byte: u8) {
-  claim every word: Int {
-    bit(flags, word)
-      == if 0 <= word - 8 * row < 8 { has_bit(byte, word - 8 * row) } else { bit(old flags, word) }
-  }
-
-  flags[row] = byte
 }
 
 inline fn count_flags(flags: [u8]) -> Size {

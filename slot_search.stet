@@ -112,7 +112,6 @@ spec fn is_run(bytes: [u8], start: Int, length: Int) -> Bool {
 // log2(length) shifts.
 pub fn SlotSet.keep_run_starts(edit self, length: Size) {
   require length >= 1
-  proved require @is_padded()
 
   claim @size == old @size
   claim every slot: Int { @holds(slot) == (old self).has_run(slot, length) }

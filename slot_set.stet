@@ -1,10 +1,10 @@
 // A set of slots, with one bit for each. Slot `n` is bit `n % 8` of byte `n / 8`. The bits are kept
 // as bytes so that a word of 64 can be read from any byte on.
 
-import ./edges { are_edges, in_runs, is_rising }
+import ./edges { are_edges, in_runs, is_rising, runs_of_edges }
 
 part slot_search, slot_runs, slot_packing, slot_tally
-part proofs/slot_bits, proofs/slot_packing, proofs/slot_runs, proofs/slot_search
+part proofs/slot_bits, proofs/slot_packing, proofs/slot_runs, proofs/slot_search, proofs/slot_tally
 
 pub const word_bits = 64
 
@@ -27,19 +27,24 @@ pub spec fn Run.holds(self, slot: Int) -> Bool { @start <= slot < @end }
 
 pub fn Run.is_empty(self) -> Bool { @start == @end }
 
-// A set of the slots below `size`. Every bit from `size` on is zero, so that no run of slots can
-// continue past the end of the calendar.
+// A set of the slots below `size`.
 pub type SlotSet { pub readonly size: Size, bytes: List<u8> } where bytes.size == bytes_for(size)
+  // Every bit from `size` on is zero, so that no run of slots can continue past the calendar's end.
+  claim are_below(@bytes, @size)
 
 // There's a spare row at the end, so that a loop can read a little past the last slot.
 fn bytes_for(slots: Size) -> Size { (slots.ceil_div(row_bytes * 8) + 1) * row_bytes }
 
 // Whether the set has this slot. It's what every claim about a set is written in.
-pub spec fn SlotSet.holds(self, slot: Int) -> Bool { bit(@bytes, slot) }
+pub spec fn SlotSet.holds(self, slot: Int) -> Bool {
+  claim if result { 0 <= slot < @size }
 
-spec fn SlotSet.is_padded(self) -> Bool {
-  every slot: Int {
-    if @holds(slot) { slot < @size }
+  bit(@bytes, slot)
+}
+
+spec fn are_below(bytes: [u8], end: Int) -> Bool {
+  every n: Int {
+    if bit(bytes, n) { n < end }
   }
 }
 
@@ -52,6 +57,14 @@ spec fn bit(bytes: [u8], n: Int) -> Bool {
 }
 
 spec fn row_bit(row: Row, n: Int) -> Bool { 0 <= n < 512 and has_bit(row[n / 64], n % 64) }
+
+inline fn store_byte(edit bytes: [u8], at: Size, byte: u8) {
+  claim every n: Int {
+    bit(bytes, n) == if 0 <= n - 8 * at < 8 { has_bit(byte, n - 8 * at) } else { bit(old bytes, n) }
+  }
+
+  bytes[at] = byte
+}
 
 inline fn load_word(bytes: [u8], at: Size) -> u64 {
   require at + 8 <= bytes.size
@@ -238,7 +251,7 @@ pub fn SlotSet.remove_all(edit self, other: SlotSet) {
 }
 
 pub fn SlotSet.has(self, slot: Int) -> Bool {
-  claim result == (slot < @size and @holds(slot))
+  claim result == @holds(slot)
 
   0 <= slot < @size and (@bytes[slot / 8] >> (slot % 8)) & 1 == 1
 }
@@ -251,18 +264,36 @@ pub simd fn SlotSet.is_empty(self) -> Bool {
   bits == 0
 }
 
+spec fn is_lone_gap(bytes: [u8], n: Int) -> Bool {
+  bit(bytes, n - 1) and not bit(bytes, n) and bit(bytes, n + 1)
+}
+
 // Returns the slots that aren't in the set, though both of their neighbors are.
 pub simd fn SlotSet.lone_gaps(self) -> SlotSet {
+  claim result.size == @size
+  claim every slot: Int { result.holds(slot) == is_lone_gap(@bytes, slot) }
+
   var gaps = SlotSet.empty(@size)
   first = @bytes[0]
-  gaps.bytes[0] = ~first & (first <<% 1) & ((first >> 1) | (@bytes[1] <<% 7))
+  prove every i in 0..8 { bit(@bytes, i) == has_bit(first, i) }
+    and bit(@bytes, 8) == has_bit(@bytes[1], 0)
+  store_byte(edit gaps.bytes, 0, ~first & (first <<% 1) & ((first >> 1) | (@bytes[1] <<% 7)))
 
   // The rows begin at the second byte, so that each word has one before it.
   for at in 1..@bytes.size - row_bytes by row_bytes {
+    invariant every n: Int {
+      bit(gaps.bytes, n) == (n < 8 * at and is_lone_gap(@bytes, n))
+    }
+
     var row = load_row(@bytes, at)
+    spec loaded = row
     earlier = load_row(@bytes, at - 1)
     later = load_row(@bytes, at + 1)
     for k in 0..row_words {
+      invariant every n in 0..64 * k { row_bit(row, n) == is_lone_gap(@bytes, 8 * at + n) }
+      invariant every j in k..row_words { row[j] == loaded[j] }
+
+      proof gaps_of_word(@bytes, 8 * at + 64 * k, earlier[k], row[k], later[k])
       row[k] = ~row[k] & ((row[k] <<% 1) | (earlier[k] >> 7)) & ((row[k] >> 1) | (later[k] <<% 7))
     }
 

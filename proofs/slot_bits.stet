@@ -27,3 +27,14 @@ proof fn bits_of_prefix(count: Int, k: Int) {
     has_bit(chunk_prefixes[4 * count + k], i) == (64 * k + i < count)
   }
 }
+
+proof fn gaps_of_word(bytes: [u8], start: Int, earlier: u64, word: u64, later: u64) {
+  require every i in 0..64 { has_bit(earlier, i) == bit(bytes, start - 8 + i) }
+  require every i in 0..64 { has_bit(word, i) == bit(bytes, start + i) }
+  require every i in 0..64 { has_bit(later, i) == bit(bytes, start + 8 + i) }
+
+  claim every i in 0..64 {
+    has_bit(~word & ((word <<% 1) | (earlier >> 7)) & ((word >> 1) | (later <<% 7)), i)
+      == is_lone_gap(bytes, start + i)
+  }
+}
