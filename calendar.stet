@@ -13,6 +13,9 @@ const batch_size = 24
 // The time from `start` up to, but not including, `end`.
 pub data Span { start: Moment, end: Moment }
 
+// Whether the span includes this time, which is in microseconds since the start of 1970.
+pub spec fn Span.includes(self, time: Int) -> Bool { @start.micros() <= time < @end.micros() }
+
 // Counts slots from the start of 1970, so that they begin at :00, :05, :10 and so on.
 type SlotNumber = Int where -(1 << 31) <= it <= 1 << 31
 
@@ -30,7 +33,7 @@ pub type Calendar { first: SlotNumber, pub readonly size: Size }
 // When a slot begins, in microseconds since the start of 1970.
 pub spec fn Calendar.begins(self, slot: Int) -> Int { (@first + slot) * 300_000_000 }
 
-spec fn Calendar.is_within(self, slot: Int, span: Span) -> Bool {
+pub spec fn Calendar.is_within(self, slot: Int, span: Span) -> Bool {
   span.start.micros() <= @begins(slot) and @begins(slot + 1) <= span.end.micros()
 }
 

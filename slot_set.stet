@@ -271,7 +271,9 @@ spec fn is_lone_gap(bytes: [u8], n: Int) -> Bool {
 // Returns the slots that aren't in the set, though both of their neighbors are.
 pub simd fn SlotSet.lone_gaps(self) -> SlotSet {
   claim result.size == @size
-  claim every slot: Int { result.holds(slot) == is_lone_gap(@bytes, slot) }
+  claim every slot: Int {
+    result.holds(slot) == (@holds(slot - 1) and not @holds(slot) and @holds(slot + 1))
+  }
 
   var gaps = SlotSet.empty(@size)
   first = @bytes[0]

@@ -1,0 +1,142 @@
+// Why it's enough to join only some of a singer's free spans.
+
+part of availability
+
+// Whether the spans cover all of the slot between them.
+spec fn cover_slot(grid: Calendar, spans: [Span], slot: Int) -> Bool {
+  opaque
+  every time in grid.begins(slot)..grid.begins(slot + 1) { cover(spans, time) }
+}
+
+// Whether one of the first `count` spans covers all of the slot by itself.
+spec fn one_covers(grid: Calendar, spans: [Span], count: Int, slot: Int) -> Bool {
+  require count <= spans.size
+
+  any index in 0..count { grid.is_within(slot, spans[index]) }
+}
+
+spec fn touches(grid: Calendar, span: Span, slot: Int) -> Bool {
+  max(span.start.micros(), grid.begins(slot)) < min(span.end.micros(), grid.begins(slot + 1))
+}
+
+spec fn one_touches(grid: Calendar, spans: [Span], count: Int, slot: Int) -> Bool {
+  require count <= spans.size
+
+  any index in 0..count { touches(grid, spans[index], slot) }
+}
+
+spec fn are_apart(spans: [Span]) -> Bool {
+  every j in 0..spans.size {
+    every i in 0..j { spans[i].end < spans[j].start }
+  }
+}
+
+// Whether each run has its span's whole slots.
+spec fn are_runs_of(grid: Calendar, spans: [Span], runs: [Run]) -> Bool {
+  runs.size == spans.size and every index, run in runs {
+    run.end <= grid.size
+      and every slot in 0..grid.size { run.holds(slot) == grid.is_within(slot, spans[index]) }
+  }
+}
+
+// Which span includes a time that they cover.
+spec fn covering(spans: [Span], time: Int) -> Int {
+  require cover(spans, time)
+  claim 0 <= result < spans.size and spans[result].includes(time)
+
+  spans.find_where(span => span.includes(time)) else 0
+}
+
+// A span that has some whole slots, and only a part of this one, has the slot next to it.
+proof fn part_is_next_to_run(grid: Calendar, spans: [Span], runs: [Run], index: Int, slot: Int) {
+  require are_runs_of(grid, spans, runs), 0 <= index < spans.size, 0 <= slot < grid.size
+  require touches(grid, spans[index], slot), not grid.is_within(slot, spans[index])
+
+  spec run = runs[index]
+  claim run.start == run.end
+    or run.end == slot and grid.is_within(slot - 1, spans[index])
+    or run.start == slot + 1 and grid.is_within(slot + 1, spans[index])
+
+  if run.start < run.end {
+    prove run.holds(run.start) and grid.is_within(run.start, spans[index])
+    prove not run.holds(slot)
+    if run.start < slot {
+      prove grid.is_within(slot - 1, spans[index]) and run.holds(slot - 1)
+    } else {
+      prove grid.is_within(slot + 1, spans[index]) and run.holds(slot + 1)
+    }
+  }
+}
+
+// A slot that takes several spans to cover is a lone gap, or a span with no whole slot touches it.
+proof fn shared_slot_is_doubtful(grid: Calendar, spans: [Span], runs: [Run], slot: Int) {
+  require are_runs_of(grid, spans, runs), 0 <= slot < grid.size
+  require cover_slot(grid, spans, slot), not one_covers(grid, spans, spans.size, slot)
+
+  claim (any index, run in runs { run.start == run.end and touches(grid, spans[index], slot) })
+    or 0 < slot < grid.size - 1
+      and one_covers(grid, spans, spans.size, slot - 1)
+      and one_covers(grid, spans, spans.size, slot + 1)
+
+  unfold cover_slot(grid, spans, slot)
+  first = covering(spans, grid.begins(slot))
+  last = covering(spans, grid.begins(slot + 1) - 1)
+  part_is_next_to_run(grid, spans, runs, first, slot)
+  part_is_next_to_run(grid, spans, runs, last, slot)
+}
+
+// Such a slot is covered by the spans whose runs are empty or next to it.
+proof fn neighbors_cover(grid: Calendar, spans: [Span], runs: [Run], found: [Span], slot: Int) {
+  require are_runs_of(grid, spans, runs), 0 <= slot < grid.size
+  require cover_slot(grid, spans, slot), not one_covers(grid, spans, spans.size, slot)
+  require every index, run in runs {
+    if run.start == run.end or run.end == slot or run.start == slot + 1 { found.has(spans[index]) }
+  }
+
+  claim cover_slot(grid, found, slot)
+
+  unfold cover_slot(grid, spans, slot)
+  prove every time in grid.begins(slot)..grid.begins(slot + 1) { cover(found, time) } by {
+    part_is_next_to_run(grid, spans, runs, covering(spans, time), slot)
+  }
+}
+
+// Spans that are apart can only cover a slot if one of them does alone.
+proof fn apart_spans_cover_alone(grid: Calendar, spans: [Span], slot: Int) {
+  require are_apart(spans), cover_slot(grid, spans, slot)
+
+  claim one_covers(grid, spans, spans.size, slot)
+
+  unfold cover_slot(grid, spans, slot)
+  first = covering(spans, grid.begins(slot))
+  end = spans[first].end.micros()
+  if end < grid.begins(slot + 1) {
+    next = covering(spans, end)
+    prove next == first
+  }
+}
+
+proof fn joining_is_enough(grid: Calendar, free: [Span], found: [Span], joined: [Span], slot: Int) {
+  spec is_whole = one_covers(grid, free, free.size, slot)
+
+  require 0 <= slot < grid.size, are_apart(joined), every span in found { free.has(span) }
+  require every time: Int { cover(joined, time) == cover(found, time) }
+  require if cover_slot(grid, free, slot) and not is_whole { cover_slot(grid, found, slot) }
+
+  claim cover_slot(grid, free, slot) == (is_whole or one_covers(grid, joined, joined.size, slot))
+
+  prove cover_slot(grid, joined, slot) == cover_slot(grid, found, slot)
+  prove if cover_slot(grid, found, slot) { cover_slot(grid, free, slot) }
+  prove if is_whole { cover_slot(grid, free, slot) }
+  prove if one_covers(grid, joined, joined.size, slot) { cover_slot(grid, joined, slot) }
+  if cover_slot(grid, joined, slot) { apart_spans_cover_alone(grid, joined, slot) }
+}
+
+proof fn free_slot(grid: Calendar, free: [Span], busy: [Span], slot: Int) {
+  claim is_free(free, busy, grid.begins(slot), grid.begins(slot + 1))
+    == (cover_slot(grid, free, slot) and not one_touches(grid, busy, busy.size, slot))
+
+  prove every span in busy {
+    if touches(grid, span, slot) { cover(busy, max(span.start.micros(), grid.begins(slot))) }
+  }
+}
