@@ -5,7 +5,10 @@
 // just those, in order. Wherever cells are left out, the slot before them is one that no packed set
 // has. So a run in a packed set is a run in the calendar too, and can't jump a gap.
 
-import ./slot_set { Move, Run, SlotSet, cell_slots, cells_for, word_bits }
+import ./edges { are_edges, in_runs, is_rising, runs_of_edges }
+import ./slot_set { Move, Run, SlotSet, cell_slots, cells_for, has_number, word_bits }
+
+part proofs/gaps
 
 const week_cells = 7 * 24 * 12 / cell_slots
 const word_cells = word_bits / cell_slots
@@ -22,6 +25,37 @@ pub type Layout {
 // How many of the calendar's slots are left out before each cell of a packed set. The list may stop
 // early, if the rest are the same as its last.
 pub type Gaps { before_cell: List<u32> } where before_cell.size > 0
+  claim every j in 0..@before_cell.size {
+    every i in 0..j { @before_cell[i] <= @before_cell[j] }
+  }
+
+// Which of the calendar's slots a place in a packed set stands for.
+pub spec fn Gaps.slot_at(self, place: Int) -> Int {
+  opaque
+
+  claim result >= place
+
+  place + @before_cell[(place / 8).clamp(0, @before_cell.size - 1)]
+}
+
+// Which place stands for a slot, or -1 if the slot is left out.
+pub spec fn Gaps.place_of(self, slot: Int) -> Int {
+  opaque
+
+  claim result == -1 or 0 <= result <= slot and @slot_at(result) == slot
+
+  range_list(0, slot + 1).find_where(place => @slot_at(place) == slot) else -1
+}
+
+// Whether a packed set has one of the calendar's slots.
+pub spec fn Gaps.shows(self, packed: SlotSet, slot: Int) -> Bool { packed.holds(@place_of(slot)) }
+
+// No gap comes straight after a slot of the set, so none of its runs can jump one.
+pub spec fn Gaps.keep_apart(self, packed: SlotSet) -> Bool {
+  every place in 0..packed.size {
+    if packed.holds(place) { @slot_at(place + 1) == @slot_at(place) + 1 }
+  }
+}
 
 // A set that's packed more tightly than its layout would pack it.
 pub data Squeezed { slots: SlotSet, gaps: Gaps }
@@ -111,24 +145,44 @@ pub fn Layout.pack(self, slots: SlotSet) -> SlotSet { slots.moved(@pieces, @size
 // Leaves out the rest of a packed set's empty time, or returns none if there's too little to
 // matter.
 pub simd fn Layout.squeeze(self, packed: SlotSet) -> Squeezed? {
+  claim if result is some(tight) and @gaps.keep_apart(packed) {
+    tight.gaps.keep_apart(tight.slots) and every slot: Int {
+      tight.gaps.shows(tight.slots, slot) == @gaps.shows(packed, slot)
+    }
+  }
+
   (slots, words) = try packed.without_empty_words()
 
   var before_cell = List.filled(max(words.size * word_cells, 1), u32(0))
   for place, word in words {
+    invariant every cell in 0..8 * place { before_cell[cell] == squeezed_gap(@gaps, words, cell) }
+
     dropped = (word - u32(place)) * word_bits
     for k in 0..word_cells {
+      invariant every cell in 0..8 * place + k {
+        before_cell[cell] == squeezed_gap(@gaps, words, cell)
+      }
+
       before_cell[place * word_cells + k] = @gaps.before(Int(word) * word_cells + k) + dropped
     }
   }
 
-  Squeezed { slots, gaps: Gaps { before_cell } }
+  proof squeezed_gaps_grow(@gaps, words)
+  gaps = Gaps { before_cell }
+  proof if @gaps.keep_apart(packed) { squeezing(@gaps, packed, words, gaps, slots) }
+  Squeezed { slots, gaps }
 }
 
 inline fn Gaps.before(self, cell: Size) -> u32 { @before_cell[min(cell, @before_cell.size - 1)] }
 
 // Renumbers the starts and ends of a packed set's runs as the calendar's slots.
 pub fn Gaps.unpack(self, edit edges: [u32]) {
+  claim every run in 0..edges.size / 2 { is_unpacked(self, old edges, edges, run) }
+
   for run in 0..edges.size / 2 {
+    invariant every done in 0..run { is_unpacked(self, old edges, edges, done) }
+    invariant every i in 2 * run..edges.size { edges[i] == (old edges)[i] }
+
     left_out = @before(edges[2 * run] / cell_slots)
     edges[2 * run] += left_out
     edges[2 * run + 1] += left_out

@@ -42,6 +42,9 @@ spec fn needs_cell(bytes: [u8], cell: Int) -> Bool {
 pub simd fn SlotSet.cells_needed(self) -> SlotSet {
   claim result.size == cells_for(@size)
   claim every cell: Int { result.holds(cell) == needs_cell(@bytes, cell) }
+  claim every slot in 0..@size {
+    if @holds(slot) { result.holds(slot / 8) and result.holds((slot + 1) / 8) }
+  }
 
   var cells = SlotSet.empty(cells_for(@size)), carry: u64 = 0
   for row in 0..@bytes.size / row_bytes {
