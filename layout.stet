@@ -6,9 +6,11 @@
 // has. So a run in a packed set is a run in the calendar too, and can't jump a gap.
 
 import ./edges { are_edges, in_runs, is_rising, runs_of_edges }
-import ./slot_set { Move, Run, SlotSet, cell_slots, cells_for, has_number, word_bits }
+import ./slot_set {
+  Move, Run, SlotSet, are_in_order, cell_slots, cells_for, has_number, source, word_bits,
+}
 
-part proofs/gaps
+part proofs/gaps, proofs/layout
 
 const week_cells = 7 * 24 * 12 / cell_slots
 const word_cells = word_bits / cell_slots
@@ -20,6 +22,33 @@ pub type Layout {
   pieces: List<Move>,
   pub readonly gaps: Gaps,
   pub readonly size: Size,
+}
+  claim @size == 8 * end_of(@pieces)
+    and are_pieces(@pieces, end_of(@pieces))
+    and follows(@gaps, @pieces)
+  claim every cell: Int {
+    @kept.holds(cell) == any piece in @pieces { piece.from <= cell < piece.from + piece.count }
+  }
+
+pub spec fn Layout.is_for(self, calendar_size: Int) -> Bool { @kept.size == calendar_size / 8 + 1 }
+
+// Whether it keeps each of these slots of the calendar, and the slot after each.
+pub spec fn Layout.has_room_for(self, slots: SlotSet) -> Bool {
+  every slot in 0..slots.size {
+    if slots.holds(slot) { @kept.holds(slot / 8) and @kept.holds((slot + 1) / 8) }
+  }
+}
+
+pub spec fn Layout.includes(self, other: Layout) -> Bool {
+  every cell in 0..other.kept.size {
+    if other.kept.holds(cell) { @kept.holds(cell) }
+  }
+}
+
+// Whether this is one of the layout's packed sets. It lacks the last slot before each gap, and the
+// last of all, where a wider layout could have one.
+pub spec fn Layout.fits(self, packed: SlotSet) -> Bool {
+  packed.size == @size and @gaps.keep_apart(packed) and not packed.holds(@size - 1)
 }
 
 // How many of the calendar's slots are left out before each cell of a packed set. The list may stop
@@ -62,37 +91,78 @@ pub data Squeezed { slots: SlotSet, gaps: Gaps }
 
 // Returns the layout that keeps none of a calendar's cells.
 pub fn Layout.empty(calendar_size: Size) -> Layout {
+  claim result.is_for(calendar_size) and result.size == 0
+
   keeping(SlotSet.empty(cells_for(calendar_size)))
 }
 
 // Returns the layout that keeps all of a calendar's cells.
 pub fn Layout.whole(calendar_size: Size) -> Layout {
+  claim result.is_for(calendar_size)
+  claim every cell in 0..result.kept.size { result.kept.holds(cell) }
+
   keeping(SlotSet.full(cells_for(calendar_size)))
 }
 
 fn keeping(take kept: SlotSet) -> Layout {
-  var cell_count: Size = 0
-  pieces = kept.runs().map(run => {
+  claim identical(result.kept, kept)
+
+  runs = kept.runs()
+  var pieces = List<Move>(), cell_count: Size = 0
+  pieces.reserve_exact(runs.size)
+  for done, run in runs {
+    invariant pieces.size == done and are_pieces(pieces, cell_count)
+    invariant every i, piece in pieces {
+      piece.from == runs[i].start and piece.from + piece.count == runs[i].end
+    }
+
     piece = Move { from: u32(run.start), to: u32(cell_count), count: u32(run.end - run.start) }
     cell_count += piece.count
-    piece
-  })
+    pieces.push(piece)
+  }
+
+  gaps = gaps_between(pieces)
+  Layout { kept, pieces, gaps, size: cell_count * cell_slots }
+}
+
+fn gaps_between(pieces: [Move]) -> Gaps {
+  proved require are_pieces(pieces, end_of(pieces))
+
+  claim follows(result, pieces)
 
   var left_out = List<u32>()
   left_out.reserve_exact((pieces.last()?.to else 0) + 1)
   var before_piece: u32 = 0
-  for piece in pieces {
+  for done, piece in pieces {
+    invariant left_out.size == if done == 0 { 0 } else { pieces[done - 1].to }
+    invariant before_piece
+      == if done == 0 { 0 } else { 8 * (pieces[done - 1].from - pieces[done - 1].to) }
+    invariant every j in 0..left_out.size {
+      left_out[j] <= before_piece and every i in 0..j { left_out[i] <= left_out[j] }
+    }
+
+    invariant every i in 0..done - 1 {
+      every cell in pieces[i].to..pieces[i].to + pieces[i].count {
+        cell < left_out.size and left_out[cell] == 8 * (pieces[i].from - pieces[i].to)
+      }
+    }
+
     left_out.grow_to(piece.to, before_piece)
     before_piece = (piece.from - piece.to) * cell_slots
   }
 
   left_out.push(before_piece)
-  Layout { kept, pieces, gaps: Gaps { before_cell: left_out }, size: cell_count * cell_slots }
+  Gaps { before_cell: left_out }
 }
 
 // Returns a layout that holds these slots as well as all that this one does, or none if this one
 // already holds them.
 pub fn Layout.widened_for(self, slots: SlotSet) -> Layout? {
+  claim if result is none { @has_room_for(slots) }
+  claim if result is some(wider) {
+    wider.is_for(slots.size) and wider.has_room_for(slots) and wider.includes(self)
+  }
+
   var kept = slots.cells_needed()
   kept.remove_all(@kept)
   if kept.is_empty() { return none }
@@ -105,6 +175,11 @@ pub fn Layout.widened_for(self, slots: SlotSet) -> Layout? {
 // If someone stays late on one Monday, someone soon will on another. So this adds the new cells'
 // times in every week where they're next to a kept cell, which saves widening again for each.
 fn Layout.repeat_weekly(self, edit new_cells: SlotSet) {
+  claim new_cells.size == old new_cells.size
+  claim every cell: Int {
+    if (old new_cells).holds(cell) { new_cells.holds(cell) }
+  }
+
   var is_new = [false; week_cells]
   for run in new_cells.runs() {
     for cell in run.start..min(run.end, run.start + week_cells) { is_new[cell % week_cells] = true }
@@ -123,24 +198,68 @@ fn Layout.repeat_weekly(self, edit new_cells: SlotSet) {
 
 // Returns the moves that repack a set for a layout that keeps every cell that this one does.
 pub fn Layout.moves_to(self, wider: Layout) -> List<Move> {
+  proved require wider.includes(self)
+
+  claim are_in_order(result, wider.size) and repacks(result, self, wider, @size)
+
   var moves = List<Move>(), index = 0
-  for piece in @pieces {
-    while wider.pieces[index].from + wider.pieces[index].count <= piece.from { index += 1 }
+  for done, piece in @pieces {
+    spec start = if done == 0 { 0 } else { @pieces[done - 1].to + @pieces[done - 1].count }
+    spec reached = if done == 0 { 0 } else { @pieces[done - 1].from + @pieces[done - 1].count }
+
+    invariant are_in_order(moves, wider.size) and repacks(moves, self, wider, 8 * start)
+    invariant (done == 0) == moves.is_empty()
+    invariant if moves.last() is some(last) {
+      last.from + last.count == start
+        and wider.gaps.slot_at(8 * (last.to + last.count) - 1) < 8 * reached
+    }
+
+    invariant 0 <= index <= wider.pieces.size
+      and every i in 0..index { wider.pieces[i].from + wider.pieces[i].count <= reached }
+
+    while wider.pieces[index].from + wider.pieces[index].count <= piece.from {
+      invariant 0 <= index <= wider.pieces.size
+        and every i in 0..index { wider.pieces[i].from + wider.pieces[i].count <= piece.from }
+
+      index += 1
+    }
+
+    proof piece_is_inside(self, wider, done, index)
     around = wider.pieces[index]
     to = around.to + (piece.from - around.from)
+    prove every place in 8 * to..8 * (to + piece.count) {
+      wider.gaps.slot_at(place) == place + 8 * (piece.from - to)
+    }
 
+    proof if moves.last() is some(last) {
+      places_rise(wider.gaps, 8 * to, 8 * (last.to + last.count) - 1)
+    }
+
+    spec before = moves
     if edit moves.last() is some(last) and last.to + last.count == to {
       last.count += piece.count
     } else {
       moves.push(Move { from: piece.to, to, count: piece.count })
     }
+
+    proof one_more_move(before, moves, piece.to, to, piece.count)
+    proof one_more_piece(before, moves, self, wider, done, to)
   }
 
   moves
 }
 
 // Packs a set of the calendar's slots, which the layout has to be wide enough for.
-pub fn Layout.pack(self, slots: SlotSet) -> SlotSet { slots.moved(@pieces, @size) }
+pub fn Layout.pack(self, slots: SlotSet) -> SlotSet {
+  proved require @has_room_for(slots)
+
+  claim @fits(result)
+  claim every slot: Int { @gaps.shows(result, slot) == slots.holds(slot) }
+
+  packed = slots.moved(@pieces, @size)
+  proof packing(self, slots, packed)
+  packed
+}
 
 // Leaves out the rest of a packed set's empty time, or returns none if there's too little to
 // matter.

@@ -10,7 +10,7 @@ proof fn places_rise(gaps: Gaps, a: Int, b: Int) {
   unfold gaps.slot_at(b)
 }
 
-pub proof fn place_of_slot(gaps: Gaps, place: Int) {
+proof fn place_of_slot(gaps: Gaps, place: Int) {
   require place >= 0
 
   claim gaps.place_of(gaps.slot_at(place)) == place
