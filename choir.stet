@@ -5,10 +5,12 @@
 
 pub module
 
-import ./availability { free_slots }
+import ./availability { free_slots, is_free }
 import ./calendar { Calendar, slots_needed }
-import ./layout { Gaps, Layout, Squeezed }
-import ./slot_set { SlotSet, Tally, intersection }
+import ./layout { Gaps, Layout, Squeezed, repacking, repacks }
+import ./slot_set { Move, SlotSet, Tally, are_in_order, intersection, source }
+
+part proofs/choir
 
 // The time from `start` up to, but not including, `end`.
 pub type Span = calendar.Span
@@ -45,9 +47,60 @@ pub type Choir {
   everyone: Tally,
   shared: Squeezed? = none,
 }
+  claim @layout.is_for(@calendar.size)
+  claim every _, packed in @singers { is_singer(@calendar, @layout, packed) }
+  claim is_tally_of(@everyone, @singers) and @everyone.common.size == @layout.size
+
+  // Both copies of the shared slots agree with the singers. With no singers, no search reads them.
+  claim @singers.is_empty() or is_shared(@everyone.common, @layout.gaps, @singers, @layout)
+  claim if @shared is some(tight) {
+    @singers.is_empty() or is_shared(tight.slots, tight.gaps, @singers, @layout)
+  }
+
+internal spec fn Choir.grid(self) -> Calendar { @calendar }
+
+internal spec fn Choir.has_singer(self, name: Str) -> Bool { @singers.has(name) }
+
+// Whether the choir has this singer down as free for one of the calendar's slots.
+internal spec fn Choir.can_attend(self, name: Str, slot: Int) -> Bool {
+  @singers.get(name) is some(packed) and @layout.gaps.shows(packed, slot)
+}
+
+// Whether the singer can attend exactly the slots that these spans leave them free for.
+internal spec fn Choir.has_spans(self, name: Str, free: [Span], busy: [Span]) -> Bool {
+  @has_singer(name) and every slot in 0..@calendar.size {
+    @can_attend(name, slot)
+      == is_free(free, busy, @calendar.begins(slot), @calendar.begins(slot + 1))
+  }
+}
+
+// Whether the two choirs have the same calendar, and agree on everyone but this singer.
+internal spec fn Choir.differs_only_in(self, name: Str, before: Choir) -> Bool {
+  @calendar == before.calendar and every other: Text { other == name or @agrees_on(other, before) }
+}
+
+internal spec fn Choir.agrees_on(self, name: Str, before: Choir) -> Bool {
+  @has_singer(name) == before.has_singer(name)
+    and every slot: Int { @can_attend(name, slot) == before.can_attend(name, slot) }
+}
+
+spec fn are_forward(spans: [Span]) -> Bool {
+  every span in spans { span.start <= span.end }
+}
 
 // Returns a choir with no singers, whose calendar has every whole slot in the span.
 pub fn Choir.new(span: Span) -> Choir fails Problem {
+  claim succeeds == (span.start <= span.end)
+  claim if succeeds {
+    every slot: Int {
+      (0 <= slot < result.grid().size) == result.grid().is_within(slot, span)
+    }
+  }
+
+  claim if succeeds {
+    every name: Text { not result.has_singer(name) }
+  }
+
   check_spans([span])
   grid = Calendar(span)
   Choir { calendar: grid, layout: Layout.empty(grid.size), singers: Map(), everyone: Tally(0) }
@@ -57,35 +110,60 @@ pub fn Choir.new(span: Span) -> Choir fails Problem {
 // in any order, overlap, and reach outside the calendar.
 pub fn Choir.add_singer(edit self, name: Str, free: [Span], busy: [Span] = []) fails Problem {
   claim if fails { identical(self, old self) }
+  claim succeeds == (not (old self).has_singer(name) and are_forward(free) and are_forward(busy))
+  claim if succeeds {
+    @has_spans(name, free, busy) and @differs_only_in(name, old self)
+  }
 
   if @singers.has(name) { fail :duplicate_singer(name) }
   slots = @pack(free, busy)
   @everyone.add(slots)
   @singers[name] = slots
+  proof common_is_shared(@everyone, @singers, @calendar, @layout)
   @shared = @layout.squeeze(@everyone.common)
 }
 
 // Replaces all of a singer's availability. The spans mean what they do in `add_singer`.
 pub fn Choir.update_singer(edit self, name: Str, free: [Span], busy: [Span] = []) fails Problem {
   claim if fails { identical(self, old self) }
+  claim succeeds == ((old self).has_singer(name) and are_forward(free) and are_forward(busy))
+  claim if succeeds {
+    @has_spans(name, free, busy) and @differs_only_in(name, old self)
+  }
 
   if not @singers.has(name) { fail :unknown_singer(name) }
   slots = @pack(free, busy)
+  proof tally_includes(@everyone, @singers, name)
   @everyone.replace(@singers[name], slots)
   @singers[name] = slots
+  proof common_is_shared(@everyone, @singers, @calendar, @layout)
   @shared = @layout.squeeze(@everyone.common)
 }
 
 pub fn Choir.remove_singer(edit self, name: Str) fails Problem {
   claim if fails { identical(self, old self) }
+  claim succeeds == (old self).has_singer(name)
+  claim if succeeds { not @has_singer(name) and @differs_only_in(name, old self) }
 
+  proof if @singers.has(name) { tally_includes(@everyone, @singers, name) }
   slots = @singers.swap_remove(name) else fail :unknown_singer(name)
   @everyone.remove(slots)
+  proof common_is_shared(@everyone, @singers, @calendar, @layout)
   @shared = @layout.squeeze(@everyone.common)
 }
 
 // Returns a singer's free slots as a packed set, after widening the layout if they need it.
 fn Choir.pack(edit self, free: [Span], busy: [Span]) -> SlotSet fails Problem {
+  claim if fails { identical(self, old self) }
+  claim succeeds == (are_forward(free) and are_forward(busy))
+  claim @calendar == old @calendar and every name: Text { @agrees_on(name, old self) }
+  claim if succeeds {
+    is_singer(@calendar, @layout, result) and every slot in 0..@calendar.size {
+      @layout.gaps.shows(result, slot)
+        == is_free(free, busy, @calendar.begins(slot), @calendar.begins(slot + 1))
+    }
+  }
+
   check_spans(free)
   check_spans(busy)
 
@@ -93,12 +171,26 @@ fn Choir.pack(edit self, free: [Span], busy: [Span]) -> SlotSet fails Problem {
   if @layout.widened_for(slots) is some(needed) {
     wider = if @singers.size > most_singers_repacked { Layout.whole(slots.size) } else { needed }
     moves = @layout.moves_to(wider)
-    for _, edit packed in @singers { packed = packed.moved(moves, wider.size) }
+    move_all(edit @singers, moves, wider.size)
     @everyone.move(moves, wider.size)
+    proof {
+      singers_repacked(old @singers, @singers, moves, @calendar, @layout, wider)
+      tally_repacked(old @everyone, @everyone, old @singers, @singers, moves, wider.size)
+      common_is_shared(@everyone, @singers, @calendar, wider)
+    }
+
     @layout = wider
   }
 
   @layout.pack(slots)
+}
+
+fn move_all(edit singers: Map<Text, SlotSet>, moves: [Move], size: Size) {
+  proved require are_in_order(moves, size)
+
+  claim are_moved(old singers, singers, moves, size)
+
+  for _, edit packed in singers { packed = packed.moved(moves, size) }
 }
 
 // Returns every time at which a rehearsal of this length can start, earliest first. It's for the
@@ -150,6 +242,8 @@ fn runs_of_starts(take common: SlotSet, needed: Size, gaps: Gaps) -> List<u32> {
 }
 
 fn check_spans(spans: [Span]) fails Problem {
+  claim succeeds == are_forward(spans)
+
   for span in spans {
     if span.end < span.start { fail :backward_span(span) }
   }

@@ -19,6 +19,8 @@ pub spec fn are_in_order(moves: [Move], size: Int) -> Bool {
 
 // Which slot is moved to this one, or -1 if none is.
 pub spec fn source(moves: [Move], slot: Int) -> Int {
+  claim -1 <= result < 1 << 36
+
   last = moves.last() else return -1
   if 8 * last.to <= slot < 8 * (last.to + last.count) {
     slot + 8 * (last.from - last.to)

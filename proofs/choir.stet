@@ -1,0 +1,129 @@
+// What a choir keeps true of its parts, and why each edit keeps it so.
+
+part of choir
+
+type Singers = Map<Text, SlotSet>
+
+// Whether the set is packed by the layout, and has only slots of the calendar.
+spec fn is_singer(grid: Calendar, layout: Layout, packed: SlotSet) -> Bool {
+  layout.fits(packed) and every slot: Int {
+    if layout.gaps.shows(packed, slot) { slot < grid.size }
+  }
+}
+
+spec fn is_tally_of(tally: Tally, singers: Singers) -> Bool {
+  tally.set_count == singers.size and every place: Int {
+    tally.count(place) == singers.values().count(packed => packed.holds(place))
+  }
+}
+
+spec fn all_attend(singers: Singers, layout: Layout, slot: Int) -> Bool {
+  every _, packed in singers { layout.gaps.shows(packed, slot) }
+}
+
+// Whether a set that's packed with these gaps has exactly the slots that every singer has.
+spec fn is_shared(slots: SlotSet, gaps: Gaps, singers: Singers, layout: Layout) -> Bool {
+  gaps.keep_apart(slots)
+    and every slot: Int { gaps.shows(slots, slot) == all_attend(singers, layout, slot) }
+}
+
+proof fn common_is_shared(tally: Tally, singers: Singers, grid: Calendar, layout: Layout) {
+  require is_tally_of(tally, singers), tally.common.size == layout.size
+  require every _, packed in singers { is_singer(grid, layout, packed) }
+
+  claim singers.is_empty() or is_shared(tally.common, layout.gaps, singers, layout)
+
+  if not singers.is_empty() {
+    sets = singers.values()
+    prove is_singer(grid, layout, sets[0])
+    prove every place: Int {
+      tally.common.holds(place) == every packed in sets { packed.holds(place) }
+    } by {
+      prove (tally.count(place) == sets.size) == every packed in sets { packed.holds(place) }
+    }
+  }
+}
+
+proof fn tally_includes(tally: Tally, singers: Singers, name: Str) {
+  require is_tally_of(tally, singers), singers.has(name), singers[name].size == tally.common.size
+
+  claim tally.may_include(singers[name])
+}
+
+spec fn is_moved(before: SlotSet, after: SlotSet, moves: [Move], size: Int) -> Bool {
+  after.size == size
+    and every place: Int { after.holds(place) == before.holds(source(moves, place)) }
+}
+
+spec fn are_moved(before: Singers, after: Singers, moves: [Move], size: Int) -> Bool {
+  after.size == before.size and every i, entry in after.entry_list() {
+    entry.key == before.entry_list()[i].key
+      and is_moved(before.entry_list()[i].value, entry.value, moves, size)
+  }
+}
+
+proof fn singers_repacked(
+  before: Singers,
+  after: Singers,
+  moves: [Move],
+  grid: Calendar,
+  layout: Layout,
+  wider: Layout,
+) {
+  require wider.includes(layout), repacks(moves, layout, wider, layout.size)
+  require are_moved(before, after, moves, wider.size)
+  require every _, packed in before { is_singer(grid, layout, packed) }
+
+  claim every _, packed in after { is_singer(grid, wider, packed) }
+  claim every slot: Int {
+    all_attend(after, wider, slot) == all_attend(before, layout, slot)
+  }
+
+  claim every name: Text {
+    after.has(name) == before.has(name)
+      and if after.has(name) {
+        every slot: Int {
+          wider.gaps.shows(after[name], slot) == layout.gaps.shows(before[name], slot)
+        }
+      }
+  }
+
+  prove every i, entry in after.entry_list() {
+    wider.fits(entry.value) and every slot: Int {
+      wider.gaps.shows(entry.value, slot) == layout.gaps.shows(before.entry_list()[i].value, slot)
+    }
+  } by {
+    repacking(layout, wider, moves, before.entry_list()[i].value, entry.value)
+  }
+}
+
+proof fn tally_repacked(
+  was: Tally,
+  now: Tally,
+  before: Singers,
+  after: Singers,
+  moves: [Move],
+  size: Int,
+) {
+  require is_tally_of(was, before), are_moved(before, after, moves, size)
+  require now.set_count == was.set_count,
+    every place: Int { now.count(place) == was.count(source(moves, place)) }
+
+  claim is_tally_of(now, after)
+
+  prove every place: Int {
+    now.count(place) == after.values().count(packed => packed.holds(place))
+  } by {
+    same_counts(after.values(), place, before.values(), source(moves, place))
+  }
+}
+
+proof fn same_counts(a: [SlotSet], place_a: Int, b: [SlotSet], place_b: Int) {
+  require a.size == b.size, every i in 0..a.size { a[i].holds(place_a) == b[i].holds(place_b) }
+
+  claim a.count(set => set.holds(place_a)) == b.count(set => set.holds(place_b))
+
+  if a.size > 0 {
+    same_counts(a[..a.size - 1], place_a, b[..a.size - 1], place_b)
+  }
+}
