@@ -33,6 +33,11 @@ pub type Calendar { first: SlotNumber, pub readonly size: Size }
 // When a slot begins, in microseconds since the start of 1970.
 pub spec fn Calendar.begins(self, slot: Int) -> Int { (@first + slot) * 300_000_000 }
 
+// The slot that a time falls in, which may be outside the calendar.
+pub spec fn Calendar.slot_at(self, time: Moment) -> Int {
+  time.micros().floor_div(300_000_000) - @first
+}
+
 pub spec fn Calendar.is_within(self, slot: Int, span: Span) -> Bool {
   span.start.micros() <= @begins(slot) and @begins(slot + 1) <= span.end.micros()
 }

@@ -7,10 +7,11 @@ pub module
 
 import ./availability { free_slots, is_free }
 import ./calendar { Calendar, slots_needed }
-import ./layout { Gaps, Layout, Squeezed, repacking, repacks }
-import ./slot_set { Move, SlotSet, Tally, are_in_order, intersection, source }
+import ./edges { are_edges, in_runs, run_with, runs_of_edges, slots_of, slots_of_runs }
+import ./layout { Gaps, Layout, Squeezed, no_run_jumps_a_gap, repacking, repacks, unpacking }
+import ./slot_set { Move, SlotSet, Tally, all_hold, are_in_order, intersection, source }
 
-part proofs/choir
+part proofs/choir, proofs/searches
 
 // The time from `start` up to, but not including, `end`.
 pub type Span = calendar.Span
@@ -83,6 +84,47 @@ internal spec fn Choir.agrees_on(self, name: Str, before: Choir) -> Bool {
   @has_singer(name) == before.has_singer(name)
     and every slot: Int { @can_attend(name, slot) == before.can_attend(name, slot) }
 }
+
+// Whether the slot is in the calendar, and everyone who has to be there can attend it.
+internal spec fn Choir.is_open(self, slot: Int, only: [Text]?) -> Bool {
+  0 <= slot < @calendar.size and match only {
+    some(names) => every name in names { @can_attend(name, slot) }
+    none => every name: Text {
+      if @has_singer(name) { @can_attend(name, slot) }
+    }
+  }
+}
+
+internal spec fn Choir.are_open(self, first: Int, count: Int, only: [Text]?) -> Bool {
+  every slot in first..first + count { @is_open(slot, only) }
+}
+
+// The plain search: a rehearsal can start on a five-minute mark, if each slot that it needs is
+// open.
+internal spec fn Choir.can_start(self, start: Moment, length: Duration, only: [Text]?) -> Bool {
+  is_mark(start)
+    and @are_open(@calendar.slot_at(start), length.micros().ceil_div(300_000_000), only)
+}
+
+// Whether the span is made of open slots, and the slots on either side of it aren't open.
+internal spec fn Choir.is_stretch(self, span: Span, only: [Text]?) -> Bool {
+  first = @calendar.slot_at(span.start)
+  end = @calendar.slot_at(span.end)
+  is_mark(span.start)
+    and is_mark(span.end)
+    and @are_open(first, end - first, only)
+    and not @is_open(first - 1, only)
+    and not @is_open(end, only)
+}
+
+internal spec fn Choir.can_search(self, length: Duration, only: [Text]?) -> Bool {
+  length > 0s
+    and if only is some(names) {
+      every name in names { @has_singer(name) }
+    }
+}
+
+internal spec fn is_mark(time: Moment) -> Bool { time.micros() % 300_000_000 == 0 }
 
 spec fn are_forward(spans: [Span]) -> Bool {
   every span in spans { span.start <= span.end }
@@ -196,48 +238,117 @@ fn move_all(edit singers: Map<Text, SlotSet>, moves: [Move], size: Size) {
 // Returns every time at which a rehearsal of this length can start, earliest first. It's for the
 // whole choir, unless `only` names the singers who have to be there.
 pub fn Choir.starts(self, length: Duration, only: [Text]? = none) -> List<Moment> fails Problem {
-  @calendar.times_in(@start_slots(length, only))
+  claim succeeds == @can_search(length, only)
+  claim if succeeds {
+    every start: Moment { result.has(start) == @can_start(start, length, only) }
+  }
+
+  claim if succeeds {
+    every i in 1..result.size { result[i - 1] < result[i] }
+  }
+
+  edges = @start_slots(length, only)
+  times = @calendar.times_in(edges)
+  proof starts_are_plain(self, length, only, edges, times)
+  times
 }
 
 // Returns each unbroken stretch of shared free time that's long enough for a rehearsal of this
 // length, earliest first. The rehearsal fits anywhere inside one. `only` is as in `starts`.
 pub fn Choir.stretches(self, length: Duration, only: [Text]? = none) -> List<Span> fails Problem {
+  claim succeeds == @can_search(length, only)
+  claim if succeeds {
+    every span: Span {
+      result.has(span)
+        == (@is_stretch(span, only) and span.end.micros() - span.start.micros() >= length.micros())
+    }
+  }
+
+  claim if succeeds {
+    every i in 1..result.size { result[i - 1].start < result[i].start }
+  }
+
   edges = @start_slots(length, only)
-  @calendar.spans_of(edges, extra: slots_needed(length) - 1)
+  spans = @calendar.spans_of(edges, extra: slots_needed(length) - 1)
+  proof stretches_are_plain(self, length, only, edges, spans)
+  spans
 }
 
 // Returns the start and then the end of each run of slots in which a rehearsal can start.
 fn Choir.start_slots(self, length: Duration, only: [Text]?) -> List<u32> fails Problem {
+  claim succeeds == @can_search(length, only)
+  claim if succeeds {
+    lists_starts(result, self, length.micros().ceil_div(300_000_000), only)
+  }
+
   if length <= 0s { fail :length_not_positive(length) }
 
   needed = slots_needed(length)
   if (only?.size else @singers.size) == 0 {
     // With nobody to suit, the whole calendar is open, even the parts that the layout leaves out.
+    proof nobody_to_suit(self, needed, only)
     return if needed > @calendar.size { [] } else { [0, u32(@calendar.size - needed + 1)] }
   }
 
   if only is some(names) {
     var sets = List<read SlotSet>()
     sets.reserve_exact(names.size)
-    for name in names {
+    for done, name in names {
+      invariant sets.size == done and every i in 0..done {
+        @singers.has(names[i]) and identical(sets[i], @singers[names[i]])
+      }
+
       sets.push(@singers.get(name) else fail :unknown_singer(name))
     }
 
-    common = intersection(sets) else return []
+    proof section_is_open(self, names, sets)
+    common = intersection(sets) else {
+      prove every slot: Int { not @are_open(slot, needed, only) } by {
+        prove not @is_open(slot, only)
+      }
+
+      return []
+    }
+
+    proof open_runs(self, only, common, @layout.gaps, needed)
     runs_of_starts(common, needed, @layout.gaps)
   } else if @shared is some(squeezed) {
+    proof {
+      everyone_is_open(self)
+      open_runs(self, only, squeezed.slots, squeezed.gaps, needed)
+    }
+
     runs_of_starts(squeezed.slots, needed, squeezed.gaps)
   } else {
+    proof {
+      everyone_is_open(self)
+      open_runs(self, only, @everyone.common, @layout.gaps, needed)
+    }
+
     runs_of_starts(@everyone.common, needed, @layout.gaps)
   }
 }
 
 fn runs_of_starts(take common: SlotSet, needed: Size, gaps: Gaps) -> List<u32> {
   require needed >= 1
+  proved require gaps.keep_apart(common)
 
+  claim are_edges(result)
+  claim every slot: Int {
+    in_runs(result, slot) == common.has_run(gaps.place_of(slot), needed)
+  }
+
+  spec free = common
   common.keep_run_starts(needed)
+  spec starts = common
+  prove every place in 0..starts.size {
+    if starts.holds(place) { free.holds(place) }
+  }
+
   var edges = common.into_edges()
+  spec packed = edges
   gaps.unpack(edit edges)
+  proof unpacking(gaps, starts, packed, edges)
   edges
 }
 

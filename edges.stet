@@ -54,3 +54,41 @@ pub proof fn runs_of_edges(edges: [u32]) {
     }
   }
 }
+
+pub proof fn slots_of_runs(edges: [u32], count: Int) {
+  spec slots = slots_of(edges, count)
+
+  require are_edges(edges), 0 <= 2 * count <= edges.size
+
+  claim every j in 0..slots.size {
+    every i in 0..j { slots[i] < slots[j] }
+  }
+
+  claim every slot in slots {
+    count > 0 and 0 <= slot < edges[2 * count - 1] and in_runs(edges, slot)
+  }
+
+  claim every run in 0..count {
+    every slot in edges[2 * run]..edges[2 * run + 1] { slots.has(slot) }
+  }
+
+  if count > 0 {
+    slots_of_runs(edges, count - 1)
+    runs_of_edges(edges)
+    prove every slot in edges[2 * count - 2]..edges[2 * count - 1] {
+      slots[slots_of(edges, count - 1).size + slot - edges[2 * count - 2]] == slot
+    }
+  }
+}
+
+// Which run has this slot.
+pub spec fn run_with(edges: [u32], slot: Int) -> Int {
+  require edges.size % 2 == 0, in_runs(edges, slot)
+  claim 0 <= result < edges.size / 2 and edges[2 * result] <= slot < edges[2 * result + 1]
+
+  if edges[edges.size - 2] <= slot {
+    edges.size / 2 - 1
+  } else {
+    run_with(edges[..edges.size - 2], slot)
+  }
+}
