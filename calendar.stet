@@ -1,7 +1,7 @@
 // Converts between times and five-minute slots. A slot that's only partly free counts as busy, so
 // every rounding here goes the way that can't send a singer to a rehearsal that they'd miss.
 
-import ./edges { slots_of }
+import ./edges { are_edges, slots_of }
 import ./slot_set { Run }
 
 const slot_seconds = 5 * 60
@@ -94,11 +94,18 @@ pub fn Calendar.time_of(self, slot: Size) -> Moment {
 pub simd fn Calendar.times_in(self, edges: [u32]) -> List<Moment> {
   spec slots = slots_of(edges, edges.size / 2)
 
+  proved require are_edges(edges) and every edge in edges { edge <= @size }
+
+  claim never panics
   claim result.size == slots.size
   claim every i, slot in slots { result[i].micros() == @begins(slot) }
 
   var count = 0
-  for run in 0..edges.size / 2 { count += edges[2 * run + 1] - edges[2 * run] }
+  for run in 0..edges.size / 2 {
+    invariant 0 <= count <= if run == 0 { 0 } else { edges[2 * run - 1] }
+
+    count += edges[2 * run + 1] - edges[2 * run]
+  }
 
   // A loop that stopped at each run's end would be mispredicted too often. So this lists whole
   // batches, and then drops the excess.
@@ -106,6 +113,7 @@ pub simd fn Calendar.times_in(self, edges: [u32]) -> List<Moment> {
   if count > 0 { times.reserve_exact(count + batch_size) }
   for run in 0..edges.size / 2 {
     invariant times.size == slots_of(edges, run).size
+    invariant times.size <= if run == 0 { 0 } else { edges[2 * run - 1] }
     invariant every i, slot in slots_of(edges, run) { times[i].micros() == @begins(slot) }
 
     spec earlier = times
@@ -149,6 +157,9 @@ pub simd fn Calendar.times_in(self, edges: [u32]) -> List<Moment> {
 
 // Returns the span of each run, with `extra` more slots at its end. `edges` is as in `times_in`.
 pub simd fn Calendar.spans_of(self, edges: [u32], extra: Size) -> List<Span> {
+  proved require every edge in edges { edge + extra <= @size }
+
+  claim never panics
   claim result.size == edges.size / 2
   claim every run, span in result {
     span.start.micros() == @begins(edges[2 * run])

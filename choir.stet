@@ -8,7 +8,9 @@ pub module
 import ./availability { free_slots, is_free }
 import ./calendar { Calendar, slots_needed }
 import ./edges { are_edges, in_runs, run_with, runs_of_edges, slots_of, slots_of_runs }
-import ./layout { Gaps, Layout, Squeezed, no_run_jumps_a_gap, repacking, repacks, unpacking }
+import ./layout {
+  Gaps, Layout, Squeezed, edges_stay_below, no_run_jumps_a_gap, repacking, repacks, unpacking,
+}
 import ./slot_set { Move, SlotSet, Tally, all_hold, are_in_order, intersection, source }
 
 part proofs/choir, proofs/searches
@@ -54,6 +56,7 @@ pub type Choir {
 
   // Both copies of the shared slots agree with the singers. With no singers, no search reads them.
   claim @singers.is_empty() or is_shared(@everyone.common, @layout.gaps, @singers, @layout)
+  claim if @shared is some(tight) { tight.slots.size <= @calendar.size + 8 }
   claim if @shared is some(tight) {
     @singers.is_empty() or is_shared(tight.slots, tight.gaps, @singers, @layout)
   }
@@ -238,6 +241,7 @@ fn move_all(edit singers: Map<Text, SlotSet>, moves: [Move], size: Size) {
 // Returns every time at which a rehearsal of this length can start, earliest first. It's for the
 // whole choir, unless `only` names the singers who have to be there.
 pub fn Choir.starts(self, length: Duration, only: [Text]? = none) -> List<Moment> fails Problem {
+  claim never panics
   claim succeeds == @can_search(length, only)
   claim if succeeds {
     every start: Moment { result.has(start) == @can_start(start, length, only) }
@@ -248,6 +252,7 @@ pub fn Choir.starts(self, length: Duration, only: [Text]? = none) -> List<Moment
   }
 
   edges = @start_slots(length, only)
+  proof starts_leave_room(self, length.micros().ceil_div(300_000_000), only, edges)
   times = @calendar.times_in(edges)
   proof starts_are_plain(self, length, only, edges, times)
   times
@@ -256,6 +261,7 @@ pub fn Choir.starts(self, length: Duration, only: [Text]? = none) -> List<Moment
 // Returns each unbroken stretch of shared free time that's long enough for a rehearsal of this
 // length, earliest first. The rehearsal fits anywhere inside one. `only` is as in `starts`.
 pub fn Choir.stretches(self, length: Duration, only: [Text]? = none) -> List<Span> fails Problem {
+  claim never panics
   claim succeeds == @can_search(length, only)
   claim if succeeds {
     every span: Span {
@@ -269,6 +275,7 @@ pub fn Choir.stretches(self, length: Duration, only: [Text]? = none) -> List<Spa
   }
 
   edges = @start_slots(length, only)
+  proof starts_leave_room(self, length.micros().ceil_div(300_000_000), only, edges)
   spans = @calendar.spans_of(edges, extra: slots_needed(length) - 1)
   proof stretches_are_plain(self, length, only, edges, spans)
   spans
@@ -331,8 +338,12 @@ fn Choir.start_slots(self, length: Duration, only: [Text]?) -> List<u32> fails P
 
 fn runs_of_starts(take common: SlotSet, needed: Size, gaps: Gaps) -> List<u32> {
   require needed >= 1
-  proved require gaps.keep_apart(common)
+  proved require gaps.keep_apart(common) and common.size <= 4_000_000_000
+  proved require every slot: Int {
+    if gaps.shows(common, slot) { slot < 4_000_000_000 }
+  }
 
+  claim never panics
   claim are_edges(result)
   claim every slot: Int {
     in_runs(result, slot) == common.has_run(gaps.place_of(slot), needed)
@@ -347,6 +358,7 @@ fn runs_of_starts(take common: SlotSet, needed: Size, gaps: Gaps) -> List<u32> {
 
   var edges = common.into_edges()
   spec packed = edges
+  proof edges_stay_below(gaps, starts, edges, 4_000_000_000)
   gaps.unpack(edit edges)
   proof unpacking(gaps, starts, packed, edges)
   edges

@@ -30,7 +30,13 @@ pub type Layout {
     @kept.holds(cell) == any piece in @pieces { piece.from <= cell < piece.from + piece.count }
   }
 
-pub spec fn Layout.is_for(self, calendar_size: Int) -> Bool { @kept.size == calendar_size / 8 + 1 }
+pub spec fn Layout.is_for(self, calendar_size: Int) -> Bool {
+  claim if result and calendar_size >= 0 { @size <= calendar_size + 8 } by {
+    if @pieces.last() is some(last) { prove @kept.holds(last.from + last.count - 1) }
+  }
+
+  @kept.size == calendar_size / 8 + 1
+}
 
 // Whether it keeps each of these slots of the calendar, and the slot after each.
 pub spec fn Layout.has_room_for(self, slots: SlotSet) -> Bool {
@@ -264,6 +270,7 @@ pub fn Layout.pack(self, slots: SlotSet) -> SlotSet {
 // Leaves out the rest of a packed set's empty time, or returns none if there's too little to
 // matter.
 pub simd fn Layout.squeeze(self, packed: SlotSet) -> Squeezed? {
+  claim if result is some(tight) { tight.slots.size <= packed.size }
   claim if result is some(tight) and @gaps.keep_apart(packed) {
     tight.gaps.keep_apart(tight.slots) and every slot: Int {
       tight.gaps.shows(tight.slots, slot) == @gaps.shows(packed, slot)
@@ -296,12 +303,16 @@ inline fn Gaps.before(self, cell: Size) -> u32 { @before_cell[min(cell, @before_
 
 // Renumbers the starts and ends of a packed set's runs as the calendar's slots.
 pub fn Gaps.unpack(self, edit edges: [u32]) {
+  proved require is_rising(edges) and every edge in edges { @slot_at(edge) < 1 << 32 }
+
+  claim never panics
   claim every run in 0..edges.size / 2 { is_unpacked(self, old edges, edges, run) }
 
   for run in 0..edges.size / 2 {
     invariant every done in 0..run { is_unpacked(self, old edges, edges, done) }
     invariant every i in 2 * run..edges.size { edges[i] == (old edges)[i] }
 
+    proof places_rise(self, edges[2 * run], edges[2 * run + 1])
     left_out = @before(edges[2 * run] / cell_slots)
     edges[2 * run] += left_out
     edges[2 * run + 1] += left_out

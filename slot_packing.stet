@@ -145,6 +145,7 @@ inline fn copy_chunk(edit bytes: [u8], to: Size, other: [u8], from: Size) {
 pub simd fn SlotSet.without_empty_words(self) -> (SlotSet, List<u32>)? {
   claim if result is some((kept, numbers)) {
     kept.size == 64 * numbers.size
+      and kept.size <= @size
       and is_rising(numbers)
       and has_words(kept.bytes, @bytes, numbers)
       and every slot in 0..@size {

@@ -26,6 +26,7 @@ pub fn SlotSet.runs(self) -> List<Run> {
 pub simd fn SlotSet.into_edges(take self) -> List<u32> {
   require @size <= 4_000_000_000
 
+  claim never panics
   claim are_edges(result)
   claim every slot: Int { in_runs(result, slot) == @holds(slot) }
 
@@ -38,14 +39,24 @@ pub simd fn SlotSet.into_edges(take self) -> List<u32> {
   // A branch for each edge would be mispredicted too often. So each word has room for two, and
   // writes them whether or not it has that many. The next word overwrites the excess.
   var edges = List.filled(done + 2 * count_flags(marked_words), u32(0))
+  spec flag_count = ones_in(marked_words, marked_words.size / 8)
+  proof ones_add_up(marked_words, marked_words.size / 8)
   proof first_edge(edges[..done], slots)
   for group in 0..marked_words.size / 8 {
+    invariant done + 2 * (flag_count - ones_in(marked_words, group))
+      <= edges.size
+      <= done + 2 * flag_count
     invariant done <= edges.size
+    invariant done <= 4096 * group + 1
     invariant lists_edges(edges[..done], slots, 4096 * group)
 
     var flags = load_word(marked_words, 8 * group)
     spec var next = 64 * group
     while flags != 0 {
+      invariant done + 2 * (flag_count - ones_in(marked_words, group + 1) + flags.count_ones())
+        <= edges.size
+        <= done + 2 * flag_count
+      invariant done <= 64 * next + 1
       invariant done <= edges.size and 64 * group <= next <= 64 * group + 64
       invariant every k in 0..64 {
         has_bit(flags, k) == (64 * group + k >= next and bit(marked_words, 64 * group + k))
@@ -56,6 +67,7 @@ pub simd fn SlotSet.into_edges(take self) -> List<u32> {
       word = group * word_bits + masks.first_set_bit(flags)
       marks = load_word(bytes, 8 * word)
       proof {
+        clearing_a_bit(flags)
         no_edges(edges[..done], slots, bytes, 64 * next, 64 * word)
         marked_word(edges[..done], slots, bytes, word, marks, 0)
       }
@@ -82,10 +94,12 @@ inline fn mark_changes(edit bytes: [u8]) -> List<u8> {
 
   claim result.size == bytes.size / row_bytes + 7
   claim is_marked(old bytes, bytes, result, bytes.size / row_bytes - 1)
+  claim are_below(result, bytes.size / 8)
 
   var marked_words = flag_for_each_word(bytes)
   for number in 0..bytes.size / row_bytes - 1 {
     invariant is_marked(old bytes, bytes, marked_words, number)
+    invariant are_below(marked_words, 8 * number)
 
     var row = load_row(bytes, number * row_bytes)
     next = load_row(bytes, number * row_bytes + 8)
@@ -117,20 +131,23 @@ inline fn mark_changes(edit bytes: [u8]) -> List<u8> {
 
 // Writes the edges that a word's marks stand for, from index `start` on, and may write one more.
 inline fn list_marks(edit edges: List<u32>, start: Size, word: Size, word_marks: u64) {
-  proved require word < 65_000_000
+  proved require word < 65_000_000 and start + 2 <= edges.size < 1 << 40
 
-  claim start + word_marks.count_ones() <= edges.size and start <= old edges.size
+  claim never panics
+
+  // A word uses no more than two places of the room that there was.
+  claim edges.size - word_marks.count_ones() >= old edges.size - 2
+  claim edges.size - word_marks.count_ones() <= old edges.size
   claim edges[..start + word_marks.count_ones()]
     == (old edges)[..start] + edges_of(word, word_marks)
 
   var marks = word_marks, at = start
   loop {
     invariant start <= at and at - start + marks.count_ones() == word_marks.count_ones()
-    invariant at == start or start <= old edges.size
-    invariant if at == start { edges == old edges }
-    invariant if at <= edges.size and start <= old edges.size {
-      edges[..at] + edges_of(word, marks) == (old edges)[..start] + edges_of(word, word_marks)
-    }
+    invariant edges.size - at == old edges.size - start
+    invariant edges[..at] + edges_of(word, marks)
+      == (old edges)[..start] + edges_of(word, word_marks)
+    decreases marks
 
     spec (first, earlier) = (marks, edges)
     proof {

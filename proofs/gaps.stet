@@ -46,6 +46,26 @@ pub proof fn no_run_jumps_a_gap(gaps: Gaps, packed: SlotSet, start: Int, length:
   }
 }
 
+pub proof fn edges_stay_below(gaps: Gaps, packed: SlotSet, edges: [u32], size: Int) {
+  require gaps.keep_apart(packed), are_edges(edges)
+  require every place: Int { in_runs(edges, place) == packed.holds(place) }
+  require every slot: Int {
+    if gaps.shows(packed, slot) { slot < size }
+  }
+
+  claim every edge in edges { gaps.slot_at(edge) <= size }
+
+  if edges.last() is some(end) {
+    runs_of_edges(edges)
+    prove in_runs(edges, end - 1)
+    place_of_slot(gaps, end - 1)
+    prove gaps.shows(packed, gaps.slot_at(end - 1))
+    prove every edge in edges { gaps.slot_at(edge) <= gaps.slot_at(end) } by {
+      places_rise(gaps, edge, end)
+    }
+  }
+}
+
 // Whether `unpack` has renumbered this run.
 pub spec fn is_unpacked(gaps: Gaps, before: [u32], after: [u32], run: Int) -> Bool {
   require 0 <= run < after.size / 2, before.size == after.size

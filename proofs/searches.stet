@@ -179,3 +179,15 @@ proof fn stretches_are_plain(
     prove spans[run] == span
   }
 }
+
+// The last rehearsal of each run of starts ends inside the calendar.
+proof fn starts_leave_room(choir: Choir, needed: Int, only: [Text]?, edges: [u32]) {
+  require needed >= 1, lists_starts(edges, choir, needed, only)
+
+  claim every edge in edges { edge + needed - 1 <= choir.calendar.size }
+
+  if edges.last() is some(end) {
+    run_is_stretch(choir, needed, only, edges, edges.size / 2 - 1)
+    prove choir.is_open(end + needed - 2, only)
+  }
+}

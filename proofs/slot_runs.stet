@@ -129,3 +129,12 @@ proof fn marked_word(edges: [u32], slots: [u8], marks: [u8], word: Int, left: u6
     prove edges + edges_of(word, left) == edges + [edge] + edges_of(word, rest)
   }
 }
+
+proof fn ones_add_up(bytes: [u8], count: Int) {
+  require 0 <= 8 * count <= bytes.size
+
+  claim every fewer in 0..count + 1 { ones_in(bytes, fewer) <= ones_in(bytes, count) }
+  claim ones_in(bytes, count) <= 64 * count
+
+  if count > 0 { ones_add_up(bytes, count - 1) }
+}
