@@ -18,6 +18,7 @@ pub spec fn is_free(free: [Span], busy: [Span], start: Int, end: Int) -> Bool {
 // Returns the slots that the free spans cover between them, and that no busy span touches. No span
 // may end before it starts.
 pub simd fn free_slots(grid: Calendar, free: [Span], busy: [Span]) -> SlotSet {
+  claim never panics
   claim result.size == grid.size
   claim every slot in 0..grid.size {
     result.holds(slot) == is_free(free, busy, grid.begins(slot), grid.begins(slot + 1))

@@ -11,7 +11,7 @@ import ./edges { are_edges, in_runs, run_with, runs_of_edges, slots_of, slots_of
 import ./layout {
   Gaps, Layout, Squeezed, edges_stay_below, no_run_jumps_a_gap, repacking, repacks, unpacking,
 }
-import ./slot_set { Move, SlotSet, Tally, all_hold, are_in_order, intersection, source }
+import ./slot_set { Move, SlotSet, Tally, all_hold, are_in_order, intersection, read_below, source }
 
 part proofs/choir, proofs/searches
 
@@ -135,6 +135,7 @@ spec fn are_forward(spans: [Span]) -> Bool {
 
 // Returns a choir with no singers, whose calendar has every whole slot in the span.
 pub fn Choir.new(span: Span) -> Choir fails Problem {
+  claim never panics
   claim succeeds == (span.start <= span.end)
   claim if succeeds {
     every slot: Int {
@@ -154,6 +155,7 @@ pub fn Choir.new(span: Span) -> Choir fails Problem {
 // Adds a singer who's free during the `free` spans, except during the `busy` ones. Spans may come
 // in any order, overlap, and reach outside the calendar.
 pub fn Choir.add_singer(edit self, name: Str, free: [Span], busy: [Span] = []) fails Problem {
+  claim never panics
   claim if fails { identical(self, old self) }
   claim succeeds == (not (old self).has_singer(name) and are_forward(free) and are_forward(busy))
   claim if succeeds {
@@ -170,6 +172,7 @@ pub fn Choir.add_singer(edit self, name: Str, free: [Span], busy: [Span] = []) f
 
 // Replaces all of a singer's availability. The spans mean what they do in `add_singer`.
 pub fn Choir.update_singer(edit self, name: Str, free: [Span], busy: [Span] = []) fails Problem {
+  claim never panics
   claim if fails { identical(self, old self) }
   claim succeeds == ((old self).has_singer(name) and are_forward(free) and are_forward(busy))
   claim if succeeds {
@@ -186,6 +189,7 @@ pub fn Choir.update_singer(edit self, name: Str, free: [Span], busy: [Span] = []
 }
 
 pub fn Choir.remove_singer(edit self, name: Str) fails Problem {
+  claim never panics
   claim if fails { identical(self, old self) }
   claim succeeds == (old self).has_singer(name)
   claim if succeeds { not @has_singer(name) and @differs_only_in(name, old self) }
@@ -199,6 +203,7 @@ pub fn Choir.remove_singer(edit self, name: Str) fails Problem {
 
 // Returns a singer's free slots as a packed set, after widening the layout if they need it.
 fn Choir.pack(edit self, free: [Span], busy: [Span]) -> SlotSet fails Problem {
+  claim never panics
   claim if fails { identical(self, old self) }
   claim succeeds == (are_forward(free) and are_forward(busy))
   claim @calendar == old @calendar and every name: Text { @agrees_on(name, old self) }
@@ -231,7 +236,8 @@ fn Choir.pack(edit self, free: [Span], busy: [Span]) -> SlotSet fails Problem {
 }
 
 fn move_all(edit singers: Map<Text, SlotSet>, moves: [Move], size: Size) {
-  proved require are_in_order(moves, size)
+  proved require are_in_order(moves, size) and size <= 4_000_000_000
+  proved require every _, packed in singers { read_below(moves, packed.size) }
 
   claim are_moved(old singers, singers, moves, size)
 

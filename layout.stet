@@ -7,7 +7,8 @@
 
 import ./edges { are_edges, in_runs, is_rising, runs_of_edges }
 import ./slot_set {
-  Move, Run, SlotSet, are_in_order, cell_slots, cells_for, has_number, source, word_bits,
+  Move, Run, SlotSet, are_in_order, cell_slots, cells_for, has_number, read_below, source,
+  word_bits,
 }
 
 part proofs/gaps, proofs/layout
@@ -23,6 +24,7 @@ pub type Layout {
   pub readonly gaps: Gaps,
   pub readonly size: Size,
 }
+  claim @kept.size <= 490_000_000 and @size + @gaps.most() <= 8 * @kept.size
   claim @size == 8 * end_of(@pieces)
     and are_pieces(@pieces, end_of(@pieces))
     and follows(@gaps, @pieces)
@@ -31,9 +33,7 @@ pub type Layout {
   }
 
 pub spec fn Layout.is_for(self, calendar_size: Int) -> Bool {
-  claim if result and calendar_size >= 0 { @size <= calendar_size + 8 } by {
-    if @pieces.last() is some(last) { prove @kept.holds(last.from + last.count - 1) }
-  }
+  claim if result and calendar_size >= 0 { @size <= calendar_size + 8 }
 
   @kept.size == calendar_size / 8 + 1
 }
@@ -63,6 +63,8 @@ pub type Gaps { before_cell: List<u32> } where before_cell.size > 0
   claim every j in 0..@before_cell.size {
     every i in 0..j { @before_cell[i] <= @before_cell[j] }
   }
+
+spec fn Gaps.most(self) -> Int { @before_cell[@before_cell.size - 1] }
 
 // Which of the calendar's slots a place in a packed set stands for.
 pub spec fn Gaps.slot_at(self, place: Int) -> Int {
@@ -97,6 +99,8 @@ pub data Squeezed { slots: SlotSet, gaps: Gaps }
 
 // Returns the layout that keeps none of a calendar's cells.
 pub fn Layout.empty(calendar_size: Size) -> Layout {
+  proved require calendar_size <= 3_900_000_000
+
   claim result.is_for(calendar_size) and result.size == 0
 
   keeping(SlotSet.empty(cells_for(calendar_size)))
@@ -104,6 +108,8 @@ pub fn Layout.empty(calendar_size: Size) -> Layout {
 
 // Returns the layout that keeps all of a calendar's cells.
 pub fn Layout.whole(calendar_size: Size) -> Layout {
+  proved require calendar_size <= 3_900_000_000
+
   claim result.is_for(calendar_size)
   claim every cell in 0..result.kept.size { result.kept.holds(cell) }
 
@@ -111,6 +117,9 @@ pub fn Layout.whole(calendar_size: Size) -> Layout {
 }
 
 fn keeping(take kept: SlotSet) -> Layout {
+  proved require kept.size <= 490_000_000
+
+  claim never panics
   claim identical(result.kept, kept)
 
   runs = kept.runs()
@@ -135,6 +144,7 @@ fn gaps_between(pieces: [Move]) -> Gaps {
   proved require are_pieces(pieces, end_of(pieces))
 
   claim follows(result, pieces)
+  claim result.most() == if pieces.last() is some(last) { 8 * (last.from - last.to) } else { 0 }
 
   var left_out = List<u32>()
   left_out.reserve_exact((pieces.last()?.to else 0) + 1)
@@ -164,6 +174,9 @@ fn gaps_between(pieces: [Move]) -> Gaps {
 // Returns a layout that holds these slots as well as all that this one does, or none if this one
 // already holds them.
 pub fn Layout.widened_for(self, slots: SlotSet) -> Layout? {
+  proved require @is_for(slots.size)
+
+  claim never panics
   claim if result is none { @has_room_for(slots) }
   claim if result is some(wider) {
     wider.is_for(slots.size) and wider.has_room_for(slots) and wider.includes(self)
@@ -181,6 +194,8 @@ pub fn Layout.widened_for(self, slots: SlotSet) -> Layout? {
 // If someone stays late on one Monday, someone soon will on another. So this adds the new cells'
 // times in every week where they're next to a kept cell, which saves widening again for each.
 fn Layout.repeat_weekly(self, edit new_cells: SlotSet) {
+  proved require new_cells.size == @kept.size
+
   claim new_cells.size == old new_cells.size
   claim every cell: Int {
     if (old new_cells).holds(cell) { new_cells.holds(cell) }
@@ -206,6 +221,8 @@ fn Layout.repeat_weekly(self, edit new_cells: SlotSet) {
 pub fn Layout.moves_to(self, wider: Layout) -> List<Move> {
   proved require wider.includes(self)
 
+  claim never panics
+  claim read_below(result, @size)
   claim are_in_order(result, wider.size) and repacks(result, self, wider, @size)
 
   var moves = List<Move>(), index = 0
@@ -214,6 +231,7 @@ pub fn Layout.moves_to(self, wider: Layout) -> List<Move> {
     spec reached = if done == 0 { 0 } else { @pieces[done - 1].from + @pieces[done - 1].count }
 
     invariant are_in_order(moves, wider.size) and repacks(moves, self, wider, 8 * start)
+    invariant read_below(moves, @size)
     invariant (done == 0) == moves.is_empty()
     invariant if moves.last() is some(last) {
       last.from + last.count == start
@@ -223,6 +241,7 @@ pub fn Layout.moves_to(self, wider: Layout) -> List<Move> {
     invariant 0 <= index <= wider.pieces.size
       and every i in 0..index { wider.pieces[i].from + wider.pieces[i].count <= reached }
 
+    prove @kept.holds(piece.from) and wider.kept.holds(piece.from)
     while wider.pieces[index].from + wider.pieces[index].count <= piece.from {
       invariant 0 <= index <= wider.pieces.size
         and every i in 0..index { wider.pieces[i].from + wider.pieces[i].count <= piece.from }
@@ -257,10 +276,15 @@ pub fn Layout.moves_to(self, wider: Layout) -> List<Move> {
 
 // Packs a set of the calendar's slots, which the layout has to be wide enough for.
 pub fn Layout.pack(self, slots: SlotSet) -> SlotSet {
-  proved require @has_room_for(slots)
+  proved require @is_for(slots.size) and @has_room_for(slots)
 
+  claim never panics
   claim @fits(result)
   claim every slot: Int { @gaps.shows(result, slot) == slots.holds(slot) }
+
+  prove read_below(@pieces, slots.size + 8) by {
+    if @pieces.last() is some(last) { prove @kept.holds(last.from + last.count - 1) }
+  }
 
   packed = slots.moved(@pieces, @size)
   proof packing(self, slots, packed)
@@ -270,6 +294,9 @@ pub fn Layout.pack(self, slots: SlotSet) -> SlotSet {
 // Leaves out the rest of a packed set's empty time, or returns none if there's too little to
 // matter.
 pub simd fn Layout.squeeze(self, packed: SlotSet) -> Squeezed? {
+  proved require packed.size == @size
+
+  claim never panics
   claim if result is some(tight) { tight.slots.size <= packed.size }
   claim if result is some(tight) and @gaps.keep_apart(packed) {
     tight.gaps.keep_apart(tight.slots) and every slot: Int {
@@ -283,6 +310,7 @@ pub simd fn Layout.squeeze(self, packed: SlotSet) -> Squeezed? {
   for place, word in words {
     invariant every cell in 0..8 * place { before_cell[cell] == squeezed_gap(@gaps, words, cell) }
 
+    proof words_spread(words, 0, place)
     dropped = (word - u32(place)) * word_bits
     for k in 0..word_cells {
       invariant every cell in 0..8 * place + k {

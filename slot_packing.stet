@@ -17,6 +17,10 @@ pub spec fn are_in_order(moves: [Move], size: Int) -> Bool {
   }
 }
 
+pub spec fn read_below(moves: [Move], size: Int) -> Bool {
+  every move in moves { 8 * (move.from + move.count) <= size }
+}
+
 // Which slot is moved to this one, or -1 if none is.
 pub spec fn source(moves: [Move], slot: Int) -> Int {
   claim -1 <= result < 1 << 36
@@ -79,18 +83,18 @@ pub simd fn SlotSet.cells_needed(self) -> SlotSet {
 
 // Returns a set of `size` slots that has only the moved cells. The moves have to be in order.
 pub simd fn SlotSet.moved(self, moves: [Move], size: Size) -> SlotSet {
-  proved require are_in_order(moves, size)
+  proved require are_in_order(moves, size) and size <= 4_000_000_000
+  proved require read_below(moves, @size + 8)
 
+  claim never panics
   claim result.size == size
   claim every slot: Int { result.holds(slot) == @holds(source(moves, slot)) }
 
   var result = SlotSet.empty(size), end: Size = 0
   for done, move in moves {
     invariant end == if done == 0 { 0 } else { moves[done - 1].to + moves[done - 1].count }
-    invariant if are_in_order(moves, size) {
-      every n: Int {
-        0 <= n - 8 * end < 256 or bit(result.bytes, n) == @holds(source(moves[..done], n))
-      }
+    invariant every n: Int {
+      0 <= n - 8 * end < 256 or bit(result.bytes, n) == @holds(source(moves[..done], n))
     }
 
     invariant every n: Int { n < 8 * end or source(moves[..done], n) == -1 }
@@ -143,10 +147,14 @@ inline fn copy_chunk(edit bytes: [u8], to: Size, other: [u8], from: Size) {
 // Returns the set without the words that have none of its slots, nor the slot after one, and the
 // numbers of the words that are left. It returns none if that wouldn't save a quarter of them.
 pub simd fn SlotSet.without_empty_words(self) -> (SlotSet, List<u32>)? {
+  proved require @size <= 4_000_000_000
+
+  claim never panics
   claim if result is some((kept, numbers)) {
     kept.size == 64 * numbers.size
       and kept.size <= @size
       and is_rising(numbers)
+      and (every number in numbers { 64 * number <= @size })
       and has_words(kept.bytes, @bytes, numbers)
       and every slot in 0..@size {
         if @holds(slot) {
@@ -179,6 +187,7 @@ pub simd fn SlotSet.without_empty_words(self) -> (SlotSet, List<u32>)? {
 
   var kept = SlotSet.empty(count * word_bits), numbers = List<u32>()
   numbers.reserve_exact(count)
+  proof ones_add_up(needed, needed.size / 8)
   for group in 0..needed.size / 8 {
     invariant numbers.size == ones_in(needed, group)
     invariant lists_flags(numbers, needed, 64 * group) and has_words(kept.bytes, @bytes, numbers)
@@ -195,9 +204,9 @@ pub simd fn SlotSet.without_empty_words(self) -> (SlotSet, List<u32>)? {
       invariant lists_flags(numbers, needed, next) and has_words(kept.bytes, @bytes, numbers)
 
       word = group * word_bits + masks.first_set_bit(flags)
+      proof clearing_a_bit(flags)
       store_word(edit kept.bytes, 8 * numbers.size, load_word(@bytes, 8 * word))
       numbers.push(u32(word))
-      proof clearing_a_bit(flags)
       flags = masks.clear_first_set_bit(flags)
       spec next = word + 1
     }

@@ -6,6 +6,9 @@ import masks
 
 // Returns each unbroken run of the set's slots, earliest first.
 pub fn SlotSet.runs(self) -> List<Run> {
+  proved require @size <= 4_000_000_000
+
+  claim never panics
   claim every run in result { run.start < run.end <= @size }
   claim every j in 0..result.size {
     every i in 0..j { result[i].end < result[j].start }

@@ -33,7 +33,7 @@ pub fn Tally.new(size: Size) -> Tally {
 }
 
 pub fn Tally.add(edit self, set: SlotSet) {
-  proved require set.size == @common.size
+  proved require set.size == @common.size and @set_count < 1 << 48
 
   claim @set_count == old @set_count + 1 and @common.size == old @common.size
   claim every slot: Int {
@@ -100,7 +100,8 @@ pub fn Tally.replace(edit self, before: SlotSet, after: SlotSet) {
 
 // Follows the group's sets, when each is replaced by what `moved` returns.
 pub fn Tally.move(edit self, moves: [Move], size: Size) {
-  proved require are_in_order(moves, size)
+  proved require are_in_order(moves, size) and size <= 4_000_000_000
+  proved require read_below(moves, @common.size)
 
   claim @set_count == old @set_count and @common.size == size
   claim every slot: Int { @count(slot) == (old self).count(source(moves, slot)) }

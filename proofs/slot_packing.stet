@@ -26,7 +26,9 @@ spec fn has_words(kept: [u8], bytes: [u8], numbers: [u32]) -> Bool {
 }
 
 spec fn lists_flags(numbers: [u32], flags: [u8], end: Int) -> Bool {
-  is_rising(numbers) and (every number in numbers { number < end }) and every word in 0..end {
-    if bit(flags, word) { has_number(numbers, word) }
-  }
+  is_rising(numbers)
+    and (every number in numbers { number < end and bit(flags, number) })
+    and every word in 0..end {
+      if bit(flags, word) { has_number(numbers, word) }
+    }
 }
