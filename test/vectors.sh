@@ -1,0 +1,21 @@
+#!/bin/sh
+# SPEC.md asks for vector instructions in the combining and the shifting. A change could lose them
+# and keep every answer, so this looks for them in the machine code.
+set -e
+
+if [ "$(uname -m)" != x86_64 ]; then
+  echo "it only knows x86's instructions" > "$SKIP_FILE"
+  exit 0
+fi
+
+# Fails unless the function's AVX2 copy has this instruction, on a 256-bit register.
+uses() {
+  if ! stet asm "$1" bench/year.stet --no-avx512 -v | grep -Eq "$2 ymm"; then
+    echo "$1 has no $2 on a 256-bit register" >&2
+    exit 1
+  fi
+}
+
+uses and_four vpand
+uses keep_short_run_starts 'vpsrlv?q'
+uses and_shifted 'vpsrlv?q'
