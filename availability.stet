@@ -26,22 +26,13 @@ pub simd fn free_slots(grid: Calendar, free: [Span], busy: [Span]) -> SlotSet {
 
   var slots = SlotSet.empty(grid.size)
   runs = free.map(span => grid.slots_within(span))
-  for done, run in runs {
-    invariant slots.size == grid.size
-    invariant every slot: Int {
-      slots.holds(slot) == any index in 0..done { runs[index].holds(slot) }
-    }
-
-    slots.add(run)
-  }
+  for run in runs { slots.add(run) }
 
   spec whole = slots
-  prove every slot in 0..grid.size { whole.holds(slot) == one_covers(grid, free, free.size, slot) }
   doubtful = spans_to_join(grid, free, runs, slots)
   spec to_join = doubtful
   joined = merged(doubtful)
   for done, span in joined {
-    invariant slots.size == grid.size
     invariant every slot in 0..grid.size {
       slots.holds(slot) == (whole.holds(slot) or one_covers(grid, joined, done, slot))
     }
@@ -54,7 +45,6 @@ pub simd fn free_slots(grid: Calendar, free: [Span], busy: [Span]) -> SlotSet {
   }
 
   for done, span in busy {
-    invariant slots.size == grid.size
     invariant every slot in 0..grid.size {
       slots.holds(slot)
         == (cover_slot(grid, free, slot) and not one_touches(grid, busy, done, slot))
@@ -92,7 +82,6 @@ fn spans_to_join(grid: Calendar, spans: [Span], runs: [Run], slots: SlotSet) -> 
 
   var found = List<Span>(), doubtful = slots.lone_gaps()
   for index, run in runs {
-    invariant doubtful.size == grid.size and every span in found { spans.has(span) }
     invariant every slot: Int {
       if slots.holds(slot - 1) and not slots.holds(slot) and slots.holds(slot + 1) {
         doubtful.holds(slot)
@@ -124,7 +113,6 @@ fn spans_to_join(grid: Calendar, spans: [Span], runs: [Run], slots: SlotSet) -> 
   if doubtful.is_empty() { return [] }
 
   for index, run in runs {
-    invariant every span in found { spans.has(span) }
     invariant every i in 0..runs.size {
       if runs[i].is_empty()
           or i < index and (doubtful.holds(runs[i].start - 1) or doubtful.holds(runs[i].end)) {
@@ -154,19 +142,13 @@ fn merged(take spans: List<Span>) -> List<Span> {
   var joined = List<Span>()
   sorted = spans.sorted_by(span => span.start)
   for done, span in sorted {
-    invariant are_apart(joined)
     invariant every earlier in joined { done > 0 and earlier.start <= sorted[done - 1].start }
     invariant every time: Int { cover(joined, time) == cover(sorted[..done], time) }
 
-    spec before = joined
     if edit joined.last() is some(last) and span.start <= last.end {
       last.end = max(last.end, span.end)
     } else {
       joined.push(span)
-    }
-
-    prove every time: Int {
-      cover(joined, time) == (cover(before, time) or span.includes(time))
     }
   }
 

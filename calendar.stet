@@ -113,7 +113,6 @@ pub simd fn Calendar.times_in(self, edges: [u32]) -> List<Moment> {
   if count > 0 { times.reserve_exact(count + batch_size) }
   for run in 0..edges.size / 2 {
     invariant times.size == slots_of(edges, run).size
-    invariant times.size <= if run == 0 { 0 } else { edges[2 * run - 1] }
     invariant every i, slot in slots_of(edges, run) { times[i].micros() == @begins(slot) }
 
     spec earlier = times
@@ -121,17 +120,11 @@ pub simd fn Calendar.times_in(self, edges: [u32]) -> List<Moment> {
     done = times.size + (end - edges[2 * run])
     var next = (@first + edges[2 * run]) * slot_micros
     while times.size < done and -max_micros <= next < max_micros - batch_size * slot_micros {
-      invariant times.size >= earlier.size and times[..earlier.size] == earlier
       invariant next == @begins(end - (done - times.size))
-      invariant every i in earlier.size..times.size {
-        times[i].micros() == @begins(end - (done - i))
-      }
 
       // These are all in range. Making them this way is faster than adding Durations, which clamps.
       var batch = [Moment.epoch(); batch_size]
       for k in 0..batch_size {
-        invariant every i in 0..k { batch[i].micros() == next + i * slot_micros }
-
         batch[k] = Moment.checked_from_micros(next + k * slot_micros) else Moment.epoch()
       }
 

@@ -316,10 +316,7 @@ fn Choir.start_slots(self, length: Duration, only: [Text]?) -> List<u32> fails P
 
     proof section_is_open(self, names, sets)
     common = intersection(sets) else {
-      prove every slot: Int { not @are_open(slot, needed, only) } by {
-        prove not @is_open(slot, only)
-      }
-
+      prove every slot: Int { not @are_open(slot, needed, only) }
       return []
     }
 
@@ -333,6 +330,7 @@ fn Choir.start_slots(self, length: Duration, only: [Text]?) -> List<u32> fails P
 
     runs_of_starts(squeezed.slots, needed, squeezed.gaps)
   } else {
+    // The argument is the same as for the shorter copy.
     proof {
       everyone_is_open(self)
       open_runs(self, only, @everyone.common, @layout.gaps, needed)
@@ -355,13 +353,8 @@ fn runs_of_starts(take common: SlotSet, needed: Size, gaps: Gaps) -> List<u32> {
     in_runs(result, slot) == common.has_run(gaps.place_of(slot), needed)
   }
 
-  spec free = common
   common.keep_run_starts(needed)
   spec starts = common
-  prove every place in 0..starts.size {
-    if starts.holds(place) { free.holds(place) }
-  }
-
   var edges = common.into_edges()
   spec packed = edges
   proof edges_stay_below(gaps, starts, edges, 4_000_000_000)

@@ -41,17 +41,6 @@ pub proof fn runs_of_edges(edges: [u32]) {
   if edges.size > 0 {
     earlier = edges[..edges.size - 2]
     runs_of_edges(earlier)
-    prove edges[..edges.size - 1][..edges.size - 2] == earlier
-    prove every slot: Int {
-      in_runs(edges, slot)
-        == if slot < edges[edges.size - 2] {
-          in_runs(earlier, slot)
-        } else {
-          slot < edges[edges.size - 1]
-        }
-    } by {
-      unfold in_runs(edges, slot) 2
-    }
   }
 }
 
@@ -74,7 +63,6 @@ pub proof fn slots_of_runs(edges: [u32], count: Int) {
 
   if count > 0 {
     slots_of_runs(edges, count - 1)
-    runs_of_edges(edges)
     prove every slot in edges[2 * count - 2]..edges[2 * count - 1] {
       slots[slots_of(edges, count - 1).size + slot - edges[2 * count - 2]] == slot
     }

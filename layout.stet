@@ -231,8 +231,6 @@ pub fn Layout.moves_to(self, wider: Layout) -> List<Move> {
     spec reached = if done == 0 { 0 } else { @pieces[done - 1].from + @pieces[done - 1].count }
 
     invariant are_in_order(moves, wider.size) and repacks(moves, self, wider, 8 * start)
-    invariant read_below(moves, @size)
-    invariant (done == 0) == moves.is_empty()
     invariant if moves.last() is some(last) {
       last.from + last.count == start
         and wider.gaps.slot_at(8 * (last.to + last.count) - 1) < 8 * reached
@@ -242,19 +240,11 @@ pub fn Layout.moves_to(self, wider: Layout) -> List<Move> {
       and every i in 0..index { wider.pieces[i].from + wider.pieces[i].count <= reached }
 
     prove @kept.holds(piece.from) and wider.kept.holds(piece.from)
-    while wider.pieces[index].from + wider.pieces[index].count <= piece.from {
-      invariant 0 <= index <= wider.pieces.size
-        and every i in 0..index { wider.pieces[i].from + wider.pieces[i].count <= piece.from }
-
-      index += 1
-    }
+    while wider.pieces[index].from + wider.pieces[index].count <= piece.from { index += 1 }
 
     proof piece_is_inside(self, wider, done, index)
     around = wider.pieces[index]
     to = around.to + (piece.from - around.from)
-    prove every place in 8 * to..8 * (to + piece.count) {
-      wider.gaps.slot_at(place) == place + 8 * (piece.from - to)
-    }
 
     proof if moves.last() is some(last) {
       places_rise(wider.gaps, 8 * to, 8 * (last.to + last.count) - 1)
@@ -313,15 +303,10 @@ pub simd fn Layout.squeeze(self, packed: SlotSet) -> Squeezed? {
     proof words_spread(words, 0, place)
     dropped = (word - u32(place)) * word_bits
     for k in 0..word_cells {
-      invariant every cell in 0..8 * place + k {
-        before_cell[cell] == squeezed_gap(@gaps, words, cell)
-      }
-
       before_cell[place * word_cells + k] = @gaps.before(Int(word) * word_cells + k) + dropped
     }
   }
 
-  proof squeezed_gaps_grow(@gaps, words)
   gaps = Gaps { before_cell }
   proof if @gaps.keep_apart(packed) { squeezing(@gaps, packed, words, gaps, slots) }
   Squeezed { slots, gaps }
@@ -337,10 +322,6 @@ pub fn Gaps.unpack(self, edit edges: [u32]) {
   claim every run in 0..edges.size / 2 { is_unpacked(self, old edges, edges, run) }
 
   for run in 0..edges.size / 2 {
-    invariant every done in 0..run { is_unpacked(self, old edges, edges, done) }
-    invariant every i in 2 * run..edges.size { edges[i] == (old edges)[i] }
-
-    proof places_rise(self, edges[2 * run], edges[2 * run + 1])
     left_out = @before(edges[2 * run] / cell_slots)
     edges[2 * run] += left_out
     edges[2 * run + 1] += left_out

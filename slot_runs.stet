@@ -20,7 +20,6 @@ pub fn SlotSet.runs(self) -> List<Run> {
 
   edges = (copy self).into_edges()
   proof runs_of_edges(edges)
-  prove every n in 0..edges.size / 2 { in_runs(edges, edges[2 * n + 1] - 1) }
   List.filled_by(edges.size / 2, n => Run { start: edges[2 * n], end: edges[2 * n + 1] })
 }
 
@@ -101,20 +100,12 @@ inline fn mark_changes(edit bytes: [u8]) -> List<u8> {
 
   var marked_words = flag_for_each_word(bytes)
   for number in 0..bytes.size / row_bytes - 1 {
-    invariant is_marked(old bytes, bytes, marked_words, number)
-    invariant are_below(marked_words, 8 * number)
-
     var row = load_row(bytes, number * row_bytes)
     next = load_row(bytes, number * row_bytes + 8)
     for k in 0..row_words {
       invariant every n in 0..512 {
         row_bit(row, n)
           == (bit(bytes, 512 * number + n) != (n < 64 * k and bit(bytes, 512 * number + n + 1)))
-      }
-
-      prove every i in 0..64 {
-        has_bit(row[k], i) == row_bit(row, 64 * k + i)
-          and has_bit(next[k], i) == row_bit(next, 64 * k + i)
       }
 
       row[k] ^= bits_from(row[k], next[k], 1)
@@ -198,11 +189,6 @@ inline fn count_flags(flags: [u8]) -> Size {
   claim result == ones_in(flags, flags.size / 8)
 
   var count: Size = 0
-  for group in 0..flags.size / 8 {
-    invariant count == ones_in(flags, group)
-
-    count += flags.load_le64(8 * group).count_ones()
-  }
-
+  for group in 0..flags.size / 8 { count += flags.load_le64(8 * group).count_ones() }
   count
 }

@@ -74,16 +74,6 @@ simd fn and_four(edit common: [u8], a: [u8], b: [u8], c: [u8], d: [u8]) -> Bool 
     spec left_before = left
     for k in 0..row_words {
       invariant every n in 0..512 {
-        row_bit(row, n)
-          == (bit(common, 8 * at + n)
-            and (n >= 64 * k
-              or bit(a, 8 * at + n)
-                and bit(b, 8 * at + n)
-                and bit(c, 8 * at + n)
-                and bit(d, 8 * at + n)))
-      }
-
-      invariant every n in 0..512 {
         row_bit(left, n) == (row_bit(left_before, n) or n < 64 * k and row_bit(row, n))
       }
 
@@ -121,7 +111,7 @@ pub fn SlotSet.keep_run_starts(edit self, length: Size) {
   var covered: Size = min(length, short_run)
   keep_short_run_starts(edit @bytes, covered)
   while covered < length {
-    invariant 1 <= covered <= length
+    // This is the heart of the search, which the comment above puts in words.
     invariant every n: Int { bit(@bytes, n) == is_run(old @bytes, n, covered) }
 
     shift = min(covered, length - covered)
@@ -151,10 +141,8 @@ simd fn keep_short_run_starts(edit bytes: [u8], length: Size) {
     }
 
     var lower = load_row(bytes, at), upper = load_row(bytes, at + 4)
-    spec loaded = lower
     for k in 0..row_words {
       invariant every n in 0..64 * k { row_bit(lower, n) == is_run(old bytes, 8 * at + n, length) }
-      invariant every j in k..row_words { lower[j] == loaded[j] }
 
       proof short_runs_in_halves(old bytes, 8 * at + 64 * k, lower[k], upper[k], length)
       lower[k] = run_starts_in_halves(lower[k], upper[k], length)
@@ -165,6 +153,7 @@ simd fn keep_short_run_starts(edit bytes: [u8], length: Size) {
   }
 }
 
+// Joins the starts in the lower halves of two words, of which `upper` begins 32 bits further on.
 inline fn run_starts_in_halves(lower: u64, upper: u64, length: Size) -> u64 {
   require 1 <= length <= short_run
 
@@ -186,6 +175,8 @@ inline fn run_starts(word: u64, length: Size) -> u64 {
   claim every i in 0..64 { has_bit(result, i) == has_ones(word, i, length) }
 
   var starts = word
+
+  // Each step names the length of the runs so far, and the shift that extends them.
   proof shift_joins_runs(word, starts, 1, (length - 1).clamp(0, 1))
   starts &= starts >> (length - 1).clamp(0, 1)
   proof shift_joins_runs(word, starts, min(length, 2), (length - 2).clamp(0, 2))
@@ -212,6 +203,7 @@ simd fn and_shifted(edit bytes: [u8], shift: Size) {
 
   var at: Size = 0
   while at + skip + row_bytes + 8 <= bytes.size {
+    // The bits below `at` are done, and the rest are still as they were.
     invariant at % 8 == 0 and is_shifted(old bytes, bytes, shift, 8 * at)
 
     var row = load_row(bytes, at)

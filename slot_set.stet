@@ -71,7 +71,6 @@ inline fn load_word(bytes: [u8], at: Size) -> u64 {
 
   claim every i in 0..64 { has_bit(result, i) == bit(bytes, 8 * at + i) }
 
-  proof bits_of_word(bytes, at)
   bytes.load_le64(at)
 }
 
@@ -84,7 +83,6 @@ inline fn store_word(edit bytes: [u8], at: Size, word: u64) {
   }
 
   bytes.store_le64(at, word)
-  prove bytes.load_le64(at) == word
   proof bits_of_word(bytes, at)
 }
 
@@ -94,12 +92,7 @@ inline fn load_row(bytes: [u8], at: Size) -> Row {
   claim every n in 0..512 { row_bit(result, n) == bit(bytes, 8 * at + n) }
 
   var row: Row = [0; row_words]
-  for k in 0..row_words {
-    invariant every n in 0..64 * k { row_bit(row, n) == bit(bytes, 8 * at + n) }
-
-    row[k] = load_word(bytes, at + 8 * k)
-  }
-
+  for k in 0..row_words { row[k] = load_word(bytes, at + 8 * k) }
   row
 }
 
@@ -177,7 +170,6 @@ inline fn SlotSet.paint(edit self, run: Run, value: u64) {
   var at: Size = run.start / 8, skipped: Size = run.start % 8
   loop {
     invariant skipped < 8 and run.start <= 8 * at + skipped <= run.end
-    invariant skipped == 0 or 8 * at + skipped == run.start
     invariant every n: Int {
       bit(@bytes, n)
         == if run.start <= n < 8 * at + skipped { value != 0 } else { bit(old @bytes, n) }
@@ -288,12 +280,10 @@ pub simd fn SlotSet.lone_gaps(self) -> SlotSet {
     }
 
     var row = load_row(@bytes, at)
-    spec loaded = row
     earlier = load_row(@bytes, at - 1)
     later = load_row(@bytes, at + 1)
     for k in 0..row_words {
       invariant every n in 0..64 * k { row_bit(row, n) == is_lone_gap(@bytes, 8 * at + n) }
-      invariant every j in k..row_words { row[j] == loaded[j] }
 
       proof gaps_of_word(@bytes, 8 * at + 64 * k, earlier[k], row[k], later[k])
       row[k] = ~row[k] & ((row[k] <<% 1) | (earlier[k] >> 7)) & ((row[k] >> 1) | (later[k] <<% 7))

@@ -41,13 +41,10 @@ pub fn Tally.add(edit self, set: SlotSet) {
   }
 
   @set_count += 1
-  proof widths(@set_count)
   if @digits.size < @set_count.bit_width() {
     @digits.push(SlotSet.empty(set.size))
     prove every slot: Int {
       count_from(@digits, 0, slot) == count_from(old @digits, 0, slot)
-    } by {
-      top_digit(@digits, 0, slot)
     }
   }
 
@@ -65,11 +62,6 @@ pub fn Tally.remove(edit self, set: SlotSet) {
   if @set_count == 1 {
     self = Tally(set.size)
     return
-  }
-
-  proof {
-    widths(@set_count)
-    widths(@set_count - 1)
   }
 
   @set_count -= 1
@@ -94,7 +86,6 @@ pub fn Tally.replace(edit self, before: SlotSet, after: SlotSet) {
     @count(slot) == (old self).count(slot) - Int(before.holds(slot)) + Int(after.holds(slot))
   }
 
-  proof widths(@set_count)
   recount(edit @digits, edit @common, before, after, @set_count)
 }
 
@@ -106,16 +97,7 @@ pub fn Tally.move(edit self, moves: [Move], size: Size) {
   claim @set_count == old @set_count and @common.size == size
   claim every slot: Int { @count(slot) == (old self).count(source(moves, slot)) }
 
-  for done, edit digit in @digits {
-    invariant every place in done..@digits.size { identical(@digits[place], (old @digits)[place]) }
-    invariant every place in 0..done {
-      @digits[place].size == size and every slot: Int {
-        @digits[place].holds(slot) == (old @digits)[place].holds(source(moves, slot))
-      }
-    }
-
-    digit = digit.moved(moves, size)
-  }
+  for edit digit in @digits { digit = digit.moved(moves, size) }
 
   prove every slot: Int {
     count_from(@digits, 0, slot) == count_from(old @digits, 0, source(moves, slot))
@@ -158,7 +140,7 @@ simd fn recount(
 
   var at: Size = 0
   while at + row_bytes <= common.bytes.size {
-    invariant at % row_bytes == 0
+    // Each digit is new in the rows below `at`, and old in the rest.
     invariant every place in 0..digits.size {
       is_recounted(digits[place], old digits, place, before, after, 8 * at)
     }
@@ -245,10 +227,6 @@ inline fn recount_row(
       row[j] == (old row)[j] ^ (old carry)[j]
         and carry[j] == (old carry)[j] & (row[j] ^ gained[j])
         and is_total[j] == (old is_total)[j] & ~(row[j] ^ wanted)
-    }
-
-    invariant every j in k..row_words {
-      row[j] == (old row)[j] and carry[j] == (old carry)[j] and is_total[j] == (old is_total)[j]
     }
 
     row[k] ^= carry[k]

@@ -59,12 +59,6 @@ proof fn part_is_next_to_run(grid: Calendar, spans: [Span], runs: [Run], index: 
 
   if run.start < run.end {
     prove run.holds(run.start) and grid.is_within(run.start, spans[index])
-    prove not run.holds(slot)
-    if run.start < slot {
-      prove grid.is_within(slot - 1, spans[index]) and run.holds(slot - 1)
-    } else {
-      prove grid.is_within(slot + 1, spans[index]) and run.holds(slot + 1)
-    }
   }
 }
 
@@ -78,7 +72,6 @@ proof fn shared_slot_is_doubtful(grid: Calendar, spans: [Span], runs: [Run], slo
       and one_covers(grid, spans, spans.size, slot - 1)
       and one_covers(grid, spans, spans.size, slot + 1)
 
-  unfold cover_slot(grid, spans, slot)
   first = covering(spans, grid.begins(slot))
   last = covering(spans, grid.begins(slot + 1) - 1)
   part_is_next_to_run(grid, spans, runs, first, slot)
@@ -95,7 +88,6 @@ proof fn neighbors_cover(grid: Calendar, spans: [Span], runs: [Run], found: [Spa
 
   claim cover_slot(grid, found, slot)
 
-  unfold cover_slot(grid, spans, slot)
   prove every time in grid.begins(slot)..grid.begins(slot + 1) { cover(found, time) } by {
     part_is_next_to_run(grid, spans, runs, covering(spans, time), slot)
   }
@@ -125,10 +117,6 @@ proof fn joining_is_enough(grid: Calendar, free: [Span], found: [Span], joined: 
 
   claim cover_slot(grid, free, slot) == (is_whole or one_covers(grid, joined, joined.size, slot))
 
-  prove cover_slot(grid, joined, slot) == cover_slot(grid, found, slot)
-  prove if cover_slot(grid, found, slot) { cover_slot(grid, free, slot) }
-  prove if is_whole { cover_slot(grid, free, slot) }
-  prove if one_covers(grid, joined, joined.size, slot) { cover_slot(grid, joined, slot) }
   if cover_slot(grid, joined, slot) { apart_spans_cover_alone(grid, joined, slot) }
 }
 

@@ -38,8 +38,6 @@ proof fn common_is_shared(tally: Tally, singers: Singers, grid: Calendar, layout
     prove is_singer(grid, layout, sets[0])
     prove every place: Int {
       tally.common.holds(place) == every packed in sets { packed.holds(place) }
-    } by {
-      prove (tally.count(place) == sets.size) == every packed in sets { packed.holds(place) }
     }
   }
 }

@@ -82,9 +82,6 @@ proof fn next_place(gaps: Gaps, place: Int) {
   require place >= 0, next >= 0
 
   claim next == place + 1
-
-  places_rise(gaps, place, next)
-  places_rise(gaps, next, place)
 }
 
 proof fn packing(layout: Layout, slots: SlotSet, packed: SlotSet) {
@@ -111,12 +108,6 @@ proof fn packing(layout: Layout, slots: SlotSet, packed: SlotSet) {
     kept_slot_has_place(layout, gaps.slot_at(place) + 1)
     next_place(gaps, place)
   }
-
-  prove every slot: Int {
-    if slots.holds(slot) { gaps.shows(packed, slot) }
-  } by {
-    kept_slot_has_place(layout, slot)
-  }
 }
 
 // Whether the moves take just the places below `end` to their slots' places in the wider layout.
@@ -139,9 +130,7 @@ proof fn piece_is_inside(layout: Layout, wider: Layout, number: Int, index: Int)
   claim around.from <= piece.from and piece.from + piece.count <= around.from + around.count
 
   prove layout.kept.holds(piece.from) and wider.kept.holds(piece.from)
-  prove around.from <= piece.from
   end = around.from + around.count
-  prove not wider.kept.holds(end)
   prove not layout.kept.holds(end)
 }
 
@@ -203,7 +192,6 @@ proof fn one_more_piece(
     if 8 * to <= place < 8 * (to + piece.count) {
       place_of_slot(layout.gaps, place + 8 * (piece.to - to))
     } else if 8 * piece.to <= was < 8 * (piece.to + piece.count) {
-      place_of_slot(wider.gaps, place)
       place_of_slot(wider.gaps, was + 8 * (to - piece.to))
     }
   }
@@ -227,9 +215,6 @@ pub proof fn repacking(
   }
 
   gaps = wider.gaps
-  prove every place in 0..after.size {
-    after.holds(place) == layout.gaps.shows(before, gaps.slot_at(place))
-  }
 
   prove every place in 0..after.size {
     if after.holds(place) {
@@ -238,11 +223,5 @@ pub proof fn repacking(
   } by {
     wider_has_place(layout, wider, layout.gaps.place_of(gaps.slot_at(place)) + 1)
     next_place(gaps, place)
-  }
-
-  prove every slot: Int {
-    if layout.gaps.shows(before, slot) { gaps.shows(after, slot) }
-  } by {
-    wider_has_place(layout, wider, layout.gaps.place_of(slot))
   }
 }

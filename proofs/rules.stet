@@ -12,21 +12,6 @@ proof fn open_slot_suits(made: Choir, calendar: Span, diaries: Diaries, only: [T
     == suits(calendar, diaries, only, made.grid().begins(slot), made.grid().begins(slot + 1))
 }
 
-proof fn suits_both(
-  calendar: Span,
-  diaries: Diaries,
-  only: [Text]?,
-  start: Int,
-  middle: Int,
-  end: Int,
-) {
-  require start <= middle <= end
-
-  claim suits(calendar, diaries, only, start, end)
-    == (suits(calendar, diaries, only, start, middle)
-      and suits(calendar, diaries, only, middle, end))
-}
-
 proof fn open_slots_suit(
   made: Choir,
   calendar: Span,
@@ -49,13 +34,5 @@ proof fn open_slots_suit(
   open_slot_suits(made, calendar, diaries, only, last)
   if count > 1 {
     open_slots_suit(made, calendar, diaries, only, first, count - 1)
-    suits_both(
-      calendar,
-      diaries,
-      only,
-      grid.begins(first),
-      grid.begins(last),
-      grid.begins(first + count),
-    )
   }
 }

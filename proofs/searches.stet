@@ -13,10 +13,6 @@ proof fn nobody_to_suit(choir: Choir, needed: Int, only: [Text]?) {
 
   claim every slot: Int {
     choir.are_open(slot, needed, only) == (0 <= slot <= choir.calendar.size - needed)
-  } by {
-    prove if choir.are_open(slot, needed, only) {
-      choir.is_open(slot, only) and choir.is_open(slot + needed - 1, only)
-    }
   }
 }
 
@@ -76,17 +72,12 @@ proof fn starts_are_plain(
 
   slots_of_runs(edges, edges.size / 2)
   runs_of_edges(edges)
-  prove every i, start in times { choir.can_start(start, length, only) } by {
-    prove choir.calendar.slot_at(start) == slots[i]
-  }
 
   prove every start: Moment {
     if choir.can_start(start, length, only) { times.has(start) }
   } by {
     slot = choir.calendar.slot_at(start)
-    prove in_runs(edges, slot)
     prove slots.has(slot)
-    prove start.micros() == choir.calendar.begins(slot)
   }
 }
 
@@ -109,11 +100,9 @@ proof fn run_is_stretch(choir: Choir, needed: Int, only: [Text]?, edges: [u32], 
   runs_of_edges(edges)
   prove every slot in first..end + needed - 1 { choir.is_open(slot, only) } by {
     prove in_runs(edges, min(slot, end - 1))
-    prove choir.are_open(min(slot, end - 1), needed, only)
   }
 
   prove not in_runs(edges, first - 1) and not in_runs(edges, end)
-  prove not choir.are_open(first - 1, needed, only) and not choir.are_open(end, needed, only)
 }
 
 // Two whole stretches that share a slot are the same one.
@@ -188,6 +177,5 @@ proof fn starts_leave_room(choir: Choir, needed: Int, only: [Text]?, edges: [u32
 
   if edges.last() is some(end) {
     run_is_stretch(choir, needed, only, edges, edges.size / 2 - 1)
-    prove choir.is_open(end + needed - 2, only)
   }
 }

@@ -5,19 +5,7 @@ part of slot_set
 proof fn bits_of_word(bytes: [u8], at: Int) {
   require 0 <= at, at + 8 <= bytes.size
 
-  claim every i in 0..64 { has_bit(bytes.load_le64(at), i) == bit(bytes, 8 * at + i) } by {
-    word = bytes.load_le64(at)
-    loaded_word_has_bytes(bytes, at)
-    bit_of_byte_of(word, i)
-    prove byte_of(word, i / 8) == bytes[at + i / 8]
-    prove (8 * at + i) / 8 == at + i / 8 and (8 * at + i) % 8 == i % 8
-  }
-}
-
-proof fn bit_of_byte_of(word: u64, i: Int) {
-  require 0 <= i < 64
-
-  claim has_bit(word, i) == has_bit(byte_of(word, i / 8), i % 8)
+  claim every i in 0..64 { has_bit(bytes.load_le64(at), i) == bit(bytes, 8 * at + i) }
 }
 
 proof fn bits_of_prefix(count: Int, k: Int) {

@@ -25,14 +25,11 @@ proof fn words_of_row(bytes: [u8], number: Int, row: Row) {
   claim every k in 0..8 {
     (row[k] != 0) == has_any(bytes, 512 * number + 64 * k, 512 * number + 64 * k + 64)
   } by {
-    prove every i in 0..64 { has_bit(row[k], i) == row_bit(row, 64 * k + i) }
     prove if row[k] != 0 { has_bit(row[k], row[k].trailing_zeros()) }
   }
 
   claim every k in 0..8 {
     (row[k] >= 1 << 63) == bit(bytes, 512 * number + 64 * k + 63)
-  } by {
-    prove has_bit(row[k], 63) == row_bit(row, 64 * k + 63)
   }
 }
 
@@ -73,9 +70,6 @@ proof fn first_edge(edges: [u32], slots: [u8]) {
   require slots.size > 0, edges.size == Int(slots[0] & 1), every edge in edges { edge == 0 }
 
   claim lists_edges(edges, slots, 0)
-
-  prove bit(slots, 0) == (edges.size == 1)
-  prove every n: Int { in_runs(edges, n) == (n >= 0 and edges.size == 1) }
 }
 
 proof fn last_edge(edges: [u32], slots: [u8], last: Int) {
@@ -98,11 +92,6 @@ proof fn one_edge(edges: [u32], slots: [u8], edge: u32) {
   require lists_edges(edges, slots, edge - 1), bit(slots, edge - 1) != bit(slots, edge)
 
   claim lists_edges(edges + [edge], slots, edge)
-
-  prove (edges + [edge])[..edges.size] == edges
-  prove every n: Int {
-    in_runs(edges + [edge], n) == if edge <= n { edges.size % 2 == 0 } else { in_runs(edges, n) }
-  }
 }
 
 proof fn marked_word(edges: [u32], slots: [u8], marks: [u8], word: Int, left: u64, from: Int) {
@@ -117,8 +106,6 @@ proof fn marked_word(edges: [u32], slots: [u8], marks: [u8], word: Int, left: u6
   claim lists_edges(edges + edges_of(word, left), slots, 64 * word + 64)
 
   first = left.trailing_zeros()
-  prove every k in 0..first { not has_bit(left, k) }
-  prove if left != 0 { has_bit(left, first) }
   no_edges(edges, slots, marks, 64 * word + from, 64 * word + first)
   if left != 0 {
     edge = u32(64 * word + first + 1)
@@ -126,7 +113,6 @@ proof fn marked_word(edges: [u32], slots: [u8], marks: [u8], word: Int, left: u6
     one_edge(edges, slots, edge)
     prove every k in 0..64 { has_bit(rest, k) == (k > first and has_bit(left, k)) }
     marked_word(edges + [edge], slots, marks, word, rest, first + 1)
-    prove edges + edges_of(word, left) == edges + [edge] + edges_of(word, rest)
   }
 }
 

@@ -70,14 +70,6 @@ spec fn is_recounted(
   }
 }
 
-proof fn widths(n: Size) {
-  require n > 0
-
-  claim (n - 1).bit_width() <= n.bit_width() <= (n - 1).bit_width() + 1
-  claim n < 1 << n.bit_width()
-  claim n < 1 << (n.bit_width() + 1)
-}
-
 proof fn top_digit(digits: [SlotSet], place: Int, slot: Int) {
   require 0 <= place < digits.size
   decreases digits.size - place
@@ -173,7 +165,6 @@ proof fn recounted(was: [SlotSet], now: [SlotSet], before: SlotSet, after: SlotS
     spells(was, was.size, before, after, slot, total) == (count_from(now, 0, slot) == total)
   } by {
     digits_match(was, now, before, after, slot, total, was.size)
-    prove total >> was.size == 0
   }
 
   claim every slot: Int {
