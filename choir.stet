@@ -136,6 +136,7 @@ spec fn are_forward(spans: [Span]) -> Bool {
 // Returns a choir with no singers, whose calendar has every whole slot in the span.
 pub fn Choir.new(span: Span) -> Choir fails Problem {
   claim never panics
+  claim terminates
   claim succeeds == (span.start <= span.end)
   claim if succeeds {
     every slot: Int {
@@ -156,6 +157,7 @@ pub fn Choir.new(span: Span) -> Choir fails Problem {
 // in any order, overlap, and reach outside the calendar.
 pub fn Choir.add_singer(edit self, name: Str, free: [Span], busy: [Span] = []) fails Problem {
   claim never panics
+  claim terminates
   claim if fails { identical(self, old self) }
   claim succeeds == (not (old self).has_singer(name) and are_forward(free) and are_forward(busy))
   claim if succeeds {
@@ -173,6 +175,7 @@ pub fn Choir.add_singer(edit self, name: Str, free: [Span], busy: [Span] = []) f
 // Replaces all of a singer's availability. The spans mean what they do in `add_singer`.
 pub fn Choir.update_singer(edit self, name: Str, free: [Span], busy: [Span] = []) fails Problem {
   claim never panics
+  claim terminates
   claim if fails { identical(self, old self) }
   claim succeeds == ((old self).has_singer(name) and are_forward(free) and are_forward(busy))
   claim if succeeds {
@@ -190,6 +193,7 @@ pub fn Choir.update_singer(edit self, name: Str, free: [Span], busy: [Span] = []
 
 pub fn Choir.remove_singer(edit self, name: Str) fails Problem {
   claim never panics
+  claim terminates
   claim if fails { identical(self, old self) }
   claim succeeds == (old self).has_singer(name)
   claim if succeeds { not @has_singer(name) and @differs_only_in(name, old self) }
@@ -248,6 +252,7 @@ fn move_all(edit singers: Map<Text, SlotSet>, moves: [Move], size: Size) {
 // whole choir, unless `only` names the singers who have to be there.
 pub fn Choir.starts(self, length: Duration, only: [Text]? = none) -> List<Moment> fails Problem {
   claim never panics
+  claim terminates
   claim succeeds == @can_search(length, only)
   claim if succeeds {
     every start: Moment { result.has(start) == @can_start(start, length, only) }
@@ -268,6 +273,7 @@ pub fn Choir.starts(self, length: Duration, only: [Text]? = none) -> List<Moment
 // length, earliest first. The rehearsal fits anywhere inside one. `only` is as in `starts`.
 pub fn Choir.stretches(self, length: Duration, only: [Text]? = none) -> List<Span> fails Problem {
   claim never panics
+  claim terminates
   claim succeeds == @can_search(length, only)
   claim if succeeds {
     every span: Span {
