@@ -59,21 +59,40 @@ and 125 MB. A search took about 3 microseconds, including reading its results, a
 12. To time yours, run `stet build bench/choirs.stet -o tmp/choirs && tmp/choirs`.
 
 ## What's proved, and what's tested
-Proved, for calls that return:
-- A calendar has exactly the slots that lie wholly inside its span, and one slot converts back to
-  the right time. The ends of stretches are converted that way. Starts are converted in batches,
-  which is only tested.
-- A free span is turned into exactly the calendar's slots that it covers, and a busy span into
-  exactly those that it touches.
-- A length is turned into the fewest slots that hold it.
-- A refused add, update or removal leaves the choir as it was.
+These are proved for every calendar, every choir and every order of edits. proved.stet states the
+first three in terms of a caller's spans, and the rest are claims in choir.stet.
+- **Nobody is asked when they aren't free.** For every moment of a suggested rehearsal or stretch,
+  each singer who's asked is in one of their free spans and none of their busy ones. No suggestion
+  begins before the calendar does, or runs past its end.
+- **No opening is missed.** `starts` returns exactly the five-minute marks from which the length,
+  rounded up to whole slots, is inside the calendar and free for everyone who's asked.
+- **Adding a singer never creates a new start time.**
+- `stretches` returns exactly the whole stretches of shared slots that are long enough. Both searches
+  list their results earliest first, with no repeats.
+- An add or update gives that singer exactly the slots that their spans leave free, and a removal
+  takes them out. None of these changes the calendar or another singer. After each, the kept copies of
+  everyone's shared slots agree with the singers, if there are any.
+- A call is refused exactly when a span ends before it starts, a length isn't positive, or a name is
+  already taken or isn't known. A refused call leaves the choir as it was.
+- Each of the six calls ends, and doesn't panic.
 
-The rest is only tested. That's joining a singer's spans, the bit sets and their packing, keeping the
-shared slots up to date, the vector code, and so the searches' answers:
-- Starts and stretches match a plain slot-by-slot search (tests/plain.stet) on made-up choirs, also
-  after edits, and on a year for sixty singers in an optimized build. Other tests cover rehearsals
-  that cross midnight or straddle storage words.
-- No suggestion leaves the calendar, or meets anyone's busy time.
-- Adding a singer never creates an opening.
+The proofs go through all of the code that those calls run: joining spans, packing the sets, the
+tally, the ANDs, the doubling shifts, and converting slots to times in batches. On the way they show
+that no set has bits past its size, and that no run in a singer's packed set jumps a gap. Their
+lemmas are in proofs/.
 
-Indexes and sizes that aren't proved to be in range are checked at run time.
+They stop at the source code, and assume that the compiler and Stet's standard library are right, and
+that memory doesn't run out. Some indexes and sums are also checked at run time, though they're
+proved never to fail.
+
+These are only tested:
+- Which `Problem` a refused call gives, and its text.
+- That an optimized build gives the right answers on real vector instructions, with and without
+  AVX-512 (test/year.sh and test/choirs.sh).
+- That the ANDs and the shifts use vector instructions, in the AVX2 build (test/vectors.sh), and that
+  5,000 searches of a year take under five seconds (test/year.sh).
+- That the layout leaves out empty time, on a few examples. The program's memory isn't tested.
+
+The searches are also compared with a plain slot-by-slot search that shares none of their code or
+claims (tests/plain.stet). That's done on made-up choirs of up to 140 singers, through long runs of
+edits, in calendars of up to a month, and for sixty singers over a year.
