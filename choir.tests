@@ -154,3 +154,15 @@ test "the whole calendar is open again when the last singer leaves" {
   choir.add_singer("Bo", [span(at(9, 18), at(9, 20))])
   expect choir.stretches(5m) == [span(at(9, 18), at(9, 20))]
 }
+
+// How many slots each singer's set has room for.
+fn Choir.room(self) -> Int { @singers.values().map(packed => packed.size).max() else 0 }
+
+test "a large choir that only uses January takes no room for the rest of a century" {
+  var choir = Choir(span(at(1, 0), at(100 * 365, 0)))
+  for number in 0..130 {
+    choir.add_singer("singer {number}", [span(at(2, 2 * number), at(2, 2 * number + 1))])
+  }
+
+  expect choir.room() <= 31 * 24h / 5m
+}
