@@ -1,3 +1,4 @@
+import random
 import time
 
 // Returns a time in January 2027, in UTC.
@@ -165,4 +166,33 @@ test "a large choir that only uses January takes no room for the rest of a centu
   }
 
   expect choir.room() <= 31 * 24h / 5m
+}
+
+// The singers only use a few seasons, which may be anywhere in a calendar of up to eleven years.
+test "a singer's room depends on the times in use, in any calendar and any choir" (seed: u32) {
+  set_time_limit(120s)
+  var rng = random.new(seed), seasons = List<Span>()
+  days = 1 << rng.below(13)
+  for _ in 0..=rng.below(3) {
+    start = at(1 + rng.below(days), 0)
+    seasons.push(span(start, start + rng.between(1, 28) * 24h))
+  }
+
+  // The layout may guess at a little time around each season, for which a week is plenty.
+  in_use = seasons.sum(season => (season.end - season.start + 7 * 24h) / 5m)
+
+  var choir = Choir(span(at(1, 0), at(1 + days, 0)))
+  for number in 0..rng.below(400) {
+    season = seasons[rng.below(seasons.size)]
+    start = season.start + rng.below((season.end - season.start - 3h) / 1m) * 1m
+    free = [span(start, start + rng.below(180) * 1m)]
+    names = choir.singers.keys()
+    match if names.is_empty() { 0 } else { rng.below(10) } {
+      0..=7 => choir.add_singer("singer {number}", free)
+      8 => choir.update_singer(names[rng.below(names.size)], free)
+      else => choir.remove_singer(names[rng.below(names.size)])
+    }
+
+    expect choir.room() <= 4 * in_use
+  }
 }
