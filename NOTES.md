@@ -19,6 +19,6 @@ None.
 - A span of no length is allowed, and has no effect. A calendar with no whole slot has no openings.
 - A rehearsal that's longer than the calendar has no openings, and isn't refused.
 - A calendar's length has no limit. Every singer takes memory for about the times at which anyone in
-  the choir has been free, or for the whole calendar in a choir of more than 128 that gains a new
-  time. That memory doesn't shrink when those times go. An add or update briefly takes a bit for
+  the choir has been free, or up to four times that in a choir of more than 128.
+  That memory doesn't shrink when those times go. An add or update briefly takes a bit for
   every slot of the calendar, twice over.

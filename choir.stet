@@ -36,10 +36,10 @@ Problem is Shown {
   }
 }
 
-// Widening the layout repacks every singer. A choir with more singers than this goes straight to
-// the whole calendar, so that loading it can't take time in proportion to the square of their
-// number.
-const most_singers_repacked = 128
+// Widening the layout repacks every singer. So a choir with more singers than this goes straight to
+// the whole calendar, and never widens again, if that takes at most `most_growth` times the room.
+const large_choir = 128
+const most_growth = 4
 
 // A calendar, and each singer's free time in it. All of the sets are packed by the layout.
 // `shared` is a shorter copy of `everyone.common`, if one is worth having.
@@ -223,7 +223,8 @@ fn Choir.pack(edit self, free: [Span], busy: [Span]) -> SlotSet fails Problem {
 
   slots = free_slots(@calendar, free, busy)
   if @layout.widened_for(slots) is some(needed) {
-    wider = if @singers.size > most_singers_repacked { Layout.whole(slots.size) } else { needed }
+    takes_all = @singers.size > large_choir and slots.size <= most_growth * needed.size
+    wider = if takes_all { Layout.whole(slots.size) } else { needed }
     moves = @layout.moves_to(wider)
     move_all(edit @singers, moves, wider.size)
     @everyone.move(moves, wider.size)

@@ -131,9 +131,8 @@ test "a search can be for only some of the singers" {
 }
 
 test "a large choir keeps its answers while each singer brings a new time" {
-  own_time = List.filled_by(most_singers_repacked + 20, number => {
-    span(at(2, 4 * number), at(2, 4 * number + 1))
-  })
+  own_time =
+    List.filled_by(large_choir + 20, number => { span(at(2, 4 * number), at(2, 4 * number + 1)) })
 
   shared = span(at(1, 18), at(1, 20))
   var choir = Choir(january())
@@ -143,6 +142,10 @@ test "a large choir keeps its answers while each singer brings a new time" {
     expect choir.stretches(1h, only: ["singer 0"]) == [shared, own_time[0]]
     expect choir.starts(2h) == [shared.start]
   }
+
+  // By now it uses over a quarter of January, so it has taken the rest, and won't be repacked
+  // again.
+  expect choir.room() >= choir.calendar.size
 }
 
 test "the whole calendar is open again when the last singer leaves" {

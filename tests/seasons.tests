@@ -118,8 +118,8 @@ test "searches follow a choir through any mix of edits" (seed: u32) {
   }
 }
 
-// A choir of more than 128 takes the whole calendar when it widens, and its counts need eight
-// digits.
+// A choir of more than 128 takes the whole calendar when it widens, if it uses a quarter of it. Its
+// counts need eight digits.
 test "searches follow a choir that grows past 128 singers, and then loses them all" (seed: u32) {
   set_time_limit(120s)
   var rng = random.new(seed), season = any_season(edit rng)
