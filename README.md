@@ -73,7 +73,8 @@ first three in terms of a caller's spans, and the rest are claims in choir.stet.
   takes them out. None of these changes the calendar or another singer. After each, the kept copies of
   everyone's shared slots agree with the singers, if there are any.
 - A call is refused exactly when a span ends before it starts, a length isn't positive, or a name is
-  already taken or isn't known. A refused call leaves the choir as it was.
+  already taken or isn't known. Its `Problem` names a span, length or name of that call's that is
+  wrong in that way. A refused call leaves the choir as it was.
 - Each of the six calls ends, and doesn't panic.
 
 The proofs go through all of the code that those calls run: joining spans, packing the sets, the
@@ -86,7 +87,7 @@ that memory doesn't run out. Some indexes and sums are also checked at run time,
 proved never to fail.
 
 These are only tested:
-- Which `Problem` a refused call gives, and its text.
+- A `Problem`'s text.
 - That an optimized build gives the right answers on real vector instructions, with and without
   AVX-512 (test/year.sh and test/choirs.sh).
 - That the ANDs and the shifts use vector instructions, in the AVX2 build (test/vectors.sh), and that

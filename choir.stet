@@ -133,11 +133,26 @@ spec fn are_forward(spans: [Span]) -> Bool {
   every span in spans { span.start <= span.end }
 }
 
+// Whether the problem names one of these spans, and that one ends before it starts.
+spec fn Problem.blames_one_of(self, spans: [Span]) -> Bool {
+  self is :backward_span(span) and span.end < span.start and spans.has(span)
+}
+
+// Whether the problem names a length or a singer that's really wrong with this search.
+spec fn Problem.blames_search(self, choir: Choir, length: Duration, only: [Text]?) -> Bool {
+  match self {
+    :length_not_positive(given) => given == length and length <= 0s
+    :unknown_singer(name) => only is some(names) and names.has(name) and not choir.has_singer(name)
+    else => false
+  }
+}
+
 // Returns a choir with no singers, whose calendar has every whole slot in the span.
 pub fn Choir.new(span: Span) -> Choir fails Problem {
   claim never panics
   claim terminates
   claim succeeds == (span.start <= span.end)
+  claim if fails problem { problem == :backward_span(span) }
   claim if succeeds {
     every slot: Int {
       (0 <= slot < result.grid().size) == result.grid().is_within(slot, span)
@@ -160,6 +175,12 @@ pub fn Choir.add_singer(edit self, name: Str, free: [Span], busy: [Span] = []) f
   claim terminates
   claim if fails { identical(self, old self) }
   claim succeeds == (not (old self).has_singer(name) and are_forward(free) and are_forward(busy))
+  claim if fails problem {
+    problem == :duplicate_singer(name) and @has_singer(name)
+      or problem.blames_one_of(free)
+      or problem.blames_one_of(busy)
+  }
+
   claim if succeeds {
     @has_spans(name, free, busy) and @differs_only_in(name, old self)
   }
@@ -178,6 +199,12 @@ pub fn Choir.update_singer(edit self, name: Str, free: [Span], busy: [Span] = []
   claim terminates
   claim if fails { identical(self, old self) }
   claim succeeds == ((old self).has_singer(name) and are_forward(free) and are_forward(busy))
+  claim if fails problem {
+    problem == :unknown_singer(name) and not @has_singer(name)
+      or problem.blames_one_of(free)
+      or problem.blames_one_of(busy)
+  }
+
   claim if succeeds {
     @has_spans(name, free, busy) and @differs_only_in(name, old self)
   }
@@ -196,6 +223,7 @@ pub fn Choir.remove_singer(edit self, name: Str) fails Problem {
   claim terminates
   claim if fails { identical(self, old self) }
   claim succeeds == (old self).has_singer(name)
+  claim if fails problem { problem == :unknown_singer(name) }
   claim if succeeds { not @has_singer(name) and @differs_only_in(name, old self) }
 
   proof if @singers.has(name) { tally_includes(@everyone, @singers, name) }
@@ -210,6 +238,7 @@ fn Choir.pack(edit self, free: [Span], busy: [Span]) -> SlotSet fails Problem {
   claim never panics
   claim if fails { identical(self, old self) }
   claim succeeds == (are_forward(free) and are_forward(busy))
+  claim if fails problem { problem.blames_one_of(free) or problem.blames_one_of(busy) }
   claim @calendar == old @calendar and every name: Text { @agrees_on(name, old self) }
   claim if succeeds {
     is_singer(@calendar, @layout, result) and every slot in 0..@calendar.size {
@@ -255,6 +284,7 @@ pub fn Choir.starts(self, length: Duration, only: [Text]? = none) -> List<Moment
   claim never panics
   claim terminates
   claim succeeds == @can_search(length, only)
+  claim if fails problem { problem.blames_search(self, length, only) }
   claim if succeeds {
     every start: Moment { result.has(start) == @can_start(start, length, only) }
   }
@@ -276,6 +306,7 @@ pub fn Choir.stretches(self, length: Duration, only: [Text]? = none) -> List<Spa
   claim never panics
   claim terminates
   claim succeeds == @can_search(length, only)
+  claim if fails problem { problem.blames_search(self, length, only) }
   claim if succeeds {
     every span: Span {
       result.has(span)
@@ -297,6 +328,7 @@ pub fn Choir.stretches(self, length: Duration, only: [Text]? = none) -> List<Spa
 // Returns the start and then the end of each run of slots in which a rehearsal can start.
 fn Choir.start_slots(self, length: Duration, only: [Text]?) -> List<u32> fails Problem {
   claim succeeds == @can_search(length, only)
+  claim if fails problem { problem.blames_search(self, length, only) }
   claim if succeeds {
     lists_starts(result, self, length.micros().ceil_div(300_000_000), only)
   }
@@ -372,6 +404,7 @@ fn runs_of_starts(take common: SlotSet, needed: Size, gaps: Gaps) -> List<u32> {
 
 fn check_spans(spans: [Span]) fails Problem {
   claim succeeds == are_forward(spans)
+  claim if fails problem { problem.blames_one_of(spans) }
 
   for span in spans {
     if span.end < span.start { fail :backward_span(span) }
