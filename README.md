@@ -66,7 +66,8 @@ first three in terms of a caller's spans, and the rest are claims in choir.stet.
   begins before the calendar does, or runs past its end.
 - **No opening is missed.** `starts` returns exactly the five-minute marks from which the length,
   rounded up to whole slots, is inside the calendar and free for everyone who's asked.
-- **Adding a singer never creates a new start time.**
+- **Adding a singer never creates a new opening.** Each start time was one before, and each stretch
+  lies inside one from before.
 - `stretches` returns exactly the whole stretches of shared slots that are long enough. Both searches
   list their results earliest first, with no repeats.
 - An add or update gives that singer exactly the slots that their spans leave free, and a removal

@@ -145,11 +145,20 @@ pub proof fn every_stretch_is_harmless(
   }
 }
 
-// Rule 4: adding a singer never creates an opening.
+pub spec fn is_inside_one(span: Span, stretches: [Span]) -> Bool {
+  any around in stretches { around.start <= span.start and span.end <= around.end }
+}
+
+// Rule 4: adding a singer never creates an opening. It may shorten a stretch, or split it.
 pub fn add_a_singer(edit made: Choir, name: Str, diary: Diary, length: Duration, only: [Text]?) {
   claim if (old made).starts(length, only) returns before
       and made.starts(length, only) returns after {
     every start in after { before.has(start) }
+  }
+
+  claim if (old made).stretches(length, only) returns before
+      and made.stretches(length, only) returns after {
+    every stretch in after { is_inside_one(stretch, before) }
   }
 
   made.add_singer(name, diary.free, diary.busy) catch _ { return }
@@ -158,4 +167,6 @@ pub fn add_a_singer(edit made: Choir, name: Str, diary: Diary, length: Duration,
       (old made).is_open(slot, only)
     }
   }
+
+  proof stretches_only_shrink(old made, made, length, only)
 }

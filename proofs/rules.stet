@@ -36,3 +36,46 @@ proof fn open_slots_suit(
     open_slots_suit(made, calendar, diaries, only, first, count - 1)
   }
 }
+
+// Open time that's long enough can be extended a slot at a time, until it's a whole stretch.
+proof fn open_time_is_in_a_stretch(made: Choir, length: Duration, only: [Text]?, span: Span) {
+  spec first = made.grid().slot_at(span.start)
+  spec end = made.grid().slot_at(span.end)
+
+  require made.can_search(length, only), is_mark(span.start), is_mark(span.end)
+  require span.end.micros() - span.start.micros() >= length.micros()
+  require 0 <= first < end <= made.grid().size, made.are_open(first, end - first, only)
+
+  claim if made.stretches(length, only) returns stretches { is_inside_one(span, stretches) }
+
+  decreases made.grid().size - (end - first)
+
+  if made.is_open(first - 1, only) {
+    open_time_is_in_a_stretch(made, length, only, Span { ..span, start: span.start - 5m })
+  } else if made.is_open(end, only) {
+    open_time_is_in_a_stretch(made, length, only, Span { ..span, end: span.end + 5m })
+  } else {
+    prove made.is_stretch(span, only)
+  }
+}
+
+proof fn stretches_only_shrink(was: Choir, now: Choir, length: Duration, only: [Text]?) {
+  require was.grid() == now.grid()
+  require every slot: Int {
+    if was.can_search(length, only) and now.is_open(slot, only) { was.is_open(slot, only) }
+  }
+
+  claim if was.stretches(length, only) returns before
+      and now.stretches(length, only) returns after {
+    every stretch in after { is_inside_one(stretch, before) }
+  }
+
+  if was.stretches(length, only) returns before and now.stretches(length, only) returns after {
+    prove every stretch in after { is_inside_one(stretch, before) } by {
+      prove now.is_stretch(stretch, only)
+      prove now.is_open(now.grid().slot_at(stretch.start), only)
+      prove now.is_open(now.grid().slot_at(stretch.end) - 1, only)
+      open_time_is_in_a_stretch(was, length, only, stretch)
+    }
+  }
+}
