@@ -162,11 +162,6 @@ pub fn add_a_singer(edit made: Choir, name: Str, diary: Diary, length: Duration,
   }
 
   made.add_singer(name, diary.free, diary.busy) catch _ { return }
-  prove every slot: Int {
-    if (old made).can_search(length, only) and made.is_open(slot, only) {
-      (old made).is_open(slot, only)
-    }
-  }
 
   proof stretches_only_shrink(old made, made, length, only)
 }

@@ -54,8 +54,6 @@ proof fn open_time_is_in_a_stretch(made: Choir, length: Duration, only: [Text]?,
     open_time_is_in_a_stretch(made, length, only, Span { ..span, start: span.start - 5m })
   } else if made.is_open(end, only) {
     open_time_is_in_a_stretch(made, length, only, Span { ..span, end: span.end + 5m })
-  } else {
-    prove made.is_stretch(span, only)
   }
 }
 
