@@ -91,8 +91,8 @@ These are only tested:
 - A `Problem`'s text.
 - That an optimized build gives the right answers on real vector instructions, with and without
   AVX-512 (test/year.sh and test/choirs.sh).
-- That the ANDs and the shifts use vector instructions, in the AVX2 build (test/vectors.sh), and that
-  5,000 searches of a year take under five seconds (test/year.sh).
+- That the tally, the ANDs and the shifts use vector instructions, in the AVX2 build
+  (test/vectors.sh), and that 5,000 searches of a year take under five seconds (test/year.sh).
 - That the layout leaves out empty time, on a few examples. The program's memory isn't tested.
 
 The searches are also compared with a plain slot-by-slot search that shares none of their code or

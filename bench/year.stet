@@ -33,13 +33,13 @@ fn made_up_singer(edit rng: random.Rng, name: Str, year: Span) -> Singer {
   Singer { name, free, busy }
 }
 
-fn check_answers(made: Choir, year: Span, singers: [Singer]) {
+// `singers` are those who have to be there.
+fn check_answers(made: Choir, year: Span, singers: [Singer], only: [Text]?) {
   slots = plain.shared_slots(year, singers)
-  names = singers.map(singer => singer.name)
   for slot_count in 1..=300 {
     length = slot_count * 5m
-    starts_agree = made.starts(length, only: names) == plain.starts(slots, length)
-    stretches_agree = made.stretches(length, only: names) == plain.stretches(slots, length)
+    starts_agree = made.starts(length, only) == plain.starts(slots, length)
+    stretches_agree = made.stretches(length, only) == plain.stretches(slots, length)
     if not (starts_agree and stretches_agree) {
       fail WrongAnswer { length_in_minutes: length / 1m }
     }
@@ -66,8 +66,13 @@ fn main() {
     singers.push(singer)
   }
 
-  check_answers(made, year, singers)
-  check_answers(made, year, singers[..3])
+  // A search for everyone reads the kept copy of the shared slots, and one by name combines the
+  // sets.
+  names = singers.map(singer => singer.name)
+  check_answers(made, year, singers, only: none)
+  check_answers(made, year, singers, only: names)
+  check_answers(made, year, singers[..3], only: names[..3])
   time_searches("stretches", length => made.stretches(length).size)
   time_searches("starts", length => made.starts(length).size)
+  time_searches("starts by name", length => made.starts(length, only: names).size)
 }

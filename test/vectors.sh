@@ -16,6 +16,8 @@ uses() {
   fi
 }
 
+# The tally combines the whole choir's sets, and the ANDs combine those of named singers.
+uses recount vpxor
 uses and_four vpand
 uses keep_short_run_starts 'vpsrlv?q'
 uses and_shifted 'vpsrlv?q'
