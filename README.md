@@ -40,6 +40,8 @@ For a longer example, run `stet build demo/main.stet -o tmp/demo && tmp/demo`.
   inside the calendar, and the singer is free for all of it. A length is rounded up to whole slots.
 - Times are `Moment`s, so midnight and clock changes are nothing special. Convert local times before
   you pass them, as with Stet's `zone` library.
+- Give a calendar the dates that you need, and not a far-off end. A singer can take 13 KB for each year
+  of it, and adds and updates take longer as it grows.
 - A call fails with a `Problem` if a span ends before it starts, a length isn't positive, or a name
   is already taken or isn't known.
 
@@ -93,7 +95,8 @@ These are only tested:
   AVX-512 (test/year.sh and test/choirs.sh).
 - That the tally, the ANDs and the shifts use vector instructions, in the AVX2 build
   (test/vectors.sh), and that 5,000 searches of a year take under five seconds (test/year.sh).
-- That the layout leaves out empty time, on a few examples. The program's memory isn't tested.
+- That the layout leaves out empty time, on a few examples, and on made-up choirs of up to about 300
+  singers in calendars of up to eleven years. The program's whole memory isn't tested.
 
 The searches are also compared with a plain slot-by-slot search that shares none of their code or
 claims (tests/plain.stet). That's done on made-up choirs of up to 140 singers, through long runs of
