@@ -1,29 +1,35 @@
 # Notes
 
 ## Open questions
-SPEC.md only speaks of a year. These matter in a calendar that's far longer, or a choir that's kept
-for years.
-1. Should a calendar's length have a limit? It has none. One singer who's free throughout gives every
-   singer 13 KB for each year of it, so sixty in a calendar that runs to the year 9999 would need
-   6 GB. A limit would refuse such a calendar, and with it the ones that are long but little used.
-2. Should a choir give memory back when times go out of use? It doesn't, so an app has to build a new
-   choir for that. Shrinking would make some updates and removals repack every singer.
+None.
 
 ## Rules that must always hold
-1. Nobody is asked to a rehearsal during which they're busy, even for a moment.
+1. Nobody is expected at a rehearsal during which they're busy, even for a moment. Only an option may
+   suggest such a time, and it lists them as absent.
 2. No opening is missed: the start times are exactly those that a plain slot-by-slot search finds,
    even for a rehearsal that crosses midnight or straddles two storage words.
 3. No suggestion begins before the calendar does, or runs past its end.
-4. Adding a singer never creates a new opening.
+4. Adding a singer, in any section, never creates a new opening, or makes a start acceptable that the
+   same search for options ruled out before.
 5. A call that's refused changes nothing.
+6. An option's list of absent singers is exact. Wherever the rehearsal starts within it, everyone on
+   the list misses some of its slots, and everyone else who's asked is free for all of it.
+7. The options cover exactly the acceptable starts, each once, as a plain slot-by-slot search would
+   find them. A start is acceptable when the rehearsal lies inside the calendar, no required singer is
+   absent, and every limit is met.
 
 ## Other rules
 - A search with no singers, or with an empty `only`, finds the whole calendar open. Otherwise the
   first singer would create openings.
 - A singer with no free spans is never free.
 - Names are compared exactly, so "Ann" and "ann" are two singers. Naming one twice in `only` is allowed.
+- Section names are compared exactly too. The empty name is a section like any other, and isn't the
+  same as having none.
+- A limit on a section is allowed if anyone in the choir is in it, even if none of them is asked.
+- A search that's refused rules nothing out. So adding the first tenor can turn a refused limit on the
+  tenors into a search that has options.
 - A span of no length is allowed, and has no effect. A calendar with no whole slot has no openings.
-- A rehearsal that's longer than the calendar has no openings, and isn't refused.
+- A rehearsal that's longer than the calendar has no openings or options, and isn't refused.
 - A calendar's length has no limit. An add or update takes time in proportion to it, and briefly takes
   a bit for each of its slots, twice over.
 - Every singer takes memory for about the times at which anyone in the choir has been free. Those can
