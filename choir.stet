@@ -353,7 +353,7 @@ fn Choir.start_slots(self, length: Duration, only: [Text]?) -> List<u32> fails P
       sets.push(@singers.get(name) else fail :unknown_singer(name))
     }
 
-    proof section_is_open(self, names, sets)
+    proof named_are_open(self, names, sets)
     common = intersection(sets) else {
       prove every slot: Int { not @are_open(slot, needed, only) }
       return []

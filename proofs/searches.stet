@@ -26,7 +26,7 @@ proof fn everyone_is_open(choir: Choir) {
   prove is_singer(choir.calendar, choir.layout, choir.singers.entry_list()[0].value)
 }
 
-proof fn section_is_open(choir: Choir, names: [Text], sets: [read SlotSet]) {
+proof fn named_are_open(choir: Choir, names: [Text], sets: [read SlotSet]) {
   require sets.size == names.size > 0
   require every i in 0..sets.size {
     choir.singers.has(names[i]) and identical(sets[i], choir.singers[names[i]])

@@ -144,9 +144,9 @@ test "searches follow the singers who are updated and removed" (seed: u32) {
     expect changing.starts(length) == plain.starts(plain.shared_slots(calendar, singers), length)
 
     // An edit may repack the other singers.
-    section = rng.sample(singers, min(singers.size, 2))
-    expect changing.stretches(length, only: section.map(singer => singer.name))
-      == plain.stretches(plain.shared_slots(calendar, section), length)
+    chosen = rng.sample(singers, min(singers.size, 2))
+    expect changing.stretches(length, only: chosen.map(singer => singer.name))
+      == plain.stretches(plain.shared_slots(calendar, chosen), length)
   }
 }
 
@@ -154,12 +154,12 @@ test "a search for some of the singers agrees with a slot-by-slot one for them" 
   var rng = random.new(seed)
   calendar = any_calendar(edit rng)
   singers = any_singers(edit rng, calendar)
-  section = rng.sample(singers, rng.below(singers.size + 1))
-  names = section.map(singer => singer.name)
+  chosen = rng.sample(singers, rng.below(singers.size + 1))
+  names = chosen.map(singer => singer.name)
   length = any_length(edit rng)
 
   made = choir_of(calendar, singers)
-  slots = plain.shared_slots(calendar, section)
+  slots = plain.shared_slots(calendar, chosen)
   expect made.starts(length, only: names) == plain.starts(slots, length)
   expect made.stretches(length, only: names) == plain.stretches(slots, length)
 }

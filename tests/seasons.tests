@@ -91,15 +91,15 @@ fn Season.plain_slots(self, names: [Text]) -> List<Slot> {
   slots
 }
 
-// Searches for the whole choir, which reads the kept copies, and for a section, which doesn't.
+// Searches for the whole choir, which reads the kept copies, and for some of it, which doesn't.
 fn Season.check(self, edit rng: random.Rng) {
   length = rng.between(1, 240) * 1m
   everyone = @plain_slots(@members.keys())
   expect @made.starts(length) == plain.starts(everyone, length)
   expect @made.stretches(length) == plain.stretches(everyone, length)
 
-  section = rng.sample(@members.keys(), min(@members.size, 1 << rng.below(9)))
-  expect @made.stretches(length, only: section) == plain.stretches(@plain_slots(section), length)
+  chosen = rng.sample(@members.keys(), min(@members.size, 1 << rng.below(9)))
+  expect @made.stretches(length, only: chosen) == plain.stretches(@plain_slots(chosen), length)
 }
 
 test "searches follow a choir through any mix of edits" (seed: u32) {
