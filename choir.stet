@@ -41,17 +41,20 @@ Problem is Shown {
 const large_choir = 128
 const most_growth = 4
 
+// The slots for which a singer is free, and their section if they have one.
+data Singer { slots: SlotSet, section: Text? }
+
 // A calendar, and each singer's free time in it. All of the sets are packed by the layout.
 // `shared` is a shorter copy of `everyone.common`, if one is worth having.
 pub type Choir {
   calendar: Calendar,
   layout: Layout,
-  singers: Map<Text, SlotSet>,
+  singers: Map<Text, Singer>,
   everyone: Tally,
   shared: Squeezed? = none,
 }
   claim @layout.is_for(@calendar.size)
-  claim every _, packed in @singers { is_singer(@calendar, @layout, packed) }
+  claim every _, singer in @singers { is_singer(@calendar, @layout, singer.slots) }
   claim is_tally_of(@everyone, @singers) and @everyone.common.size == @layout.size
 
   // Both copies of the shared slots agree with the singers. With no singers, no search reads them.
@@ -67,8 +70,10 @@ internal spec fn Choir.has_singer(self, name: Str) -> Bool { @singers.has(name) 
 
 // Whether the choir has this singer down as free for one of the calendar's slots.
 internal spec fn Choir.can_attend(self, name: Str, slot: Int) -> Bool {
-  @singers.get(name) is some(packed) and @layout.gaps.shows(packed, slot)
+  @singers.get(name) is some(singer) and @layout.gaps.shows(singer.slots, slot)
 }
+
+internal spec fn Choir.section_of(self, name: Str) -> Text? { @singers.get(name)?.section }
 
 // Whether the singer can attend exactly the slots that these spans leave them free for.
 internal spec fn Choir.has_spans(self, name: Str, free: [Span], busy: [Span]) -> Bool {
@@ -84,6 +89,10 @@ internal spec fn Choir.differs_only_in(self, name: Str, before: Choir) -> Bool {
 }
 
 internal spec fn Choir.agrees_on(self, name: Str, before: Choir) -> Bool {
+  @has_same_slots(name, before) and @section_of(name) == before.section_of(name)
+}
+
+internal spec fn Choir.has_same_slots(self, name: Str, before: Choir) -> Bool {
   @has_singer(name) == before.has_singer(name)
     and every slot: Int { @can_attend(name, slot) == before.can_attend(name, slot) }
 }
@@ -170,7 +179,8 @@ pub fn Choir.new(span: Span) -> Choir fails Problem {
 
 // Adds a singer who's free during the `free` spans, except during the `busy` ones. Spans may come
 // in any order, overlap, and reach outside the calendar.
-pub fn Choir.add_singer(edit self, name: Str, free: [Span], busy: [Span] = []) fails Problem {
+pub fn Choir.add_singer(edit self, name: Str, free: [Span], busy: [Span] = [], section: Str? = none)
+    fails Problem {
   claim never panics
   claim terminates
   claim if fails { identical(self, old self) }
@@ -185,15 +195,18 @@ pub fn Choir.add_singer(edit self, name: Str, free: [Span], busy: [Span] = []) f
     @has_spans(name, free, busy) and @differs_only_in(name, old self)
   }
 
+  claim if succeeds { @section_of(name) == section }
+
   if @singers.has(name) { fail :duplicate_singer(name) }
   slots = @pack(free, busy)
   @everyone.add(slots)
-  @singers[name] = slots
+  @singers[name] = Singer { slots, section }
   proof common_is_shared(@everyone, @singers, @calendar, @layout)
   @shared = @layout.squeeze(@everyone.common)
 }
 
-// Replaces all of a singer's availability. The spans mean what they do in `add_singer`.
+// Replaces all of a singer's availability, and keeps their section. The spans mean what they do in
+// `add_singer`.
 pub fn Choir.update_singer(edit self, name: Str, free: [Span], busy: [Span] = []) fails Problem {
   claim never panics
   claim terminates
@@ -209,13 +222,29 @@ pub fn Choir.update_singer(edit self, name: Str, free: [Span], busy: [Span] = []
     @has_spans(name, free, busy) and @differs_only_in(name, old self)
   }
 
+  claim @section_of(name) == (old self).section_of(name)
+
   if not @singers.has(name) { fail :unknown_singer(name) }
   slots = @pack(free, busy)
   proof tally_includes(@everyone, @singers, name)
-  @everyone.replace(@singers[name], slots)
-  @singers[name] = slots
+  @everyone.replace(@singers[name].slots, slots)
+  @singers[name].slots = slots
   proof common_is_shared(@everyone, @singers, @calendar, @layout)
   @shared = @layout.squeeze(@everyone.common)
+}
+
+// Moves a singer to a section, such as "tenor", or with none, takes them out of theirs.
+pub fn Choir.set_section(edit self, name: Str, section: Str?) fails Problem {
+  claim never panics
+  claim terminates
+  claim if fails { identical(self, old self) }
+  claim succeeds == (old self).has_singer(name)
+  claim if fails problem { problem == :unknown_singer(name) }
+  claim if succeeds { @section_of(name) == section }
+  claim @has_same_slots(name, old self) and @differs_only_in(name, old self)
+
+  edit singer = @singers.get(name) else fail :unknown_singer(name)
+  singer.section = section
 }
 
 pub fn Choir.remove_singer(edit self, name: Str) fails Problem {
@@ -227,8 +256,8 @@ pub fn Choir.remove_singer(edit self, name: Str) fails Problem {
   claim if succeeds { not @has_singer(name) and @differs_only_in(name, old self) }
 
   proof if @singers.has(name) { tally_includes(@everyone, @singers, name) }
-  slots = @singers.swap_remove(name) else fail :unknown_singer(name)
-  @everyone.remove(slots)
+  singer = @singers.swap_remove(name) else fail :unknown_singer(name)
+  @everyone.remove(singer.slots)
   proof common_is_shared(@everyone, @singers, @calendar, @layout)
   @shared = @layout.squeeze(@everyone.common)
 }
@@ -269,13 +298,13 @@ fn Choir.pack(edit self, free: [Span], busy: [Span]) -> SlotSet fails Problem {
   @layout.pack(slots)
 }
 
-fn move_all(edit singers: Map<Text, SlotSet>, moves: [Move], size: Size) {
+fn move_all(edit singers: Map<Text, Singer>, moves: [Move], size: Size) {
   proved require are_in_order(moves, size) and size <= 4_000_000_000
-  proved require every _, packed in singers { read_below(moves, packed.size) }
+  proved require every _, singer in singers { read_below(moves, singer.slots.size) }
 
   claim are_moved(old singers, singers, moves, size)
 
-  for _, edit packed in singers { packed = packed.moved(moves, size) }
+  for _, edit singer in singers { singer.slots = singer.slots.moved(moves, size) }
 }
 
 // Returns every time at which a rehearsal of this length can start, earliest first. It's for the
@@ -347,10 +376,11 @@ fn Choir.start_slots(self, length: Duration, only: [Text]?) -> List<u32> fails P
     sets.reserve_exact(names.size)
     for done, name in names {
       invariant sets.size == done and every i in 0..done {
-        @singers.has(names[i]) and identical(sets[i], @singers[names[i]])
+        @singers.has(names[i]) and identical(sets[i], @singers[names[i]].slots)
       }
 
-      sets.push(@singers.get(name) else fail :unknown_singer(name))
+      singer = @singers.get(name) else fail :unknown_singer(name)
+      sets.push(singer.slots)
     }
 
     proof named_are_open(self, names, sets)

@@ -130,6 +130,30 @@ test "a search can be for only some of the singers" {
   expect choir.starts(2h, only: ["Ann", "Di"]) fails :unknown_singer("Di")
 }
 
+fn Choir.sections(self) -> List<Text?> { @singers.values().map(singer => singer.section) }
+
+test "a section outlasts new availability, and goes when it's cleared or its singer leaves" {
+  var choir = Choir(january())
+  choir.add_singer("Ann", [span(at(4, 18), at(4, 21))], section: "alto")
+  choir.add_singer("Bo", [span(at(4, 19), at(4, 22))])
+  expect choir.sections() == ["alto", none]
+
+  // The new day repacks both singers.
+  choir.set_section("Bo", "tenor")
+  choir.update_singer("Ann", [span(at(4, 18), at(4, 21)), span(at(9, 18), at(9, 21))])
+  expect choir.sections() == ["alto", "tenor"]
+
+  choir.set_section("Ann", none)
+  expect choir.set_section("Di", "alto") fails :unknown_singer("Di")
+  expect choir.add_singer("Bo", [], section: "bass") fails :duplicate_singer("Bo")
+  expect choir.sections() == [none, "tenor"]
+  expect choir.starts(2h) == [at(4, 19)]
+
+  choir.remove_singer("Bo")
+  choir.add_singer("Bo", [])
+  expect choir.sections() == [none, none]
+}
+
 test "a large choir keeps its answers while each singer brings a new time" {
   own_time =
     List.filled_by(large_choir + 20, number => { span(at(2, 4 * number), at(2, 4 * number + 1)) })
@@ -160,7 +184,9 @@ test "the whole calendar is open again when the last singer leaves" {
 }
 
 // How many slots each singer's set has room for.
-fn Choir.room(self) -> Int { @singers.values().map(packed => packed.size).max() else 0 }
+fn Choir.room(self) -> Int {
+  @singers.values().map(singer => singer.slots.size).max() else 0
+}
 
 test "a large choir that only uses January takes no room for the rest of a century" {
   var choir = Choir(span(at(1, 0), at(100 * 365, 0)))

@@ -2,7 +2,7 @@
 
 part of choir
 
-type Singers = Map<Text, SlotSet>
+type Singers = Map<Text, Singer>
 
 // Whether the set is packed by the layout, and has only slots of the calendar.
 spec fn is_singer(grid: Calendar, layout: Layout, packed: SlotSet) -> Bool {
@@ -13,12 +13,12 @@ spec fn is_singer(grid: Calendar, layout: Layout, packed: SlotSet) -> Bool {
 
 spec fn is_tally_of(tally: Tally, singers: Singers) -> Bool {
   tally.set_count == singers.size and every place: Int {
-    tally.count(place) == singers.values().count(packed => packed.holds(place))
+    tally.count(place) == singers.values().count(singer => singer.slots.holds(place))
   }
 }
 
 spec fn all_attend(singers: Singers, layout: Layout, slot: Int) -> Bool {
-  every _, packed in singers { layout.gaps.shows(packed, slot) }
+  every _, singer in singers { layout.gaps.shows(singer.slots, slot) }
 }
 
 // Whether a set that's packed with these gaps has exactly the slots that every singer has.
@@ -29,28 +29,31 @@ spec fn is_shared(slots: SlotSet, gaps: Gaps, singers: Singers, layout: Layout) 
 
 proof fn common_is_shared(tally: Tally, singers: Singers, grid: Calendar, layout: Layout) {
   require is_tally_of(tally, singers), tally.common.size == layout.size
-  require every _, packed in singers { is_singer(grid, layout, packed) }
+  require every _, singer in singers { is_singer(grid, layout, singer.slots) }
 
   claim singers.is_empty() or is_shared(tally.common, layout.gaps, singers, layout)
 
   if not singers.is_empty() {
-    sets = singers.values()
-    prove is_singer(grid, layout, sets[0])
+    members = singers.values()
+    prove is_singer(grid, layout, members[0].slots)
     prove every place: Int {
-      tally.common.holds(place) == every packed in sets { packed.holds(place) }
+      tally.common.holds(place) == every singer in members { singer.slots.holds(place) }
     }
   }
 }
 
 proof fn tally_includes(tally: Tally, singers: Singers, name: Str) {
-  require is_tally_of(tally, singers), singers.has(name), singers[name].size == tally.common.size
+  require is_tally_of(tally, singers),
+    singers.has(name),
+    singers[name].slots.size == tally.common.size
 
-  claim tally.may_include(singers[name])
+  claim tally.may_include(singers[name].slots)
 }
 
-spec fn is_moved(before: SlotSet, after: SlotSet, moves: [Move], size: Int) -> Bool {
-  after.size == size
-    and every place: Int { after.holds(place) == before.holds(source(moves, place)) }
+spec fn is_moved(before: Singer, after: Singer, moves: [Move], size: Int) -> Bool {
+  after.section == before.section and after.slots.size == size and every place: Int {
+    after.slots.holds(place) == before.slots.holds(source(moves, place))
+  }
 }
 
 spec fn are_moved(before: Singers, after: Singers, moves: [Move], size: Int) -> Bool {
@@ -70,9 +73,9 @@ proof fn singers_repacked(
 ) {
   require wider.includes(layout), repacks(moves, layout, wider, layout.size)
   require are_moved(before, after, moves, wider.size)
-  require every _, packed in before { is_singer(grid, layout, packed) }
+  require every _, singer in before { is_singer(grid, layout, singer.slots) }
 
-  claim every _, packed in after { is_singer(grid, wider, packed) }
+  claim every _, singer in after { is_singer(grid, wider, singer.slots) }
   claim every slot: Int {
     all_attend(after, wider, slot) == all_attend(before, layout, slot)
   }
@@ -80,18 +83,19 @@ proof fn singers_repacked(
   claim every name: Text {
     after.has(name) == before.has(name)
       and if after.has(name) {
-        every slot: Int {
-          wider.gaps.shows(after[name], slot) == layout.gaps.shows(before[name], slot)
+        after[name].section == before[name].section and every slot: Int {
+          wider.gaps.shows(after[name].slots, slot) == layout.gaps.shows(before[name].slots, slot)
         }
       }
   }
 
   prove every i, entry in after.entry_list() {
-    wider.fits(entry.value) and every slot: Int {
-      wider.gaps.shows(entry.value, slot) == layout.gaps.shows(before.entry_list()[i].value, slot)
+    wider.fits(entry.value.slots) and every slot: Int {
+      wider.gaps.shows(entry.value.slots, slot)
+        == layout.gaps.shows(before.entry_list()[i].value.slots, slot)
     }
   } by {
-    repacking(layout, wider, moves, before.entry_list()[i].value, entry.value)
+    repacking(layout, wider, moves, before.entry_list()[i].value.slots, entry.value.slots)
   }
 }
 
@@ -110,16 +114,18 @@ proof fn tally_repacked(
   claim is_tally_of(now, after)
 
   prove every place: Int {
-    now.count(place) == after.values().count(packed => packed.holds(place))
+    now.count(place) == after.values().count(singer => singer.slots.holds(place))
   } by {
     same_counts(after.values(), place, before.values(), source(moves, place))
   }
 }
 
-proof fn same_counts(a: [SlotSet], place_a: Int, b: [SlotSet], place_b: Int) {
-  require a.size == b.size, every i in 0..a.size { a[i].holds(place_a) == b[i].holds(place_b) }
+proof fn same_counts(a: [Singer], place_a: Int, b: [Singer], place_b: Int) {
+  require a.size == b.size,
+    every i in 0..a.size { a[i].slots.holds(place_a) == b[i].slots.holds(place_b) }
 
-  claim a.count(set => set.holds(place_a)) == b.count(set => set.holds(place_b))
+  claim a.count(singer => singer.slots.holds(place_a))
+    == b.count(singer => singer.slots.holds(place_b))
 
   if a.size > 0 {
     same_counts(a[..a.size - 1], place_a, b[..a.size - 1], place_b)

@@ -23,13 +23,13 @@ proof fn everyone_is_open(choir: Choir) {
     choir.is_open(slot, none) == all_attend(choir.singers, choir.layout, slot)
   }
 
-  prove is_singer(choir.calendar, choir.layout, choir.singers.entry_list()[0].value)
+  prove is_singer(choir.calendar, choir.layout, choir.singers.entry_list()[0].value.slots)
 }
 
 proof fn named_are_open(choir: Choir, names: [Text], sets: [read SlotSet]) {
   require sets.size == names.size > 0
   require every i in 0..sets.size {
-    choir.singers.has(names[i]) and identical(sets[i], choir.singers[names[i]])
+    choir.singers.has(names[i]) and identical(sets[i], choir.singers[names[i]].slots)
   }
 
   claim choir.layout.fits(sets[0])
