@@ -12,7 +12,9 @@ import ./layout {
   Gaps, Layout, Squeezed, edges_stay_below, no_run_jumps_a_gap, repacking, repacks, unpacking,
 }
 import ./slot_set { Move, SlotSet, Tally, all_hold, are_in_order, intersection, read_below, source }
+import ./turnout { Invitee, turnouts }
 
+part options
 part proofs/choir, proofs/searches
 
 // The time from `start` up to, but not including, `end`.

@@ -242,6 +242,35 @@ pub fn SlotSet.remove_all(edit self, other: SlotSet) {
   for at, byte in other.bytes { @bytes[at] &= ~byte }
 }
 
+pub fn SlotSet.keep_only(edit self, other: SlotSet) {
+  require other.size == @size
+
+  for at, byte in other.bytes { @bytes[at] &= byte }
+}
+
+// Adds each slot at which one of the other set's runs starts, and each that comes just after one.
+// The other set can't have the last slot, since there's none after that.
+pub simd fn SlotSet.add_changes(edit self, other: SlotSet) {
+  require other.size == @size
+
+  @bytes[0] |= other.bytes[0] ^ (other.bytes[0] <<% 1)
+  for at in 1..@bytes.size {
+    @bytes[at] |= other.bytes[at] ^ ((other.bytes[at] <<% 1) | (other.bytes[at - 1] >> 7))
+  }
+}
+
+// Returns the set's first slot from `start` on, or `size` if it has none there.
+pub inline fn SlotSet.first_from(self, start: Size) -> Size {
+  var at = start
+  while at < @size {
+    word = load_word(@bytes, at / 8) >> (at % 8)
+    if word != 0 { return at + word.trailing_zeros() }
+    at += word_bits - at % 8
+  }
+
+  @size
+}
+
 pub fn SlotSet.has(self, slot: Int) -> Bool {
   claim result == @holds(slot)
 

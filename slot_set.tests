@@ -222,3 +222,35 @@ test "a tally counts past every power of two, and back down to no sets" {
 
   expect tally.common == set_of([true, true, true])
 }
+
+test "changes are found and stepped through, however far apart they are" (seed: u32) {
+  var rng = random.new(seed)
+  odds = rng.float().powi(6)
+  size = 1 + rng.below(2000)
+  a = List.filled_by(size, slot => slot + 1 < size and rng.chance(odds))
+  b = List.filled_by(size, slot => slot + 1 < size and not rng.chance(odds))
+
+  var changes = SlotSet.empty(size)
+  changes.add_changes(set_of(a))
+  changes.add_changes(set_of(b))
+
+  var next = size
+  for slot in reverse 0..size {
+    before = if slot == 0 { (false, false) } else { (a[slot - 1], b[slot - 1]) }
+    if (a[slot], b[slot]) != before { next = slot }
+    expect changes.first_from(slot) == next
+  }
+}
+
+test "a tally finds the slots that any number of its sets have" {
+  // Slot `n` is in `n` of the sets.
+  set_count = each(0..=17)
+  var tally = Tally(set_count + 1)
+  for number in 0..set_count {
+    tally.add(set_of(List.filled_by(set_count + 1, n => n > number)))
+  }
+
+  for least in 0..=set_count {
+    expect tally.at_least(least).runs() == [Run { start: least, end: set_count + 1 }]
+  }
+}

@@ -89,6 +89,21 @@ pub fn Tally.replace(edit self, before: SlotSet, after: SlotSet) {
   recount(edit @digits, edit @common, before, after, @set_count)
 }
 
+// Returns the slots that at least this many of the group's sets have.
+pub fn Tally.at_least(self, least: Size) -> SlotSet {
+  require least <= @set_count
+
+  // It compares from the lowest digit up. A digit that differs from `least`'s overrules the lower
+  // ones, and one that's the same leaves the answer as it was.
+  var enough = SlotSet.full(@common.size), rest = least
+  for digit in @digits {
+    if rest % 2 == 1 { enough.keep_only(digit) } else { enough.add_all(digit) }
+    rest /= 2
+  }
+
+  enough
+}
+
 // Follows the group's sets, when each is replaced by what `moved` returns.
 pub fn Tally.move(edit self, moves: [Move], size: Size) {
   proved require are_in_order(moves, size) and size <= 4_000_000_000

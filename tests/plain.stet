@@ -1,7 +1,7 @@
 // A plain slot-by-slot search, written from the spec, for the tests to compare the package with. It
 // uses no bits, and none of the package's code.
 
-import choir { Span }
+import choir { Option, Span }
 
 pub data Singer { name: Text, free: List<Span>, busy: List<Span> }
 
@@ -56,4 +56,45 @@ pub fn stretches(slots: [Slot], length: Duration) -> List<Span> {
   }
 
   found.filter(span => span.end - span.start >= length)
+}
+
+// A singer who's asked, and each of the calendar's slots as it is for them alone.
+pub data Attendee { name: Text, slots: List<Slot> }
+
+pub fn attendee(calendar: Span, singer: Singer) -> Attendee {
+  Attendee { name: singer.name, slots: shared_slots(calendar, [singer]) }
+}
+
+// Tries each start in turn, and joins it to the one before if they have the same absent singers.
+pub fn options(
+  calendar: Span,
+  asked: [Attendee],
+  length: Duration,
+  most_absent: Int,
+) -> List<Option> {
+  slots = shared_slots(calendar, [])
+  var count = 1
+  while count * 5m < length { count += 1 }
+
+  var found = List<Option>()
+  for first, slot in slots {
+    if first + count > slots.size { break }
+
+    var absent = List<Text>()
+    for singer in asked {
+      if singer.slots[first..first + count].any(own => not own.is_free) { absent.push(singer.name) }
+    }
+
+    if absent.size > most_absent { continue }
+
+    absent.sort_by(name => name.char_list())
+    end = slot.start + count * 5m
+    if edit found.last() is some(last) and last.span.end + 5m == end and last.absent == absent {
+      last.span.end = end
+    } else {
+      found.push(Option { span: Span { start: slot.start, end }, absent })
+    }
+  }
+
+  found
 }

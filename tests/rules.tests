@@ -1,6 +1,6 @@
 // Tries the package's rules on made-up choirs, through the calls that its users make.
 
-import choir { Choir, Span }
+import choir { Choir, Option, Span }
 import random
 import ./plain { Singer }
 
@@ -162,4 +162,33 @@ test "a search for some of the singers agrees with a slot-by-slot one for them" 
   slots = plain.shared_slots(calendar, chosen)
   expect made.starts(length, only: names) == plain.starts(slots, length)
   expect made.stretches(length, only: names) == plain.stretches(slots, length)
+}
+
+test "the options are exactly those of a slot-by-slot search" (seed: u32) {
+  set_time_limit(120s)
+  var rng = random.new(seed)
+  calendar = any_calendar(edit rng)
+  singers = any_singers(edit rng, calendar)
+  made = choir_of(calendar, singers)
+  everyone = singers.map(singer => plain.attendee(calendar, singer))
+
+  for _ in 0..2 {
+    length = any_length(edit rng)
+    most_absent = rng.below(singers.size + 2)
+    expect made.options(length, most_absent)
+      == plain.options(calendar, everyone, length, most_absent)
+
+    asked = rng.sample(everyone, rng.below(everyone.size + 1))
+    expect made.options(length, most_absent, only: asked.map(singer => singer.name))
+      == plain.options(calendar, asked, length, most_absent)
+  }
+}
+
+test "when nobody may be absent, the options are the stretches" (seed: u32) {
+  var rng = random.new(seed)
+  calendar = any_calendar(edit rng)
+  made = choir_of(calendar, any_singers(edit rng, calendar))
+  length = any_length(edit rng)
+  expect made.options(length, most_absent: 0)
+    == made.stretches(length).map(span => Option { span, absent: [] })
 }
