@@ -1,6 +1,6 @@
 // Examples of the search for rehearsals that nearly everyone can make.
 
-import choir { Choir, Option, Span }
+import choir { BadLimit, Choir, Option, SectionLimit, Span }
 
 // Returns a time on Monday 1 March 2027, in UTC. Hour 24 begins the Tuesday.
 fn at(hour: Int, minute: Int = 0) -> Moment {
@@ -81,9 +81,82 @@ test "absent singers are listed once each, in order of character code" {
   expect made.options(1h, most_absent: 0, only: []) == [option(at(0), at(24))]
 }
 
-test "a refusal names what was wrong" {
-  expect trio().options(0s, most_absent: 1) fails :length_not_positive(0s)
-  expect trio().options(2h, most_absent: -1) fails :negative_limit(-1)
-  expect trio().options(25h, most_absent: 1, only: ["Ann", "Di"]) fails :unknown_singer("Di")
-  expect "{choir.BadLimit.negative_limit(-1)}" == "the most who may be absent can't be -1"
+test "a required singer is never absent, and is asked even if the list leaves them out" {
+  expect trio().options(2h, most_absent: 1, required: ["Cy"])
+    == [option(at(19), at(21)), option(at(19, 5), at(22), without: ["Bo"])]
+  expect trio().options(2h, most_absent: 1, only: ["Ann"], required: ["Cy"])
+    == [option(at(19), at(22))]
+}
+
+fn limit(section: Str, most_absent: Int) -> SectionLimit { SectionLimit { section, most_absent } }
+
+test "a section's limit follows its singers through updates and moves" {
+  evening = option(at(18), at(22), without: ["Bo", "Cy"])
+  one_tenor = [limit("tenor", 1)]
+  var made = trio()
+  expect made.options(4h, most_absent: 2) == [evening]
+  expect made.options(4h, most_absent: 2, section_limits: one_tenor) == []
+
+  made.update_singer("Bo", [Span { start: at(18), end: at(21, 30) }])
+  expect made.options(4h, most_absent: 2, section_limits: one_tenor) == []
+
+  made.set_section("Cy", "bass")
+  expect made.options(4h, most_absent: 2, section_limits: one_tenor) == [evening]
+}
+
+test "a singer counts once if asked, not at all if not, and loses their section on leaving" {
+  one_tenor = [limit("tenor", 1)]
+  var made = trio()
+  expect made.options(
+    4h,
+    2,
+    only: ["Ann", "Bo", "Bo"],
+    required: ["Ann"],
+    section_limits: one_tenor,
+  ) == [option(at(18), at(22), without: ["Bo"])]
+
+  made.remove_singer("Cy")
+  made.add_singer("Cy", [hours(19, 22)])
+  expect made.options(4h, most_absent: 2, section_limits: one_tenor)
+    == [option(at(18), at(22), without: ["Bo", "Cy"])]
+}
+
+test "every limit applies, even two on one section or one that's above the overall limit" {
+  expect trio().options(4h, 2, section_limits: [limit("tenor", 2), limit("tenor", 1)]) == []
+  expect trio().options(4h, 2, section_limits: [limit("tenor", 1), limit("tenor", 2)]) == []
+  expect trio().options(4h, 1, section_limits: [limit("tenor", 2)]) == []
+}
+
+test "a section can have a limit while anyone is in it, whether or not they're asked" {
+  no_soprano = [limit("soprano", 0)]
+  var made = trio()
+  expect made.options(3h, 0, only: ["Bo"], section_limits: no_soprano) == [option(at(18), at(21))]
+
+  if each(true, false) { made.remove_singer("Ann") } else { made.set_section("Ann", none) }
+  expect made.options(3h, 0, section_limits: no_soprano) fails :unknown_section("soprano")
+  expect made.options(3h, 0, section_limits: [limit("", 0)]) fails :unknown_section("")
+}
+
+test "a refusal names what was wrong, and changes nothing" {
+  var made = trio()
+  expect made.options(2h, 1, section_limits: [limit("Tenor", 1)]) fails :unknown_section("Tenor")
+  expect made.options(2h, 1, required: ["Di"]) fails :unknown_singer("Di")
+  expect made.options(0s, 1) fails :length_not_positive(0s)
+  expect made.set_section("Di", "alto") fails :unknown_singer("Di")
+  expect made.options(2h, -1) fails :negative_limit(-1)
+  expect made.options(2h, 1, section_limits: [
+    limit("soprano", 0),
+    limit("tenor", -2),
+  ]) fails :negative_section_limit(SectionLimit { section: "tenor", most_absent: -2 })
+
+  // It's refused even if it's too long to find anything.
+  expect made.options(25h, 1, only: ["Ann", "Di"]) fails :unknown_singer("Di")
+  expect made.options(2h, most_absent: 1) == trio().options(2h, most_absent: 1)
+}
+
+test "each bad limit says what's wrong" {
+  expect "{BadLimit.negative_limit(-1)}" == "the most who may be absent can't be -1"
+  expect "{BadLimit.negative_section_limit(limit("tenor", -2))}"
+    == "the most who may be absent from tenor can't be -2"
+  expect "{BadLimit.unknown_section("Tenor")}" == "the choir has nobody in a section named Tenor"
 }

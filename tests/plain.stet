@@ -1,7 +1,7 @@
 // A plain slot-by-slot search, written from the spec, for the tests to compare the package with. It
 // uses no bits, and none of the package's code.
 
-import choir { Option, Span }
+import choir { Option, SectionLimit, Span }
 
 pub data Singer { name: Text, free: List<Span>, busy: List<Span> }
 
@@ -58,36 +58,52 @@ pub fn stretches(slots: [Slot], length: Duration) -> List<Span> {
   found.filter(span => span.end - span.start >= length)
 }
 
-// A singer who's asked, and each of the calendar's slots as it is for them alone.
-pub data Attendee { name: Text, slots: List<Slot> }
+// A singer, and each of the calendar's slots as it is for them alone.
+pub data Attendee { name: Text, slots: List<Slot>, section: Text? = none }
 
 pub fn attendee(calendar: Span, singer: Singer) -> Attendee {
   Attendee { name: singer.name, slots: shared_slots(calendar, [singer]) }
 }
 
-// Tries each start in turn, and joins it to the one before if they have the same absent singers.
-pub fn options(
-  calendar: Span,
-  asked: [Attendee],
+pub data Search {
   length: Duration,
   most_absent: Int,
-) -> List<Option> {
+  only: List<Text>? = none,
+  required: List<Text> = [],
+  section_limits: List<SectionLimit> = [],
+}
+
+fn Search.asks(self, name: Text) -> Bool {
+  @required.has(name) or if @only is some(names) { names.has(name) } else { true }
+}
+
+fn Search.allows(self, absent: [read Attendee]) -> Bool {
+  for limit in @section_limits {
+    if absent.count(singer => singer.section == limit.section) > limit.most_absent { return false }
+  }
+
+  absent.size <= @most_absent and not absent.any(singer => @required.has(singer.name))
+}
+
+// Tries each start in turn, and joins it to the one before if they have the same absent singers.
+pub fn options(calendar: Span, singers: [Attendee], search: Search) -> List<Option> {
+  asked = singers.filter(singer => search.asks(singer.name))
   slots = shared_slots(calendar, [])
   var count = 1
-  while count * 5m < length { count += 1 }
+  while count * 5m < search.length { count += 1 }
 
   var found = List<Option>()
   for first, slot in slots {
     if first + count > slots.size { break }
 
-    var absent = List<Text>()
+    var missing = List<read Attendee>()
     for singer in asked {
-      if singer.slots[first..first + count].any(own => not own.is_free) { absent.push(singer.name) }
+      if singer.slots[first..first + count].any(own => not own.is_free) { missing.push(singer) }
     }
 
-    if absent.size > most_absent { continue }
+    if not search.allows(missing) { continue }
 
-    absent.sort_by(name => name.char_list())
+    absent = missing.map(singer => singer.name).sorted_by(name => name.char_list())
     end = slot.start + count * 5m
     if edit found.last() is some(last) and last.span.end + 5m == end and last.absent == absent {
       last.span.end = end

@@ -1,8 +1,8 @@
 // Tries the package's rules on made-up choirs, through the calls that its users make.
 
-import choir { Choir, Option, Span }
+import choir { Choir, Option, SectionLimit, Span }
 import random
-import ./plain { Singer }
+import ./plain { Attendee, Search, Singer }
 
 // Short durations are as likely as long ones. Half are whole slots, so that edges often meet.
 fn any_duration(edit rng: random.Rng, most_slots: Int) -> Duration {
@@ -164,23 +164,100 @@ test "a search for some of the singers agrees with a slot-by-slot one for them" 
   expect made.stretches(length, only: names) == plain.stretches(slots, length)
 }
 
-test "the options are exactly those of a slot-by-slot search" (seed: u32) {
+fn any_section(edit rng: random.Rng) -> Text? {
+  sections: List<Text?> = ["alto", "tenor", "Tenor", "", none]
+  sections[rng.below(sections.size)]
+}
+
+// The names may repeat.
+fn any_names(edit rng: random.Rng, singers: [Attendee], most: Int) -> List<Text> {
+  var names = List<Text>()
+  for _ in 0..rng.below(most + 1) {
+    if rng.choice(singers) is some(singer) { names.push(singer.name) }
+  }
+
+  names
+}
+
+// The search is one that a choir of these singers doesn't refuse. A section may have two limits.
+fn any_search(edit rng: random.Rng, singers: [Attendee]) -> Search {
+  var search = Search { length: any_length(edit rng), most_absent: rng.below(singers.size + 2) }
+  if rng.chance(0.3) { search.only = any_names(edit rng, singers, 2 * singers.size) }
+  if rng.chance(0.3) { search.required = any_names(edit rng, singers, 3) }
+  for _ in 0..rng.below(4) {
+    if rng.choice(singers)?.section is some(section) {
+      search.section_limits.push(SectionLimit { section, most_absent: rng.below(4) })
+    }
+  }
+
+  search
+}
+
+fn options(made: Choir, search: Search) -> List<Option> {
+  made.options(
+    search.length, search.most_absent, search.only, search.required, search.section_limits,
+  )
+}
+
+// Adds the singer to the choir, in any section, and returns them as the plain search takes them.
+fn join(edit rng: random.Rng, edit made: Choir, calendar: Span, singer: Singer) -> Attendee {
+  section = any_section(edit rng)
+  made.add_singer(singer.name, singer.free, singer.busy, section)
+  Attendee { ..plain.attendee(calendar, singer), section }
+}
+
+test "the options are exactly those of a slot-by-slot search, through any edits" (seed: u32) {
   set_time_limit(120s)
   var rng = random.new(seed)
   calendar = any_calendar(edit rng)
-  singers = any_singers(edit rng, calendar)
-  made = choir_of(calendar, singers)
-  everyone = singers.map(singer => plain.attendee(calendar, singer))
+  var made = Choir(calendar), everyone = List<Attendee>()
+  for singer in any_singers(edit rng, calendar) {
+    everyone.push(join(edit rng, edit made, calendar, singer))
+  }
 
-  for _ in 0..2 {
-    length = any_length(edit rng)
-    most_absent = rng.below(singers.size + 2)
-    expect made.options(length, most_absent)
-      == plain.options(calendar, everyone, length, most_absent)
+  for _ in 0..4 {
+    search = any_search(edit rng, everyone)
+    expect options(made, search) == plain.options(calendar, everyone, search)
+    if everyone.is_empty() { break }
 
-    asked = rng.sample(everyone, rng.below(everyone.size + 1))
-    expect made.options(length, most_absent, only: asked.map(singer => singer.name))
-      == plain.options(calendar, asked, length, most_absent)
+    index = rng.below(everyone.size)
+    name = everyone[index].name
+    match rng.below(3) {
+      0 => {
+        everyone[index].section = any_section(edit rng)
+        made.set_section(name, everyone[index].section)
+      }
+      1 => {
+        singer = any_regular(edit rng, name, calendar, [any_span(edit rng, calendar)])
+        everyone[index].slots = plain.shared_slots(calendar, [singer])
+        made.update_singer(name, singer.free, singer.busy)
+      }
+      else => {
+        everyone.remove(index)
+        made.remove_singer(name)
+      }
+    }
+  }
+}
+
+// Returns each start that the options cover.
+fn starts_of(found: [Option], length: Duration) -> List<Moment> {
+  found.flat_map(option => {
+    count = (option.span.end - option.span.start - length) / 5m + 1
+    List.filled_by(count, slot => option.span.start + slot * 5m)
+  })
+}
+
+test "adding a singer, in any section, never makes a start acceptable" (seed: u32) {
+  set_time_limit(120s)
+  var rng = random.new(seed)
+  calendar = any_calendar(edit rng)
+  var made = Choir(calendar), everyone = List<Attendee>()
+  for singer in any_singers(edit rng, calendar) {
+    search = any_search(edit rng, everyone)
+    before = Set.of(starts_of(options(made, search), search.length))
+    everyone.push(join(edit rng, edit made, calendar, singer))
+    expect starts_of(options(made, search), search.length).all(start => before.has(start))
   }
 }
 
