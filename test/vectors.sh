@@ -8,9 +8,10 @@ if [ "$(uname -m)" != x86_64 ]; then
   exit 0
 fi
 
-# Fails unless the function's AVX2 copy has this instruction, on a 256-bit register.
+# Fails unless the function's AVX2 copy has this instruction, on a 256-bit register. A third
+# argument names the program to look in.
 uses() {
-  if ! stet asm "$1" bench/year.stet --no-avx512 -v | grep -Eq "$2 ymm"; then
+  if ! stet asm "$1" "${3:-bench/year.stet}" --no-avx512 -v | grep -Eq "$2 ymm"; then
     echo "$1 has no $2 on a 256-bit register" >&2
     exit 1
   fi
@@ -21,3 +22,6 @@ uses recount vpxor
 uses and_four vpand
 uses keep_short_run_starts 'vpsrlv?q'
 uses and_shifted 'vpsrlv?q'
+
+# A search for options also combines the places where each singer's answer changes.
+uses add_changes vpxor bench/options.stet
