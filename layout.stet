@@ -315,7 +315,13 @@ pub simd fn Layout.squeeze(self, packed: SlotSet) -> Squeezed? {
 inline fn Gaps.before(self, cell: Size) -> u32 { @before_cell[min(cell, @before_cell.size - 1)] }
 
 // Returns the calendar's slot that a place in a packed set stands for.
-pub inline fn Gaps.slot_of(self, place: Size) -> Size { place + @before(place / cell_slots) }
+pub inline fn Gaps.slot_of(self, place: Size) -> Size {
+  proved require place <= 4_000_000_000
+
+  claim result == @slot_at(place)
+
+  place + @before(place / cell_slots)
+}
 
 // Renumbers the starts and ends of a packed set's runs as the calendar's slots.
 pub fn Gaps.unpack(self, edit edges: [u32]) {

@@ -27,6 +27,122 @@ BadLimit is Shown {
   }
 }
 
+// The arguments of a call of `options`.
+internal spec data Search {
+  length: Duration,
+  most_absent: Int,
+  only: [Text]?,
+  required: [Text],
+  section_limits: [SectionLimit],
+}
+
+internal spec fn Search.slot_count(self) -> Int { @length.micros().ceil_div(300_000_000) }
+
+internal spec fn Search.names(self, name: Text) -> Bool {
+  @required.has(name) or @only is some(names) and names.has(name)
+}
+
+internal spec fn Choir.asks(self, name: Text, search: Search) -> Bool {
+  @has_singer(name) and (search.only is none or search.names(name))
+}
+
+internal spec fn Choir.can_stay(self, name: Text, first: Int, count: Int) -> Bool {
+  every slot in first..first + count { @can_attend(name, slot) }
+}
+
+// Whether the singer is asked, and misses some of the rehearsal that starts in slot `first`.
+internal spec fn Choir.is_absent(self, name: Text, first: Int, search: Search) -> Bool {
+  @asks(name, search) and not @can_stay(name, first, search.slot_count())
+}
+
+internal spec fn Choir.absentees(self, first: Int, search: Search) -> [Text] {
+  @singers.keys().filter(name => @is_absent(name, first, search))
+}
+
+internal spec fn Choir.can_spare(self, absent: [Text], search: Search) -> Bool {
+  absent.size <= search.most_absent
+    and (every name in absent { not search.required.has(name) })
+    and every limit in search.section_limits {
+      absent.count(name => @section_of(name) == limit.section) <= limit.most_absent
+    }
+}
+
+// The plain search: whether a rehearsal that starts in slot `first` is acceptable.
+internal spec fn Choir.accepts(self, first: Int, search: Search) -> Bool {
+  0 <= first <= @calendar.size - search.slot_count()
+    and @can_spare(@absentees(first, search), search)
+}
+
+// Whether the start is acceptable, and these are exactly the singers who are absent from it.
+internal spec fn Choir.accepts_without(self, absent: [Text], first: Int, search: Search) -> Bool {
+  @accepts(first, search)
+    and every name: Text { absent.has(name) == @is_absent(name, first, search) }
+}
+
+// The slots of an option's first and last starts.
+internal spec fn Choir.first_start(self, option: Option) -> Int {
+  @calendar.slot_at(option.span.start)
+}
+
+internal spec fn Choir.last_start(self, option: Option, search: Search) -> Int {
+  @calendar.slot_at(option.span.end) - search.slot_count()
+}
+
+// Whether it's a longest run of acceptable starts that have just its singers absent.
+internal spec fn Choir.is_option(self, option: Option, search: Search) -> Bool {
+  first = @first_start(option)
+  last = @last_start(option, search)
+  is_mark(option.span.start)
+    and is_mark(option.span.end)
+    and first <= last
+    and (every slot in first..last + 1 { @accepts_without(option.absent, slot, search) })
+    and not @accepts_without(option.absent, first - 1, search)
+    and not @accepts_without(option.absent, last + 1, search)
+    and are_in_name_order(option.absent)
+}
+
+internal spec fn are_in_name_order(names: [Text]) -> Bool {
+  every j in 0..names.size {
+    every i in 0..j { names[i] < names[j] }
+  }
+}
+
+// Whether these are options, earliest first, that have each acceptable start exactly once.
+internal spec fn Choir.are_the_options(self, found: [Option], search: Search) -> Bool {
+  (every option in found { @is_option(option, search) })
+    and (every i in 1..found.size { @last_start(found[i - 1], search) < @first_start(found[i]) })
+    and every slot in 0..@calendar.size {
+      if @accepts(slot, search) {
+        any option in found { @first_start(option) <= slot <= @last_start(option, search) }
+      }
+    }
+}
+
+internal spec fn Choir.has_section(self, section: Text) -> Bool {
+  any name: Text { @section_of(name) == section }
+}
+
+internal spec fn Choir.are_valid_limits(self, most_absent: Int, limits: [SectionLimit]) -> Bool {
+  most_absent >= 0
+    and every limit in limits { limit.most_absent >= 0 and @has_section(limit.section) }
+}
+
+internal spec fn Choir.can_answer(self, search: Search) -> Bool {
+  @can_search(search.length, search.only)
+    and (every name in search.required { @has_singer(name) })
+    and @are_valid_limits(search.most_absent, search.section_limits)
+}
+
+// Whether it names one of these limits, and that one is really wrong in that way.
+spec fn BadLimit.blames(self, choir: Choir, most_absent: Int, limits: [SectionLimit]) -> Bool {
+  match self {
+    :negative_limit(most) => most == most_absent and most < 0
+    :negative_section_limit(limit) => limits.has(limit) and limit.most_absent < 0
+    :unknown_section(section) => not choir.has_section(section)
+      and any limit in limits { limit.section == section }
+  }
+}
+
 // Returns the times that nearly everyone can make, earliest first. Each option is a longest run of
 // starts that have the same absent singers, so options may overlap. A singer is absent unless
 // they're free for the whole rehearsal. `only` is as in `starts`. The `required` singers may not be
@@ -39,16 +155,33 @@ pub fn Choir.options(
   required: [Text] = [],
   section_limits: [SectionLimit] = [],
 ) -> List<Option> fails Problem | BadLimit {
+  spec search = Search { length, most_absent, only, required, section_limits }
+
+  claim never panics
+  claim terminates
+  claim succeeds == @can_answer(search)
+  claim if fails BadLimit(bad) { bad.blames(self, most_absent, section_limits) }
+  claim if fails Problem(problem) {
+    problem.blames_search(self, length, only) or problem.blames_search(self, length, required)
+  }
+
+  claim if succeeds { @are_the_options(result, search) }
+
   if length <= 0s { fail Problem.length_not_positive(length) }
   @check_limits(most_absent, section_limits)
 
   needed = slots_needed(length)
   invitees = @invite(only, required, needed)
   start_count = max(@calendar.size - needed + 1, 0)
-  runs = turnouts(invitees, @layout.size, @layout.gaps, start_count, most_absent, section_limits)
+  proof invitees_are_packed(self, invitees, needed)
+  runs = turnouts(invitees, @layout, start_count, most_absent, section_limits)
+  spec all_runs = runs
 
   var found = List<Option>()
-  for run in take runs {
+  for done, run in take runs {
+    invariant found.size == done
+    invariant every i in 0..done { stands_for_run(found[i], all_runs[i], @calendar, needed) }
+
     span = Span {
       start: @calendar.time_of(run.starts.start),
       end: @calendar.time_of(run.starts.end - 1 + needed),
@@ -57,10 +190,14 @@ pub fn Choir.options(
     found.push(Option { span, absent: take run.absent })
   }
 
+  proof options_are_plain(self, search, invitees, all_runs, found)
   found
 }
 
 fn Choir.check_limits(self, most_absent: Int, section_limits: [SectionLimit]) fails BadLimit {
+  claim succeeds == @are_valid_limits(most_absent, section_limits)
+  claim if fails bad { bad.blames(self, most_absent, section_limits) }
+
   if most_absent < 0 { fail :negative_limit(most_absent) }
 
   for limit in section_limits {
@@ -74,17 +211,39 @@ fn Choir.check_limits(self, most_absent: Int, section_limits: [SectionLimit]) fa
 // Returns each singer who's asked, once, in order of name.
 fn Choir.invite(self, only: [Text]?, required: [Text], needed: Size) -> List<Invitee>
     fails Problem {
+  require needed >= 1
+
+  claim succeeds == every name: Text {
+    if is_listed(self, name, only, required) { @has_singer(name) }
+  }
+
+  claim if fails problem {
+    problem is :unknown_singer(name)
+      and is_listed(self, name, only, required)
+      and not @has_singer(name)
+  }
+
+  claim if succeeds { are_invited(result, self, only, required, needed) }
+
   var names = if only is some(listed) { copy listed } else { @singers.keys() }
   names.extend(required)
   names.sort()
   names.dedup()
+  prove are_in_name_order(names)
+  prove every name: Text { names.has(name) == is_listed(self, name, only, required) }
 
   must_come = Set.of(required)
   var invitees = List<Invitee>()
-  for name in names {
+  for done, name in names {
+    invariant invitees.size == done
+    invariant every i in 0..done {
+      invitees[i].name == names[i] and is_invitee(invitees[i], self, required, needed)
+    }
+
     singer = @singers.get(name) else fail :unknown_singer(name)
     var starts = copy singer.slots
     starts.keep_run_starts(needed)
+    proof starts_of_singer(self, name, starts, needed)
     invitees.push(Invitee {
       name,
       section: singer.section,

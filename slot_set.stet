@@ -66,6 +66,14 @@ inline fn store_byte(edit bytes: [u8], at: Size, byte: u8) {
   bytes[at] = byte
 }
 
+inline fn add_to_byte(edit bytes: [u8], at: Size, byte: u8) {
+  claim every n: Int {
+    bit(bytes, n) == (bit(old bytes, n) or 0 <= n - 8 * at < 8 and has_bit(byte, n - 8 * at))
+  }
+
+  bytes[at] |= byte
+}
+
 inline fn load_word(bytes: [u8], at: Size) -> u64 {
   require at + 8 <= bytes.size
 
@@ -245,25 +253,56 @@ pub fn SlotSet.remove_all(edit self, other: SlotSet) {
 pub fn SlotSet.keep_only(edit self, other: SlotSet) {
   require other.size == @size
 
+  claim @size == old @size
+  claim every slot: Int {
+    @holds(slot) == ((old self).holds(slot) and other.holds(slot))
+  }
+
   for at, byte in other.bytes { @bytes[at] &= byte }
 }
+
+pub spec fn SlotSet.changes_at(self, slot: Int) -> Bool { @holds(slot) != @holds(slot - 1) }
 
 // Adds each slot at which one of the other set's runs starts, and each that comes just after one.
 // The other set can't have the last slot, since there's none after that.
 pub simd fn SlotSet.add_changes(edit self, other: SlotSet) {
   require other.size == @size
+  proved require not other.holds(@size - 1)
 
-  @bytes[0] |= other.bytes[0] ^ (other.bytes[0] <<% 1)
+  claim @size == old @size
+  claim every slot: Int {
+    @holds(slot) == ((old self).holds(slot) or other.changes_at(slot))
+  }
+
+  proof changes_of_byte(other.bytes, 0, 0)
+  add_to_byte(edit @bytes, 0, other.bytes[0] ^ (other.bytes[0] <<% 1))
   for at in 1..@bytes.size {
-    @bytes[at] |= other.bytes[at] ^ ((other.bytes[at] <<% 1) | (other.bytes[at - 1] >> 7))
+    invariant every n: Int {
+      bit(@bytes, n) == (bit(old @bytes, n) or n < 8 * at and other.changes_at(n))
+    }
+
+    byte = other.bytes[at]
+    proof changes_of_byte(other.bytes, at, other.bytes[at - 1])
+    add_to_byte(edit @bytes, at, byte ^ ((byte <<% 1) | (other.bytes[at - 1] >> 7)))
   }
 }
 
 // Returns the set's first slot from `start` on, or `size` if it has none there.
 pub inline fn SlotSet.first_from(self, start: Size) -> Size {
+  claim result == @size or result >= start and @holds(result)
+  claim every slot in start..result { not @holds(slot) }
+
   var at = start
   while at < @size {
+    invariant at >= start and every slot in start..at { not @holds(slot) }
+
     word = load_word(@bytes, at / 8) >> (at % 8)
+    prove every i in 0..64 { has_bit(word, i) == (i + at % 8 < 64 and @holds(at + i)) }
+    prove every slot in at..at + min(word.trailing_zeros(), 64 - at % 8) { not @holds(slot) } by {
+      prove not has_bit(word, slot - at)
+    }
+
+    prove if word != 0 { has_bit(word, word.trailing_zeros()) }
     if word != 0 { return at + word.trailing_zeros() }
     at += word_bits - at % 8
   }

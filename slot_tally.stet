@@ -93,10 +93,18 @@ pub fn Tally.replace(edit self, before: SlotSet, after: SlotSet) {
 pub fn Tally.at_least(self, least: Size) -> SlotSet {
   require least <= @set_count
 
+  claim result.size == @common.size
+  claim every slot in 0..@common.size { result.holds(slot) == (@count(slot) >= least) }
+
   // It compares from the lowest digit up. A digit that differs from `least`'s overrules the lower
   // ones, and one that's the same leaves the answer as it was.
   var enough = SlotSet.full(@common.size), rest = least
-  for digit in @digits {
+  for place, digit in @digits {
+    invariant enough.size == @common.size and rest == least >> place
+    invariant every slot in 0..@common.size {
+      (@count(slot) >= least) == (count_from(@digits, place, slot) + Int(enough.holds(slot)) > rest)
+    }
+
     if rest % 2 == 1 { enough.keep_only(digit) } else { enough.add_all(digit) }
     rest /= 2
   }

@@ -3,11 +3,11 @@
 part of layout
 
 // Places stand for slots in the same order.
-proof fn places_rise(gaps: Gaps, a: Int, b: Int) {
+pub proof fn places_rise(gaps: Gaps, a: Int, b: Int) {
   claim if a <= b { gaps.slot_at(b) - gaps.slot_at(a) >= b - a }
 }
 
-proof fn place_of_slot(gaps: Gaps, place: Int) {
+pub proof fn place_of_slot(gaps: Gaps, place: Int) {
   require place >= 0
 
   claim gaps.place_of(gaps.slot_at(place)) == place
@@ -134,5 +134,28 @@ proof fn squeezing(gaps: Gaps, packed: SlotSet, words: [u32], tight: Gaps, slots
     place = gaps.place_of(slot)
     n = 64 * index_of(words, place / 64) + place % 64
     place_of_slot(tight, n)
+  }
+}
+
+// If a set doesn't change after `place` and before `next`, it says the same of every slot from the
+// one to the other, even those that are left out.
+pub proof fn no_change_in_a_gap(layout: Layout, packed: SlotSet, place: Int, next: Int, slot: Int) {
+  spec gaps = layout.gaps
+
+  require layout.fits(packed), -1 <= place < next <= layout.size
+  require every between in place + 1..next { not packed.changes_at(between) }
+  require place < 0 or gaps.slot_at(place) <= slot
+  require next == layout.size or slot < gaps.slot_at(next)
+
+  claim gaps.shows(packed, slot) == packed.holds(place)
+
+  prove every between in place..next { packed.holds(between) == packed.holds(place) }
+  if packed.holds(place) {
+    run_stays_whole(gaps, packed, place, next)
+    prove next < layout.size
+    place_of_slot(gaps, place + slot - gaps.slot_at(place))
+  } else {
+    places_rise(gaps, gaps.place_of(slot), place)
+    places_rise(gaps, next, gaps.place_of(slot))
   }
 }

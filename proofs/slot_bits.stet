@@ -26,3 +26,12 @@ proof fn gaps_of_word(bytes: [u8], start: Int, earlier: u64, word: u64, later: u
       == is_lone_gap(bytes, start + i)
   }
 }
+
+proof fn changes_of_byte(bytes: [u8], at: Int, earlier: u8) {
+  require 0 <= at < bytes.size, earlier == if at == 0 { 0 } else { bytes[at - 1] }
+
+  claim every i in 0..8 {
+    has_bit(bytes[at] ^ ((bytes[at] <<% 1) | (earlier >> 7)), i)
+      == (bit(bytes, 8 * at + i) != bit(bytes, 8 * at + i - 1))
+  }
+}

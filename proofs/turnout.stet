@@ -1,0 +1,91 @@
+// Why stepping from one change to the next finds each longest run of starts.
+
+part of turnout
+
+// Whether `start` is the slot that this place stands for, and a run begins there.
+spec fn begins_run(invitees: [Invitee], layout: Layout, place: Int, start: Int) -> Bool {
+  -1 <= place < layout.size
+    and start == (if place < 0 { 0 } else { layout.gaps.slot_at(place) })
+    and (start == 0 or not are_alike(invitees, layout.gaps.place_of(start - 1), place))
+}
+
+proof fn one_run(
+  invitees: [Invitee],
+  layout: Layout,
+  start_count: Size,
+  place: Int,
+  next: Int,
+  start: Size,
+  end: Size,
+) {
+  spec gaps = layout.gaps
+
+  require are_packed(invitees, layout, start_count), begins_run(invitees, layout, place, start)
+  require start < start_count, place < next <= layout.size
+  require every between in place + 1..next { are_alike(invitees, between, between - 1) }
+  require next == layout.size or not are_alike(invitees, next, next - 1)
+  require end == if next < layout.size { gaps.slot_at(next) } else { start_count }
+
+  claim start <= end <= start_count
+  claim every slot in start..end { are_alike(invitees, gaps.place_of(slot), place) }
+  claim end == start_count or begins_run(invitees, layout, next, end)
+  claim if start < end { is_longest(Run { start, end }, invitees, gaps, start_count) }
+
+  places_rise(gaps, place, next)
+  prove every slot in start..end { are_alike(invitees, gaps.place_of(slot), place) } by {
+    prove every invitee in invitees {
+      gaps.shows(invitee.starts, slot) == invitee.starts.holds(place)
+    } by {
+      no_change_in_a_gap(layout, invitee.starts, place, next, slot)
+    }
+  }
+
+  if next < layout.size {
+    place_of_slot(gaps, next)
+    if next > 0 { place_of_slot(gaps, next - 1) }
+    prove end <= start_count
+    prove every between in place..next { are_alike(invitees, between, place) }
+    prove not are_alike(invitees, next, place)
+  }
+}
+
+proof fn quorum_is_limit(invitees: [Invitee], place: Int) {
+  claim absent_at(invitees, place).size
+    == invitees.size - invitees.count(invitee => invitee.starts.holds(place))
+}
+
+proof fn same_absent(invitees: [Invitee], a: Int, b: Int) {
+  require are_alike(invitees, a, b)
+
+  claim identical(absent_at(invitees, a), absent_at(invitees, b))
+}
+
+proof fn one_more_run(
+  before: [Turnout],
+  after: [Turnout],
+  invitees: [Invitee],
+  gaps: Gaps,
+  place: Int,
+  start: Size,
+  end: Size,
+  most_absent: Int,
+  section_limits: [SectionLimit],
+) {
+  require covers(before, invitees, gaps, start, most_absent, section_limits)
+  require every slot in start..end { are_alike(invitees, gaps.place_of(slot), place) }
+  require after.size >= before.size and every i, turnout in before { after[i] == turnout }
+  require if start < end and meet_limits(absent_at(invitees, place), most_absent, section_limits) {
+    after.last() is some(last) and last.starts.start == start and last.starts.end == end
+  }
+
+  claim covers(after, invitees, gaps, end, most_absent, section_limits)
+  claim if start < end {
+    identical(absent_at(invitees, gaps.place_of(start)), absent_at(invitees, place))
+  }
+
+  prove every slot in start..end {
+    identical(absent_at(invitees, gaps.place_of(slot)), absent_at(invitees, place))
+  } by {
+    same_absent(invitees, gaps.place_of(slot), place)
+  }
+}
