@@ -2,13 +2,21 @@
 // This file is only here for its proofs, and the package's users can't import it.
 
 import ./availability { is_free }
-import ./choir { Choir, Span, is_mark }
+import ./choir {
+  Choir, Option, Search, SectionLimit, Span, absentees_are_exact, fewer_are_spared,
+  filter_stays_distinct, is_mark, order_is_ignored,
+}
 
-part proofs/rules
+part proofs/option_rules, proofs/rules
 
-pub data Diary { free: List<Span>, busy: List<Span> }
+pub data Diary { free: List<Span>, busy: List<Span>, section: Text? }
 pub type Diaries = Map<Text, Diary>
-pub type Edit = add(Text, Diary) | update(Text, Diary) | remove(Text)
+
+pub type Edit =
+  | add(Text, Diary)
+  | update(Text, List<Span>, List<Span>)
+  | set_section(Text, Text?)
+  | remove(Text)
 
 // Whether the choir stands for this calendar and these singers. The rules below start from that.
 pub spec fn stands_for(made: Choir, calendar: Span, diaries: Diaries) -> Bool {
@@ -16,10 +24,13 @@ pub spec fn stands_for(made: Choir, calendar: Span, diaries: Diaries) -> Bool {
     (0 <= slot < made.grid().size) == made.grid().is_within(slot, calendar)
   })
     and (every name: Text { made.has_singer(name) == diaries.has(name) })
-    and every name, diary in diaries { made.has_spans(name, diary.free, diary.busy) }
+    and every name, diary in diaries {
+      made.has_spans(name, diary.free, diary.busy) and made.section_of(name) == diary.section
+    }
 }
 
-// After any edits at all, a choir stands for the spans that it last accepted for each singer.
+// After any edits at all, a choir stands for the spans and section that it last accepted for each
+// singer.
 pub fn replay(calendar: Span, edits: [Edit]) -> (Choir, Diaries) {
   claim if succeeds { stands_for(result.0, calendar, result.1) }
 
@@ -29,12 +40,16 @@ pub fn replay(calendar: Span, edits: [Edit]) -> (Choir, Diaries) {
 
     match change {
       :add(name, diary) => {
-        made.add_singer(name, diary.free, diary.busy) catch _ { continue }
+        made.add_singer(name, diary.free, diary.busy, diary.section) catch _ { continue }
         diaries[name] = diary
       }
-      :update(name, diary) => {
-        made.update_singer(name, diary.free, diary.busy) catch _ { continue }
-        diaries[name] = diary
+      :update(name, free, busy) => {
+        made.update_singer(name, free, busy) catch _ { continue }
+        diaries[name] = Diary { free, busy, section: diaries[name].section }
+      }
+      :set_section(name, section) => {
+        made.set_section(name, section) catch _ { continue }
+        diaries[name].section = section
       }
       :remove(name) => {
         made.remove_singer(name) catch _ { continue }
@@ -161,7 +176,145 @@ pub fn add_a_singer(edit made: Choir, name: Str, diary: Diary, length: Duration,
     every stretch in after { is_inside_one(stretch, before) }
   }
 
-  made.add_singer(name, diary.free, diary.busy) catch _ { return }
+  made.add_singer(name, diary.free, diary.busy, diary.section) catch _ { return }
 
   proof stretches_only_shrink(old made, made, length, only)
+}
+
+// Whether the singer is asked, and isn't free for all of the microseconds in `start..end`.
+pub spec fn misses(diaries: Diaries, search: Search, name: Text, start: Int, end: Int) -> Bool {
+  diaries.get(name) is some(diary)
+    and (is_asked(name, search.only) or search.required.has(name))
+    and not is_free(diary.free, diary.busy, start, end)
+}
+
+pub spec fn are_within_limits(absent: [Text], diaries: Diaries, search: Search) -> Bool {
+  absent.size <= search.most_absent
+    and (every name in search.required { not absent.has(name) })
+    and every limit in search.section_limits {
+      absent.count(name => diaries.get(name)?.section == limit.section) <= limit.most_absent
+    }
+}
+
+// When a rehearsal ends, in microseconds, once its length is rounded up to whole slots.
+pub spec fn end_of(start: Moment, length: Duration) -> Int {
+  start.micros() + length.micros().ceil_div(300_000_000) * 300_000_000
+}
+
+pub spec fn offers(option: Option, start: Moment, length: Duration) -> Bool {
+  is_mark(start)
+    and option.span.start <= start
+    and end_of(start, length) <= option.span.end.micros()
+}
+
+// Rules 6 and 7: a start is in an option exactly when it's acceptable. It's never in two, and its
+// option lists exactly the singers who would miss some of the rehearsal.
+pub proof fn options_are_exact(
+  made: Choir,
+  calendar: Span,
+  diaries: Diaries,
+  length: Duration,
+  most_absent: Int,
+  only: [Text]?,
+  required: [Text],
+  section_limits: [SectionLimit],
+  start: Moment,
+) {
+  spec search = Search { length, most_absent, only, required, section_limits }
+  spec end = end_of(start, length)
+  spec absent = diaries.keys().filter(name => misses(diaries, search, name, start.micros(), end))
+
+  require stands_for(made, calendar, diaries)
+
+  claim if made.options(length, most_absent, only, required, section_limits) returns found {
+    (any option in found { offers(option, start, length) })
+      == (is_mark(start)
+        and calendar.start <= start
+        and end <= calendar.end.micros()
+        and are_within_limits(absent, diaries, search))
+  }
+
+  claim if made.options(length, most_absent, only, required, section_limits) returns found {
+    every j, option in found {
+      if offers(option, start, length) {
+        (every i in 0..j { not offers(found[i], start, length) }) and every name: Text {
+          option.absent.has(name) == misses(diaries, search, name, start.micros(), end)
+        }
+      }
+    }
+  }
+
+  if made.options(length, most_absent, only, required, section_limits) returns found
+      and is_mark(start) {
+    offers_are_slots(made, search, found, start)
+    slot_is_acceptable(made, calendar, diaries, search, start)
+  }
+}
+
+// Rules 1 and 3 for an option, with no word of slots or rounding. It's long enough and inside the
+// calendar, whoever is asked and isn't listed is free for every moment of it, and the list is one
+// that the director allowed.
+pub proof fn every_option_is_harmless(
+  made: Choir,
+  calendar: Span,
+  diaries: Diaries,
+  length: Duration,
+  most_absent: Int,
+  only: [Text]?,
+  required: [Text],
+  section_limits: [SectionLimit],
+  option: Option,
+) {
+  spec search = Search { length, most_absent, only, required, section_limits }
+  spec (start, end) = (option.span.start.micros(), option.span.end.micros())
+
+  require stands_for(made, calendar, diaries)
+
+  claim if made.options(length, most_absent, only, required, section_limits) returns found
+      and found.has(option) {
+    calendar.start.micros() <= start
+      and start + length.micros() <= end <= calendar.end.micros()
+      and (every name: Text {
+        option.absent.has(name) or not misses(diaries, search, name, start, end)
+      })
+      and are_within_limits(option.absent, diaries, search)
+  }
+
+  if made.options(length, most_absent, only, required, section_limits) returns found
+      and found.has(option) {
+    option_suits(made, calendar, diaries, search, option)
+  }
+}
+
+// Rule 4 for options: adding a singer, in any section, never makes a start acceptable.
+pub fn add_a_singer_to_options(
+  edit made: Choir,
+  name: Str,
+  diary: Diary,
+  length: Duration,
+  most_absent: Int,
+  only: [Text]?,
+  required: [Text],
+  section_limits: [SectionLimit],
+  start: Moment,
+) {
+  claim if (old made).options(length, most_absent, only, required, section_limits) returns before
+      and made.options(length, most_absent, only, required, section_limits) returns after {
+    if any option in after { offers(option, start, length) } {
+      any option in before { offers(option, start, length) }
+    }
+  }
+
+  made.add_singer(name, diary.free, diary.busy, diary.section) catch _ { return }
+
+  proof options_only_shrink(
+    old made,
+    made,
+    length,
+    most_absent,
+    only,
+    required,
+    section_limits,
+    start,
+  )
 }

@@ -1,0 +1,200 @@
+// Goes from the slots of a choir's options to the times that they stand for.
+
+part of proved
+
+proof fn options_rise(made: Choir, search: Search, found: [Option], i: Int, j: Int) {
+  require made.are_the_options(found, search), 0 <= i < j < found.size
+
+  claim made.last_start(found[i], search) < made.first_start(found[j])
+
+  if i + 1 < j { options_rise(made, search, found, i, j - 1) }
+}
+
+proof fn offers_are_slots(made: Choir, search: Search, found: [Option], start: Moment) {
+  spec slot = made.grid().slot_at(start)
+
+  require search.length > 0s, made.are_the_options(found, search), is_mark(start)
+
+  claim (any option in found { offers(option, start, search.length) }) == made.accepts(slot, search)
+  claim every j, option in found {
+    if offers(option, start, search.length) {
+      made.accepts_without(option.absent, slot, search)
+        and every i in 0..j { not offers(found[i], start, search.length) }
+    }
+  }
+
+  prove every option in found {
+    offers(option, start, search.length)
+      == (made.first_start(option) <= slot <= made.last_start(option, search))
+  }
+
+  prove every j in 0..found.size {
+    every i in 0..j {
+      made.last_start(found[i], search) < made.first_start(found[j])
+    }
+  } by {
+    options_rise(made, search, found, i, j)
+  }
+}
+
+proof fn staying_is_free(made: Choir, name: Text, diary: Diary, first: Int, count: Int) {
+  spec grid = made.grid()
+
+  require made.has_spans(name, diary.free, diary.busy)
+  require first >= 0, count >= 0, first + count <= grid.size
+
+  claim made.can_stay(name, first, count)
+    == is_free(diary.free, diary.busy, grid.begins(first), grid.begins(first + count))
+
+  if count > 0 { staying_is_free(made, name, diary, first, count - 1) }
+}
+
+proof fn same_limits(
+  made: Choir,
+  calendar: Span,
+  diaries: Diaries,
+  search: Search,
+  absent: [Text],
+) {
+  require stands_for(made, calendar, diaries), every name in absent { diaries.has(name) }
+
+  claim made.can_spare(absent, search) == are_within_limits(absent, diaries, search)
+
+  prove every limit in search.section_limits {
+    absent.count(name => made.section_of(name) == limit.section)
+      == absent.count(name => diaries.get(name)?.section == limit.section)
+  } by {
+    count_same(
+      absent,
+      name => made.section_of(name) == limit.section,
+      name => diaries.get(name)?.section == limit.section,
+    )
+  }
+}
+
+proof fn slot_is_acceptable(
+  made: Choir,
+  calendar: Span,
+  diaries: Diaries,
+  search: Search,
+  start: Moment,
+) {
+  spec slot = made.grid().slot_at(start)
+  spec end = end_of(start, search.length)
+  spec absent = diaries.keys().filter(name => misses(diaries, search, name, start.micros(), end))
+
+  require stands_for(made, calendar, diaries), search.length > 0s, is_mark(start)
+
+  claim made.accepts(slot, search)
+    == (calendar.start <= start
+      and end <= calendar.end.micros()
+      and are_within_limits(absent, diaries, search))
+  claim if made.accepts(slot, search) {
+    every name: Text {
+      made.is_absent(name, slot, search) == misses(diaries, search, name, start.micros(), end)
+    }
+  }
+
+  last = slot + search.slot_count() - 1
+  prove made.grid().begins(slot) == start.micros() and made.grid().begins(last + 1) == end
+  prove (0 <= slot < made.grid().size) == made.grid().is_within(slot, calendar)
+  prove (0 <= last < made.grid().size) == made.grid().is_within(last, calendar)
+  if 0 <= slot and last < made.grid().size {
+    prove every name: Text {
+      made.is_absent(name, slot, search) == misses(diaries, search, name, start.micros(), end)
+    } by {
+      if diaries.has(name) {
+        staying_is_free(made, name, diaries[name], slot, search.slot_count())
+      }
+    }
+
+    filter_stays_distinct(
+      diaries.keys(),
+      name => misses(diaries, search, name, start.micros(), end),
+    )
+    filter_is(diaries.keys(), name => misses(diaries, search, name, start.micros(), end))
+    order_is_ignored(made, absent, slot, search)
+    same_limits(made, calendar, diaries, search, absent)
+  }
+}
+
+proof fn option_suits(
+  made: Choir,
+  calendar: Span,
+  diaries: Diaries,
+  search: Search,
+  option: Option,
+) {
+  spec (start, end) = (option.span.start.micros(), option.span.end.micros())
+
+  require stands_for(made, calendar, diaries), search.length > 0s, made.is_option(option, search)
+
+  claim calendar.start.micros() <= start
+    and start + search.length.micros() <= end <= calendar.end.micros()
+  claim every name: Text {
+    option.absent.has(name) or not misses(diaries, search, name, start, end)
+  }
+
+  claim are_within_limits(option.absent, diaries, search)
+
+  first = made.first_start(option)
+  last = made.last_start(option, search)
+  after = last + search.slot_count()
+  prove made.accepts_without(option.absent, first, search)
+    and made.accepts_without(option.absent, last, search)
+  prove made.grid().begins(first) == start and made.grid().begins(after) == end
+  prove made.grid().is_within(first, calendar) and made.grid().is_within(after - 1, calendar)
+  order_is_ignored(made, option.absent, first, search)
+  same_limits(made, calendar, diaries, search, option.absent)
+  prove every name: Text {
+    if not option.absent.has(name) and made.asks(name, search) {
+      not misses(diaries, search, name, start, end)
+    }
+  } by {
+    prove every slot in first..after { made.can_attend(name, slot) } by {
+      prove made.accepts_without(option.absent, min(slot, last), search)
+    }
+
+    staying_is_free(made, name, diaries[name], first, after - first)
+  }
+}
+
+proof fn options_only_shrink(
+  was: Choir,
+  now: Choir,
+  length: Duration,
+  most_absent: Int,
+  only: [Text]?,
+  required: [Text],
+  section_limits: [SectionLimit],
+  start: Moment,
+) {
+  spec search = Search { length, most_absent, only, required, section_limits }
+
+  require was.grid() == now.grid()
+  require every name: Text {
+    if was.has_singer(name) { now.agrees_on(name, was) }
+  }
+
+  claim if was.options(length, most_absent, only, required, section_limits) returns before
+      and now.options(length, most_absent, only, required, section_limits) returns after {
+    if any option in after { offers(option, start, length) } {
+      any option in before { offers(option, start, length) }
+    }
+  }
+
+  if was.options(length, most_absent, only, required, section_limits) returns before
+      and now.options(length, most_absent, only, required, section_limits) returns after
+      and is_mark(start) {
+    slot = was.grid().slot_at(start)
+    offers_are_slots(was, search, before, start)
+    offers_are_slots(now, search, after, start)
+    absentees_are_exact(was, slot, search)
+    absentees_are_exact(now, slot, search)
+    prove every name: Text {
+      if was.is_absent(name, slot, search) { now.is_absent(name, slot, search) }
+    }
+
+    fewer_are_spared(was, was.absentees(slot, search), now, now.absentees(slot, search), search)
+  }
+}
