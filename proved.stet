@@ -286,6 +286,23 @@ pub proof fn every_option_is_harmless(
   }
 }
 
+// When nobody may be absent, the options are the stretches. Both lists are earliest first.
+pub proof fn full_options_are_stretches(made: Choir, length: Duration, only: [Text]?, span: Span) {
+  claim if made.options(length, 0, only) returns found
+      and made.stretches(length, only) returns spans {
+    spans.has(span) == any option in found { option.span == span }
+  }
+
+  if made.options(length, 0, only) returns found and made.stretches(length, only) returns spans {
+    search = Search { length, most_absent: 0, only, required: [], section_limits: [] }
+    prove every option in found { spans.has(option.span) } by {
+      option_is_stretch(made, search, option)
+    }
+
+    if spans.has(span) { stretch_is_option(made, search, found, span) }
+  }
+}
+
 // Rule 4 for options: adding a singer, in any section, never makes a start acceptable.
 pub fn add_a_singer_to_options(
   edit made: Choir,

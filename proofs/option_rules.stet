@@ -198,3 +198,68 @@ proof fn options_only_shrink(
     fewer_are_spared(was, was.absentees(slot, search), now, now.absentees(slot, search), search)
   }
 }
+
+spec fn needs_everyone(made: Choir, search: Search) -> Bool {
+  made.can_search(search.length, search.only)
+    and search.most_absent == 0
+    and search.required.size == 0
+    and search.section_limits.size == 0
+}
+
+proof fn accepted_is_open(made: Choir, search: Search, first: Int) {
+  require needs_everyone(made, search)
+
+  claim made.accepts(first, search) == made.are_open(first, search.slot_count(), search.only)
+  claim if made.accepts(first, search) {
+    every name: Text { not made.is_absent(name, first, search) }
+  }
+
+  absentees_are_exact(made, first, search)
+  if made.are_open(first, search.slot_count(), search.only) {
+    prove made.is_open(first, search.only)
+      and made.is_open(first + search.slot_count() - 1, search.only)
+    prove every name: Text { not made.is_absent(name, first, search) }
+    if made.absentees(first, search).first() is some(name) {
+      prove made.is_absent(name, first, search)
+    }
+  }
+}
+
+proof fn option_is_stretch(made: Choir, search: Search, option: Option) {
+  require needs_everyone(made, search), made.is_option(option, search)
+
+  claim made.is_stretch(option.span, search.only)
+  claim option.span.end.micros() - option.span.start.micros() >= search.length.micros()
+
+  first = made.first_start(option)
+  last = made.last_start(option, search)
+  prove every slot in first..last + search.slot_count() { made.is_open(slot, search.only) } by {
+    prove made.accepts_without(option.absent, min(slot, last), search)
+    accepted_is_open(made, search, min(slot, last))
+  }
+
+  accepted_is_open(made, search, first)
+  prove made.accepts_without(option.absent, first, search)
+  accepted_is_open(made, search, first - 1)
+  accepted_is_open(made, search, last + 1)
+}
+
+proof fn stretch_is_option(made: Choir, search: Search, found: [Option], span: Span) {
+  require needs_everyone(made, search), made.are_the_options(found, search)
+  require made.is_stretch(span, search.only)
+  require span.end.micros() - span.start.micros() >= search.length.micros()
+
+  claim any option in found { option.span == span }
+
+  first = made.grid().slot_at(span.start)
+  end = made.grid().slot_at(span.end)
+  prove end - first >= search.slot_count()
+  accepted_is_open(made, search, first)
+  prove made.accepts(first, search)
+  prove every option in found {
+    if made.first_start(option) <= first <= made.last_start(option, search) { option.span == span }
+  } by {
+    option_is_stretch(made, search, option)
+    prove made.first_start(option) == first and made.grid().slot_at(option.span.end) == end
+  }
+}
