@@ -9,8 +9,7 @@ import ./availability { free_slots, is_free }
 import ./calendar { Calendar, slots_needed }
 import ./edges { are_edges, in_runs, run_with, runs_of_edges, slots_of, slots_of_runs }
 import ./layout {
-  Gaps, Layout, Squeezed, edges_stay_below, no_run_jumps_a_gap, place_of_slot, repacking, repacks,
-  unpacking,
+  Gaps, Layout, Squeezed, edges_stay_below, no_run_jumps_a_gap, repacking, repacks, unpacking,
 }
 import ./slot_set { Move, SlotSet, Tally, all_hold, are_in_order, intersection, read_below, source }
 import ./turnout {

@@ -180,7 +180,6 @@ pub fn Choir.options(
   var found = List<Option>()
   for done, run in take runs {
     invariant found.size == done
-    invariant every i in 0..done { stands_for_run(found[i], all_runs[i], @calendar, needed) }
 
     span = Span {
       start: @calendar.time_of(run.starts.start),

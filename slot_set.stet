@@ -297,12 +297,6 @@ pub inline fn SlotSet.first_from(self, start: Size) -> Size {
     invariant at >= start and every slot in start..at { not @holds(slot) }
 
     word = load_word(@bytes, at / 8) >> (at % 8)
-    prove every i in 0..64 { has_bit(word, i) == (i + at % 8 < 64 and @holds(at + i)) }
-    prove every slot in at..at + min(word.trailing_zeros(), 64 - at % 8) { not @holds(slot) } by {
-      prove not has_bit(word, slot - at)
-    }
-
-    prove if word != 0 { has_bit(word, word.trailing_zeros()) }
     if word != 0 { return at + word.trailing_zeros() }
     at += word_bits - at % 8
   }

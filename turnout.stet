@@ -3,7 +3,7 @@
 // Two bit sets are worked out first: where enough singers can start, and where anyone's answer
 // changes. So the singers are only looked at one by one for a run that has enough of them.
 
-import ./layout { Gaps, Layout, no_change_in_a_gap, place_of_slot, places_rise }
+import ./layout { Gaps, Layout, no_change_in_a_gap, place_of_slot }
 import ./slot_set { Run, SlotSet, Tally }
 
 part proofs/turnout
@@ -117,13 +117,13 @@ pub fn turnouts(
   // whatever comes before the first change, and place -1, which is in no set, stands for it.
   var found = List<Turnout>(), absent = List<read Invitee>(), start: Size = 0, place = -1
   while start < start_count {
-    invariant start <= start_count and -1 <= place <= layout.size and found.size <= start
     invariant start == start_count or begins_run(invitees, layout, place, start)
     invariant every turnout in found {
       turnout.starts.end <= start
         and is_turnout(turnout, invitees, gaps, start_count, most_absent, section_limits)
     }
 
+    // No start so far has been missed, or listed twice.
     invariant every i in 1..found.size { found[i - 1].starts.end <= found[i].starts.start }
     invariant covers(found, invitees, gaps, start, most_absent, section_limits)
     decreases layout.size - place
@@ -170,13 +170,8 @@ fn survey(invitees: [Invitee], size: Size, quorum: Size) -> (SlotSet, SlotSet) {
 
   var present = Tally(size), changes = SlotSet.empty(size)
   for done, invitee in invitees {
-    invariant present.set_count == done and present.common.size == size and changes.size == size
     invariant every place in 0..size {
       present.count(place) == invitees[..done].count(each => each.starts.holds(place))
-    }
-
-    invariant every place in 0..size {
-      changes.holds(place) == any i in 0..done { invitees[i].starts.changes_at(place) }
     }
 
     present.add(invitee.starts)
@@ -193,9 +188,7 @@ fn list_absent(edit absent: List<read Invitee>, invitees: [Invitee], place: Int)
   claim identical(absent, absent_at(invitees, place))
 
   absent.clear()
-  for done, invitee in invitees {
-    invariant identical(absent, absent_at(invitees[..done], place))
-
+  for invitee in invitees {
     if not invitee.starts.has(place) { absent.push(invitee) }
   }
 }

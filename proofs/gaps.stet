@@ -3,7 +3,7 @@
 part of layout
 
 // Places stand for slots in the same order.
-pub proof fn places_rise(gaps: Gaps, a: Int, b: Int) {
+proof fn places_rise(gaps: Gaps, a: Int, b: Int) {
   claim if a <= b { gaps.slot_at(b) - gaps.slot_at(a) >= b - a }
 }
 
@@ -152,10 +152,6 @@ pub proof fn no_change_in_a_gap(layout: Layout, packed: SlotSet, place: Int, nex
   prove every between in place..next { packed.holds(between) == packed.holds(place) }
   if packed.holds(place) {
     run_stays_whole(gaps, packed, place, next)
-    prove next < layout.size
     place_of_slot(gaps, place + slot - gaps.slot_at(place))
-  } else {
-    places_rise(gaps, gaps.place_of(slot), place)
-    places_rise(gaps, next, gaps.place_of(slot))
   }
 }

@@ -2,14 +2,6 @@
 
 part of proved
 
-proof fn options_rise(made: Choir, search: Search, found: [Option], i: Int, j: Int) {
-  require made.are_the_options(found, search), 0 <= i < j < found.size
-
-  claim made.last_start(found[i], search) < made.first_start(found[j])
-
-  if i + 1 < j { options_rise(made, search, found, i, j - 1) }
-}
-
 proof fn offers_are_slots(made: Choir, search: Search, found: [Option], start: Moment) {
   spec slot = made.grid().slot_at(start)
 
@@ -32,8 +24,6 @@ proof fn offers_are_slots(made: Choir, search: Search, found: [Option], start: M
     every i in 0..j {
       made.last_start(found[i], search) < made.first_start(found[j])
     }
-  } by {
-    options_rise(made, search, found, i, j)
   }
 }
 
@@ -59,17 +49,6 @@ proof fn same_limits(
   require stands_for(made, calendar, diaries), every name in absent { diaries.has(name) }
 
   claim made.can_spare(absent, search) == are_within_limits(absent, diaries, search)
-
-  prove every limit in search.section_limits {
-    absent.count(name => made.section_of(name) == limit.section)
-      == absent.count(name => diaries.get(name)?.section == limit.section)
-  } by {
-    count_same(
-      absent,
-      name => made.section_of(name) == limit.section,
-      name => diaries.get(name)?.section == limit.section,
-    )
-  }
 }
 
 proof fn slot_is_acceptable(
@@ -97,8 +76,6 @@ proof fn slot_is_acceptable(
 
   last = slot + search.slot_count() - 1
   prove made.grid().begins(slot) == start.micros() and made.grid().begins(last + 1) == end
-  prove (0 <= slot < made.grid().size) == made.grid().is_within(slot, calendar)
-  prove (0 <= last < made.grid().size) == made.grid().is_within(last, calendar)
   if 0 <= slot and last < made.grid().size {
     prove every name: Text {
       made.is_absent(name, slot, search) == misses(diaries, search, name, start.micros(), end)
@@ -112,7 +89,6 @@ proof fn slot_is_acceptable(
       diaries.keys(),
       name => misses(diaries, search, name, start.micros(), end),
     )
-    filter_is(diaries.keys(), name => misses(diaries, search, name, start.micros(), end))
     order_is_ignored(made, absent, slot, search)
     same_limits(made, calendar, diaries, search, absent)
   }
@@ -143,18 +119,12 @@ proof fn option_suits(
   prove made.accepts_without(option.absent, first, search)
     and made.accepts_without(option.absent, last, search)
   prove made.grid().begins(first) == start and made.grid().begins(after) == end
-  prove made.grid().is_within(first, calendar) and made.grid().is_within(after - 1, calendar)
   order_is_ignored(made, option.absent, first, search)
-  same_limits(made, calendar, diaries, search, option.absent)
   prove every name: Text {
     if not option.absent.has(name) and made.asks(name, search) {
       not misses(diaries, search, name, start, end)
     }
   } by {
-    prove every slot in first..after { made.can_attend(name, slot) } by {
-      prove made.accepts_without(option.absent, min(slot, last), search)
-    }
-
     staying_is_free(made, name, diaries[name], first, after - first)
   }
 }
@@ -219,9 +189,6 @@ proof fn accepted_is_open(made: Choir, search: Search, first: Int) {
     prove made.is_open(first, search.only)
       and made.is_open(first + search.slot_count() - 1, search.only)
     prove every name: Text { not made.is_absent(name, first, search) }
-    if made.absentees(first, search).first() is some(name) {
-      prove made.is_absent(name, first, search)
-    }
   }
 }
 
@@ -234,12 +201,10 @@ proof fn option_is_stretch(made: Choir, search: Search, option: Option) {
   first = made.first_start(option)
   last = made.last_start(option, search)
   prove every slot in first..last + search.slot_count() { made.is_open(slot, search.only) } by {
-    prove made.accepts_without(option.absent, min(slot, last), search)
     accepted_is_open(made, search, min(slot, last))
   }
 
   accepted_is_open(made, search, first)
-  prove made.accepts_without(option.absent, first, search)
   accepted_is_open(made, search, first - 1)
   accepted_is_open(made, search, last + 1)
 }
@@ -252,14 +217,10 @@ proof fn stretch_is_option(made: Choir, search: Search, found: [Option], span: S
   claim any option in found { option.span == span }
 
   first = made.grid().slot_at(span.start)
-  end = made.grid().slot_at(span.end)
-  prove end - first >= search.slot_count()
   accepted_is_open(made, search, first)
-  prove made.accepts(first, search)
   prove every option in found {
     if made.first_start(option) <= first <= made.last_start(option, search) { option.span == span }
   } by {
     option_is_stretch(made, search, option)
-    prove made.first_start(option) == first and made.grid().slot_at(option.span.end) == end
   }
 }

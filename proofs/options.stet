@@ -76,7 +76,7 @@ proof fn invitees_are_packed(choir: Choir, invitees: [Invitee], needed: Int) {
 internal spec fn are_distinct(names: [Text]) -> Bool { names.all_distinct(name => name) }
 
 // A list with no repeats, all of whose names are in another, has no more names that pass a test.
-internal proof fn fewer_pass(few: [Text], f: fn(Text) -> Bool, many: [Text], g: fn(Text) -> Bool) {
+proof fn fewer_pass(few: [Text], f: fn(Text) -> Bool, many: [Text], g: fn(Text) -> Bool) {
   require are_distinct(few),
     every name in few {
       if f(name) { many.has(name) and g(name) }
@@ -84,9 +84,6 @@ internal proof fn fewer_pass(few: [Text], f: fn(Text) -> Bool, many: [Text], g: 
 
   claim few.count(f) <= many.count(g)
 
-  filter_is(few, f)
-  filter_is(many, g)
-  filter_stays_distinct(few, f)
   pigeonhole(few.filter(f), name => name, many.filter(g))
 }
 
@@ -95,10 +92,7 @@ internal proof fn filter_stays_distinct(names: [Text], f: fn(Text) -> Bool) {
 
   claim are_distinct(names.filter(f))
 
-  if names.size > 0 {
-    filter_stays_distinct(names[..names.size - 1], f)
-    filter_is(names[..names.size - 1], f)
-  }
+  if names.size > 0 { filter_stays_distinct(names[..names.size - 1], f) }
 }
 
 // If a choir can spare some singers, one in which they have the same sections can spare any of
@@ -138,7 +132,6 @@ internal proof fn absentees_are_exact(choir: Choir, first: Int, search: Search) 
   }
 
   filter_stays_distinct(choir.singers.keys(), name => choir.is_absent(name, first, search))
-  filter_is(choir.singers.keys(), name => choir.is_absent(name, first, search))
 }
 
 // Any exact list of the absent singers decides whether a start is acceptable.
@@ -149,6 +142,8 @@ internal proof fn order_is_ignored(choir: Choir, names: [Text], first: Int, sear
   claim choir.can_spare(names, search) == choir.can_spare(choir.absentees(first, search), search)
 
   absentees_are_exact(choir, first, search)
+
+  // Each list is part of the other.
   fewer_are_spared(choir, names, choir, choir.absentees(first, search), search)
   fewer_are_spared(choir, choir.absentees(first, search), choir, names, search)
 }
@@ -160,10 +155,7 @@ proof fn absent_stay_sorted(invitees: [Invitee], place: Int) {
 
   claim are_sorted(absent_at(invitees, place))
 
-  if invitees.size > 0 {
-    absent_stay_sorted(invitees[..invitees.size - 1], place)
-    filter_is(invitees[..invitees.size - 1], invitee => not invitee.starts.holds(place))
-  }
+  if invitees.size > 0 { absent_stay_sorted(invitees[..invitees.size - 1], place) }
 }
 
 proof fn same_sections(choir: Choir, absent: [Invitee], section: Text) {
@@ -269,7 +261,6 @@ proof fn turnout_is_option(
   order_is_ignored(choir, option.absent, first, search)
   prove every slot in first..end { choir.accepts_without(option.absent, slot, search) } by {
     alike_have_same_absent(choir, search, invitees, slot, first)
-    order_is_ignored(choir, option.absent, slot, search)
   }
 
   prove not choir.accepts_without(option.absent, first - 1, search) by {
@@ -278,6 +269,7 @@ proof fn turnout_is_option(
     }
   }
 
+  // Nor can it be extended at its end.
   prove not choir.accepts_without(option.absent, end, search) by {
     alike_have_same_absent(choir, search, invitees, end, first)
   }
@@ -323,6 +315,5 @@ proof fn options_are_plain(
     }
   } by {
     absent_are_exact(choir, search, invitees, slot)
-    prove any run in runs { run.starts.holds(slot) }
   }
 }

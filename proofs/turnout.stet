@@ -31,7 +31,6 @@ proof fn one_run(
   claim end == start_count or begins_run(invitees, layout, next, end)
   claim if start < end { is_longest(Run { start, end }, invitees, gaps, start_count) }
 
-  places_rise(gaps, place, next)
   prove every slot in start..end { are_alike(invitees, gaps.place_of(slot), place) } by {
     prove every invitee in invitees {
       gaps.shows(invitee.starts, slot) == invitee.starts.holds(place)
@@ -43,7 +42,6 @@ proof fn one_run(
   if next < layout.size {
     place_of_slot(gaps, next)
     if next > 0 { place_of_slot(gaps, next - 1) }
-    prove end <= start_count
     prove every between in place..next { are_alike(invitees, between, place) }
     prove not are_alike(invitees, next, place)
   }
