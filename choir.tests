@@ -98,6 +98,7 @@ test "the earliest and latest times that there are can be searched" {
   expect choir.stretches(2h) == [span(days.start.round_up(5m), days.end.round_down(5m))]
   expect choir.starts(5m) == List.filled_by(287, slot => days.start.round_up(5m) + slot * 5m)
   expect choir.stretches(latest - earliest) == []
+  expect choir.options(2h, most_absent: 1).map(option => option.span) == choir.stretches(2h)
   expect Choir(span(latest, latest)).stretches(5m) == []
 }
 

@@ -3,7 +3,7 @@
 
 import choir { Choir, Span }
 import random
-import ./plain { Singer, Slot }
+import ./plain { Attendee, Search, Singer, Slot }
 
 // A week's habits, kept up through the calendar. The plain slots are worked out once, since several
 // singers share each diary.
@@ -102,6 +102,13 @@ fn Season.check(self, edit rng: random.Rng) {
   expect @made.stretches(length, only: chosen) == plain.stretches(@plain_slots(chosen), length)
 }
 
+fn Season.check_options(self, edit rng: random.Rng) {
+  everyone = @members.map((name, diary) => Attendee { name, slots: @diaries[diary].slots })
+  search = Search { length: rng.between(1, 60) * 1m, most_absent: rng.below(@members.size + 1) }
+  expect @made.options(search.length, search.most_absent)
+    == plain.options(@calendar, everyone, search)
+}
+
 test "searches follow a choir through any mix of edits" (seed: u32) {
   set_time_limit(120s)
   var rng = random.new(seed), season = any_season(edit rng)
@@ -136,4 +143,11 @@ test "searches follow a choir that grows past 128 singers, and then loses them a
     season.remove(season.anyone(edit rng))
     if (size + 1).count_ones() == 1 { season.check(edit rng) }
   }
+}
+
+test "a choir of more than 128 has the options of a slot-by-slot search" (seed: u32) {
+  set_time_limit(120s)
+  var rng = random.new(seed), season = any_season(edit rng)
+  for _ in 0..130 { season.add(season.pick_diary(edit rng, odds: 0.05)) }
+  season.check_options(edit rng)
 }
