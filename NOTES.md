@@ -35,5 +35,6 @@ None.
 - Every singer takes memory for about the times at which anyone in the choir has been free. Those can
   spread, an edit at a time, to the same hours of other weeks in which someone is free just before or
   after. A choir of more than 128 may take the whole calendar, once it uses a quarter of it.
+- A search for options briefly takes as much memory again as the singers that it asks, and a few more.
 - The choir's own tables can take as much memory as ten or twenty more singers. Memory for times that
   go out of use isn't given back.

@@ -1,7 +1,8 @@
 # choir
 
 A Stet package for calendar apps, which finds the times when every member of a choir is free to
-rehearse. Add it to your project with `stet add PATH/TO/THIS/FOLDER local/choir`.
+rehearse, or nearly every member. Add it to your project with
+`stet add PATH/TO/THIS/FOLDER local/choir`.
 
 ```stet
 import local/choir { Choir, Span }
@@ -27,13 +28,15 @@ For a longer example, run `stet build demo/main.stet -o tmp/demo && tmp/demo`.
 | Call | What it does |
 |-|-|
 | `Choir(span)` | Makes a choir with no singers, whose calendar covers the span. |
-| `add_singer(name, free, busy)` | Adds a singer who's free in the `free` spans, except in the `busy` ones. `busy` is optional. |
-| `update_singer(name, free, busy)` | Replaces all of a singer's availability. |
-| `remove_singer(name)` | Removes a singer. |
+| `add_singer(name, free, busy, section)` | Adds a singer who's free in the `free` spans, except in the `busy` ones. `busy` and `section` are optional. |
+| `update_singer(name, free, busy)` | Replaces all of a singer's availability, and keeps their section. |
+| `set_section(name, section)` | Moves a singer to a section, or with `none`, takes them out of theirs. |
+| `remove_singer(name)` | Removes a singer, and forgets their section. |
 | `starts(length)` | Returns every time at which a rehearsal can start, earliest first. |
 | `stretches(length)` | Returns each whole stretch of shared free time that's long enough, earliest first. |
+| `options(length, most_absent)` | Returns the times that nearly everyone can make, and who would be absent. |
 
-- Both searches take `only: ["Ann", "Bo"]`, to ask about just those singers.
+- All three searches take `only: ["Ann", "Bo"]`, to ask about just those singers.
 - A span includes its start and not its end. Spans may come in any order, overlap, and reach outside
   the calendar.
 - Slots are five minutes long, and begin at :00, :05, :10 and so on. A slot counts only if it's wholly
@@ -44,6 +47,44 @@ For a longer example, run `stet build demo/main.stet -o tmp/demo && tmp/demo`.
   of it, and adds and updates take longer as it grows.
 - A call fails with a `Problem` if a span ends before it starts, a length isn't positive, or a name
   is already taken or isn't known.
+
+## When not everyone can come
+A real choir is almost never all free. `options` finds the rehearsals that only a few would miss.
+
+```stet
+import local/choir { Choir, SectionLimit, Span }
+
+fn main() {
+  monday = Moment.from_seconds(1_803_859_200)
+  var trio = Choir(Span { start: monday, end: monday + 24h })
+  trio.add_singer("Ann", [Span { start: monday + 18h, end: monday + 22h }], section: "soprano")
+  trio.add_singer("Bo", [Span { start: monday + 18h, end: monday + 21h }], section: "tenor")
+  trio.add_singer("Cy", [Span { start: monday + 19h, end: monday + 22h }], section: "tenor")
+
+  // Prints 18:00 to 20:55 without Cy, 19:00 to 21:00 without anyone, and 19:05 to 22:00 without Bo.
+  one_tenor = SectionLimit { section: "tenor", most_absent: 1 }
+  for option in trio.options(2h, most_absent: 2, required: ["Ann"], section_limits: [one_tenor]) {
+    Console.print("{option.span.start} to {option.span.end}, without {option.absent}")
+  }
+}
+```
+
+| Argument | What it says |
+|-|-|
+| `length` | How long the rehearsal is. It's rounded up to whole slots. |
+| `most_absent` | The most singers who may be absent in all. A singer who's asked is absent unless they're free for the whole rehearsal. |
+| `only` | Optional. The singers to ask. The others count toward nothing, and naming someone twice counts them once. |
+| `required` | Optional. The singers who may not be absent. They're asked even if `only` leaves them out. |
+| `section_limits` | Optional. The most who may be absent from a section. They count toward `most_absent` too, and if a section has two limits, both apply. |
+
+- A start is acceptable if the rehearsal is inside the calendar, no required singer is absent, and
+  every limit is met. So limits that let everyone be absent accept even times when nobody is free.
+- An `Option` is a longest run of acceptable starts that have the same absent singers. Its `span` goes
+  from the first start to the end of a rehearsal at the last, so options may overlap. They come
+  earliest first. `absent` has each name once, in order of character code.
+- The search fails with a `Problem` if the length isn't positive or a name isn't known. It fails with
+  a `BadLimit` if a limit is negative, or is on a section that nobody in the choir is in. Section
+  names are compared exactly, so a limit on "Tenor" is refused here.
 
 ## How it works
 Each singer's free time is a bit set with a bit for each slot. A search ANDs the sets together, and
@@ -60,28 +101,42 @@ searches and 150 updates in each. On one Xeon core, that took 3.5 s with AVX-512
 and 125 MB. A search took about 3 microseconds, including reading its results, and an update about
 12. To time yours, run `stet build bench/choirs.stet -o tmp/choirs && tmp/choirs`.
 
+A search for options makes the same shifts on each singer's own set, and tallies the results to find
+where enough of them can start. Only there does it list who's absent (turnout.stet). For sixty singers
+over a year, bench/options.stet makes 3,000 searches with up to six absent in about 0.8 s. Each option
+in an answer adds about 0.4 microseconds, so an answer with 12,000 takes 4 ms.
+
 ## What's proved, and what's tested
 These are proved for every calendar, every choir and every order of edits. proved.stet states the
-first three in terms of a caller's spans, and the rest are claims in choir.stet.
-- **Nobody is asked when they aren't free.** For every moment of a suggested rehearsal or stretch,
-  each singer who's asked is in one of their free spans and none of their busy ones. No suggestion
-  begins before the calendar does, or runs past its end.
+ones in bold in terms of a caller's spans and sections.
+- **Nobody is expected when they aren't free.** For every moment of a suggested rehearsal, stretch or
+  option, each singer who's asked is in one of their free spans and none of their busy ones, unless
+  the option lists them as absent. No suggestion begins before the calendar does, or runs past its end.
 - **No opening is missed.** `starts` returns exactly the five-minute marks from which the length,
   rounded up to whole slots, is inside the calendar and free for everyone who's asked.
 - **Adding a singer never creates a new opening.** Each start time was one before, and each stretch
-  lies inside one from before.
-- `stretches` returns exactly the whole stretches of shared slots that are long enough. Both searches
+  lies inside one from before. Each start in an option was in one before, whatever the new singer's
+  section, unless that search was refused.
+- **The options cover exactly the acceptable starts,** each once.
+- **An option's list of absent singers is exact.** At each five-minute mark that the rehearsal can
+  start on, it has just the singers who are asked and aren't free for all of the rounded length. It has
+  no required singer, and meets every limit.
+- No option could be extended by a start at either end. Options come earliest first, and their names
+  are in order, with no repeats. When nobody may be absent, their spans are the stretches.
+- `stretches` returns exactly the whole stretches of shared slots that are long enough. It and `starts`
   list their results earliest first, with no repeats.
 - An add or update gives that singer exactly the slots that their spans leave free, and a removal
-  takes them out. None of these changes the calendar or another singer. After each, the kept copies of
-  everyone's shared slots agree with the singers, if there are any.
-- A call is refused exactly when a span ends before it starts, a length isn't positive, or a name is
-  already taken or isn't known. Its `Problem` names a span, length or name of that call's that is
-  wrong in that way. A refused call leaves the choir as it was.
-- Each of the six calls ends, and doesn't panic.
+  takes them out. An add or `set_section` gives them the section that it names. An update keeps their
+  section, and `set_section` keeps their slots. None of these changes the calendar or another singer.
+  After each, the kept copies of everyone's shared slots agree with the singers, if there are any.
+- A call is refused exactly when a span ends before it starts, a length isn't positive, a name is
+  already taken or isn't known, or a limit is negative or is on a section that nobody is in. Its
+  failure names a span, length, name or limit of that call's that is wrong in that way. A refused call
+  leaves the choir as it was.
+- Each of the eight calls ends, and doesn't panic.
 
 The proofs go through all of the code that those calls run: joining spans, packing the sets, the
-tally, the ANDs, the doubling shifts, and converting slots to times in batches. On the way they show
+tally, the ANDs, the doubling shifts, listing who's absent, and converting slots to times in batches. On the way they show
 that no set has bits past its size, and that no run in a singer's packed set jumps a gap. Their
 lemmas are in proofs/.
 
@@ -90,11 +145,12 @@ that memory doesn't run out. Some indexes and sums are also checked at run time,
 proved never to fail.
 
 These are only tested:
-- A `Problem`'s text.
+- The text of a `Problem` or a `BadLimit`.
 - That an optimized build gives the right answers on real vector instructions, with and without
-  AVX-512 (test/year.sh and test/choirs.sh).
+  AVX-512 (test/year.sh, test/choirs.sh and test/options.sh).
 - That the tally, the ANDs and the shifts use vector instructions, in the AVX2 build
   (test/vectors.sh), and that 5,000 searches of a year take under five seconds (test/year.sh).
+  So do 3,000 searches for options (test/options.sh).
 - That the layout leaves out empty time, on a few examples, and on made-up choirs of up to about 300
   singers in calendars of up to eleven years. The program's whole memory isn't tested.
 

@@ -1,4 +1,4 @@
-// Finds the times when every member of a choir is free to rehearse.
+// Finds the times when every member of a choir is free to rehearse, or nearly every member.
 //
 // Time is divided into five-minute slots, which begin at :00, :05, :10 and so on. A singer can
 // attend a slot only if they're free for all of it.
@@ -182,7 +182,7 @@ pub fn Choir.new(span: Span) -> Choir fails Problem {
 }
 
 // Adds a singer who's free during the `free` spans, except during the `busy` ones. Spans may come
-// in any order, overlap, and reach outside the calendar.
+// in any order, overlap, and reach outside the calendar. They're in no section unless one is given.
 pub fn Choir.add_singer(edit self, name: Str, free: [Span], busy: [Span] = [], section: Str? = none)
     fails Problem {
   claim never panics

@@ -1,6 +1,6 @@
 // Finds when a quartet can rehearse, in the first week of March 2027. Times are in UTC.
 
-import choir { Choir, Span }
+import choir { Choir, SectionLimit, Span }
 import time
 import zone
 
@@ -17,11 +17,13 @@ fn every_day(from_hour: Int, length: Duration) -> List<Span> {
   })
 }
 
+fn describe(span: Span) -> Text {
+  "{zone.format("%a %H:%M", span.start)} to {zone.format("%a %H:%M", span.end)}"
+}
+
 fn show(title: Str, stretches: [Span]) {
   Console.print(title)
-  for span in stretches {
-    Console.print("  {zone.format("%a %H:%M", span.start)} to {zone.format("%a %H:%M", span.end)}")
-  }
+  for span in stretches { Console.print("  {describe(span)}") }
 }
 
 fn main() {
@@ -32,8 +34,8 @@ fn main() {
 
   var quartet = Choir(week)
   quartet.add_singer("Ann", free: every_day(18, 7h), busy: [dentist])
-  quartet.add_singer("Bo", free: [week], busy: [trip])
-  quartet.add_singer("Cy", free: every_day(19, 6h), busy: [late_shift])
+  quartet.add_singer("Bo", free: [week], busy: [trip], section: "tenor")
+  quartet.add_singer("Cy", free: every_day(19, 6h), busy: [late_shift], section: "tenor")
   quartet.add_singer("Di", free: [Span { start: march(1, 0), end: march(6, 20) }])
 
   show("Everyone can spare two hours:", quartet.stretches(2h))
@@ -41,5 +43,14 @@ fn main() {
 
   if quartet.starts(2h).first() is some(start) {
     Console.print("The first rehearsal can start on {zone.format("%A at %H:%M", start)}.")
+  }
+
+  Console.print("Ann and at least one tenor can spare six:")
+  one_tenor = SectionLimit { section: "tenor", most_absent: 1 }
+  for option in quartet.options(6h, most_absent: 2, required: ["Ann"], section_limits: [
+    one_tenor,
+  ]) {
+    absent = if option.absent.is_empty() { "nobody" } else { option.absent.join(" and ") }
+    Console.print("  {describe(option.span)}, with {absent} absent")
   }
 }

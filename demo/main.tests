@@ -14,5 +14,13 @@ test "the demo finds the quartet's evenings" {
     "  Sat 18:00 to Sun 01:00",
     "  Sun 18:00 to Mon 00:00",
     "The first rehearsal can start on Monday at 19:15.",
+    "Ann and at least one tenor can spare six:",
+    "  Tue 19:00 to Wed 01:00, with Bo absent",
+    "  Wed 19:00 to Thu 01:00, with Bo absent",
+    "  Thu 19:00 to Fri 01:00, with Bo absent",
+    "  Fri 18:00 to Sat 01:00, with Cy absent",
+    "  Sat 18:00 to Sun 00:55, with Cy and Di absent",
+    "  Sat 19:00 to Sun 01:00, with Di absent",
+    "  Sun 18:00 to Mon 00:00, with Cy and Di absent",
   ]
 }
