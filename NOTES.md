@@ -1,7 +1,9 @@
 # Notes
 
 ## Open questions
-None.
+- Should booking the same span twice for a singer make two appointments? The ticket doesn't say. It
+  does here, and each needs its own cancellation, since merging them could free a singer who's still
+  busy. So an app mustn't repeat a booking just to be sure of it.
 
 ## Rules that must always hold
 1. Nobody is expected at a rehearsal during which they're busy, even for a moment. Only an option may
@@ -17,6 +19,8 @@ None.
 7. The options cover exactly the acceptable starts, each once, as a plain slot-by-slot search would
    find them. A start is acceptable when the rehearsal lies inside the calendar, no required singer is
    absent, and every limit is met.
+8. Booking an appointment never creates an opening, or makes a start acceptable.
+9. Booking or cancelling changes no other singer, and nobody's section.
 
 ## Other rules
 - A search with no singers, or with an empty `only`, finds the whole calendar open. Otherwise the
@@ -28,13 +32,23 @@ None.
 - A limit on a section is allowed if anyone in the choir is in it, even if none of them is asked.
 - A search that's refused rules nothing out. So adding the first tenor can turn a refused limit on the
   tenors into a search that has options.
-- A span of no length is allowed, and has no effect. A calendar with no whole slot has no openings.
+- A span of no length is allowed, and makes nobody free or busy. A calendar with no whole slot has no
+  openings.
+- An appointment that takes no free time, because it has no length, is outside the calendar or is when
+  the singer is busy anyway, is still an appointment, and can be cancelled.
+- Cancelling gives back only the slots that the singer's availability leaves free, and that none of
+  their other appointments touches. Anything more would break rule 1.
+- A booking or cancellation that's wrong in several ways is refused for its singer first, and then for
+  a span that ends before it starts.
 - A rehearsal that's longer than the calendar has no openings or options, and isn't refused.
 - A calendar's length has no limit. An add or update takes time in proportion to it, and briefly takes
   a bit for each of its slots, twice over.
 - Every singer takes memory for about the times at which anyone in the choir has been free. Those can
   spread, an edit at a time, to the same hours of other weeks in which someone is free just before or
   after. A choir of more than 128 may take the whole calendar, once it uses a quarter of it.
+- A singer who has appointments takes twice that memory, and a span for each appointment.
+- A booking or cancellation takes time in proportion to the times in use, and not to the calendar. A
+  cancellation also looks through all of that singer's appointments.
 - A search for options briefly takes as much memory again as the singers that it asks, and a few more.
 - The choir's own tables can take as much memory as ten or twenty more singers. Memory for times that
   go out of use isn't given back.
