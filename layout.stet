@@ -281,6 +281,36 @@ pub fn Layout.pack(self, slots: SlotSet) -> SlotSet {
   packed
 }
 
+// Returns the places in a packed set that stand for a run of the calendar's slots. The slots that
+// are left out have none.
+pub fn Layout.places_of(self, slots: Run) -> Run {
+  claim never panics
+  claim result.end <= @size
+  claim every place in 0..@size { result.holds(place) == slots.holds(@gaps.slot_at(place)) }
+
+  Run { start: @places_before(slots.start), end: @places_before(slots.end) }
+}
+
+// Counts the places that stand for earlier slots than this one, by a binary search.
+fn Layout.places_before(self, slot: Size) -> Size {
+  claim never panics
+  claim result <= @size
+  claim every place in 0..@size { (place < result) == (@gaps.slot_at(place) < slot) }
+
+  var low: Size = 0, high: Size = @size
+  while low < high {
+    invariant low <= high <= @size
+    invariant every place in 0..low { @gaps.slot_at(place) < slot }
+    invariant every place in high..@size { @gaps.slot_at(place) >= slot }
+    decreases high - low
+
+    middle = (low + high) / 2
+    if @gaps.slot_of(middle) < slot { low = middle + 1 } else { high = middle }
+  }
+
+  low
+}
+
 // Leaves out the rest of a packed set's empty time, or returns none if there's too little to
 // matter.
 pub simd fn Layout.squeeze(self, packed: SlotSet) -> Squeezed? {

@@ -34,6 +34,28 @@ test "only the cells that are needed take room" {
   expect layout.widened_for(set_of(1000, [Run { start: 200, end: 232 }])) is not none
 }
 
+test "a run of slots has places only where the layout keeps it" {
+  evenings = set_of(1000, [Run { start: 200, end: 230 }, Run { start: 500, end: 510 }])
+  layout = try Layout.empty(1000).widened_for(evenings)
+  expect layout.places_of(Run { start: 203, end: 210 }) == Run { start: 3, end: 10 }
+  expect layout.places_of(Run { start: 229, end: 501 }) == Run { start: 29, end: 37 }
+  expect layout.places_of(Run { start: 0, end: 1000 }) == Run { start: 0, end: layout.size }
+  expect layout.places_of(Run { start: 232, end: 496 }).is_empty()
+  expect Layout.empty(1000).places_of(Run { start: 0, end: 1000 }).is_empty()
+}
+
+test "removing a run's places from a packed set removes just that run" (seed: u32) {
+  var rng = random.new(seed), slots = any_set(edit rng, rng.below(5000))
+  layout = Layout.empty(slots.size).widened_for(slots) else Layout.empty(slots.size)
+  var packed = layout.pack(slots)
+  for run in any_set(edit rng, slots.size).runs() {
+    slots.remove(run)
+    packed.remove(layout.places_of(run))
+  }
+
+  expect layout.gaps.unpacked_runs(packed) == slots.runs()
+}
+
 fn late_evening(day: Size) -> SlotSet {
   set_of(4 * week_cells * cell_slots, [Run { start: day * 288 + 216, end: day * 288 + 260 }])
 }
