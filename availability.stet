@@ -15,6 +15,11 @@ pub spec fn is_free(free: [Span], busy: [Span], start: Int, end: Int) -> Bool {
   every time in start..end { cover(free, time) and not cover(busy, time) }
 }
 
+// Whether the span and the slot share any time at all.
+pub spec fn touches(grid: Calendar, span: Span, slot: Int) -> Bool {
+  max(span.start.micros(), grid.begins(slot)) < min(span.end.micros(), grid.begins(slot + 1))
+}
+
 // Returns the slots that the free spans cover between them, and that no busy span touches. No span
 // may end before it starts.
 pub simd fn free_slots(grid: Calendar, free: [Span], busy: [Span]) -> SlotSet {

@@ -5,7 +5,7 @@
 
 pub module
 
-import ./availability { free_slots, is_free }
+import ./availability { free_slots, is_free, touches }
 import ./calendar { Calendar, slots_needed }
 import ./edges { are_edges, in_runs, run_with, runs_of_edges, slots_of, slots_of_runs }
 import ./layout {
@@ -16,7 +16,7 @@ import ./turnout {
   Invitee, Turnout, absent_at, are_alike, are_packed, covers, is_turnout, meet_limits, turnouts,
 }
 
-part options
+part appointments, options
 part proofs/choir, proofs/options, proofs/searches
 
 // The time from `start` up to, but not including, `end`.

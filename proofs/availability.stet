@@ -15,10 +15,6 @@ spec fn one_covers(grid: Calendar, spans: [Span], count: Int, slot: Int) -> Bool
   any index in 0..count { grid.is_within(slot, spans[index]) }
 }
 
-spec fn touches(grid: Calendar, span: Span, slot: Int) -> Bool {
-  max(span.start.micros(), grid.begins(slot)) < min(span.end.micros(), grid.begins(slot + 1))
-}
-
 spec fn one_touches(grid: Calendar, spans: [Span], count: Int, slot: Int) -> Bool {
   require count <= spans.size
 

@@ -1,0 +1,93 @@
+// Examples of booking and cancelling one appointment.
+
+import choir { Choir, Option, Span }
+
+// Returns a time on Monday 1 March 2027, in UTC. Hour 24 begins the Tuesday.
+fn at(hour: Int, minute: Int = 0) -> Moment {
+  Moment.from_seconds(1_803_859_200) + hour * 1h + minute * 1m
+}
+
+fn span(start: Moment, end: Moment) -> Span { Span { start, end } }
+
+fn hours(start: Int, end: Int) -> Span { span(at(start), at(end)) }
+
+fn dentist() -> Span { span(at(19, 30), at(20)) }
+
+fn solo() -> Choir {
+  var made = Choir(hours(0, 24))
+  made.add_singer("Ann", [hours(18, 22)], section: "soprano")
+  made
+}
+
+fn trio() -> Choir {
+  var made = solo()
+  made.add_singer("Bo", [hours(18, 21)], section: "tenor")
+  made.add_singer("Cy", [hours(19, 22)], section: "tenor")
+  made
+}
+
+test "an appointment takes time from just its singer" {
+  var made = trio()
+  made.book_appointment("Bo", dentist())
+  expect made.starts(1h) == [at(20)]
+  expect made.stretches(30m) == [span(at(19), at(19, 30)), hours(20, 21)]
+  expect made.stretches(30m, only: ["Ann", "Cy"]) == [hours(19, 22)]
+}
+
+test "a singer is absent from the options that meet their appointment" {
+  var made = trio()
+  made.book_appointment("Ann", span(at(20, 30), at(21)))
+  without_cy = Option { span: span(at(18), at(20, 30)), absent: ["Cy"] }
+  without_ann = Option { span: hours(19, 21), absent: ["Ann"] }
+  expect made.options(2h, most_absent: 1) == [without_cy, without_ann]
+  expect made.options(2h, most_absent: 1, required: ["Ann"]) == [without_cy]
+}
+
+test "a singer can have several appointments" {
+  first = span(at(19), at(19, 30))
+  var made = solo()
+  made.book_appointment("Ann", first)
+  made.book_appointment("Ann", span(at(20, 30), at(21)))
+  expect made.stretches(1h) == [hours(18, 19), span(at(19, 30), at(20, 30)), hours(21, 22)]
+}
+
+test "an appointment takes every slot that it touches, and can cross midnight" {
+  night = hours(22, 25)
+  call = span(at(23, 58), at(24, 1))
+  var made = Choir(night)
+  made.add_singer("Ann", [night])
+  made.book_appointment("Ann", call)
+  expect made.stretches(30m) == [span(at(22), at(23, 55)), span(at(24, 5), at(25))]
+}
+
+test "an appointment outlasts a change of section, but not new availability or its singer" {
+  var made = trio()
+  made.book_appointment("Bo", dentist())
+  made.set_section("Bo", "bass")
+  expect made.stretches(1h) == [hours(20, 21)]
+
+  if each(true, false) {
+    made.update_singer("Bo", [hours(18, 21)])
+  } else {
+    made.remove_singer("Bo")
+    made.add_singer("Bo", [hours(18, 21)])
+  }
+
+  expect made.stretches(1h) == [hours(19, 21)]
+}
+
+test "a refusal names what was wrong, and changes nothing" {
+  backward = hours(20, 19)
+  var made = trio()
+  made.book_appointment("Bo", dentist())
+  expect made.book_appointment("Di", dentist()) fails :unknown_singer("Di")
+  expect made.book_appointment("Bo", backward) fails :backward_span(named) and named == backward
+  expect made.stretches(1h) == [hours(20, 21)]
+}
+
+test "an appointment may take no free time" {
+  idle = each(span(at(19, 2), at(19, 2)), hours(-5, -1), hours(9, 18), hours(22, 30))
+  var made = solo()
+  made.book_appointment("Ann", idle)
+  expect made.stretches(5m) == [hours(18, 22)]
+}
