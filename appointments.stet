@@ -2,8 +2,23 @@
 
 part of choir
 
+// Why a cancellation was refused: the singer has no appointment with exactly this span. It isn't a
+// case of Problem, so that code which matches the failures of the other calls doesn't have to allow
+// for it.
+pub data UnknownAppointment { name: Text, span: Span }
+
+UnknownAppointment is Shown {
+  fn text(self) -> Text {
+    "{@name} has no appointment from {@span.start} to {@span.end}"
+  }
+}
+
+// A singer's appointments, as they were booked, and the slots for which they'd be free without any.
+data Bookings { appointments: List<Span>, available: SlotSet }
+
 // Makes a singer busy for the span. It may overlap their other appointments, or time for which they
-// aren't free anyway, and may reach outside the calendar.
+// aren't free anyway, and may reach outside the calendar. Booking a span twice makes two
+// appointments.
 pub fn Choir.book_appointment(edit self, name: Str, span: Span) fails Problem {
   claim never panics
   claim terminates
@@ -28,6 +43,51 @@ pub fn Choir.book_appointment(edit self, name: Str, span: Span) fails Problem {
   var slots = copy singer.slots
   slots.remove(@layout.places_of(@calendar.slots_touching(span)))
   @everyone.replace(singer.slots, slots)
+  before = replace(edit singer.slots, slots)
+  if edit singer.bookings is some(booked) {
+    booked.appointments.push(span)
+  } else {
+    singer.bookings = Bookings { appointments: [span], available: before }
+  }
+
+  @shared = @layout.squeeze(@everyone.common)
+}
+
+// Cancels one of a singer's appointments, whose span has to be exactly as it was booked. They get
+// back whatever part of it their availability and their other appointments leave free.
+pub fn Choir.cancel_appointment(edit self, name: Str, span: Span)
+    fails Problem | UnknownAppointment {
+  claim never panics
+  claim terminates
+  claim if fails { identical(self, old self) }
+  claim @has_singer(name) == (old self).has_singer(name) and @differs_only_in(name, old self)
+  claim @section_of(name) == (old self).section_of(name)
+
+  edit singer = @singers.get(name) else fail Problem.unknown_singer(name)
+  check_spans([span])
+  edit booked = singer.bookings else fail UnknownAppointment { name, span }
+  index = booked.appointments.find(span) else fail UnknownAppointment { name, span }
+
+  booked.appointments.remove(index)
+  var slots = booked.free_during(@calendar.slots_touching(span), @calendar, @layout)
+  slots.add_all(singer.slots)
+  if booked.appointments.is_empty() { singer.bookings = none }
+
+  @everyone.replace(singer.slots, slots)
   singer.slots = slots
   @shared = @layout.squeeze(@everyone.common)
+}
+
+// Returns the run's slots that are available, and that no appointment touches, as a packed set.
+fn Bookings.free_during(self, run: Run, grid: Calendar, layout: Layout) -> SlotSet {
+  var free = SlotSet.empty(layout.size)
+  free.add(layout.places_of(run))
+  free.keep_only(@available)
+  for span in @appointments {
+    // Finding the places takes far longer than this test, which most appointments don't pass.
+    taken = grid.slots_touching(span)
+    if taken.start < run.end and run.start < taken.end { free.remove(layout.places_of(taken)) }
+  }
+
+  free
 }

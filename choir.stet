@@ -11,7 +11,9 @@ import ./edges { are_edges, in_runs, run_with, runs_of_edges, slots_of, slots_of
 import ./layout {
   Gaps, Layout, Squeezed, edges_stay_below, no_run_jumps_a_gap, repacking, repacks, unpacking,
 }
-import ./slot_set { Move, SlotSet, Tally, all_hold, are_in_order, intersection, read_below, source }
+import ./slot_set {
+  Move, Run, SlotSet, Tally, all_hold, are_in_order, intersection, read_below, source,
+}
 import ./turnout {
   Invitee, Turnout, absent_at, are_alike, are_packed, covers, is_turnout, meet_limits, turnouts,
 }
@@ -45,8 +47,8 @@ Problem is Shown {
 const large_choir = 128
 const most_growth = 4
 
-// The slots for which a singer is free, and their section if they have one.
-data Singer { slots: SlotSet, section: Text? }
+// The slots for which a singer is free, and their section and appointments if they have any.
+data Singer { slots: SlotSet, section: Text?, bookings: Bookings? = none }
 
 // A calendar, and each singer's free time in it. All of the sets are packed by the layout.
 // `shared` is a shorter copy of `everyone.common`, if one is worth having.
@@ -209,8 +211,8 @@ pub fn Choir.add_singer(edit self, name: Str, free: [Span], busy: [Span] = [], s
   @shared = @layout.squeeze(@everyone.common)
 }
 
-// Replaces all of a singer's availability, and keeps their section. The spans mean what they do in
-// `add_singer`.
+// Replaces all of a singer's availability, drops their appointments, and keeps their section. The
+// spans mean what they do in `add_singer`.
 pub fn Choir.update_singer(edit self, name: Str, free: [Span], busy: [Span] = []) fails Problem {
   claim never panics
   claim terminates
@@ -233,6 +235,7 @@ pub fn Choir.update_singer(edit self, name: Str, free: [Span], busy: [Span] = []
   proof tally_includes(@everyone, @singers, name)
   @everyone.replace(@singers[name].slots, slots)
   @singers[name].slots = slots
+  @singers[name].bookings = none
   proof common_is_shared(@everyone, @singers, @calendar, @layout)
   @shared = @layout.squeeze(@everyone.common)
 }
@@ -308,7 +311,12 @@ fn move_all(edit singers: Map<Text, Singer>, moves: [Move], size: Size) {
 
   claim are_moved(old singers, singers, moves, size)
 
-  for _, edit singer in singers { singer.slots = singer.slots.moved(moves, size) }
+  for _, edit singer in singers {
+    singer.slots = singer.slots.moved(moves, size)
+    if edit singer.bookings is some(booked) {
+      booked.available = booked.available.moved(moves, size)
+    }
+  }
 }
 
 // Returns every time at which a rehearsal of this length can start, earliest first. It's for the
