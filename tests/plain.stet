@@ -3,12 +3,13 @@
 
 import choir { Option, SectionLimit, Span }
 
-pub data Singer { name: Text, free: List<Span>, busy: List<Span> }
+pub data Singer { name: Text, free: List<Span>, busy: List<Span>, appointments: List<Span> = [] }
 
 // Says whether the singer is free for every moment of the slot that begins at `start`.
 pub fn Singer.can_attend(self, start: Moment) -> Bool {
   end = start + 5m
   if @busy.any(span => max(span.start, start) < min(span.end, end)) { return false }
+  if @appointments.any(span => max(span.start, start) < min(span.end, end)) { return false }
 
   var reached = start
   while reached < end {

@@ -1,6 +1,6 @@
 // Tries the package's rules on made-up choirs, through the calls that its users make.
 
-import choir { Choir, Option, SectionLimit, Span }
+import choir { Choir, Option, SectionLimit, Span, UnknownAppointment }
 import random
 import ./plain { Attendee, Search, Singer }
 
@@ -268,4 +268,90 @@ test "when nobody may be absent, the options are the stretches" (seed: u32) {
   length = any_length(edit rng)
   expect made.options(length, most_absent: 0)
     == made.stretches(length).map(span => Option { span, absent: [] })
+}
+
+// Most of them repeat, overlap or meet one that the singer already has.
+fn any_appointment(edit rng: random.Rng, calendar: Span, singer: Singer) -> Span {
+  other = rng.choice(singer.appointments + singer.busy) else any_span(edit rng, calendar)
+  match rng.below(4) {
+    0 => other
+    1 => Span { start: other.end, end: other.end + any_duration(edit rng, 30) }
+    2 => Span { start: other.start - any_duration(edit rng, 30), end: other.start + 1us }
+    else => any_span(edit rng, calendar)
+  }
+}
+
+// Makes the same change to the choir and to the plain singer.
+fn change_diary(edit rng: random.Rng, edit made: Choir, calendar: Span, edit singer: Singer) {
+  span = any_appointment(edit rng, calendar, singer)
+  match rng.below(10) {
+    0..=4 => {
+      made.book_appointment(singer.name, span)
+      singer.appointments.push(span)
+    }
+    5..=8 => {
+      chosen = if rng.chance(0.7) { rng.choice(singer.appointments) else span } else { span }
+      if singer.appointments.find(chosen) is some(index) {
+        made.cancel_appointment(singer.name, chosen)
+        singer.appointments.remove(index)
+      } else {
+        expect made.cancel_appointment(singer.name, chosen) fails UnknownAppointment(_)
+      }
+    }
+    else => {
+      singer = any_regular(edit rng, singer.name, calendar, [span])
+      made.update_singer(singer.name, singer.free, singer.busy)
+    }
+  }
+}
+
+test "all three searches follow any mix of bookings, cancellations and updates" (seed: u32) {
+  set_time_limit(120s)
+  var rng = random.new(seed)
+  calendar = any_calendar(edit rng)
+  var singers = any_singers(edit rng, calendar), made = Choir(calendar), everyone = List<Attendee>()
+  singers.truncate(4)
+  for singer in singers { everyone.push(join(edit rng, edit made, calendar, singer)) }
+
+  for _ in 0..singers.size {
+    for _ in 0..12 {
+      change_diary(edit rng, edit made, calendar, edit singers[rng.below(singers.size)])
+    }
+
+    for index, singer in singers {
+      everyone[index].slots = plain.shared_slots(calendar, [singer])
+      expect made.stretches(5m, only: [singer.name]) == plain.stretches(everyone[index].slots, 5m)
+    }
+
+    search = any_search(edit rng, everyone)
+    expect options(made, search) == plain.options(calendar, everyone, search)
+    expect made.starts(search.length)
+      == plain.starts(plain.shared_slots(calendar, singers), search.length)
+  }
+}
+
+test "booking never creates an opening, and cancelling in any order undoes it" (seed: u32) {
+  set_time_limit(120s)
+  var rng = random.new(seed)
+  calendar = any_calendar(edit rng)
+  singers = any_singers(edit rng, calendar)
+  var made = Choir(calendar), everyone = List<Attendee>(), booked = List<(Text, Span)>()
+  for singer in singers { everyone.push(join(edit rng, edit made, calendar, singer)) }
+
+  search = any_search(edit rng, everyone)
+  at_first = options(made, search)
+  for _ in 0..6 {
+    singer = rng.choice(singers) else break
+    span = any_span(edit rng, calendar)
+    openings = Set.of(made.starts(search.length))
+    acceptable = Set.of(starts_of(options(made, search), search.length))
+    made.book_appointment(singer.name, span)
+    booked.push((singer.name, span))
+    expect made.starts(search.length).all(start => openings.has(start))
+    expect starts_of(options(made, search), search.length).all(start => acceptable.has(start))
+  }
+
+  rng.shuffle(edit booked)
+  for (name, span) in booked { made.cancel_appointment(name, span) }
+  expect options(made, search) == at_first
 }
