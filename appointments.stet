@@ -16,6 +16,33 @@ UnknownAppointment is Shown {
 // A singer's appointments, as they were booked, and the slots for which they'd be free without any.
 data Bookings { appointments: List<Span>, available: SlotSet }
 
+// The singer's appointments, in the order they were booked.
+internal spec fn Choir.appointments_of(self, name: Str) -> [Span] {
+  if @singers.get(name) is some(singer) { singer.appointments() } else { [] }
+}
+
+// Whether the singer could attend this slot if they had no appointments.
+internal spec fn Choir.is_available(self, name: Str, slot: Int) -> Bool {
+  @singers.get(name) is some(singer) and @layout.gaps.shows(singer.available(), slot)
+}
+
+// Whether the singer is available for exactly the slots that these spans leave them free for.
+internal spec fn Choir.has_availability(self, name: Str, free: [Span], busy: [Span]) -> Bool {
+  @has_singer(name) and every slot in 0..@calendar.size {
+    @is_available(name, slot)
+      == is_free(free, busy, @calendar.begins(slot), @calendar.begins(slot + 1))
+  }
+}
+
+internal spec fn Choir.has_same_availability(self, name: Str, before: Choir) -> Bool {
+  @has_singer(name) == before.has_singer(name)
+    and every slot: Int { @is_available(name, slot) == before.is_available(name, slot) }
+}
+
+internal spec fn Choir.has_same_diary(self, name: Str, before: Choir) -> Bool {
+  @has_same_availability(name, before) and @appointments_of(name) == before.appointments_of(name)
+}
+
 // Makes a singer busy for the span. It may overlap their other appointments, or time for which they
 // aren't free anyway, and may reach outside the calendar. Booking a span twice makes two
 // appointments.
@@ -28,8 +55,12 @@ pub fn Choir.book_appointment(edit self, name: Str, span: Span) fails Problem {
     problem == :unknown_singer(name) and not @has_singer(name) or problem.blames_one_of([span])
   }
 
-  claim @has_singer(name) == (old self).has_singer(name) and @differs_only_in(name, old self)
+  claim @has_same_availability(name, old self) and @differs_only_in(name, old self)
   claim @section_of(name) == (old self).section_of(name)
+  claim if succeeds {
+    @appointments_of(name) == (old self).appointments_of(name) + [span]
+  }
+
   claim if succeeds {
     every slot: Int {
       @can_attend(name, slot)
@@ -37,6 +68,7 @@ pub fn Choir.book_appointment(edit self, name: Str, span: Span) fails Problem {
     }
   }
 
+  proof if @singers.has(name) { tally_includes(@everyone, @singers, name) }
   edit singer = @singers.get(name) else fail :unknown_singer(name)
   check_spans([span])
 
@@ -50,6 +82,7 @@ pub fn Choir.book_appointment(edit self, name: Str, span: Span) fails Problem {
     singer.bookings = Bookings { appointments: [span], available: before }
   }
 
+  proof common_is_shared(@everyone, @singers, @calendar, @layout)
   @shared = @layout.squeeze(@everyone.common)
 }
 
@@ -57,12 +90,27 @@ pub fn Choir.book_appointment(edit self, name: Str, span: Span) fails Problem {
 // back whatever part of it their availability and their other appointments leave free.
 pub fn Choir.cancel_appointment(edit self, name: Str, span: Span)
     fails Problem | UnknownAppointment {
+  spec were = (old self).appointments_of(name)
+
   claim never panics
   claim terminates
   claim if fails { identical(self, old self) }
-  claim @has_singer(name) == (old self).has_singer(name) and @differs_only_in(name, old self)
-  claim @section_of(name) == (old self).section_of(name)
+  claim succeeds == ((old self).has_singer(name) and span.start <= span.end and were.has(span))
+  claim if fails Problem(problem) {
+    problem == :unknown_singer(name) and not @has_singer(name) or problem.blames_one_of([span])
+  }
 
+  claim if fails UnknownAppointment(unknown) {
+    unknown.name == name and unknown.span == span and @has_singer(name) and not were.has(span)
+  }
+
+  claim @has_same_availability(name, old self) and @differs_only_in(name, old self)
+  claim @section_of(name) == (old self).section_of(name)
+  claim if succeeds {
+    were.find(span) is some(first) and @appointments_of(name) == were[..first] + were[first + 1..]
+  }
+
+  proof if @singers.has(name) { tally_includes(@everyone, @singers, name) }
   edit singer = @singers.get(name) else fail Problem.unknown_singer(name)
   check_spans([span])
   edit booked = singer.bookings else fail UnknownAppointment { name, span }
@@ -75,15 +123,36 @@ pub fn Choir.cancel_appointment(edit self, name: Str, span: Span)
 
   @everyone.replace(singer.slots, slots)
   singer.slots = slots
+  proof common_is_shared(@everyone, @singers, @calendar, @layout)
   @shared = @layout.squeeze(@everyone.common)
 }
 
 // Returns the run's slots that are available, and that no appointment touches, as a packed set.
 fn Bookings.free_during(self, run: Run, grid: Calendar, layout: Layout) -> SlotSet {
+  proved require @available.size == layout.size and run.end <= grid.size
+
+  claim never panics
+  claim result.size == layout.size
+  claim every place in 0..layout.size {
+    slot = layout.gaps.slot_at(place)
+    result.holds(place)
+      == (@available.holds(place)
+        and run.holds(slot)
+        and not any_touches(grid, @appointments, slot))
+  }
+
   var free = SlotSet.empty(layout.size)
   free.add(layout.places_of(run))
   free.keep_only(@available)
-  for span in @appointments {
+  for done, span in @appointments {
+    invariant free.size == layout.size and every place in 0..layout.size {
+      slot = layout.gaps.slot_at(place)
+      free.holds(place)
+        == (@available.holds(place)
+          and run.holds(slot)
+          and not any_touches(grid, @appointments[..done], slot))
+    }
+
     // Finding the places takes far longer than this test, which most appointments don't pass.
     taken = grid.slots_touching(span)
     if taken.start < run.end and run.start < taken.end { free.remove(layout.places_of(taken)) }

@@ -19,7 +19,7 @@ import ./turnout {
 }
 
 part appointments, options
-part proofs/choir, proofs/options, proofs/searches
+part proofs/appointments, proofs/choir, proofs/options, proofs/searches
 
 // The time from `start` up to, but not including, `end`.
 pub type Span = calendar.Span
@@ -61,6 +61,7 @@ pub type Choir {
 }
   claim @layout.is_for(@calendar.size)
   claim every _, singer in @singers { is_singer(@calendar, @layout, singer.slots) }
+  claim every _, singer in @singers { follows_bookings(@calendar, @layout, singer) }
   claim is_tally_of(@everyone, @singers) and @everyone.common.size == @layout.size
 
   // Both copies of the shared slots agree with the singers. With no singers, no search reads them.
@@ -95,7 +96,9 @@ internal spec fn Choir.differs_only_in(self, name: Str, before: Choir) -> Bool {
 }
 
 internal spec fn Choir.agrees_on(self, name: Str, before: Choir) -> Bool {
-  @has_same_slots(name, before) and @section_of(name) == before.section_of(name)
+  @has_same_slots(name, before)
+    and @has_same_diary(name, before)
+    and @section_of(name) == before.section_of(name)
 }
 
 internal spec fn Choir.has_same_slots(self, name: Str, before: Choir) -> Bool {
@@ -201,7 +204,9 @@ pub fn Choir.add_singer(edit self, name: Str, free: [Span], busy: [Span] = [], s
     @has_spans(name, free, busy) and @differs_only_in(name, old self)
   }
 
-  claim if succeeds { @section_of(name) == section }
+  claim if succeeds {
+    @section_of(name) == section and @appointments_of(name).size == 0
+  }
 
   if @singers.has(name) { fail :duplicate_singer(name) }
   slots = @pack(free, busy)
@@ -229,6 +234,7 @@ pub fn Choir.update_singer(edit self, name: Str, free: [Span], busy: [Span] = []
   }
 
   claim @section_of(name) == (old self).section_of(name)
+  claim if succeeds { @appointments_of(name).size == 0 }
 
   if not @singers.has(name) { fail :unknown_singer(name) }
   slots = @pack(free, busy)
@@ -249,6 +255,7 @@ pub fn Choir.set_section(edit self, name: Str, section: Str?) fails Problem {
   claim if fails problem { problem == :unknown_singer(name) }
   claim if succeeds { @section_of(name) == section }
   claim @has_same_slots(name, old self) and @differs_only_in(name, old self)
+  claim @has_same_diary(name, old self)
 
   edit singer = @singers.get(name) else fail :unknown_singer(name)
   singer.section = section
@@ -295,6 +302,7 @@ fn Choir.pack(edit self, free: [Span], busy: [Span]) -> SlotSet fails Problem {
     @everyone.move(moves, wider.size)
     proof {
       singers_repacked(old @singers, @singers, moves, @calendar, @layout, wider)
+      bookings_repacked(old @singers, @singers, moves, @calendar, @layout, wider)
       tally_repacked(old @everyone, @everyone, old @singers, @singers, moves, wider.size)
       common_is_shared(@everyone, @singers, @calendar, wider)
     }
@@ -308,6 +316,7 @@ fn Choir.pack(edit self, free: [Span], busy: [Span]) -> SlotSet fails Problem {
 fn move_all(edit singers: Map<Text, Singer>, moves: [Move], size: Size) {
   proved require are_in_order(moves, size) and size <= 4_000_000_000
   proved require every _, singer in singers { read_below(moves, singer.slots.size) }
+  proved require every _, singer in singers { read_below(moves, singer.available().size) }
 
   claim are_moved(old singers, singers, moves, size)
 

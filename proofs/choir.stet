@@ -51,9 +51,15 @@ proof fn tally_includes(tally: Tally, singers: Singers, name: Str) {
 }
 
 spec fn is_moved(before: Singer, after: Singer, moves: [Move], size: Int) -> Bool {
-  after.section == before.section and after.slots.size == size and every place: Int {
-    after.slots.holds(place) == before.slots.holds(source(moves, place))
-  }
+  after.section == before.section
+    and after.appointments() == before.appointments()
+    and is_set_moved(before.slots, after.slots, moves, size)
+    and is_set_moved(before.available(), after.available(), moves, size)
+}
+
+spec fn is_set_moved(before: SlotSet, after: SlotSet, moves: [Move], size: Int) -> Bool {
+  after.size == size
+    and every place: Int { after.holds(place) == before.holds(source(moves, place)) }
 }
 
 spec fn are_moved(before: Singers, after: Singers, moves: [Move], size: Int) -> Bool {
@@ -96,6 +102,44 @@ proof fn singers_repacked(
     }
   } by {
     repacking(layout, wider, moves, before.entry_list()[i].value.slots, entry.value.slots)
+  }
+}
+
+proof fn bookings_repacked(
+  before: Singers,
+  after: Singers,
+  moves: [Move],
+  grid: Calendar,
+  layout: Layout,
+  wider: Layout,
+) {
+  require wider.includes(layout), repacks(moves, layout, wider, layout.size)
+  require are_moved(before, after, moves, wider.size)
+  require every _, singer in before {
+    layout.fits(singer.slots) and follows_bookings(grid, layout, singer)
+  }
+
+  claim every _, singer in after { follows_bookings(grid, wider, singer) }
+  claim every name: Text {
+    if after.has(name) {
+      before.has(name)
+        and after[name].appointments() == before[name].appointments()
+        and every slot: Int {
+          wider.gaps.shows(after[name].available(), slot)
+            == layout.gaps.shows(before[name].available(), slot)
+        }
+    }
+  }
+
+  prove every i, entry in after.entry_list() {
+    follows_bookings(grid, wider, entry.value) and every slot: Int {
+      wider.gaps.shows(entry.value.available(), slot)
+        == layout.gaps.shows(before.entry_list()[i].value.available(), slot)
+    }
+  } by {
+    was = before.entry_list()[i].value
+    repacking(layout, wider, moves, was.slots, entry.value.slots)
+    repacking(layout, wider, moves, was.available(), entry.value.available())
   }
 }
 
