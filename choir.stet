@@ -5,7 +5,7 @@
 
 pub module
 
-import ./availability { free_slots, is_free, touches }
+import ./availability { cover, free_slots, is_free, touches }
 import ./calendar { Calendar, slots_needed }
 import ./edges { are_edges, in_runs, run_with, runs_of_edges, slots_of, slots_of_runs }
 import ./layout {

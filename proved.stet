@@ -4,19 +4,23 @@
 import ./availability { is_free }
 import ./choir {
   Choir, Option, Search, SectionLimit, Span, absentees_are_exact, fewer_are_spared,
-  filter_stays_distinct, is_mark, order_is_ignored,
+  appointments_are_busy, filter_stays_distinct, is_mark, order_is_ignored,
 }
 
 part proofs/option_rules, proofs/rules
 
-pub data Diary { free: List<Span>, busy: List<Span>, section: Text? }
+pub data Diary { free: List<Span>, busy: List<Span>, section: Text?, appointments: List<Span> }
 pub type Diaries = Map<Text, Diary>
 
+pub spec fn Diary.all_busy(self) -> [Span] { @busy + @appointments }
+
 pub type Edit =
-  | add(Text, Diary)
+  | add(Text, List<Span>, List<Span>, Text?)
   | update(Text, List<Span>, List<Span>)
   | set_section(Text, Text?)
   | remove(Text)
+  | book(Text, Span)
+  | cancel(Text, Span)
 
 // Whether the choir stands for this calendar and these singers. The rules below start from that.
 pub spec fn stands_for(made: Choir, calendar: Span, diaries: Diaries) -> Bool {
@@ -25,12 +29,15 @@ pub spec fn stands_for(made: Choir, calendar: Span, diaries: Diaries) -> Bool {
   })
     and (every name: Text { made.has_singer(name) == diaries.has(name) })
     and every name, diary in diaries {
-      made.has_spans(name, diary.free, diary.busy) and made.section_of(name) == diary.section
+      made.has_spans(name, diary.free, diary.all_busy())
+        and made.has_availability(name, diary.free, diary.busy)
+        and made.appointments_of(name) == diary.appointments
+        and made.section_of(name) == diary.section
     }
 }
 
 // After any edits at all, a choir stands for the spans and section that it last accepted for each
-// singer.
+// singer, and the appointments that were booked since those spans and haven't been cancelled.
 pub fn replay(calendar: Span, edits: [Edit]) -> (Choir, Diaries) {
   claim if succeeds { stands_for(result.0, calendar, result.1) }
 
@@ -38,27 +45,48 @@ pub fn replay(calendar: Span, edits: [Edit]) -> (Choir, Diaries) {
   for change in edits {
     invariant stands_for(made, calendar, diaries)
 
-    match change {
-      :add(name, diary) => {
-        made.add_singer(name, diary.free, diary.busy, diary.section) catch _ { continue }
-        diaries[name] = diary
-      }
-      :update(name, free, busy) => {
-        made.update_singer(name, free, busy) catch _ { continue }
-        diaries[name] = Diary { free, busy, section: diaries[name].section }
-      }
-      :set_section(name, section) => {
-        made.set_section(name, section) catch _ { continue }
-        diaries[name].section = section
-      }
-      :remove(name) => {
-        made.remove_singer(name) catch _ { continue }
-        diaries.swap_remove(name)
-      }
-    }
+    apply(change, edit made, calendar, edit diaries)
   }
 
   (made, diaries)
+}
+
+// Makes the edit in the choir, and unless that's refused, in the diaries too.
+fn apply(change: Edit, edit made: Choir, calendar: Span, edit diaries: Diaries) {
+  proved require stands_for(made, calendar, diaries)
+
+  claim never panics
+  claim stands_for(made, calendar, diaries)
+
+  match change {
+    :add(name, free, busy, section) => {
+      made.add_singer(name, free, busy, section) catch _ { return }
+      diaries[name] = Diary { free, busy, section, appointments: [] }
+    }
+    :update(name, free, busy) => {
+      made.update_singer(name, free, busy) catch _ { return }
+      diaries[name] = Diary { free, busy, section: diaries[name].section, appointments: [] }
+    }
+    :set_section(name, section) => {
+      made.set_section(name, section) catch _ { return }
+      diaries[name].section = section
+    }
+    :remove(name) => {
+      made.remove_singer(name) catch _ { return }
+      diaries.swap_remove(name)
+    }
+    :book(name, span) => {
+      made.book_appointment(name, span) catch _ { return }
+      diaries[name].appointments.push(span)
+    }
+    :cancel(name, span) => {
+      made.cancel_appointment(name, span) catch _ { return }
+      edit booked = diaries[name].appointments
+      booked.remove(booked.find(span) else panic("only an appointment can be cancelled"))
+    }
+  }
+
+  proof edit_is_recorded(old made, made, calendar, old diaries, diaries, change.singer())
 }
 
 pub spec fn is_asked(name: Text, only: [Text]?) -> Bool {
@@ -70,7 +98,7 @@ pub spec fn suits(calendar: Span, diaries: Diaries, only: [Text]?, start: Int, e
   calendar.start.micros() <= start
     and end <= calendar.end.micros()
     and every name, diary in diaries {
-      if is_asked(name, only) { is_free(diary.free, diary.busy, start, end) }
+      if is_asked(name, only) { is_free(diary.free, diary.all_busy(), start, end) }
     }
 }
 
@@ -104,7 +132,8 @@ pub proof fn no_opening_is_missed(
 }
 
 // Rules 1 and 3, with no word of slots or rounding: the time is inside the calendar, and at each
-// moment of it, everyone who's asked is in one of their free spans and none of their busy ones.
+// moment of it, everyone who's asked is in one of their free spans and none of their busy ones or
+// appointments.
 pub spec fn is_harmless(
   calendar: Span,
   diaries: Diaries,
@@ -116,7 +145,10 @@ pub spec fn is_harmless(
     if is_asked(name, only) {
       every time in start..end {
         (any span in diary.free { span.start.micros() <= time < span.end.micros() })
-          and every span in diary.busy { time < span.start.micros() or span.end.micros() <= time }
+          and (every span in diary.busy { time < span.start.micros() or span.end.micros() <= time })
+          and every span in diary.appointments {
+            time < span.start.micros() or span.end.micros() <= time
+          }
       }
     }
   }
@@ -185,7 +217,7 @@ pub fn add_a_singer(edit made: Choir, name: Str, diary: Diary, length: Duration,
 pub spec fn misses(diaries: Diaries, search: Search, name: Text, start: Int, end: Int) -> Bool {
   diaries.get(name) is some(diary)
     and (is_asked(name, search.only) or search.required.has(name))
-    and not is_free(diary.free, diary.busy, start, end)
+    and not is_free(diary.free, diary.all_busy(), start, end)
 }
 
 pub spec fn are_within_limits(absent: [Text], diaries: Diaries, search: Search) -> Bool {

@@ -22,3 +22,35 @@ spec fn follows_bookings(grid: Calendar, layout: Layout, singer: Singer) -> Bool
         and not any_touches(grid, singer.appointments(), slot))
   }
 }
+
+// An appointment takes the same slots as a busy span would.
+internal proof fn appointments_are_busy(choir: Choir, name: Str, free: [Span], busy: [Span]) {
+  spec appointments = choir.appointments_of(name)
+  spec grid = choir.calendar
+
+  require choir.has_availability(name, free, busy)
+
+  claim choir.has_spans(name, free, busy + appointments)
+
+  prove every slot in 0..grid.size {
+    choir.can_attend(name, slot)
+      == is_free(free, busy + appointments, grid.begins(slot), grid.begins(slot + 1))
+  } by {
+    more_busy(grid, free, busy, appointments, slot)
+  }
+}
+
+proof fn more_busy(grid: Calendar, free: [Span], busy: [Span], more: [Span], slot: Int) {
+  spec (start, end) = (grid.begins(slot), grid.begins(slot + 1))
+
+  claim is_free(free, busy + more, start, end)
+    == (is_free(free, busy, start, end) and not any_touches(grid, more, slot))
+
+  prove every time: Int {
+    cover(busy + more, time) == (cover(busy, time) or cover(more, time))
+  }
+
+  prove every span in more {
+    if touches(grid, span, slot) { cover(more, max(span.start.micros(), start)) }
+  }
+}

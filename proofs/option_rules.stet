@@ -30,11 +30,11 @@ proof fn offers_are_slots(made: Choir, search: Search, found: [Option], start: M
 proof fn staying_is_free(made: Choir, name: Text, diary: Diary, first: Int, count: Int) {
   spec grid = made.grid()
 
-  require made.has_spans(name, diary.free, diary.busy)
+  require made.has_spans(name, diary.free, diary.all_busy())
   require first >= 0, count >= 0, first + count <= grid.size
 
   claim made.can_stay(name, first, count)
-    == is_free(diary.free, diary.busy, grid.begins(first), grid.begins(first + count))
+    == is_free(diary.free, diary.all_busy(), grid.begins(first), grid.begins(first + count))
 
   if count > 0 { staying_is_free(made, name, diary, first, count - 1) }
 }

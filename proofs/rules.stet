@@ -2,6 +2,42 @@
 
 part of proved
 
+spec fn Edit.singer(self) -> Text {
+  match self {
+    :add(name, _, _, _) | :update(name, _, _) | :set_section(name, _) | :remove(name) => name
+    :book(name, _) | :cancel(name, _) => name
+  }
+}
+
+// After an edit of one singer, it's enough that the choir agrees with that singer's diary.
+proof fn edit_is_recorded(
+  was: Choir,
+  now: Choir,
+  calendar: Span,
+  before: Diaries,
+  after: Diaries,
+  name: Text,
+) {
+  require stands_for(was, calendar, before), now.differs_only_in(name, was)
+  require every other: Text {
+    other == name or identical(after.get(other), before.get(other))
+  }
+
+  require now.has_singer(name) == after.has(name)
+  require if after.get(name) is some(diary) {
+    now.has_availability(name, diary.free, diary.busy)
+      and now.appointments_of(name) == diary.appointments
+      and now.section_of(name) == diary.section
+  }
+
+  claim stands_for(now, calendar, after)
+
+  prove every other, diary in after { now.has_availability(other, diary.free, diary.busy) }
+  prove every other, diary in after { now.has_spans(other, diary.free, diary.all_busy()) } by {
+    appointments_are_busy(now, other, diary.free, diary.busy)
+  }
+}
+
 proof fn open_slot_suits(made: Choir, calendar: Span, diaries: Diaries, only: [Text]?, slot: Int) {
   require stands_for(made, calendar, diaries), -(1 << 50) < slot < 1 << 50
   require if only is some(names) {
