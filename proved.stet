@@ -367,3 +367,59 @@ pub fn add_a_singer_to_options(
     start,
   )
 }
+
+// Rule 8: booking an appointment never creates an opening.
+pub fn book_an_appointment(
+  edit made: Choir,
+  name: Str,
+  span: Span,
+  length: Duration,
+  only: [Text]?,
+) {
+  claim if (old made).starts(length, only) returns before
+      and made.starts(length, only) returns after {
+    every start in after { before.has(start) }
+  }
+
+  claim if (old made).stretches(length, only) returns before
+      and made.stretches(length, only) returns after {
+    every stretch in after { is_inside_one(stretch, before) }
+  }
+
+  made.book_appointment(name, span) catch _ { return }
+
+  proof stretches_only_shrink(old made, made, length, only)
+}
+
+// Rule 8 for options: booking an appointment never makes a start acceptable.
+pub fn book_an_appointment_in_options(
+  edit made: Choir,
+  name: Str,
+  span: Span,
+  length: Duration,
+  most_absent: Int,
+  only: [Text]?,
+  required: [Text],
+  section_limits: [SectionLimit],
+  start: Moment,
+) {
+  claim if (old made).options(length, most_absent, only, required, section_limits) returns before
+      and made.options(length, most_absent, only, required, section_limits) returns after {
+    if any option in after { offers(option, start, length) } {
+      any option in before { offers(option, start, length) }
+    }
+  }
+
+  made.book_appointment(name, span) catch _ { return }
+
+  proof options_only_shrink(
+    old made,
+    made,
+    length,
+    most_absent,
+    only,
+    required,
+    section_limits,
+    start,
+  )
+}

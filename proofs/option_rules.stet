@@ -143,7 +143,11 @@ proof fn options_only_shrink(
 
   require was.grid() == now.grid()
   require every name: Text {
-    if was.has_singer(name) { now.agrees_on(name, was) }
+    if was.has_singer(name) {
+      now.has_singer(name) and now.section_of(name) == was.section_of(name) and every slot: Int {
+        if now.can_attend(name, slot) { was.can_attend(name, slot) }
+      }
+    }
   }
 
   claim if was.options(length, most_absent, only, required, section_limits) returns before
