@@ -42,11 +42,7 @@ pub fn replay(calendar: Span, edits: [Edit]) -> (Choir, Diaries) {
   claim if succeeds { stands_for(result.0, calendar, result.1) }
 
   var made = Choir(calendar), diaries = Diaries()
-  for change in edits {
-    invariant stands_for(made, calendar, diaries)
-
-    apply(change, edit made, calendar, edit diaries)
-  }
+  for change in edits { apply(change, edit made, calendar, edit diaries) }
 
   (made, diaries)
 }

@@ -46,10 +46,6 @@ proof fn more_busy(grid: Calendar, free: [Span], busy: [Span], more: [Span], slo
   claim is_free(free, busy + more, start, end)
     == (is_free(free, busy, start, end) and not any_touches(grid, more, slot))
 
-  prove every time: Int {
-    cover(busy + more, time) == (cover(busy, time) or cover(more, time))
-  }
-
   prove every span in more {
     if touches(grid, span, slot) { cover(more, max(span.start.micros(), start)) }
   }

@@ -138,7 +138,6 @@ proof fn bookings_repacked(
     }
   } by {
     was = before.entry_list()[i].value
-    repacking(layout, wider, moves, was.slots, entry.value.slots)
     repacking(layout, wider, moves, was.available(), entry.value.available())
   }
 }
