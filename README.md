@@ -29,9 +29,11 @@ For a longer example, run `stet build demo/main.stet -o tmp/demo && tmp/demo`.
 |-|-|
 | `Choir(span)` | Makes a choir with no singers, whose calendar covers the span. |
 | `add_singer(name, free, busy, section)` | Adds a singer who's free in the `free` spans, except in the `busy` ones. `busy` and `section` are optional. |
-| `update_singer(name, free, busy)` | Replaces all of a singer's availability, and keeps their section. |
+| `update_singer(name, free, busy)` | Replaces all of a singer's availability, drops their appointments, and keeps their section. |
 | `set_section(name, section)` | Moves a singer to a section, or with `none`, takes them out of theirs. |
-| `remove_singer(name)` | Removes a singer, and forgets their section. |
+| `remove_singer(name)` | Removes a singer, and forgets their section and appointments. |
+| `book_appointment(name, span)` | Makes a singer busy for the span. |
+| `cancel_appointment(name, span)` | Cancels an appointment, whose span has to be exactly as it was booked. |
 | `starts(length)` | Returns every time at which a rehearsal can start, earliest first. |
 | `stretches(length)` | Returns each whole stretch of shared free time that's long enough, earliest first. |
 | `options(length, most_absent)` | Returns the times that nearly everyone can make, and who would be absent. |
@@ -44,9 +46,40 @@ For a longer example, run `stet build demo/main.stet -o tmp/demo && tmp/demo`.
 - Times are `Moment`s, so midnight and clock changes are nothing special. Convert local times before
   you pass them, as with Stet's `zone` library.
 - Give a calendar the dates that you need, and not a far-off end. A singer can take 13 KB for each year
-  of it, and adds and updates take longer as it grows.
+  of it, or twice that with appointments, and adds and updates take longer as it grows.
 - A call fails with a `Problem` if a span ends before it starts, a length isn't positive, or a name
   is already taken or isn't known.
+
+## Booking and cancelling
+For one appointment, there's no need to send a singer's whole year again.
+
+```stet
+import local/choir { Choir, Span }
+
+fn main() {
+  monday = Moment.from_seconds(1_803_859_200)
+  var solo = Choir(Span { start: monday, end: monday + 24h })
+  solo.add_singer("Bo", [Span { start: monday + 18h, end: monday + 21h }])
+  dentist = Span { start: monday + 19h + 30m, end: monday + 20h }
+
+  // Prints 18:00 to 19:30, and 20:00 to 21:00.
+  solo.book_appointment("Bo", dentist)
+  for span in solo.stretches(1h) { Console.print("{span.start} to {span.end}") }
+
+  // Prints 18:00 to 21:00.
+  solo.cancel_appointment("Bo", dentist)
+  for span in solo.stretches(1h) { Console.print("{span.start} to {span.end}") }
+}
+```
+
+- An appointment counts as a busy span in all three searches. A singer may have any number, and they
+  may overlap. Booking the same span twice makes two, and each needs its own cancellation.
+- Cancelling gives the time back, except where another appointment still takes it or the singer's
+  availability never left it free.
+- `update_singer` and `remove_singer` drop a singer's appointments, and `set_section` keeps them.
+- Both calls fail with a `Problem` if the name isn't known or the span ends before it starts.
+  Cancelling fails with an `UnknownAppointment`, which has the name and the span, if the singer has no
+  appointment with exactly that span. A `busy` span isn't an appointment.
 
 ## When not everyone can come
 A real choir is almost never all free. `options` finds the rehearsals that only a few would miss.
@@ -106,17 +139,25 @@ where enough of them can start. Only there does it list who's absent (turnout.st
 over a year, bench/options.stet makes 3,000 searches with up to six absent in about 0.8 s. Each option
 in an answer adds about 0.4 microseconds, so an answer with 12,000 takes 4 ms.
 
+A booking clears bits in one singer's set. A singer with appointments also keeps the set that they'd
+have without any, from which a cancellation restores the slots that no other appointment touches
+(appointments.stet). For sixty singers over a year, bench/appointments.stet makes 3,000 bookings and
+2,700 cancellations in about 15 ms, or 40 ms if they're all for one singer. A cancellation takes about
+4 nanoseconds for each appointment that its singer has, and up to 500 for each that it overlaps.
+
 ## What's proved, and what's tested
 These are proved for every calendar, every choir and every order of edits. proved.stet states the
 ones in bold in terms of a caller's spans and sections.
 - **Nobody is expected when they aren't free.** For every moment of a suggested rehearsal, stretch or
-  option, each singer who's asked is in one of their free spans and none of their busy ones, unless
-  the option lists them as absent. No suggestion begins before the calendar does, or runs past its end.
+  option, each singer who's asked is in one of their free spans and none of their busy ones or
+  appointments, unless the option lists them as absent. No suggestion begins before the calendar does,
+  or runs past its end.
 - **No opening is missed.** `starts` returns exactly the five-minute marks from which the length,
   rounded up to whole slots, is inside the calendar and free for everyone who's asked.
 - **Adding a singer never creates a new opening.** Each start time was one before, and each stretch
   lies inside one from before. Each start in an option was in one before, whatever the new singer's
   section, unless that search was refused.
+- **Booking an appointment never creates an opening,** in any of those three ways.
 - **The options cover exactly the acceptable starts,** each once.
 - **An option's list of absent singers is exact.** At each five-minute mark that the rehearsal can
   start on, it has just the singers who are asked and aren't free for all of the rounded length. It has
@@ -129,11 +170,15 @@ ones in bold in terms of a caller's spans and sections.
   takes them out. An add or `set_section` gives them the section that it names. An update keeps their
   section, and `set_section` keeps their slots. None of these changes the calendar or another singer.
   After each, the kept copies of everyone's shared slots agree with the singers, if there are any.
+- A booking adds one appointment, and a cancellation removes one that has exactly its span. The singer
+  then has exactly the slots that their spans and their appointments leave free. Neither call changes
+  the calendar, another singer or anyone's section. An add or update leaves that singer with no
+  appointments, `set_section` keeps them, and no call changes another singer's.
 - A call is refused exactly when a span ends before it starts, a length isn't positive, a name is
-  already taken or isn't known, or a limit is negative or is on a section that nobody is in. Its
-  failure names a span, length, name or limit of that call's that is wrong in that way. A refused call
-  leaves the choir as it was.
-- Each of the eight calls ends, and doesn't panic.
+  already taken or isn't known, a limit is negative or is on a section that nobody is in, or a span to
+  cancel isn't one of that singer's appointments. Its failure names a span, length, name or limit of
+  that call's that is wrong in that way. A refused call leaves the choir as it was.
+- Each of the ten calls ends, and doesn't panic.
 
 The proofs go through all of the code that those calls run: joining spans, packing the sets, the
 tally, the ANDs, the doubling shifts, listing who's absent, and converting slots to times in batches. On the way they show
@@ -145,12 +190,13 @@ that memory doesn't run out. Some indexes and sums are also checked at run time,
 proved never to fail.
 
 These are only tested:
-- The text of a `Problem` or a `BadLimit`.
+- The text of a `Problem`, a `BadLimit` or an `UnknownAppointment`.
 - That an optimized build gives the right answers on real vector instructions, with and without
   AVX-512 (test/year.sh, test/choirs.sh and test/options.sh).
 - That the tally, the ANDs and the shifts use vector instructions, in the AVX2 build
   (test/vectors.sh), and that 5,000 searches of a year take under five seconds (test/year.sh).
-  So do 3,000 searches for options (test/options.sh).
+  So do 3,000 searches for options (test/options.sh). 3,000 bookings and 2,700 cancellations take
+  under one (test/appointments.sh).
 - That the layout leaves out empty time, on a few examples, and on made-up choirs of up to about 300
   singers in calendars of up to eleven years. The program's whole memory isn't tested.
 

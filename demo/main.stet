@@ -53,4 +53,10 @@ fn main() {
     absent = if option.absent.is_empty() { "nobody" } else { option.absent.join(" and ") }
     Console.print("  {describe(option.span)}, with {absent} absent")
   }
+
+  haircut = Span { start: march(4, 21), end: march(4, 21, 45) }
+  quartet.book_appointment("Di", haircut)
+  show("Once Di books a haircut, everyone can spare four hours:", quartet.stretches(4h))
+  quartet.cancel_appointment("Di", haircut)
+  show("Once it's cancelled:", quartet.stretches(4h))
 }

@@ -22,5 +22,10 @@ test "the demo finds the quartet's evenings" {
     "  Sat 18:00 to Sun 00:55, with Cy and Di absent",
     "  Sat 19:00 to Sun 01:00, with Di absent",
     "  Sun 18:00 to Mon 00:00, with Cy and Di absent",
+    "Once Di books a haircut, everyone can spare four hours:",
+    "  Mon 19:15 to Tue 01:00",
+    "Once it's cancelled:",
+    "  Mon 19:15 to Tue 01:00",
+    "  Thu 20:30 to Fri 01:00",
   ]
 }
