@@ -1,0 +1,47 @@
+# Reviews
+
+## 6 January 2027, at 40bc578
+**No bug was found.**
+
+### What was tried
+The callers were in a separate project that added the package with `stet add`, and aren't committed.
+- About 40,000 made-up histories, with 3.5 million calls of all ten kinds, were compared with a new
+  model in Python, in optimized builds with and without AVX-512. Every answer agreed, and the same
+  calls were refused. They had:
+  - Calendars from no slots to a year, across 1970, and at the first and last `Moment`.
+  - Spans a microsecond either side of a slot's edge or a storage word's, spans of no length or of all
+    time, and tiny shuffled spans that cover a slot only together.
+  - Appointments that repeat, overlap, share a slot or equal a busy span, cancelled in any order among
+    other edits. Some cancellations were a microsecond off, or for the wrong singer.
+  - Choirs of up to about 260, copies of a choir that were then edited separately, and names that are
+    empty, accented in two ways, an emoji, or have a NUL.
+  - Lengths from a microsecond to the longest `Duration`, and limits from -1 to the largest `Int`.
+- README.md's three examples print what it says. The demo and the four benchmarks run, the latter in no
+  more than the times that it gives. Refusals read correctly, even at the ends of time.
+- A year given as 525,600 shuffled minutes makes one stretch, in 50 ms. Adding 10,000 singers who each
+  have their own two hours of a year takes 0.14 s. For 1,000 singers, booking and cancelling 3,000
+  appointments takes 50 ms.
+- Each thing that README.md calls proved was read against its claims, and none says more than they do.
+  That part was reworded to be plainer.
+
+### For the owner to decide
+README.md or NOTES.md names each of these, or its cause, so none is counted as a bug. Each could hurt
+a user.
+1. **Should a calendar's length have a limit, and should a choir shrink again?** Take a calendar to the
+   year 9999, and sixty singers with a year of evenings. Adding them takes 4 s and 113 MB. Then add one
+   who's free for the whole calendar, as Bo is in the first example, and remove him again.
+   `options(2h, 6)` goes from 1 ms to 10 s, a booking from 0.01 ms to 130 ms, and the peak to 8.3 GB.
+   NOTES.md says that the memory isn't given back, but not that the calls stay slow. With no singers,
+   `starts(2h)` on that calendar takes 6.4 GB.
+2. **Should a repeated booking count twice?** Bo is free 18:00–21:00. Book 19:30–20:00 twice, as an app
+   that retries would, and cancel it once. The call succeeds, and he's still busy. No call lists a
+   singer's appointments, so the app can't see why. This is the open question in NOTES.md.
+3. **Should an empty `only` be refused?** With `only: []`, the whole calendar is open, even when nobody
+   in the choir is free. An app that asks about its basses, and has none, is offered 03:00.
+4. **Should a limit on a section that isn't asked be refused?** With `only: ["Ann"]`, an alto, and a
+   limit of no absent tenors, `options` offers 08:00–10:00, when the only tenor isn't free.
+5. **Should an answer's size have a limit?** For 1,000 singers with a year of evenings, letting all of
+   them be absent returns 30,674 options, and takes 0.8 s and 940 MB. For sixty, it's 35 MB.
+6. **Is cancelling fast enough for "any number" of appointments?** For one singer, cancelling 3,000
+   ordinary ones, newest first, takes 44 ms, 10,000 take 0.35 s and 100,000 take 39 s. Cancelling 3,000
+   year-long ones that all overlap takes 1.5 s, which is over the ticket's second.
