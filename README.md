@@ -146,48 +146,47 @@ have without any, from which a cancellation restores the slots that no other app
 4 nanoseconds for each appointment that its singer has, and up to 500 for each that it overlaps.
 
 ## What's proved, and what's tested
-These are proved for every calendar, every choir and every order of edits. proved.stet states the
-ones in bold in terms of a caller's spans and sections.
-- **Nobody is expected when they aren't free.** For every moment of a suggested rehearsal, stretch or
-  option, each singer who's asked is in one of their free spans and none of their busy ones or
-  appointments, unless the option lists them as absent. No suggestion begins before the calendar does,
-  or runs past its end.
+These are proved for every calendar, every choir and every order of edits. A singer is *free* when
+they're in one of their free spans, and in none of their busy spans or appointments.
+
+The searches:
+- **Nobody is expected when they aren't free.** Each singer who's asked is free for every moment of a
+  suggested rehearsal, stretch or option, unless the option lists them as absent.
+- **No suggestion begins before the calendar does, or runs past its end.**
 - **No opening is missed.** `starts` returns exactly the five-minute marks from which the length,
   rounded up to whole slots, is inside the calendar and free for everyone who's asked.
-- **Adding a singer never creates a new opening.** Each start time was one before, and each stretch
-  lies inside one from before. Each start in an option was in one before, whatever the new singer's
-  section, unless that search was refused.
-- **Booking an appointment never creates an opening,** in any of those three ways.
-- **The options cover exactly the acceptable starts,** each once.
-- **An option's list of absent singers is exact.** At each five-minute mark that the rehearsal can
-  start on, it has just the singers who are asked and aren't free for all of the rounded length. It has
-  no required singer, and meets every limit.
-- No option could be extended by a start at either end. Options come earliest first, and their names
-  are in order, with no repeats. When nobody may be absent, their spans are the stretches.
-- `stretches` returns exactly the whole stretches of shared slots that are long enough. It and `starts`
-  list their results earliest first, with no repeats.
-- An add or update gives that singer exactly the slots that their spans leave free, and a removal
-  takes them out. An add or `set_section` gives them the section that it names. An update keeps their
-  section, and `set_section` keeps their slots. None of these changes the calendar or another singer.
-  After each, the kept copies of everyone's shared slots agree with the singers, if there are any.
-- A booking adds one appointment, and a cancellation removes one that has exactly its span. The singer
-  then has exactly the slots that their spans and their appointments leave free. Neither call changes
-  the calendar, another singer or anyone's section. An add or update leaves that singer with no
-  appointments, `set_section` keeps them, and no call changes another singer's.
+- `stretches` returns exactly the whole stretches of shared slots that are long enough.
+- **The options cover exactly the acceptable starts,** each once. So no option leaves out a required
+  singer, or breaks a limit.
+- **An option's list of absent singers is exact.** At each of the option's starts, the list has just
+  the singers who are asked and aren't free for all of the rounded length.
+- Each option is as long as it can be with the same absent singers. When nobody may be absent, the
+  options' spans are the stretches.
+- Results come earliest first, and absent singers in order of name, with no repeats.
+
+The edits:
+- **Adding a singer or booking an appointment never creates an opening.** If you repeat a search
+  afterward, `starts` and `options` offer no new start, and each stretch lies inside one from before.
+  This doesn't apply to a search that was refused the first time.
+- After an add, update, booking or cancellation, the singer can attend exactly the slots for which
+  they're wholly free. After a removal, they're no longer in the choir.
+- A booking adds one appointment, and a cancellation removes one that has exactly its span. An add or
+  update leaves the singer with none.
+- An add or `set_section` gives the singer the section that it names, and `set_section` changes nothing
+  else. Updating, booking and cancelling keep their section.
+- No edit changes the calendar, or anything about another singer.
+
+Every call:
 - A call is refused exactly when a span ends before it starts, a length isn't positive, a name is
   already taken or isn't known, a limit is negative or is on a section that nobody is in, or a span to
-  cancel isn't one of that singer's appointments. Its failure names a span, length, name or limit of
-  that call's that is wrong in that way. A refused call leaves the choir as it was.
+  cancel isn't one of that singer's appointments.
+- A refusal names something that really was wrong with the call, and leaves the choir as it was.
 - Each of the ten calls ends, and doesn't panic.
 
-The proofs go through all of the code that those calls run: joining spans, packing the sets, the
-tally, the ANDs, the doubling shifts, listing who's absent, and converting slots to times in batches. On the way they show
-that no set has bits past its size, and that no run in a singer's packed set jumps a gap. Their
-lemmas are in proofs/.
-
-They stop at the source code, and assume that the compiler and Stet's standard library are right, and
-that memory doesn't run out. Some indexes and sums are also checked at run time, though they're
-proved never to fail.
+The proofs cover all of the package's code that those calls run. They assume that the compiler and
+Stet's standard library are right, and that memory doesn't run out. Nothing limits memory, and a
+calendar with a far-off end can take gigabytes. The rules in bold are stated in proved.stet, in terms
+of a caller's spans and sections, and the lemmas are in proofs/.
 
 These are only tested:
 - The text of a `Problem`, a `BadLimit` or an `UnknownAppointment`.
