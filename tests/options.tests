@@ -137,6 +137,25 @@ test "a section can have a limit while anyone is in it, whether or not they're a
   expect made.options(3h, 0, section_limits: [limit("", 0)]) fails :unknown_section("")
 }
 
+// Neither Bo nor Cy can stay for three hours.
+fn with_cy_in(section: Str?) -> Choir {
+  var made = Choir(hours(0, 24))
+  made.add_singer("Ann", [hours(18, 22)], section: "alto")
+  made.add_singer("Bo", [hours(18, 20)], section: "tenor")
+  made.add_singer("Cy", [hours(20, 22)], section: section)
+  made
+}
+
+test "a limit on a section is refused until its other spelling is put right" {
+  one_tenor = [limit("tenor", 1)]
+  var made = with_cy_in("Tenor")
+  expect made.options(3h, 2, section_limits: one_tenor) fails BadLimit(_)
+
+  made.set_section("Cy", "tenor")
+  expect made.options(3h, 2, section_limits: one_tenor) == []
+  expect made.options(3h, 2, section_limits: [limit("Tenor", 1)]) fails :unknown_section("Tenor")
+}
+
 test "a refusal names what was wrong, and changes nothing" {
   var made = trio()
   expect made.options(2h, 1, section_limits: [limit("Tenor", 1)]) fails :unknown_section("Tenor")
