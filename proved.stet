@@ -6,6 +6,7 @@ import ./choir {
   Choir, Option, Search, SectionLimit, Span, absentees_are_exact, fewer_are_spared,
   appointments_are_busy, filter_stays_distinct, is_mark, order_is_ignored,
 }
+import ./sections { plain_spelling }
 
 part proofs/option_rules, proofs/rules
 
@@ -311,6 +312,50 @@ pub proof fn every_option_is_harmless(
   if made.options(length, most_absent, only, required, section_limits) returns found
       and found.has(option) {
     option_suits(made, calendar, diaries, search, option)
+  }
+}
+
+// Whether the singer is in this section, or in another spelling of it.
+pub spec fn sings_in(diaries: Diaries, name: Text, section: Text) -> Bool {
+  diaries.get(name)?.section is some(own) and plain_spelling(own) == plain_spelling(section)
+}
+
+// Rule 10: a search is never answered while a section that it limits has another spelling. So no
+// option loses more of a section than its limit allows, however its singers' sections were spelt.
+pub proof fn no_spelling_escapes_a_limit(
+  made: Choir,
+  calendar: Span,
+  diaries: Diaries,
+  length: Duration,
+  most_absent: Int,
+  only: [Text]?,
+  required: [Text],
+  section_limits: [SectionLimit],
+  limit: SectionLimit,
+  option: Option,
+) {
+  require stands_for(made, calendar, diaries), section_limits.has(limit)
+
+  claim if made.options(length, most_absent, only, required, section_limits) returns _ {
+    every name: Text {
+      sings_in(diaries, name, limit.section) == (diaries.get(name)?.section == limit.section)
+    }
+  }
+
+  claim if made.options(length, most_absent, only, required, section_limits) returns found
+      and found.has(option) {
+    option.absent.count(name => sings_in(diaries, name, limit.section)) <= limit.most_absent
+  }
+
+  if made.options(length, most_absent, only, required, section_limits) returns found
+      and found.has(option) {
+    search = Search { length, most_absent, only, required, section_limits }
+    option_suits(made, calendar, diaries, search, option)
+    count_same(
+      option.absent,
+      name => sings_in(diaries, name, limit.section),
+      name => diaries.get(name)?.section == limit.section,
+    )
   }
 }
 
