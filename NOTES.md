@@ -28,9 +28,12 @@
   first singer would create openings.
 - A singer with no free spans is never free.
 - Names are compared exactly, so "Ann" and "ann" are two singers. Naming one twice in `only` is allowed.
-- Section names are compared exactly too. The empty name is a section like any other, and isn't the
-  same as having none.
+- The empty name is a section like any other, and isn't the same as having none.
 - A limit on a section is allowed if anyone in the choir is in it, even if none of them is asked.
+- A search is refused for a spelling only if nothing else is wrong with it. The refusal is for the first
+  limit that has another spelling, and names any one singer who's in one.
+- In a spelling, only the ordinary space counts as a space, and not a tab or a no-break space. A name
+  that's all spaces is another spelling of the empty name.
 - A search that's refused rules nothing out. So adding the first tenor can turn a refused limit on the
   tenors into a search that has options.
 - A span of no length is allowed, and makes nobody free or busy. A calendar with no whole slot has no

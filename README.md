@@ -118,6 +118,13 @@ fn main() {
 - The search fails with a `Problem` if the length isn't positive or a name isn't known. It fails with
   a `BadLimit` if a limit is negative, or is on a section that nobody in the choir is in. Section
   names are compared exactly, so a limit on "Tenor" is refused here.
+- A limit on a section is also refused if anyone in the choir, asked or not, is in *another spelling* of
+  it. That's a different name that would be the same if capitals A to Z were made small, and spaces at
+  either end were dropped. The `BadLimit` is `:other_spelling(found)`, where `found.section` is the
+  limit's spelling, and `found.singer` is someone who's in `found.other`. Put it right with
+  `set_section`, which like `add_singer` never refuses a spelling.
+- **Other slips aren't caught.** A singer in "tenors" or "tenor 2" doesn't count toward a limit on
+  "tenor", and nothing warns you.
 
 ## How it works
 Each singer's free time is a bit set with a bit for each slot. A search ANDs the sets together, and
@@ -160,6 +167,8 @@ The searches:
   singer, or breaks a limit.
 - **An option's list of absent singers is exact.** At each of the option's starts, the list has just
   the singers who are asked and aren't free for all of the rounded length.
+- **A search is never answered while a section that it limits has another spelling in the choir.** So
+  no option has more of a section absent than its limit allows, in all of its spellings together.
 - Each option is as long as it can be with the same absent singers. When nobody may be absent, the
   options' spans are the stretches.
 - Results come earliest first, and absent singers in order of name, with no repeats.
@@ -178,8 +187,8 @@ The edits:
 
 Every call:
 - A call is refused exactly when a span ends before it starts, a length isn't positive, a name is
-  already taken or isn't known, a limit is negative or is on a section that nobody is in, or a span to
-  cancel isn't one of that singer's appointments.
+  already taken or isn't known, a limit is negative or is on a section that nobody is in or that has
+  another spelling, or a span to cancel isn't one of that singer's appointments.
 - A refusal names something that really was wrong with the call, and leaves the choir as it was.
 - Each of the ten calls ends, and doesn't panic.
 
@@ -189,6 +198,7 @@ calendar with a far-off end can take gigabytes. The rules in bold are stated in 
 of a caller's spans and sections, and the lemmas are in proofs/.
 
 These are only tested:
+- Which names count as spellings of one section. The code and the proofs share that one line.
 - The text of a `Problem`, a `BadLimit` or an `UnknownAppointment`.
 - That an optimized build gives the right answers on real vector instructions, with and without
   AVX-512 (test/year.sh, test/choirs.sh and test/options.sh).

@@ -11,6 +11,7 @@ import ./edges { are_edges, in_runs, run_with, runs_of_edges, slots_of, slots_of
 import ./layout {
   Gaps, Layout, Squeezed, edges_stay_below, no_run_jumps_a_gap, repacking, repacks, unpacking,
 }
+import ./sections { is_other_spelling }
 import ./slot_set {
   Move, Run, SlotSet, Tally, all_hold, are_in_order, intersection, read_below, source,
 }

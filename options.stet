@@ -9,12 +9,17 @@ pub data Option { span: Span, absent: List<Text> }
 // The most singers who may be absent from one section.
 pub type SectionLimit = turnout.SectionLimit
 
+// A limit is on `section`, but `singer` is in `other`, which differs from it only by capitals A to
+// Z or by spaces at either end.
+pub data OtherSpelling { section: Text, other: Text, singer: Text }
+
 // Why a search's limits were refused. These aren't cases of Problem, so that code which matches the
 // failures of the other calls doesn't have to allow for them.
 pub type BadLimit =
   | negative_limit(Int)
   | negative_section_limit(SectionLimit)
   | unknown_section(Text)
+  | other_spelling(OtherSpelling)
 
 BadLimit is Shown {
   fn text(self) -> Text {
@@ -23,6 +28,9 @@ BadLimit is Shown {
       :negative_section_limit(limit) =>
         "the most who may be absent from {limit.section} can't be {limit.most_absent}"
       :unknown_section(section) => "the choir has nobody in a section named {section}"
+      // Without the quotes, a space at either end wouldn't show.
+      :other_spelling(found) =>
+        "a limit is on \"{found.section}\", but {found.singer}'s section is spelt \"{found.other}\""
     }
   }
 }
@@ -127,10 +135,17 @@ internal spec fn Choir.are_valid_limits(self, most_absent: Int, limits: [Section
     and every limit in limits { limit.most_absent >= 0 and @has_section(limit.section) }
 }
 
+internal spec fn Choir.has_other_spelling(self, section: Text) -> Bool {
+  any name: Text {
+    @section_of(name) is some(other) and is_other_spelling(other, section)
+  }
+}
+
 internal spec fn Choir.can_answer(self, search: Search) -> Bool {
   @can_search(search.length, search.only)
     and (every name in search.required { @has_singer(name) })
     and @are_valid_limits(search.most_absent, search.section_limits)
+    and every limit in search.section_limits { not @has_other_spelling(limit.section) }
 }
 
 // Whether it names one of these limits, and that one is really wrong in that way.
@@ -140,13 +155,21 @@ spec fn BadLimit.blames(self, choir: Choir, most_absent: Int, limits: [SectionLi
     :negative_section_limit(limit) => limits.has(limit) and limit.most_absent < 0
     :unknown_section(section) => not choir.has_section(section)
       and any limit in limits { limit.section == section }
+    :other_spelling(found) => found.blames(choir, limits)
   }
+}
+
+spec fn OtherSpelling.blames(self, choir: Choir, limits: [SectionLimit]) -> Bool {
+  choir.section_of(@singer) == @other
+    and is_other_spelling(@other, @section)
+    and any limit in limits { limit.section == @section }
 }
 
 // Returns the times that nearly everyone can make, earliest first. Each option is a longest run of
 // starts that have the same absent singers, so options may overlap. A singer is absent unless
 // they're free for the whole rehearsal. `only` is as in `starts`. The `required` singers may not be
-// absent, and are asked even if `only` leaves them out. Every one of the limits applies.
+// absent, and are asked even if `only` leaves them out. Every one of the limits applies. A limit
+// on a section is refused if anyone in the choir, asked or not, is in another spelling of it.
 pub fn Choir.options(
   self,
   length: Duration,
@@ -172,6 +195,10 @@ pub fn Choir.options(
 
   needed = slots_needed(length)
   invitees = @invite(only, required, needed)
+
+  // This comes last, so that a spelling never hides something that's wrong with the call itself.
+  @check_spellings(section_limits)
+
   start_count = max(@calendar.size - needed + 1, 0)
   proof invitees_are_packed(self, invitees, needed)
   runs = turnouts(invitees, @layout, start_count, most_absent, section_limits)
@@ -203,6 +230,21 @@ fn Choir.check_limits(self, most_absent: Int, section_limits: [SectionLimit]) fa
     if limit.most_absent < 0 { fail :negative_section_limit(limit) }
     if not @singers.any((_, singer) => singer.section == limit.section) {
       fail :unknown_section(limit.section)
+    }
+  }
+}
+
+fn Choir.check_spellings(self, section_limits: [SectionLimit]) fails BadLimit {
+  claim succeeds == every limit in section_limits { not @has_other_spelling(limit.section) }
+  claim if fails bad {
+    bad is :other_spelling(found) and found.blames(self, section_limits)
+  }
+
+  for limit in section_limits {
+    for name, singer in @singers {
+      if singer.section is some(other) and is_other_spelling(other, limit.section) {
+        fail :other_spelling(OtherSpelling { section: limit.section, other, singer: name })
+      }
     }
   }
 }

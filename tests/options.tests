@@ -1,6 +1,6 @@
 // Examples of the search for rehearsals that nearly everyone can make.
 
-import choir { BadLimit, Choir, Option, SectionLimit, Span }
+import choir { BadLimit, Choir, Option, OtherSpelling, SectionLimit, Span }
 
 // Returns a time on Monday 1 March 2027, in UTC. Hour 24 begins the Tuesday.
 fn at(hour: Int, minute: Int = 0) -> Moment {
@@ -146,14 +146,71 @@ fn with_cy_in(section: Str?) -> Choir {
   made
 }
 
+fn refusal(made: Choir, section_limits: [SectionLimit], only: [Text]? = none) -> BadLimit? {
+  _ = made.options(3h, 2, only, section_limits: section_limits) catch BadLimit(bad) { return bad }
+  none
+}
+
+fn misspelt(section: Str, other: Str, singer: Str) -> BadLimit {
+  :other_spelling(OtherSpelling { section, other, singer })
+}
+
 test "a limit on a section is refused until its other spelling is put right" {
   one_tenor = [limit("tenor", 1)]
   var made = with_cy_in("Tenor")
-  expect made.options(3h, 2, section_limits: one_tenor) fails BadLimit(_)
+  expect refusal(made, one_tenor) == misspelt("tenor", "Tenor", "Cy")
 
   made.set_section("Cy", "tenor")
   expect made.options(3h, 2, section_limits: one_tenor) == []
   expect made.options(3h, 2, section_limits: [limit("Tenor", 1)]) fails :unknown_section("Tenor")
+}
+
+test "a limit on either spelling is refused, even if whoever has the other isn't asked" {
+  made = with_cy_in("Tenor")
+  expect refusal(made, [limit("Tenor", 1)]) == misspelt("Tenor", "tenor", "Bo")
+  expect refusal(made, [limit("tenor", 1), limit("Tenor", 1)]) == misspelt("tenor", "Tenor", "Cy")
+  expect refusal(made, [limit("tenor", 1)], only: ["Ann", "Bo"]) == misspelt("tenor", "Tenor", "Cy")
+  expect refusal(made, [limit("alto", 0), limit("tenor", 99)], only: [])
+    == misspelt("tenor", "Tenor", "Cy")
+}
+
+test "another spelling doesn't matter to a search that doesn't limit that section" {
+  made = with_cy_in("Tenor")
+  evening = option(at(18), at(22), without: ["Bo", "Cy"])
+  expect made.options(3h, 2) == [evening]
+  expect made.options(3h, 2, section_limits: [limit("alto", 0)]) == [evening]
+}
+
+test "capitals, and spaces at either end, make another spelling" {
+  other = each(" TENOR ", "tenor ")
+  expect refusal(with_cy_in(other), [limit("tenor", 1)]) == misspelt("tenor", other, "Cy")
+}
+
+test "any other slip makes a different section" {
+  slips: List<Text?> = ["tenors", "tenor 2", "ten or", "tenor\t", "tenor\u{a0}", none]
+  for section in slips {
+    expect with_cy_in(section).options(3h, 2, section_limits: [limit("tenor", 1)])
+      == [option(at(18), at(22), without: ["Bo", "Cy"])]
+  }
+}
+
+test "a spelling is refused until the last singer who has it is gone" {
+  one_tenor = [limit("tenor", 1)]
+  var made = with_cy_in("Tenor")
+  made.set_section("Ann", "Tenor")
+  made.remove_singer("Cy")
+  expect refusal(made, one_tenor) == misspelt("tenor", "Tenor", "Ann")
+
+  made.set_section("Ann", none)
+  expect refusal(made, one_tenor) is none
+}
+
+test "anything else that's wrong with a search is refused before a spelling" {
+  made = with_cy_in("Tenor")
+  one_tenor = limit("tenor", 1)
+  expect refusal(made, [one_tenor, limit("TENOR", 1)]) == :unknown_section("TENOR")
+  expect refusal(made, [one_tenor, limit("alto", -1)]) == :negative_section_limit(limit("alto", -1))
+  expect made.options(3h, 2, only: ["Di"], section_limits: [one_tenor]) fails :unknown_singer("Di")
 }
 
 test "a refusal names what was wrong, and changes nothing" {
@@ -178,4 +235,6 @@ test "each bad limit says what's wrong" {
   expect "{BadLimit.negative_section_limit(limit("tenor", -2))}"
     == "the most who may be absent from tenor can't be -2"
   expect "{BadLimit.unknown_section("Tenor")}" == "the choir has nobody in a section named Tenor"
+  expect "{misspelt("tenor", "tenor ", "Cy")}"
+    == `a limit is on "tenor", but Cy's section is spelt "tenor "`
 }

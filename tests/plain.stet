@@ -1,7 +1,7 @@
 // A plain slot-by-slot search, written from the spec, for the tests to compare the package with. It
 // uses no bits, and none of the package's code.
 
-import choir { Option, SectionLimit, Span }
+import choir { Option, OtherSpelling, SectionLimit, Span }
 
 pub data Singer { name: Text, free: List<Span>, busy: List<Span>, appointments: List<Span> = [] }
 
@@ -84,6 +84,28 @@ fn Search.allows(self, absent: [read Attendee]) -> Bool {
   }
 
   absent.size <= @most_absent and not absent.any(singer => @required.has(singer.name))
+}
+
+fn letters_of(section: Str) -> List<u8> {
+  var letters = section.bytes.map(c => if c is 'A'..='Z' { c - 'A' + 'a' } else { c })
+  while letters.first() == ' ' { letters.remove(0) }
+  while letters.last() == ' ' { letters.pop() }
+  letters
+}
+
+// Returns each spelling that the search may be refused for. It's answered only if there are none.
+pub fn other_spellings(singers: [Attendee], search: Search) -> List<OtherSpelling> {
+  var found = List<OtherSpelling>()
+  for limit in search.section_limits {
+    for singer in singers {
+      other = singer.section else continue
+      if other != limit.section and letters_of(other) == letters_of(limit.section) {
+        found.push(OtherSpelling { section: limit.section, other, singer: singer.name })
+      }
+    }
+  }
+
+  found
 }
 
 // Tries each start in turn, and joins it to the one before if they have the same absent singers.

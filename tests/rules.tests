@@ -165,7 +165,7 @@ test "a search for some of the singers agrees with a slot-by-slot one for them" 
 }
 
 fn any_section(edit rng: random.Rng) -> Text? {
-  sections: List<Text?> = ["alto", "tenor", "Tenor", "", none]
+  sections: List<Text?> = ["alto", "tenor", "Tenor", " tenor ", "bass", "", none]
   sections[rng.below(sections.size)]
 }
 
@@ -179,7 +179,8 @@ fn any_names(edit rng: random.Rng, singers: [Attendee], most: Int) -> List<Text>
   names
 }
 
-// The search is one that a choir of these singers doesn't refuse. A section may have two limits.
+// A choir of these singers can only refuse the search for a spelling. A section may have two
+// limits.
 fn any_search(edit rng: random.Rng, singers: [Attendee]) -> Search {
   var search = Search { length: any_length(edit rng), most_absent: rng.below(singers.size + 2) }
   if rng.chance(0.3) { search.only = any_names(edit rng, singers, 2 * singers.size) }
@@ -199,6 +200,26 @@ fn options(made: Choir, search: Search) -> List<Option> {
   )
 }
 
+// Says whether the search is refused for a spelling, and expects the plain search to agree.
+fn is_refused(made: Choir, singers: [Attendee], search: Search) -> Bool {
+  spellings = plain.other_spellings(singers, search)
+  _ = options(made, search) catch :other_spelling(found) {
+    expect spellings.has(found)
+    return true
+  }
+
+  expect spellings == []
+  false
+}
+
+// Draws searches until one isn't refused, and checks each refusal on the way.
+fn any_answered_search(edit rng: random.Rng, made: Choir, singers: [Attendee]) -> Search {
+  loop {
+    search = any_search(edit rng, singers)
+    if not is_refused(made, singers, search) { return search }
+  }
+}
+
 // Adds the singer to the choir, in any section, and returns them as the plain search takes them.
 fn join(edit rng: random.Rng, edit made: Choir, calendar: Span, singer: Singer) -> Attendee {
   section = any_section(edit rng)
@@ -216,7 +237,7 @@ test "the options are exactly those of a slot-by-slot search, through any edits"
   }
 
   for _ in 0..4 {
-    search = any_search(edit rng, everyone)
+    search = any_answered_search(edit rng, made, everyone)
     expect options(made, search) == plain.options(calendar, everyone, search)
     if everyone.is_empty() { break }
 
@@ -254,9 +275,11 @@ test "adding a singer, in any section, never makes a start acceptable" (seed: u3
   calendar = any_calendar(edit rng)
   var made = Choir(calendar), everyone = List<Attendee>()
   for singer in any_singers(edit rng, calendar) {
-    search = any_search(edit rng, everyone)
+    search = any_answered_search(edit rng, made, everyone)
     before = Set.of(starts_of(options(made, search), search.length))
     everyone.push(join(edit rng, edit made, calendar, singer))
+    if is_refused(made, everyone, search) { continue }
+
     expect starts_of(options(made, search), search.length).all(start => before.has(start))
   }
 }
@@ -323,7 +346,7 @@ test "all three searches follow any mix of bookings, cancellations and updates" 
       expect made.stretches(5m, only: [singer.name]) == plain.stretches(everyone[index].slots, 5m)
     }
 
-    search = any_search(edit rng, everyone)
+    search = any_answered_search(edit rng, made, everyone)
     expect options(made, search) == plain.options(calendar, everyone, search)
     expect made.starts(search.length)
       == plain.starts(plain.shared_slots(calendar, singers), search.length)
@@ -338,7 +361,7 @@ test "booking never creates an opening, and cancelling in any order undoes it" (
   var made = Choir(calendar), everyone = List<Attendee>(), booked = List<(Text, Span)>()
   for singer in singers { everyone.push(join(edit rng, edit made, calendar, singer)) }
 
-  search = any_search(edit rng, everyone)
+  search = any_answered_search(edit rng, made, everyone)
   at_first = options(made, search)
   for _ in 0..6 {
     singer = rng.choice(singers) else break
