@@ -22,6 +22,8 @@
 8. Booking an appointment never creates an opening, or makes a start acceptable.
 9. Booking or cancelling changes no other singer, and nobody's section.
 10. A search is never answered while a section that it limits has another spelling in the choir.
+11. A search's speed doesn't depend much on an overall limit, or on limits for sections, that rule
+    nothing more out.
 
 ## Other rules
 - A search with no singers, or with an empty `only`, finds the whole calendar open. Otherwise the

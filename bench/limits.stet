@@ -1,9 +1,16 @@
-// Times searches for options whose limits are loose, or many.
+// Times searches for options whose limits are loose, or many. Then it draws searches of all kinds,
+// and checks that limits which rule nothing more out don't change their speed much.
 
 import choir { Choir, Option, SectionLimit, Span }
+import random
 import /tests/plain { Search }
 
 const four_sections: List<Text> = ["soprano", "alto", "tenor", "bass"]
+
+// One way of asking for some options may take this many times as long as another, after some time
+// to read its limits.
+const most_slowdown = 3
+const time_per_limit = 1us
 
 data WrongAnswer { title: Text }
 data TooSlow { count: Int }
@@ -107,6 +114,84 @@ fn festival_case(sections: [Text]) -> Case {
   }
 }
 
+// It has no overall limit. It asks up to 128 singers, and often only a few of a large choir.
+fn any_search(edit rng: random.Rng, singers: [Text], sections: [Text]) -> Search {
+  asked = rng.sample(singers, min(singers.size, 2 << rng.below(7)))
+  limited = rng.sample(sections, rng.below(min(sections.size, 50) + 1))
+  Search {
+    length: rng.between(6, 48) * 5m,
+    most_absent: singers.size,
+    only: asked,
+    required: if rng.chance(0.3) { asked[..rng.below(asked.size)] } else { [] },
+    section_limits: if rng.chance(0.7) { limits(limited, rng.below(3)) } else { [] },
+  }
+}
+
+// Returns the search, and others that add only limits which all of its options meet.
+fn ways_to_ask(search: Search, found: [Option], singers: [Text], sections: [Text]) -> List<Search> {
+  var section_numbers = Map<Text, Int>()
+  for n, name in singers { section_numbers[name] = n % sections.size }
+
+  var most_absent = 0, tightest = limits(sections, 0)
+  for option in found {
+    most_absent = max(most_absent, option.absent.size)
+    for number, absent in option.absent.group_by(name => section_numbers[name]) {
+      tightest[number].most_absent = max(tightest[number].most_absent, absent.size)
+    }
+  }
+
+  given = search.section_limits
+  [
+    search,
+    Search { ..search, most_absent },
+    Search { ..search, section_limits: given + tightest },
+    Search { ..search, section_limits: given + tightest[..1] },
+    Search { ..search, section_limits: given + limits(sections, singers.size) },
+    Search { ..search, section_limits: given.flat_map(limit => List.filled(20, limit)) },
+  ]
+}
+
+// Returns each search's best time. They take turns, so that a busy machine slows them all alike.
+fn best_times(made: Choir, searches: [Search]) -> List<Duration> {
+  var best = List.filled(searches.size, 1h)
+  for _ in 0..9 {
+    for index, search in searches {
+      began = Clock.monotonic()
+      _ = options(made, search)
+      best[index] = min(best[index], Clock.monotonic() - began)
+    }
+  }
+
+  best
+}
+
+// Draws searches of one choir, and returns how many ways of asking for them were too slow.
+fn count_slow_ways(edit rng: random.Rng, size: Size, section_count: Size) -> Int {
+  title = "{size} singers in {section_count.with_noun("section", "sections")}"
+  singers = numbered("singer", size)
+  sections = numbered("section", section_count)
+  made = made_up_choir(size, sections)
+
+  var slow = 0
+  for _ in 0..15 {
+    search = any_search(edit rng, singers, sections)
+    found = options(made, search)
+    ways = ways_to_ask(search, found, singers, sections)
+    if ways.any(way => options(made, way) != found) { fail WrongAnswer { title } }
+
+    times = best_times(made, ways)
+    fastest = times.min() else panic("there's always a way to ask")
+    for index, way in ways {
+      if times[index] > most_slowdown * fastest + way.section_limits.size * time_per_limit {
+        Console.print("{title}: way {index} took {times[index]}, and another took {fastest}")
+        slow += 1
+      }
+    }
+  }
+
+  slow
+}
+
 fn main() {
   pairs = numbered("section", 500)
   sixty = made_up_choir(60, four_sections)
@@ -114,5 +199,18 @@ fn main() {
 
   var slow = cases_for_sixty().count(case => not is_in_time(sixty, case))
   if not is_in_time(festival, festival_case(pairs)) { slow += 1 }
+
+  var rng = random.new(2027)
+  for (size, section_count) in [
+    (60, 1),
+    (60, 4),
+    (60, 60),
+    (1000, 500),
+    (10_000, 4),
+    (10_000, 200),
+  ] {
+    slow += count_slow_ways(edit rng, size, section_count)
+  }
+
   if slow > 0 { fail TooSlow { count: slow } }
 }
