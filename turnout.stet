@@ -1,7 +1,8 @@
 // Finds the runs of starts at which few enough singers are absent, and who those are.
 //
-// Two bit sets are worked out first: where enough singers can start, and where anyone's answer
-// changes. So the singers are only looked at one by one for a run that has enough of them.
+// Two bit sets are worked out first: where every limit is met, and where anyone's answer changes.
+// So the singers are only looked at one by one for a run that's returned, whichever limit rules out
+// the others.
 
 import ./layout { Gaps, Layout, no_change_in_a_gap, place_of_slot }
 import ./slot_set { Run, SlotSet, Tally }
@@ -28,6 +29,10 @@ pub spec fn are_packed(invitees: [Invitee], layout: Layout, start_count: Int) ->
 
 pub spec fn absent_at(invitees: [Invitee], place: Int) -> [Invitee] {
   invitees.filter(invitee => not invitee.starts.holds(place))
+}
+
+spec fn members(invitees: [Invitee], section: Text) -> [Invitee] {
+  invitees.filter(invitee => invitee.section == section)
 }
 
 // Whether the same invitees are absent at both places.
@@ -100,6 +105,7 @@ pub fn turnouts(
   spec gaps = layout.gaps
 
   require most_absent >= 0
+  proved require every limit in section_limits { limit.most_absent >= 0 }
   proved require are_packed(invitees, layout, start_count) and start_count <= 4_000_000_000
 
   claim never panics
@@ -110,8 +116,8 @@ pub fn turnouts(
   claim every i in 1..result.size { result[i - 1].starts.end <= result[i].starts.start }
   claim covers(result, invitees, gaps, start_count, most_absent, section_limits)
 
-  quorum = max(invitees.size - most_absent, 0)
-  (quorate, changes) = survey(invitees, layout.size, quorum)
+  allowed = allowed_places(invitees, layout.size, most_absent, section_limits)
+  changes = changing_places(invitees, layout.size)
 
   // Nobody can start just before a gap, so a gap is part of the run before it. The first run has
   // whatever comes before the first change, and place -1, which is in no set, stands for it.
@@ -133,12 +139,10 @@ pub fn turnouts(
     proof one_run(invitees, layout, start_count, place, next, start, end)
     proof quorum_is_limit(invitees, place)
     spec before = found
-    if start < end and (quorum == 0 or quorate.has(place)) {
+    if start < end and allowed.has(place) {
       list_absent(edit absent, invitees, place)
-      if can_spare(absent, section_limits) {
-        names = absent.map(invitee => invitee.name)
-        found.push(Turnout { starts: Run { start, end }, absent: names })
-      }
+      names = absent.map(invitee => invitee.name)
+      found.push(Turnout { starts: Run { start, end }, absent: names })
     }
 
     proof one_more_run(
@@ -150,35 +154,128 @@ pub fn turnouts(
   found
 }
 
-// Returns the places at which `quorum` or more of the invitees can start, and then those at which
-// someone's answer isn't what it was at the place before.
-fn survey(invitees: [Invitee], size: Size, quorum: Size) -> (SlotSet, SlotSet) {
-  proved require quorum <= invitees.size and size <= 4_000_000_000
+// The places that some limits allow. If those need nobody, that's every place, even outside the
+// set.
+data Allowed { needs_nobody: Bool, places: SlotSet }
+
+fn Allowed.has(self, place: Int) -> Bool { @needs_nobody or @places.has(place) }
+
+spec fn Allowed.is_for(self, size: Int) -> Bool {
+  @places.size == size <= 4_000_000_000
+    and every place in 0..size { @has(place) == @places.holds(place) }
+}
+
+// Keeps only the places at which at most `most_absent` of the group can't start.
+fn Allowed.limit(edit self, group: [read Invitee], most_absent: Int) {
+  spec size = old @places.size
+
+  proved require @is_for(size) and most_absent >= 0
+  proved require every invitee in group { invitee.starts.size == size }
+
+  claim never panics
+  claim @is_for(size)
+  claim every place: Int {
+    @has(place) == ((old self).has(place) and absent_at(group, place).size <= most_absent)
+  } by {
+    quorum_is_limit(group, place)
+  }
+
+  if group.size <= most_absent { return }
+
+  var present = Tally(@places.size)
+  for done, invitee in group {
+    invariant every place in 0..size {
+      present.count(place) == group[..done].count(each => each.starts.holds(place))
+    }
+
+    present.add(invitee.starts)
+  }
+
+  @places.keep_only(present.at_least(group.size - most_absent))
+  @needs_nobody = false
+}
+
+fn Allowed.limit_sections(edit self, invitees: [read Invitee], limits: Map<Text, Int>) {
+  spec size = old @places.size
+
+  proved require @is_for(size) and every _, most in limits { most >= 0 }
+  proved require every invitee in invitees { invitee.starts.size == size }
+
+  claim never panics
+  claim every place: Int {
+    @has(place)
+      == ((old self).has(place) and every section, most in limits {
+        absent_at(members(invitees, section), place).size <= most
+      })
+  }
+
+  groups = invitees.group_by(invitee => invitee.section)
+  for section, most in limits {
+    if groups.get(section) is some(group) { @limit(group, most) }
+  }
+}
+
+// Returns the places at which no required invitee is absent, and every limit is met. However many
+// limits there are, an invitee is only counted once for their section.
+fn allowed_places(
+  invitees: [Invitee],
+  size: Size,
+  most_absent: Int,
+  section_limits: [SectionLimit],
+) -> Allowed {
+  proved require most_absent >= 0 and every limit in section_limits { limit.most_absent >= 0 }
+  proved require size <= 4_000_000_000 and every invitee in invitees { invitee.starts.size == size }
+
+  claim never panics
+  claim every place: Int {
+    result.has(place) == meet_limits(absent_at(invitees, place), most_absent, section_limits)
+  }
+
+  // Groups are made of borrows, so that no set is copied.
+  var everyone = List<read Invitee>()
+  for invitee in invitees { everyone.push(invitee) }
+  prove identical(everyone, invitees)
+
+  var allowed = Allowed { needs_nobody: true, places: SlotSet.full(size) }
+  allowed.limit(everyone, most_absent)
+  allowed.limit(everyone.filter(invitee => invitee.is_required), 0)
+  allowed.limit_sections(everyone, tightest_limits(section_limits))
+  allowed
+}
+
+// Returns the lowest of each section's limits.
+fn tightest_limits(limits: [SectionLimit]) -> Map<Text, Int> {
+  claim every limit in limits {
+    result.get(limit.section) is some(most) and most <= limit.most_absent
+  }
+
+  claim every section, most in result {
+    any limit in limits { limit.section == section and limit.most_absent == most }
+  }
+
+  var tightest = Map<Text, Int>()
+  for limit in limits {
+    edit most = tightest.get_or_insert(limit.section, limit.most_absent)
+    most = min(most, limit.most_absent)
+  }
+
+  tightest
+}
+
+// Returns the places at which someone's answer isn't what it was at the place before.
+fn changing_places(invitees: [Invitee], size: Size) -> SlotSet {
+  proved require size <= 4_000_000_000
   proved require every invitee in invitees {
     invitee.starts.size == size and not invitee.starts.holds(size - 1)
   }
 
   claim never panics
-  claim result.0.size == size and result.1.size == size
-  claim every place in 0..size {
-    result.0.holds(place) == (invitees.count(invitee => invitee.starts.holds(place)) >= quorum)
-  }
+  claim result.size == size
+  claim every place in 0..size { result.holds(place) != are_alike(invitees, place, place - 1) }
 
-  claim every place in 0..size {
-    result.1.holds(place) != are_alike(invitees, place, place - 1)
-  }
-
-  var present = Tally(size), changes = SlotSet.empty(size)
-  for done, invitee in invitees {
-    invariant every place in 0..size {
-      present.count(place) == invitees[..done].count(each => each.starts.holds(place))
-    }
-
-    present.add(invitee.starts)
-    changes.add_changes(invitee.starts)
-  }
-
-  (present.at_least(quorum), changes)
+  var changes = SlotSet.empty(size)
+  for invitee in invitees { changes.add_changes(invitee.starts) }
+  changes
 }
 
 // Fills `absent` with the invitees who can't start at this place. The caller reuses the list.
@@ -191,13 +288,4 @@ fn list_absent(edit absent: List<read Invitee>, invitees: [Invitee], place: Int)
   for invitee in invitees {
     if not invitee.starts.has(place) { absent.push(invitee) }
   }
-}
-
-// Says whether none of these singers is required, and no section has too many of them.
-fn can_spare(absent: [read Invitee], section_limits: [SectionLimit]) -> Bool {
-  claim result == are_spared(absent, section_limits)
-
-  absent.all(invitee => not invitee.is_required) and section_limits.all(limit => {
-    absent.count(invitee => invitee.section == limit.section) <= limit.most_absent
-  })
 }
