@@ -11,7 +11,7 @@ import ./edges { are_edges, in_runs, run_with, runs_of_edges, slots_of, slots_of
 import ./layout {
   Gaps, Layout, Squeezed, edges_stay_below, no_run_jumps_a_gap, repacking, repacks, unpacking,
 }
-import ./sections { is_other_spelling }
+import ./sections { Sections, is_other_spelling }
 import ./slot_set {
   Move, Run, SlotSet, Tally, all_hold, are_in_order, intersection, read_below, source,
 }
@@ -48,8 +48,8 @@ Problem is Shown {
 const large_choir = 128
 const most_growth = 4
 
-// The slots for which a singer is free, and their section and appointments if they have any.
-data Singer { slots: SlotSet, section: Text?, bookings: Bookings? = none }
+// The slots for which a singer is free, and their appointments if they have any.
+data Singer { slots: SlotSet, bookings: Bookings? = none }
 
 // A calendar, and each singer's free time in it. All of the sets are packed by the layout.
 // `shared` is a shorter copy of `everyone.common`, if one is worth having.
@@ -57,12 +57,14 @@ pub type Choir {
   calendar: Calendar,
   layout: Layout,
   singers: Map<Text, Singer>,
+  sections: Sections,
   everyone: Tally,
   shared: Squeezed? = none,
 }
   claim @layout.is_for(@calendar.size)
   claim every _, singer in @singers { is_singer(@calendar, @layout, singer.slots) }
   claim every _, singer in @singers { follows_bookings(@calendar, @layout, singer) }
+  claim every name: Text { @singers.has(name) or @sections.of(name) is none }
   claim is_tally_of(@everyone, @singers) and @everyone.common.size == @layout.size
 
   // Both copies of the shared slots agree with the singers. With no singers, no search reads them.
@@ -81,7 +83,7 @@ internal spec fn Choir.can_attend(self, name: Str, slot: Int) -> Bool {
   @singers.get(name) is some(singer) and @layout.gaps.shows(singer.slots, slot)
 }
 
-internal spec fn Choir.section_of(self, name: Str) -> Text? { @singers.get(name)?.section }
+internal spec fn Choir.section_of(self, name: Str) -> Text? { @sections.of(name) }
 
 // Whether the singer can attend exactly the slots that these spans leave them free for.
 internal spec fn Choir.has_spans(self, name: Str, free: [Span], busy: [Span]) -> Bool {
@@ -184,7 +186,13 @@ pub fn Choir.new(span: Span) -> Choir fails Problem {
 
   check_spans([span])
   grid = Calendar(span)
-  Choir { calendar: grid, layout: Layout.empty(grid.size), singers: Map(), everyone: Tally(0) }
+  Choir {
+    calendar: grid,
+    layout: Layout.empty(grid.size),
+    singers: Map(),
+    sections: Sections(),
+    everyone: Tally(0),
+  }
 }
 
 // Adds a singer who's free during the `free` spans, except during the `busy` ones. Spans may come
@@ -212,7 +220,8 @@ pub fn Choir.add_singer(edit self, name: Str, free: [Span], busy: [Span] = [], s
   if @singers.has(name) { fail :duplicate_singer(name) }
   slots = @pack(free, busy)
   @everyone.add(slots)
-  @singers[name] = Singer { slots, section }
+  @singers[name] = Singer { slots }
+  @sections.set(name, section)
   proof common_is_shared(@everyone, @singers, @calendar, @layout)
   @shared = @layout.squeeze(@everyone.common)
 }
@@ -258,8 +267,8 @@ pub fn Choir.set_section(edit self, name: Str, section: Str?) fails Problem {
   claim @has_same_slots(name, old self) and @differs_only_in(name, old self)
   claim @has_same_diary(name, old self)
 
-  edit singer = @singers.get(name) else fail :unknown_singer(name)
-  singer.section = section
+  if not @singers.has(name) { fail :unknown_singer(name) }
+  @sections.set(name, section)
 }
 
 pub fn Choir.remove_singer(edit self, name: Str) fails Problem {
@@ -272,6 +281,7 @@ pub fn Choir.remove_singer(edit self, name: Str) fails Problem {
 
   proof if @singers.has(name) { tally_includes(@everyone, @singers, name) }
   singer = @singers.swap_remove(name) else fail :unknown_singer(name)
+  @sections.set(name, none)
   @everyone.remove(singer.slots)
   proof common_is_shared(@everyone, @singers, @calendar, @layout)
   @shared = @layout.squeeze(@everyone.common)

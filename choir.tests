@@ -131,28 +131,28 @@ test "a search can be for only some of the singers" {
   expect choir.starts(2h, only: ["Ann", "Di"]) fails :unknown_singer("Di")
 }
 
-fn Choir.sections(self) -> List<Text?> { @singers.values().map(singer => singer.section) }
+fn Choir.section_list(self) -> List<Text?> { @singers.keys().map(name => @sections.of(name)) }
 
 test "a section outlasts new availability, and goes when it's cleared or its singer leaves" {
   var choir = Choir(january())
   choir.add_singer("Ann", [span(at(4, 18), at(4, 21))], section: "alto")
   choir.add_singer("Bo", [span(at(4, 19), at(4, 22))])
-  expect choir.sections() == ["alto", none]
+  expect choir.section_list() == ["alto", none]
 
   // The new day repacks both singers.
   choir.set_section("Bo", "tenor")
   choir.update_singer("Ann", [span(at(4, 18), at(4, 21)), span(at(9, 18), at(9, 21))])
-  expect choir.sections() == ["alto", "tenor"]
+  expect choir.section_list() == ["alto", "tenor"]
 
   choir.set_section("Ann", none)
   expect choir.set_section("Di", "alto") fails :unknown_singer("Di")
   expect choir.add_singer("Bo", [], section: "bass") fails :duplicate_singer("Bo")
-  expect choir.sections() == [none, "tenor"]
+  expect choir.section_list() == [none, "tenor"]
   expect choir.starts(2h) == [at(4, 19)]
 
   choir.remove_singer("Bo")
   choir.add_singer("Bo", [])
-  expect choir.sections() == [none, none]
+  expect choir.section_list() == [none, none]
 }
 
 test "a large choir keeps its answers while each singer brings a new time" {

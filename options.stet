@@ -228,9 +228,7 @@ fn Choir.check_limits(self, most_absent: Int, section_limits: [SectionLimit]) fa
 
   for limit in section_limits {
     if limit.most_absent < 0 { fail :negative_section_limit(limit) }
-    if not @singers.any((_, singer) => singer.section == limit.section) {
-      fail :unknown_section(limit.section)
-    }
+    if not @sections.has_anyone_in(limit.section) { fail :unknown_section(limit.section) }
   }
 }
 
@@ -241,10 +239,8 @@ fn Choir.check_spellings(self, section_limits: [SectionLimit]) fails BadLimit {
   }
 
   for limit in section_limits {
-    for name, singer in @singers {
-      if singer.section is some(other) and is_other_spelling(other, limit.section) {
-        fail :other_spelling(OtherSpelling { section: limit.section, other, singer: name })
-      }
+    if @sections.find_other_spelling(limit.section) is some((singer, other)) {
+      fail :other_spelling(OtherSpelling { section: limit.section, other, singer })
     }
   }
 }
@@ -287,7 +283,7 @@ fn Choir.invite(self, only: [Text]?, required: [Text], needed: Size) -> List<Inv
     proof starts_of_singer(self, name, starts, needed)
     invitees.push(Invitee {
       name,
-      section: singer.section,
+      section: @sections.of(name),
       is_required: must_come.has(name),
       starts,
     })

@@ -51,8 +51,7 @@ proof fn tally_includes(tally: Tally, singers: Singers, name: Str) {
 }
 
 spec fn is_moved(before: Singer, after: Singer, moves: [Move], size: Int) -> Bool {
-  after.section == before.section
-    and after.appointments() == before.appointments()
+  after.appointments() == before.appointments()
     and is_set_moved(before.slots, after.slots, moves, size)
     and is_set_moved(before.available(), after.available(), moves, size)
 }
@@ -89,7 +88,7 @@ proof fn singers_repacked(
   claim every name: Text {
     after.has(name) == before.has(name)
       and if after.has(name) {
-        after[name].section == before[name].section and every slot: Int {
+        every slot: Int {
           wider.gaps.shows(after[name].slots, slot) == layout.gaps.shows(before[name].slots, slot)
         }
       }
