@@ -31,7 +31,7 @@ pub spec fn absent_at(invitees: [Invitee], place: Int) -> [Invitee] {
   invitees.filter(invitee => not invitee.starts.holds(place))
 }
 
-spec fn members(invitees: [Invitee], section: Text) -> [Invitee] {
+spec fn members(invitees: [read Invitee], section: Text?) -> [read Invitee] {
   invitees.filter(invitee => invitee.section == section)
 }
 
@@ -210,7 +210,16 @@ fn Allowed.limit_sections(edit self, invitees: [read Invitee], limits: Map<Text,
   }
 
   groups = invitees.group_by(invitee => invitee.section)
+  prove every key, group in groups { identical(group, members(invitees, key)) }
   for section, most in limits {
+    invariant @is_for(size)
+    invariant every place: Int {
+      @has(place)
+        == ((old self).has(place) and every done, its_most in limits {
+          _rest.has(done) or absent_at(members(invitees, done), place).size <= its_most
+        })
+    }
+
     if groups.get(section) is some(group) { @limit(group, most) }
   }
 }
@@ -229,6 +238,8 @@ fn allowed_places(
   claim never panics
   claim every place: Int {
     result.has(place) == meet_limits(absent_at(invitees, place), most_absent, section_limits)
+  } by {
+    groups_are_spared(invitees, section_limits, tightest_limits(section_limits), place)
   }
 
   // Groups are made of borrows, so that no set is copied.
@@ -245,13 +256,7 @@ fn allowed_places(
 
 // Returns the lowest of each section's limits.
 fn tightest_limits(limits: [SectionLimit]) -> Map<Text, Int> {
-  claim every limit in limits {
-    result.get(limit.section) is some(most) and most <= limit.most_absent
-  }
-
-  claim every section, most in result {
-    any limit in limits { limit.section == section and limit.most_absent == most }
-  }
+  claim are_tightest(result, limits)
 
   var tightest = Map<Text, Int>()
   for limit in limits {

@@ -1,4 +1,5 @@
-// Why stepping from one change to the next finds each longest run of starts.
+// Why stepping from one change to the next finds each longest run of starts, and why limiting each
+// group meets every limit.
 
 part of turnout
 
@@ -50,6 +51,54 @@ proof fn one_run(
 proof fn quorum_is_limit(invitees: [Invitee], place: Int) {
   claim absent_at(invitees, place).size
     == invitees.size - invitees.count(invitee => invitee.starts.holds(place))
+}
+
+spec fn are_tightest(tightest: Map<Text, Int>, limits: [SectionLimit]) -> Bool {
+  (every limit in limits {
+    tightest.get(limit.section) is some(most) and most <= limit.most_absent
+  })
+    and every section, most in tightest {
+      any limit in limits { limit.section == section and limit.most_absent == most }
+    }
+}
+
+proof fn absent_members(invitees: [Invitee], section: Text, place: Int) {
+  claim absent_at(members(invitees, section), place).size
+    == absent_at(invitees, place).count(invitee => invitee.section == section)
+
+  if invitees.size > 0 {
+    absent_members(invitees[..invitees.size - 1], section, place)
+  }
+}
+
+proof fn absent_required(invitees: [Invitee], place: Int) {
+  claim absent_at(invitees.filter(invitee => invitee.is_required), place).size
+    == absent_at(invitees, place).count(invitee => invitee.is_required)
+
+  if invitees.size > 0 { absent_required(invitees[..invitees.size - 1], place) }
+}
+
+proof fn groups_are_spared(
+  invitees: [Invitee],
+  limits: [SectionLimit],
+  tightest: Map<Text, Int>,
+  place: Int,
+) {
+  require are_tightest(tightest, limits)
+
+  claim are_spared(absent_at(invitees, place), limits)
+    == (absent_at(invitees.filter(invitee => invitee.is_required), place).size <= 0
+      and every section, most in tightest {
+        absent_at(members(invitees, section), place).size <= most
+      })
+
+  absent_required(invitees, place)
+  prove every section: Text {
+    absent_at(members(invitees, section), place).size
+      == absent_at(invitees, place).count(invitee => invitee.section == section)
+  } by {
+    absent_members(invitees, section, place)
+  }
 }
 
 proof fn same_absent(invitees: [Invitee], a: Int, b: Int) {
