@@ -351,11 +351,6 @@ pub proof fn no_spelling_escapes_a_limit(
       and found.has(option) {
     search = Search { length, most_absent, only, required, section_limits }
     option_suits(made, calendar, diaries, search, option)
-    count_same(
-      option.absent,
-      name => sings_in(diaries, name, limit.section),
-      name => diaries.get(name)?.section == limit.section,
-    )
   }
 }
 

@@ -51,7 +51,6 @@ pub fn Sections.has_anyone_in(self, section: Str) -> Bool {
   claim result == any singer: Text { @of(singer) == section }
 
   proof count_range(@by_singer.values(), own => own == section)
-  prove every i, own in @by_singer.values() { @of(@by_singer.keys()[i]) == own }
   @sizes.of(section) > 0
 }
 
