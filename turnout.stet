@@ -137,7 +137,6 @@ pub fn turnouts(
     next = changes.first_from(place + 1)
     end = if next < layout.size { layout.gaps.slot_of(next) } else { start_count }
     proof one_run(invitees, layout, start_count, place, next, start, end)
-    proof quorum_is_limit(invitees, place)
     spec before = found
     if start < end and allowed.has(place) {
       list_absent(edit absent, invitees, place)
@@ -195,6 +194,7 @@ fn Allowed.limit(edit self, group: [read Invitee], most_absent: Int) {
   @needs_nobody = false
 }
 
+// Applies each section's limit to the invitees who are in it.
 fn Allowed.limit_sections(edit self, invitees: [read Invitee], limits: Map<Text, Int>) {
   spec size = old @places.size
 
