@@ -1,9 +1,7 @@
 # Notes
 
 ## Open questions
-- Should booking the same span twice for a singer make two appointments? The ticket doesn't say. It
-  does here, and each needs its own cancellation, since merging them could free a singer who's still
-  busy. So an app mustn't repeat a booking just to be sure of it.
+None.
 
 ## Rules that must always hold
 1. Nobody is expected at a rehearsal during which they're busy, even for a moment. Only an option may

@@ -39,6 +39,8 @@ For a longer example, run `stet build demo/main.stet -o tmp/demo && tmp/demo`.
 | `options(length, most_absent)` | Returns the times that nearly everyone can make, and who would be absent. |
 
 - All three searches take `only: ["Ann", "Bo"]`, to ask about just those singers.
+- **Asking about an empty list of singers finds the whole calendar open,** even times when nobody is
+  free. So if you build `only` from a section or a filter, check that it has someone in it.
 - A span includes its start and not its end. Spans may come in any order, overlap, and reach outside
   the calendar.
 - Slots are five minutes long, and begin at :00, :05, :10 and so on. A slot counts only if it's wholly
@@ -47,6 +49,9 @@ For a longer example, run `stet build demo/main.stet -o tmp/demo && tmp/demo`.
   you pass them, as with Stet's `zone` library.
 - Give a calendar the dates that you need, and not a far-off end. A singer can take 13 KB for each year
   of it, or twice that with appointments, and adds and updates take longer as it grows.
+- **In a very long calendar, a singer who's always free makes calls slower, even after being removed.**
+  Every singer's set grows to the whole calendar, and doesn't shrink again. Only a new `Choir` gets the
+  speed and the memory back.
 - A call fails with a `Problem` if a span ends before it starts, a length isn't positive, or a name
   is already taken or isn't known.
 
@@ -142,9 +147,14 @@ and 125 MB. A search took about 3 microseconds, including reading its results, a
 12. To time yours, run `stet build bench/choirs.stet -o tmp/choirs && tmp/choirs`.
 
 A search for options makes the same shifts on each singer's own set, and tallies the results to find
-where enough of them can start. Only there does it list who's absent (turnout.stet). For sixty singers
-over a year, bench/options.stet makes 3,000 searches with up to six absent in about 0.8 s. Each option
-in an answer adds about 0.4 microseconds, so an answer with 12,000 takes 4 ms.
+where enough of them can start: in all, of those who are required, and in each limited section. Only
+there does it list who's absent (turnout.stet). For sixty singers over a year, bench/options.stet makes
+3,000 searches with up to six absent in about 0.8 s. Each option in an answer adds about 0.4
+microseconds, so an answer with 12,000 takes 4 ms.
+
+So for no overall limit, just pass the choir's size. With only limits on sections, bench/limits.stet's
+3,000 searches also take about 0.8 s. The choir keeps a count for each section and spelling
+(sections.stet), so checking a limit takes under a microsecond, however large the choir is.
 
 A booking clears bits in one singer's set. A singer with appointments also keeps the set that they'd
 have without any, from which a cancellation restores the slots that no other appointment touches
@@ -198,7 +208,7 @@ calendar with a far-off end can take gigabytes. The rules in bold are stated in 
 of a caller's spans and sections, and the lemmas are in proofs/.
 
 These are only tested:
-- Which names count as spellings of one section. The code and the proofs share that one line.
+- Which names count as spellings of one section. The code and the claims share `plain_spelling`.
 - The text of a `Problem`, a `BadLimit` or an `UnknownAppointment`.
 - That an optimized build gives the right answers on real vector instructions, with and without
   AVX-512 (test/year.sh, test/choirs.sh and test/options.sh).
@@ -206,6 +216,8 @@ These are only tested:
   (test/vectors.sh), and that 5,000 searches of a year take under five seconds (test/year.sh).
   So do 3,000 searches for options (test/options.sh). 3,000 bookings and 2,700 cancellations take
   under one (test/appointments.sh).
+- That limits which rule nothing more out don't change a search's speed much, on made-up searches of
+  choirs of up to 10,000 singers (test/limits.sh).
 - That the layout leaves out empty time, on a few examples, and on made-up choirs of up to about 300
   singers in calendars of up to eleven years. The program's whole memory isn't tested.
 

@@ -1,4 +1,6 @@
 # Reviews
+The owner has settled every question below. A limit on a section that has another spelling is now
+refused, and loose limits or many limits no longer slow a search. The rest stays as it is.
 
 ## 6 January 2027, at 40bc578
 **No bug was found.**
