@@ -236,7 +236,7 @@ pub spec fn offers(option: Option, start: Moment, length: Duration) -> Bool {
     and end_of(start, length) <= option.span.end.micros()
 }
 
-// Rules 6 and 7: a start is in an option exactly when it's acceptable. It's never in two, and its
+// Rules 1 and 2: a start is in an option exactly when it's acceptable. It's never in two, and its
 // option lists exactly the singers who would miss some of the rehearsal.
 pub proof fn options_are_exact(
   made: Choir,
@@ -320,7 +320,7 @@ pub spec fn sings_in(diaries: Diaries, name: Text, section: Text) -> Bool {
   diaries.get(name)?.section is some(own) and plain_spelling(own) == plain_spelling(section)
 }
 
-// Rule 10: a search is never answered while a section that it limits has another spelling. So no
+// Rule 7: a search is never answered while a section that it limits has another spelling. So no
 // option loses more of a section than its limit allows, however its singers' sections were spelt.
 pub proof fn no_spelling_escapes_a_limit(
   made: Choir,
@@ -404,7 +404,7 @@ pub fn add_a_singer_to_options(
   )
 }
 
-// Rule 8: booking an appointment never creates an opening.
+// Rule 4: booking an appointment never creates an opening.
 pub fn book_an_appointment(
   edit made: Choir,
   name: Str,
@@ -427,7 +427,7 @@ pub fn book_an_appointment(
   proof stretches_only_shrink(old made, made, length, only)
 }
 
-// Rule 8 for options: booking an appointment never makes a start acceptable.
+// Rule 4 for options: booking an appointment never makes a start acceptable.
 pub fn book_an_appointment_in_options(
   edit made: Choir,
   name: Str,
