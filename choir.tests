@@ -1,90 +1,92 @@
 import random
 import time
+import ./tests/monday { span }
 
 // Returns a time in January 2027, in UTC.
-fn at(day: Int, hour: Int, minute: Int = 0) -> Moment {
+fn jan(day: Int, hour: Int, minute: Int = 0) -> Moment {
   new_year = time.parse("2027-01-01T00:00:00Z") else panic("a valid time")
   new_year + (day - 1) * 24h + hour * 1h + minute * 1m
 }
 
-fn span(start: Moment, end: Moment) -> Span { Span { start, end } }
-
-fn january() -> Span { span(at(1, 0), at(32, 0)) }
+fn january() -> Span { span(jan(1, 0), jan(32, 0)) }
 
 test "a rehearsal starts only when every singer can stay to its end" {
   var choir = Choir(january())
-  choir.add_singer("Ann", [span(at(4, 18), at(4, 21))])
-  choir.add_singer("Bo", [span(at(4, 18, 50), at(4, 22)), span(at(5, 18), at(5, 22))])
-  expect choir.starts(2h) == [at(4, 18, 50), at(4, 18, 55), at(4, 19)]
-  expect choir.starts(2h + 10m) == [at(4, 18, 50)]
+  choir.add_singer("Ann", [span(jan(4, 18), jan(4, 21))])
+  choir.add_singer("Bo", [span(jan(4, 18, 50), jan(4, 22)), span(jan(5, 18), jan(5, 22))])
+  expect choir.starts(2h) == [jan(4, 18, 50), jan(4, 18, 55), jan(4, 19)]
+  expect choir.starts(2h + 10m) == [jan(4, 18, 50)]
   expect choir.starts(2h + 11m) == []
 }
 
 test "a rehearsal can cross midnight, even if each day is given separately" {
   var choir = Choir(january())
-  choir.add_singer("Ann", [span(at(5, 0), at(5, 1)), span(at(4, 23), at(5, 0))])
-  expect choir.starts(2h) == [at(4, 23)]
+  choir.add_singer("Ann", [span(jan(5, 0), jan(5, 1)), span(jan(4, 23), jan(5, 0))])
+  expect choir.starts(2h) == [jan(4, 23)]
 }
 
 test "a rehearsal can straddle two storage words" {
   // The second word begins with slot 64, at 5:20.
   var choir = Choir(january())
-  choir.add_singer("Ann", [span(at(1, 5, 15), at(1, 5, 25))])
-  expect choir.starts(10m) == [at(1, 5, 15)]
+  choir.add_singer("Ann", [span(jan(1, 5, 15), jan(1, 5, 25))])
+  expect choir.starts(10m) == [jan(1, 5, 15)]
 }
 
 test "no rehearsal runs outside the calendar, even if the singers are free there" {
-  var choir = Choir(span(at(4, 17, 58), at(4, 20, 9)))
+  var choir = Choir(span(jan(4, 17, 58), jan(4, 20, 9)))
   choir.add_singer("Ann", [january()])
-  expect choir.starts(2h) == [at(4, 18), at(4, 18, 5)]
+  expect choir.starts(2h) == [jan(4, 18), jan(4, 18, 5)]
   expect choir.starts(3h) == []
 }
 
 test "free spans that meet inside a slot cover it, and ones that nearly meet don't" {
   var choir = Choir(january())
-  choir.add_singer("Ann", [span(at(4, 9), at(4, 9, 32)), span(at(4, 9, 32), at(4, 10))])
-  expect choir.starts(1h) == [at(4, 9)]
+  choir.add_singer("Ann", [span(jan(4, 9), jan(4, 9, 32)), span(jan(4, 9, 32), jan(4, 10))])
+  expect choir.starts(1h) == [jan(4, 9)]
 
-  choir.add_singer("Bo", [span(at(4, 9), at(4, 9, 32)), span(at(4, 9, 32) + 1us, at(4, 10))])
-  expect choir.starts(30m) == [at(4, 9)]
+  choir.add_singer("Bo", [span(jan(4, 9), jan(4, 9, 32)), span(jan(4, 9, 32) + 1us, jan(4, 10))])
+  expect choir.starts(30m) == [jan(4, 9)]
 }
 
 test "a moment's business takes the whole slot" {
-  var choir = Choir(span(at(4, 9), at(4, 9, 15)))
-  choir.add_singer("Ann", [january()], busy: [span(at(4, 9, 7), at(4, 9, 7) + 1us)])
-  expect choir.starts(5m) == [at(4, 9), at(4, 9, 10)]
+  var choir = Choir(span(jan(4, 9), jan(4, 9, 15)))
+  choir.add_singer("Ann", [january()], busy: [span(jan(4, 9, 7), jan(4, 9, 7) + 1us)])
+  expect choir.starts(5m) == [jan(4, 9), jan(4, 9, 10)]
 }
 
 test "with no singers the whole calendar is open, and one who's never free closes it" {
-  var choir = Choir(span(at(4, 9), at(4, 9, 15)))
-  expect choir.starts(10m) == [at(4, 9), at(4, 9, 5)]
+  var choir = Choir(span(jan(4, 9), jan(4, 9, 15)))
+  expect choir.starts(10m) == [jan(4, 9), jan(4, 9, 5)]
   choir.add_singer("Ann", [])
   expect choir.starts(5m) == []
 }
 
 test "a calendar with no whole slot has no openings" {
-  expect Choir(span(at(4, 9, 1), at(4, 9, each(1, 4, 9)))).starts(1m) == []
+  expect Choir(span(jan(4, 9, 1), jan(4, 9, each(1, 4, 9)))).starts(1m) == []
 }
 
 test "bad input is refused, and changes nothing" {
-  backward = span(at(5, 0), at(4, 0))
+  backward = span(jan(5, 0), jan(4, 0))
   expect Choir(backward) fails :backward_span(_)
 
   var choir = Choir(january())
-  choir.add_singer("Ann", [span(at(4, 18), at(4, 20))])
+  choir.add_singer("Ann", [span(jan(4, 18), jan(4, 20))])
   expect choir.add_singer("Ann", [january()]) fails :duplicate_singer("Ann")
   expect choir.add_singer("Bo", [backward]) fails :backward_span(_)
   expect choir.add_singer("Bo", [], busy: [backward]) fails :backward_span(_)
   expect choir.starts(each(0s, -5m)) fails :length_not_positive(_)
-  expect choir.starts(2h) == [at(4, 18)]
+  expect choir.starts(2h) == [jan(4, 18)]
 }
 
 test "a stretch is all of the shared time, and one that's too short is left out" {
   var choir = Choir(january())
-  choir.add_singer("Ann", [span(at(4, 18), at(6, 21)), span(at(31, 21), at(33, 0))])
-  choir.add_singer("Bo", [january()], busy: [span(at(4, 19), at(4, 22)), span(at(5, 2), at(31, 0))])
-  expect choir.stretches(2h) == [span(at(4, 22), at(5, 2)), span(at(31, 21), at(32, 0))]
-  expect choir.stretches(4h) == [span(at(4, 22), at(5, 2))]
+  choir.add_singer("Ann", [span(jan(4, 18), jan(6, 21)), span(jan(31, 21), jan(33, 0))])
+  choir.add_singer("Bo", [january()], busy: [
+    span(jan(4, 19), jan(4, 22)),
+    span(jan(5, 2), jan(31, 0)),
+  ])
+  expect choir.stretches(2h) == [span(jan(4, 22), jan(5, 2)), span(jan(31, 21), jan(32, 0))]
+  expect choir.stretches(4h) == [span(jan(4, 22), jan(5, 2))]
   expect choir.stretches(0s) fails :length_not_positive(_)
 }
 
@@ -104,29 +106,29 @@ test "the earliest and latest times that there are can be searched" {
 
 test "a singer who isn't in the choir can't be updated or removed" {
   var choir = Choir(january())
-  choir.add_singer("Ann", [span(at(4, 18), at(4, 20))])
+  choir.add_singer("Ann", [span(jan(4, 18), jan(4, 20))])
   expect choir.update_singer("ann", [january()]) fails :unknown_singer("ann")
   expect choir.remove_singer("Bo") fails :unknown_singer("Bo")
-  expect choir.update_singer("Ann", [span(at(5, 0), at(4, 0))]) fails :backward_span(_)
-  expect choir.starts(2h) == [at(4, 18)]
+  expect choir.update_singer("Ann", [span(jan(5, 0), jan(4, 0))]) fails :backward_span(_)
+  expect choir.starts(2h) == [jan(4, 18)]
 }
 
 test "each problem says what's wrong" {
   expect "{Problem.duplicate_singer("Ann")}" == "the choir already has a singer named Ann"
   expect "{Problem.unknown_singer("Bo")}" == "the choir has no singer named Bo"
   expect "{Problem.length_not_positive(-5m)}" == "a rehearsal can't last -300s"
-  expect "{Problem.backward_span(span(at(2, 0), at(1, 0)))}"
+  expect "{Problem.backward_span(span(jan(2, 0), jan(1, 0)))}"
     == "the span from 2027-01-02T00:00:00.000Z to 2027-01-01T00:00:00.000Z ends before it starts"
 }
 
 test "a search can be for only some of the singers" {
   var choir = Choir(january())
-  choir.add_singer("Ann", [span(at(4, 18), at(4, 21))])
-  choir.add_singer("Bo", [span(at(4, 19), at(4, 22))])
+  choir.add_singer("Ann", [span(jan(4, 18), jan(4, 21))])
+  choir.add_singer("Bo", [span(jan(4, 19), jan(4, 22))])
   choir.add_singer("Cy", [])
   expect choir.starts(2h) == []
-  expect choir.starts(2h, only: ["Bo", "Ann", "Bo"]) == [at(4, 19)]
-  expect choir.stretches(2h, only: ["Bo"]) == [span(at(4, 19), at(4, 22))]
+  expect choir.starts(2h, only: ["Bo", "Ann", "Bo"]) == [jan(4, 19)]
+  expect choir.stretches(2h, only: ["Bo"]) == [span(jan(4, 19), jan(4, 22))]
   expect choir.stretches(2h, only: []) == [january()]
   expect choir.starts(2h, only: ["Ann", "Di"]) fails :unknown_singer("Di")
 }
@@ -135,20 +137,20 @@ fn Choir.section_list(self) -> List<Text?> { @singers.keys().map(name => @sectio
 
 test "a section outlasts new availability, and goes when it's cleared or its singer leaves" {
   var choir = Choir(january())
-  choir.add_singer("Ann", [span(at(4, 18), at(4, 21))], section: "alto")
-  choir.add_singer("Bo", [span(at(4, 19), at(4, 22))])
+  choir.add_singer("Ann", [span(jan(4, 18), jan(4, 21))], section: "alto")
+  choir.add_singer("Bo", [span(jan(4, 19), jan(4, 22))])
   expect choir.section_list() == ["alto", none]
 
   // The new day repacks both singers.
   choir.set_section("Bo", "tenor")
-  choir.update_singer("Ann", [span(at(4, 18), at(4, 21)), span(at(9, 18), at(9, 21))])
+  choir.update_singer("Ann", [span(jan(4, 18), jan(4, 21)), span(jan(9, 18), jan(9, 21))])
   expect choir.section_list() == ["alto", "tenor"]
 
   choir.set_section("Ann", none)
   expect choir.set_section("Di", "alto") fails :unknown_singer("Di")
   expect choir.add_singer("Bo", [], section: "bass") fails :duplicate_singer("Bo")
   expect choir.section_list() == [none, "tenor"]
-  expect choir.starts(2h) == [at(4, 19)]
+  expect choir.starts(2h) == [jan(4, 19)]
 
   choir.remove_singer("Bo")
   choir.add_singer("Bo", [])
@@ -157,9 +159,9 @@ test "a section outlasts new availability, and goes when it's cleared or its sin
 
 test "a large choir keeps its answers while each singer brings a new time" {
   own_time =
-    List.filled_by(large_choir + 20, number => { span(at(2, 4 * number), at(2, 4 * number + 1)) })
+    List.filled_by(large_choir + 20, number => { span(jan(2, 4 * number), jan(2, 4 * number + 1)) })
 
-  shared = span(at(1, 18), at(1, 20))
+  shared = span(jan(1, 18), jan(1, 20))
   var choir = Choir(january())
   for number, own in own_time {
     choir.add_singer("singer {number}", [shared, own])
@@ -175,13 +177,13 @@ test "a large choir keeps its answers while each singer brings a new time" {
 
 test "the whole calendar is open again when the last singer leaves" {
   var choir = Choir(january())
-  choir.add_singer("Ann", [span(at(4, 18), at(4, 20))])
+  choir.add_singer("Ann", [span(jan(4, 18), jan(4, 20))])
   choir.remove_singer("Ann")
   expect choir.stretches(31 * 24h) == [january()]
   expect choir.stretches(31 * 24h + 1us) == []
 
-  choir.add_singer("Bo", [span(at(9, 18), at(9, 20))])
-  expect choir.stretches(5m) == [span(at(9, 18), at(9, 20))]
+  choir.add_singer("Bo", [span(jan(9, 18), jan(9, 20))])
+  expect choir.stretches(5m) == [span(jan(9, 18), jan(9, 20))]
 }
 
 // How many slots each singer's set has room for.
@@ -190,9 +192,9 @@ fn Choir.room(self) -> Int {
 }
 
 test "a large choir that only uses January takes no room for the rest of a century" {
-  var choir = Choir(span(at(1, 0), at(100 * 365, 0)))
+  var choir = Choir(span(jan(1, 0), jan(100 * 365, 0)))
   for number in 0..130 {
-    choir.add_singer("singer {number}", [span(at(2, 2 * number), at(2, 2 * number + 1))])
+    choir.add_singer("singer {number}", [span(jan(2, 2 * number), jan(2, 2 * number + 1))])
   }
 
   expect choir.room() <= 31 * 24h / 5m
@@ -204,14 +206,14 @@ test "a singer's room depends on the times in use, in any calendar and any choir
   var rng = random.new(seed), seasons = List<Span>()
   days = 1 << rng.below(13)
   for _ in 0..=rng.below(3) {
-    start = at(1 + rng.below(days), 0)
+    start = jan(1 + rng.below(days), 0)
     seasons.push(span(start, start + rng.between(1, 28) * 24h))
   }
 
   // The layout may guess at a little time around each season, for which a week is plenty.
   in_use = seasons.sum(season => (season.end - season.start + 7 * 24h) / 5m)
 
-  var choir = Choir(span(at(1, 0), at(1 + days, 0)))
+  var choir = Choir(span(jan(1, 0), jan(1 + days, 0)))
   for number in 0..rng.below(400) {
     season = seasons[rng.below(seasons.size)]
     start = season.start + rng.below((season.end - season.start - 3h) / 1m) * 1m

@@ -1,30 +1,9 @@
 // Examples of booking and cancelling one appointment.
 
 import choir { Choir, Option, Span, UnknownAppointment }
-
-// Returns a time on Monday 1 March 2027, in UTC. Hour 24 begins the Tuesday.
-fn at(hour: Int, minute: Int = 0) -> Moment {
-  Moment.from_seconds(1_803_859_200) + hour * 1h + minute * 1m
-}
-
-fn span(start: Moment, end: Moment) -> Span { Span { start, end } }
-
-fn hours(start: Int, end: Int) -> Span { span(at(start), at(end)) }
+import ./monday { at, hours, solo, span, trio }
 
 fn dentist() -> Span { span(at(19, 30), at(20)) }
-
-fn solo() -> Choir {
-  var made = Choir(hours(0, 24))
-  made.add_singer("Ann", [hours(18, 22)], section: "soprano")
-  made
-}
-
-fn trio() -> Choir {
-  var made = solo()
-  made.add_singer("Bo", [hours(18, 21)], section: "tenor")
-  made.add_singer("Cy", [hours(19, 22)], section: "tenor")
-  made
-}
 
 fn expect_no_appointment(edit made: Choir, name: Str, given: Span) {
   expect made.cancel_appointment(name, given) fails UnknownAppointment(refusal)

@@ -1,25 +1,7 @@
 // Examples of the search for rehearsals that nearly everyone can make.
 
 import choir { BadLimit, Choir, Option, OtherSpelling, SectionLimit, Span }
-
-// Returns a time on Monday 1 March 2027, in UTC. Hour 24 begins the Tuesday.
-fn at(hour: Int, minute: Int = 0) -> Moment {
-  Moment.from_seconds(1_803_859_200) + hour * 1h + minute * 1m
-}
-
-fn hours(start: Int, end: Int) -> Span { Span { start: at(start), end: at(end) } }
-
-fn option(start: Moment, end: Moment, without: [Text] = []) -> Option {
-  Option { span: Span { start, end }, absent: without }
-}
-
-fn trio() -> Choir {
-  var made = Choir(hours(0, 24))
-  made.add_singer("Ann", [hours(18, 22)], section: "soprano")
-  made.add_singer("Bo", [hours(18, 21)], section: "tenor")
-  made.add_singer("Cy", [hours(19, 22)], section: "tenor")
-  made
-}
+import ./monday { at, hours, limit, option, trio }
 
 test "a new option begins wherever the absent singers change" {
   expect trio().options(2h, most_absent: 1) == [
@@ -87,8 +69,6 @@ test "a required singer is never absent, and is asked even if the list leaves th
   expect trio().options(2h, most_absent: 1, only: ["Ann"], required: ["Cy"])
     == [option(at(19), at(22))]
 }
-
-fn limit(section: Str, most_absent: Int) -> SectionLimit { SectionLimit { section, most_absent } }
 
 test "a section's limit follows its singers through updates and moves" {
   evening = option(at(18), at(22), without: ["Bo", "Cy"])
