@@ -31,3 +31,12 @@ pub fn trio() -> Choir {
   made.add_singer("Cy", [hours(19, 22)], section: "tenor")
   made
 }
+
+// Neither Bo nor Cy can stay for three hours.
+pub fn with_cy_in(section: Str?) -> Choir {
+  var made = Choir(hours(0, 24))
+  made.add_singer("Ann", [hours(18, 22)], section: "alto")
+  made.add_singer("Bo", [hours(18, 20)], section: "tenor")
+  made.add_singer("Cy", [hours(20, 22)], section: section)
+  made
+}

@@ -1,7 +1,7 @@
 // Examples of the search for rehearsals that nearly everyone can make.
 
 import choir { BadLimit, Choir, Option, OtherSpelling, SectionLimit, Span }
-import ./monday { at, hours, limit, option, trio }
+import ./monday { at, hours, limit, option, trio, with_cy_in }
 
 test "a new option begins wherever the absent singers change" {
   expect trio().options(2h, most_absent: 1) == [
@@ -117,15 +117,6 @@ test "a section can have a limit while anyone is in it, whether or not they're a
   expect made.options(3h, 0, section_limits: [limit("", 0)]) fails :unknown_section("")
 }
 
-// Neither Bo nor Cy can stay for three hours.
-fn with_cy_in(section: Str?) -> Choir {
-  var made = Choir(hours(0, 24))
-  made.add_singer("Ann", [hours(18, 22)], section: "alto")
-  made.add_singer("Bo", [hours(18, 20)], section: "tenor")
-  made.add_singer("Cy", [hours(20, 22)], section: section)
-  made
-}
-
 fn refusal(made: Choir, section_limits: [SectionLimit], only: [Text]? = none) -> BadLimit? {
   _ = made.options(3h, 2, only, section_limits: section_limits) catch BadLimit(bad) { return bad }
   none
@@ -191,6 +182,40 @@ test "anything else that's wrong with a search is refused before a spelling" {
   expect refusal(made, [one_tenor, limit("TENOR", 1)]) == :unknown_section("TENOR")
   expect refusal(made, [one_tenor, limit("alto", -1)]) == :negative_section_limit(limit("alto", -1))
   expect made.options(3h, 2, only: ["Di"], section_limits: [one_tenor]) fails :unknown_singer("Di")
+}
+
+test "the refusal is for the first limit that has another spelling" {
+  var made = with_cy_in("Tenor")
+  made.add_singer("Di", [hours(18, 22)], section: "Alto")
+  expect refusal(made, [limit("tenor", 1), limit("alto", 1)]) == misspelt("tenor", "Tenor", "Cy")
+  expect refusal(made, [limit("alto", 1), limit("tenor", 1)]) == misspelt("alto", "Alto", "Di")
+}
+
+test "the empty name is a section, and a name that's all spaces is another spelling of it" {
+  one_absent = [limit("", 1)]
+  var made = with_cy_in(none)
+  made.set_section("Bo", "")
+  expect made.options(3h, 2, section_limits: one_absent)
+    == [option(at(18), at(22), without: ["Bo", "Cy"])]
+
+  made.set_section("Cy", "")
+  expect made.options(3h, 2, section_limits: one_absent) == []
+
+  made.set_section("Cy", "  ")
+  expect refusal(made, one_absent) == misspelt("", "  ", "Cy")
+}
+
+test "a search is refused for its length first, then for its limits, and then for a singer" {
+  made = with_cy_in(none)
+  no_bass = [limit("bass", 0)]
+  expect made.options(0s, -1, required: ["Di"], section_limits: no_bass) fails :length_not_positive(
+    0s
+  )
+  expect made.options(3h, -1, required: ["Di"], section_limits: no_bass) fails :negative_limit(-1)
+  expect made.options(3h, 2, required: ["Di"], section_limits: no_bass) fails :unknown_section(
+    "bass"
+  )
+  expect made.options(3h, 2, required: ["Di"]) fails :unknown_singer("Di")
 }
 
 test "a refusal names what was wrong, and changes nothing" {
