@@ -68,22 +68,19 @@ pub fn Choir.book_appointment(edit self, name: Str, span: Span) fails Problem {
     }
   }
 
-  proof if @singers.has(name) { tally_includes(@everyone, @singers, name) }
+  proof if @singers.has(name) { tally_includes(@everyone.tally, @singers, name) }
   edit singer = @singers.get(name) else fail :unknown_singer(name)
   check_spans([span])
 
   var slots = copy singer.slots
   slots.remove(@layout.places_of(@calendar.slots_touching(span)))
-  @everyone.replace(singer.slots, slots)
+  @everyone.follow(before: singer.slots, after: slots, layout: @layout)
   before = replace(edit singer.slots, slots)
   if edit singer.bookings is some(booked) {
     booked.appointments.push(span)
   } else {
     singer.bookings = Bookings { appointments: [span], available: before }
   }
-
-  proof common_is_shared(@everyone, @singers, @calendar, @layout)
-  @shared = @layout.squeeze(@everyone.common)
 }
 
 // Cancels one of a singer's appointments, whose span has to be exactly as it was booked. They get
@@ -110,7 +107,7 @@ pub fn Choir.cancel_appointment(edit self, name: Str, span: Span)
     were.find(span) is some(first) and @appointments_of(name) == were[..first] + were[first + 1..]
   }
 
-  proof if @singers.has(name) { tally_includes(@everyone, @singers, name) }
+  proof if @singers.has(name) { tally_includes(@everyone.tally, @singers, name) }
   edit singer = @singers.get(name) else fail Problem.unknown_singer(name)
   check_spans([span])
   edit booked = singer.bookings else fail UnknownAppointment { name, span }
@@ -121,10 +118,8 @@ pub fn Choir.cancel_appointment(edit self, name: Str, span: Span)
   slots.add_all(singer.slots)
   if booked.appointments.is_empty() { singer.bookings = none }
 
-  @everyone.replace(singer.slots, slots)
+  @everyone.follow(before: singer.slots, after: slots, layout: @layout)
   singer.slots = slots
-  proof common_is_shared(@everyone, @singers, @calendar, @layout)
-  @shared = @layout.squeeze(@everyone.common)
 }
 
 // Returns the run's slots that are available, and that no appointment touches, as a packed set.

@@ -8,8 +8,9 @@ pub module
 import ./availability { cover, free_slots, is_free, touches }
 import ./calendar { Calendar, slots_needed }
 import ./edges { are_edges, in_runs, run_with, runs_of_edges, slots_of, slots_of_runs }
+import ./everyone { Everyone }
 import ./layout {
-  Gaps, Layout, Squeezed, edges_stay_below, no_run_jumps_a_gap, repacking, repacks, unpacking,
+  Gaps, Layout, edges_stay_below, no_run_jumps_a_gap, repacking, repacks, unpacking,
 }
 import ./sections { Sections, is_other_spelling }
 import ./slot_set {
@@ -52,27 +53,21 @@ const most_growth = 4
 data Singer { slots: SlotSet, bookings: Bookings? = none }
 
 // A calendar, and each singer's free time in it. All of the sets are packed by the layout.
-// `shared` is a shorter copy of `everyone.common`, if one is worth having.
+//
+// An edit checks its arguments, then passes the singer's old and new sets to `everyone.follow`, and
+// then stores the new one. The claims below don't let it leave either of those out.
 pub type Choir {
   calendar: Calendar,
   layout: Layout,
   singers: Map<Text, Singer>,
   sections: Sections,
-  everyone: Tally,
-  shared: Squeezed? = none,
+  everyone: Everyone,
 }
   claim @layout.is_for(@calendar.size)
   claim every _, singer in @singers { is_singer(@calendar, @layout, singer.slots) }
   claim every _, singer in @singers { follows_bookings(@calendar, @layout, singer) }
   claim every name: Text { @singers.has(name) or @sections.of(name) is none }
-  claim is_tally_of(@everyone, @singers) and @everyone.common.size == @layout.size
-
-  // Both copies of the shared slots agree with the singers. With no singers, no search reads them.
-  claim @singers.is_empty() or is_shared(@everyone.common, @layout.gaps, @singers, @layout)
-  claim if @shared is some(tight) { tight.slots.size <= @calendar.size + 8 }
-  claim if @shared is some(tight) {
-    @singers.is_empty() or is_shared(tight.slots, tight.gaps, @singers, @layout)
-  }
+  claim is_tally_of(@everyone.tally, @singers) and @everyone.is_for(@layout)
 
 internal spec fn Choir.grid(self) -> Calendar { @calendar }
 
@@ -191,7 +186,7 @@ pub fn Choir.new(span: Span) -> Choir fails Problem {
     layout: Layout.empty(grid.size),
     singers: Map(),
     sections: Sections(),
-    everyone: Tally(0),
+    everyone: Everyone(),
   }
 }
 
@@ -218,12 +213,13 @@ pub fn Choir.add_singer(edit self, name: Str, free: [Span], busy: [Span] = [], s
   }
 
   if @singers.has(name) { fail :duplicate_singer(name) }
-  slots = @pack(free, busy)
-  @everyone.add(slots)
-  @singers[name] = Singer { slots }
+  slots = @checked_slots(free, busy)
+
+  @make_room_for(slots)
+  packed = @layout.pack(slots)
+  @everyone.follow(before: none, after: packed, layout: @layout)
+  @singers[name] = Singer { slots: packed }
   @sections.set(name, section)
-  proof common_is_shared(@everyone, @singers, @calendar, @layout)
-  @shared = @layout.squeeze(@everyone.common)
 }
 
 // Replaces all of a singer's availability, drops their appointments, and keeps their section. The
@@ -247,13 +243,14 @@ pub fn Choir.update_singer(edit self, name: Str, free: [Span], busy: [Span] = []
   claim if succeeds { @appointments_of(name).size == 0 }
 
   if not @singers.has(name) { fail :unknown_singer(name) }
-  slots = @pack(free, busy)
-  proof tally_includes(@everyone, @singers, name)
-  @everyone.replace(@singers[name].slots, slots)
-  @singers[name].slots = slots
-  @singers[name].bookings = none
-  proof common_is_shared(@everyone, @singers, @calendar, @layout)
-  @shared = @layout.squeeze(@everyone.common)
+  slots = @checked_slots(free, busy)
+
+  @make_room_for(slots)
+  packed = @layout.pack(slots)
+  proof tally_includes(@everyone.tally, @singers, name)
+  edit singer = @singers[name]
+  @everyone.follow(before: singer.slots, after: packed, layout: @layout)
+  singer = Singer { slots: packed }
 }
 
 // Moves a singer to a section, such as "tenor", or with none, takes them out of theirs.
@@ -279,49 +276,49 @@ pub fn Choir.remove_singer(edit self, name: Str) fails Problem {
   claim if fails problem { problem == :unknown_singer(name) }
   claim if succeeds { not @has_singer(name) and @differs_only_in(name, old self) }
 
-  proof if @singers.has(name) { tally_includes(@everyone, @singers, name) }
+  proof if @singers.has(name) { tally_includes(@everyone.tally, @singers, name) }
   singer = @singers.swap_remove(name) else fail :unknown_singer(name)
+  @everyone.follow(before: singer.slots, after: none, layout: @layout)
   @sections.set(name, none)
-  @everyone.remove(singer.slots)
-  proof common_is_shared(@everyone, @singers, @calendar, @layout)
-  @shared = @layout.squeeze(@everyone.common)
 }
 
-// Returns a singer's free slots as a packed set, after widening the layout if they need it.
-fn Choir.pack(edit self, free: [Span], busy: [Span]) -> SlotSet fails Problem {
+// Refuses a span that ends before it starts, or else returns the calendar's slots that are free.
+fn Choir.checked_slots(self, free: [Span], busy: [Span]) -> SlotSet fails Problem {
   claim never panics
-  claim if fails { identical(self, old self) }
   claim succeeds == (are_forward(free) and are_forward(busy))
   claim if fails problem { problem.blames_one_of(free) or problem.blames_one_of(busy) }
-  claim @calendar == old @calendar and every name: Text { @agrees_on(name, old self) }
   claim if succeeds {
-    is_singer(@calendar, @layout, result) and every slot in 0..@calendar.size {
-      @layout.gaps.shows(result, slot)
-        == is_free(free, busy, @calendar.begins(slot), @calendar.begins(slot + 1))
+    result.size == @calendar.size and every slot in 0..@calendar.size {
+      result.holds(slot) == is_free(free, busy, @calendar.begins(slot), @calendar.begins(slot + 1))
     }
   }
 
   check_spans(free)
   check_spans(busy)
+  free_slots(@calendar, free, busy)
+}
 
-  slots = free_slots(@calendar, free, busy)
-  if @layout.widened_for(slots) is some(needed) {
-    takes_all = @singers.size > large_choir and slots.size <= most_growth * needed.size
-    wider = if takes_all { Layout.whole(slots.size) } else { needed }
-    moves = @layout.moves_to(wider)
-    move_all(edit @singers, moves, wider.size)
-    @everyone.move(moves, wider.size)
-    proof {
-      singers_repacked(old @singers, @singers, moves, @calendar, @layout, wider)
-      bookings_repacked(old @singers, @singers, moves, @calendar, @layout, wider)
-      tally_repacked(old @everyone, @everyone, old @singers, @singers, moves, wider.size)
-      common_is_shared(@everyone, @singers, @calendar, wider)
-    }
+// Widens the layout if it leaves out any of these slots, which repacks every singer.
+fn Choir.make_room_for(edit self, slots: SlotSet) {
+  proved require slots.size == @calendar.size
 
-    @layout = wider
+  claim never panics
+  claim @layout.has_room_for(slots)
+  claim @calendar == old @calendar and every name: Text { @agrees_on(name, old self) }
+
+  needed = @layout.widened_for(slots) else return
+  takes_all = @singers.size > large_choir and slots.size <= most_growth * needed.size
+  wider = if takes_all { Layout.whole(slots.size) } else { needed }
+  moves = @layout.moves_to(wider)
+  move_all(edit @singers, moves, wider.size)
+  @everyone.move(moves, wider)
+  proof {
+    singers_repacked(old @singers, @singers, moves, @calendar, @layout, wider)
+    bookings_repacked(old @singers, @singers, moves, @calendar, @layout, wider)
+    tally_repacked(old @everyone.tally, @everyone.tally, old @singers, @singers, moves, wider.size)
   }
 
-  @layout.pack(slots)
+  @layout = wider
 }
 
 fn move_all(edit singers: Map<Text, Singer>, moves: [Move], size: Size) {
@@ -423,21 +420,15 @@ fn Choir.start_slots(self, length: Duration, only: [Text]?) -> List<u32> fails P
 
     proof open_runs(self, only, common, @layout.gaps, needed)
     runs_of_starts(common, needed, @layout.gaps)
-  } else if @shared is some(squeezed) {
-    proof {
-      everyone_is_open(self)
-      open_runs(self, only, squeezed.slots, squeezed.gaps, needed)
-    }
-
-    runs_of_starts(squeezed.slots, needed, squeezed.gaps)
   } else {
-    // The argument is the same as for the shorter copy.
+    (common, gaps) = @everyone.shared(@layout)
     proof {
+      common_is_shared(@everyone.tally, @singers, @calendar, @layout)
       everyone_is_open(self)
-      open_runs(self, only, @everyone.common, @layout.gaps, needed)
+      open_runs(self, only, common, gaps, needed)
     }
 
-    runs_of_starts(@everyone.common, needed, @layout.gaps)
+    runs_of_starts(common, needed, gaps)
   }
 }
 

@@ -97,6 +97,15 @@ pub spec fn Gaps.keep_apart(self, packed: SlotSet) -> Bool {
 // A set that's packed more tightly than its layout would pack it.
 pub data Squeezed { slots: SlotSet, gaps: Gaps }
 
+// Whether it's no longer than a set that's packed with these gaps, and has the same slots.
+pub spec fn Squeezed.is_copy_of(self, packed: SlotSet, gaps: Gaps) -> Bool {
+  @slots.size <= packed.size
+    and if gaps.keep_apart(packed) {
+      @gaps.keep_apart(@slots)
+        and every slot: Int { @gaps.shows(@slots, slot) == gaps.shows(packed, slot) }
+    }
+}
+
 // Returns the layout that keeps none of a calendar's cells.
 pub fn Layout.empty(calendar_size: Size) -> Layout {
   proved require calendar_size <= 3_900_000_000
@@ -317,12 +326,7 @@ pub simd fn Layout.squeeze(self, packed: SlotSet) -> Squeezed? {
   proved require packed.size == @size
 
   claim never panics
-  claim if result is some(tight) { tight.slots.size <= packed.size }
-  claim if result is some(tight) and @gaps.keep_apart(packed) {
-    tight.gaps.keep_apart(tight.slots) and every slot: Int {
-      tight.gaps.shows(tight.slots, slot) == @gaps.shows(packed, slot)
-    }
-  }
+  claim if result is some(tight) { tight.is_copy_of(packed, @gaps) }
 
   (slots, words) = try packed.without_empty_words()
 

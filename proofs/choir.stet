@@ -81,10 +81,6 @@ proof fn singers_repacked(
   require every _, singer in before { is_singer(grid, layout, singer.slots) }
 
   claim every _, singer in after { is_singer(grid, wider, singer.slots) }
-  claim every slot: Int {
-    all_attend(after, wider, slot) == all_attend(before, layout, slot)
-  }
-
   claim every name: Text {
     after.has(name) == before.has(name)
       and if after.has(name) {
