@@ -395,41 +395,61 @@ fn Choir.start_slots(self, length: Duration, only: [Text]?) -> List<u32> fails P
 
   needed = slots_needed(length)
   if (only?.size else @singers.size) == 0 {
-    // With nobody to suit, the whole calendar is open, even the parts that the layout leaves out.
     proof nobody_to_suit(self, needed, only)
-    return if needed > @calendar.size { [] } else { [0, u32(@calendar.size - needed + 1)] }
-  }
-
-  if only is some(names) {
-    var sets = List<read SlotSet>()
-    sets.reserve_exact(names.size)
-    for done, name in names {
-      invariant sets.size == done and every i in 0..done {
-        @singers.has(names[i]) and identical(sets[i], @singers[names[i]].slots)
-      }
-
-      singer = @singers.get(name) else fail :unknown_singer(name)
-      sets.push(singer.slots)
-    }
-
-    proof named_are_open(self, names, sets)
-    common = intersection(sets) else {
-      prove every slot: Int { not @are_open(slot, needed, only) }
-      return []
-    }
-
-    proof open_runs(self, only, common, @layout.gaps, needed)
-    runs_of_starts(common, needed, @layout.gaps)
+    @starts_for_nobody(needed)
+  } else if only is some(names) {
+    @starts_for_named(names, needed)
   } else {
-    (common, gaps) = @everyone.shared(@layout)
-    proof {
-      common_is_shared(@everyone.tally, @singers, @calendar, @layout)
-      everyone_is_open(self)
-      open_runs(self, only, common, gaps, needed)
+    @starts_for_everyone(needed)
+  }
+}
+
+// With nobody to suit, the whole calendar is open, even the parts that the layout leaves out.
+fn Choir.starts_for_nobody(self, needed: Size) -> List<u32> {
+  if needed > @calendar.size { [] } else { [0, u32(@calendar.size - needed + 1)] }
+}
+
+fn Choir.starts_for_named(self, names: [Text], needed: Size) -> List<u32> fails Problem {
+  proved require needed >= 1 and names.size > 0
+
+  claim succeeds == every name in names { @has_singer(name) }
+  claim if fails problem {
+    problem is :unknown_singer(name) and names.has(name) and not @has_singer(name)
+  }
+
+  claim if succeeds { lists_starts(result, self, needed, names) }
+
+  var sets = List<read SlotSet>()
+  sets.reserve_exact(names.size)
+  for done, name in names {
+    invariant sets.size == done and every i in 0..done {
+      @singers.has(names[i]) and identical(sets[i], @singers[names[i]].slots)
     }
 
-    runs_of_starts(common, needed, gaps)
+    singer = @singers.get(name) else fail :unknown_singer(name)
+    sets.push(singer.slots)
   }
+
+  proof named_are_open(self, names, sets)
+  common = intersection(sets) else return []
+
+  proof open_runs(self, names, common, @layout.gaps, needed)
+  runs_of_starts(common, needed, @layout.gaps)
+}
+
+fn Choir.starts_for_everyone(self, needed: Size) -> List<u32> {
+  proved require needed >= 1 and not @singers.is_empty()
+
+  claim lists_starts(result, self, needed, none)
+
+  (common, gaps) = @everyone.shared(@layout)
+  proof {
+    common_is_shared(@everyone.tally, @singers, @calendar, @layout)
+    everyone_is_open(self)
+    open_runs(self, none, common, gaps, needed)
+  }
+
+  runs_of_starts(common, needed, gaps)
 }
 
 fn runs_of_starts(take common: SlotSet, needed: Size, gaps: Gaps) -> List<u32> {
