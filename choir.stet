@@ -6,6 +6,7 @@
 pub module
 
 import ./availability { cover, free_slots, is_free, touches }
+import ./bounds { max_set_slots }
 import ./calendar { Calendar, slots_needed }
 import ./edges { are_edges, in_runs, run_with, runs_of_edges, slots_of, slots_of_runs }
 import ./everyone { Everyone }
@@ -322,7 +323,7 @@ fn Choir.make_room_for(edit self, slots: SlotSet) {
 }
 
 fn move_all(edit singers: Map<Text, Singer>, moves: [Move], size: Size) {
-  proved require are_in_order(moves, size) and size <= 4_000_000_000
+  proved require are_in_order(moves, size) and size <= max_set_slots
   proved require every _, singer in singers { read_below(moves, singer.slots.size) }
   proved require every _, singer in singers { read_below(moves, singer.available().size) }
 
@@ -454,9 +455,9 @@ fn Choir.starts_for_everyone(self, needed: Size) -> List<u32> {
 
 fn runs_of_starts(take common: SlotSet, needed: Size, gaps: Gaps) -> List<u32> {
   require needed >= 1
-  proved require gaps.keep_apart(common) and common.size <= 4_000_000_000
+  proved require gaps.keep_apart(common) and common.size <= max_set_slots
   proved require every slot: Int {
-    if gaps.shows(common, slot) { slot < 4_000_000_000 }
+    if gaps.shows(common, slot) { slot < max_set_slots }
   }
 
   claim never panics
@@ -469,7 +470,7 @@ fn runs_of_starts(take common: SlotSet, needed: Size, gaps: Gaps) -> List<u32> {
   spec starts = common
   var edges = common.into_edges()
   spec packed = edges
-  proof edges_stay_below(gaps, starts, edges, 4_000_000_000)
+  proof edges_stay_below(gaps, starts, edges, max_set_slots)
   gaps.unpack(edit edges)
   proof unpacking(gaps, starts, packed, edges)
   edges

@@ -5,6 +5,7 @@
 // just those, in order. Wherever cells are left out, the slot before them is one that no packed set
 // has. So a run in a packed set is a run in the calendar too, and can't jump a gap.
 
+import ./bounds { max_calendar_slots, max_cells, max_set_slots }
 import ./edges { are_edges, in_runs, is_rising, runs_of_edges }
 import ./slot_set {
   Move, Run, SlotSet, are_in_order, cell_slots, cells_for, has_number, read_below, source,
@@ -24,7 +25,7 @@ pub type Layout {
   pub readonly gaps: Gaps,
   pub readonly size: Size,
 }
-  claim @kept.size <= 490_000_000 and @size + @gaps.most() <= 8 * @kept.size
+  claim @kept.size <= max_cells and @size + @gaps.most() <= 8 * @kept.size
   claim @size == 8 * end_of(@pieces)
     and are_pieces(@pieces, end_of(@pieces))
     and follows(@gaps, @pieces)
@@ -108,7 +109,7 @@ pub spec fn Squeezed.is_copy_of(self, packed: SlotSet, gaps: Gaps) -> Bool {
 
 // Returns the layout that keeps none of a calendar's cells.
 pub fn Layout.empty(calendar_size: Size) -> Layout {
-  proved require calendar_size <= 3_900_000_000
+  proved require calendar_size <= max_calendar_slots
 
   claim result.is_for(calendar_size) and result.size == 0
 
@@ -117,7 +118,7 @@ pub fn Layout.empty(calendar_size: Size) -> Layout {
 
 // Returns the layout that keeps all of a calendar's cells.
 pub fn Layout.whole(calendar_size: Size) -> Layout {
-  proved require calendar_size <= 3_900_000_000
+  proved require calendar_size <= max_calendar_slots
 
   claim result.is_for(calendar_size)
   claim every cell in 0..result.kept.size { result.kept.holds(cell) }
@@ -126,7 +127,7 @@ pub fn Layout.whole(calendar_size: Size) -> Layout {
 }
 
 fn keeping(take kept: SlotSet) -> Layout {
-  proved require kept.size <= 490_000_000
+  proved require kept.size <= max_cells
 
   claim never panics
   claim identical(result.kept, kept)
@@ -350,7 +351,7 @@ inline fn Gaps.before(self, cell: Size) -> u32 { @before_cell[min(cell, @before_
 
 // Returns the calendar's slot that a place in a packed set stands for.
 pub inline fn Gaps.slot_of(self, place: Size) -> Size {
-  proved require place <= 4_000_000_000
+  proved require place <= max_set_slots
 
   claim result == @slot_at(place)
 

@@ -83,7 +83,7 @@ pub simd fn SlotSet.cells_needed(self) -> SlotSet {
 
 // Returns a set of `size` slots that has only the moved cells. The moves have to be in order.
 pub simd fn SlotSet.moved(self, moves: [Move], size: Size) -> SlotSet {
-  proved require are_in_order(moves, size) and size <= 4_000_000_000
+  proved require are_in_order(moves, size) and size <= max_set_slots
   proved require read_below(moves, @size + 8)
 
   claim never panics
@@ -147,7 +147,7 @@ inline fn copy_chunk(edit bytes: [u8], to: Size, other: [u8], from: Size) {
 // Returns the set without the words that have none of its slots, nor the slot after one, and the
 // numbers of the words that are left. It returns none if that wouldn't save a quarter of them.
 pub simd fn SlotSet.without_empty_words(self) -> (SlotSet, List<u32>)? {
-  proved require @size <= 4_000_000_000
+  proved require @size <= max_set_slots
 
   claim never panics
   claim if result is some((kept, numbers)) {

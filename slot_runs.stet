@@ -6,7 +6,7 @@ import masks
 
 // Returns each unbroken run of the set's slots, earliest first.
 pub fn SlotSet.runs(self) -> List<Run> {
-  proved require @size <= 4_000_000_000
+  proved require @size <= max_set_slots
 
   claim never panics
   claim every run in result { run.start < run.end <= @size }
@@ -23,10 +23,9 @@ pub fn SlotSet.runs(self) -> List<Run> {
   List.filled_by(edges.size / 2, n => Run { start: edges[2 * n], end: edges[2 * n + 1] })
 }
 
-// Returns the start and then the end of each unbroken run, earliest first. The numbers fit in 32
-// bits, since the longest calendar that Moments can span has under four billion slots.
+// Returns the start and then the end of each unbroken run, earliest first.
 pub simd fn SlotSet.into_edges(take self) -> List<u32> {
-  require @size <= 4_000_000_000
+  require @size <= max_set_slots
 
   claim never panics
   claim are_edges(result)
@@ -125,7 +124,7 @@ inline fn mark_changes(edit bytes: [u8]) -> List<u8> {
 
 // Writes the edges that a word's marks stand for, from index `start` on, and may write one more.
 inline fn list_marks(edit edges: List<u32>, start: Size, word: Size, word_marks: u64) {
-  proved require word < 65_000_000 and start + 2 <= edges.size < 1 << 40
+  proved require word < max_set_words and start + 2 <= edges.size < 1 << 40
 
   claim never panics
 

@@ -1,6 +1,7 @@
 // A set of slots, with one bit for each. Slot `n` is bit `n % 8` of byte `n / 8`. The bits are kept
 // as bytes so that a word of 64 can be read from any byte on.
 
+import ./bounds { max_set_slots, max_set_words }
 import ./edges { are_edges, in_runs, is_rising, runs_of_edges }
 
 part slot_search, slot_runs, slot_packing, slot_tally

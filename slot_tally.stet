@@ -114,7 +114,7 @@ pub fn Tally.at_least(self, least: Size) -> SlotSet {
 
 // Follows the group's sets, when each is replaced by what `moved` returns.
 pub fn Tally.move(edit self, moves: [Move], size: Size) {
-  proved require are_in_order(moves, size) and size <= 4_000_000_000
+  proved require are_in_order(moves, size) and size <= max_set_slots
   proved require read_below(moves, @common.size)
 
   claim @set_count == old @set_count and @common.size == size

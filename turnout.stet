@@ -4,6 +4,7 @@
 // So the singers are only looked at one by one for a run that's returned, whichever limit rules out
 // the others.
 
+import ./bounds { max_set_slots }
 import ./layout { Gaps, Layout, no_change_in_a_gap, place_of_slot }
 import ./slot_set { Run, SlotSet, Tally }
 
@@ -106,7 +107,7 @@ pub fn turnouts(
 
   require most_absent >= 0
   proved require every limit in section_limits { limit.most_absent >= 0 }
-  proved require are_packed(invitees, layout, start_count) and start_count <= 4_000_000_000
+  proved require are_packed(invitees, layout, start_count) and start_count <= max_set_slots
 
   claim never panics
   claim every turnout in result {
@@ -160,7 +161,7 @@ data Allowed { needs_nobody: Bool, places: SlotSet }
 fn Allowed.has(self, place: Int) -> Bool { @needs_nobody or @places.has(place) }
 
 spec fn Allowed.is_for(self, size: Int) -> Bool {
-  @places.size == size <= 4_000_000_000
+  @places.size == size <= max_set_slots
     and every place in 0..size { @has(place) == @places.holds(place) }
 }
 
@@ -233,7 +234,7 @@ fn allowed_places(
   section_limits: [SectionLimit],
 ) -> Allowed {
   proved require most_absent >= 0 and every limit in section_limits { limit.most_absent >= 0 }
-  proved require size <= 4_000_000_000 and every invitee in invitees { invitee.starts.size == size }
+  proved require size <= max_set_slots and every invitee in invitees { invitee.starts.size == size }
 
   claim never panics
   claim every place: Int {
@@ -269,7 +270,7 @@ fn tightest_limits(limits: [SectionLimit]) -> Map<Text, Int> {
 
 // Returns the places at which someone's answer isn't what it was at the place before.
 fn changing_places(invitees: [Invitee], size: Size) -> SlotSet {
-  proved require size <= 4_000_000_000
+  proved require size <= max_set_slots
   proved require every invitee in invitees {
     invitee.starts.size == size and not invitee.starts.holds(size - 1)
   }

@@ -59,7 +59,7 @@ spec fn lists_edges(edges: [u32], slots: [u8], last: Int) -> Bool {
 }
 
 spec fn edges_of(word: Int, marks: u64) -> [u32] {
-  require 0 <= word < 65_000_000
+  require 0 <= word < max_set_words
   decreases marks
 
   if marks == 0 { return [] }
@@ -95,7 +95,7 @@ proof fn one_edge(edges: [u32], slots: [u8], edge: u32) {
 }
 
 proof fn marked_word(edges: [u32], slots: [u8], marks: [u8], word: Int, left: u64, from: Int) {
-  require 0 <= word < 65_000_000, 0 <= from <= 64
+  require 0 <= word < max_set_words, 0 <= from <= 64
   require lists_edges(edges, slots, 64 * word + from), are_marks_of(marks, slots)
   require every k in 0..64 {
     has_bit(left, k) == (k >= from and bit(marks, 64 * word + k))
