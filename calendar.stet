@@ -2,6 +2,7 @@
 // every rounding here goes the way that can't send a singer to a rehearsal that they'd miss.
 
 import ./edges { are_edges, slots_of }
+import ./marks { five_minutes }
 import ./slot_set { Run }
 
 const slot_seconds = 5 * 60
@@ -31,11 +32,11 @@ pub type Calendar { first: SlotNumber, pub readonly size: Size }
   where -last_mark <= first and first + size <= last_mark
 
 // When a slot begins, in microseconds since the start of 1970.
-pub spec fn Calendar.begins(self, slot: Int) -> Int { (@first + slot) * 300_000_000 }
+pub spec fn Calendar.begins(self, slot: Int) -> Int { (@first + slot) * five_minutes }
 
 // The slot that a time falls in, which may be outside the calendar.
 pub spec fn Calendar.slot_at(self, time: Moment) -> Int {
-  time.micros().floor_div(300_000_000) - @first
+  time.micros().floor_div(five_minutes) - @first
 }
 
 pub spec fn Calendar.is_within(self, slot: Int, span: Span) -> Bool {
@@ -169,7 +170,7 @@ pub simd fn Calendar.spans_of(self, edges: [u32], extra: Size) -> List<Span> {
 pub fn slots_needed(length: Duration) -> Size {
   require length > 0s
 
-  claim (result - 1) * 300_000_000 < length.micros() <= result * 300_000_000
+  claim (result - 1) * five_minutes < length.micros() <= result * five_minutes
 
   length.micros().ceil_div(slot_micros)
 }

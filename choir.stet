@@ -13,6 +13,7 @@ import ./everyone { Everyone }
 import ./layout {
   Gaps, Layout, edges_stay_below, no_run_jumps_a_gap, repacking, repacks, unpacking,
 }
+import ./marks { is_mark, slot_count }
 import ./sections { Sections, is_other_spelling }
 import ./slot_set {
   Move, Run, SlotSet, Tally, all_hold, are_in_order, intersection, read_below, source,
@@ -122,8 +123,7 @@ internal spec fn Choir.are_open(self, first: Int, count: Int, only: [Text]?) -> 
 // The plain search: a rehearsal can start on a five-minute mark, if each slot that it needs is
 // open.
 internal spec fn Choir.can_start(self, start: Moment, length: Duration, only: [Text]?) -> Bool {
-  is_mark(start)
-    and @are_open(@calendar.slot_at(start), length.micros().ceil_div(300_000_000), only)
+  is_mark(start) and @are_open(@calendar.slot_at(start), slot_count(length), only)
 }
 
 // Whether the span is made of open slots, and the slots on either side of it aren't open.
@@ -143,8 +143,6 @@ internal spec fn Choir.can_search(self, length: Duration, only: [Text]?) -> Bool
       every name in names { @has_singer(name) }
     }
 }
-
-internal spec fn is_mark(time: Moment) -> Bool { time.micros() % 300_000_000 == 0 }
 
 spec fn are_forward(spans: [Span]) -> Bool {
   every span in spans { span.start <= span.end }
@@ -353,7 +351,7 @@ pub fn Choir.starts(self, length: Duration, only: [Text]? = none) -> List<Moment
   }
 
   edges = @start_slots(length, only)
-  proof starts_leave_room(self, length.micros().ceil_div(300_000_000), only, edges)
+  proof starts_leave_room(self, slot_count(length), only, edges)
   times = @calendar.times_in(edges)
   proof starts_are_plain(self, length, only, edges, times)
   times
@@ -378,7 +376,7 @@ pub fn Choir.stretches(self, length: Duration, only: [Text]? = none) -> List<Spa
   }
 
   edges = @start_slots(length, only)
-  proof starts_leave_room(self, length.micros().ceil_div(300_000_000), only, edges)
+  proof starts_leave_room(self, slot_count(length), only, edges)
   spans = @calendar.spans_of(edges, extra: slots_needed(length) - 1)
   proof stretches_are_plain(self, length, only, edges, spans)
   spans
@@ -388,9 +386,7 @@ pub fn Choir.stretches(self, length: Duration, only: [Text]? = none) -> List<Spa
 fn Choir.start_slots(self, length: Duration, only: [Text]?) -> List<u32> fails Problem {
   claim succeeds == @can_search(length, only)
   claim if fails problem { problem.blames_search(self, length, only) }
-  claim if succeeds {
-    lists_starts(result, self, length.micros().ceil_div(300_000_000), only)
-  }
+  claim if succeeds { lists_starts(result, self, slot_count(length), only) }
 
   if length <= 0s { fail :length_not_positive(length) }
 

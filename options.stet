@@ -44,7 +44,7 @@ internal spec data Search {
   section_limits: [SectionLimit],
 }
 
-internal spec fn Search.slot_count(self) -> Int { @length.micros().ceil_div(300_000_000) }
+internal spec fn Search.slot_count(self) -> Int { slot_count(@length) }
 
 internal spec fn Search.names(self, name: Text) -> Bool {
   @required.has(name) or @only is some(names) and names.has(name)

@@ -4,8 +4,9 @@
 import ./availability { is_free }
 import ./choir {
   Choir, Option, Search, SectionLimit, Span, absentees_are_exact, fewer_are_spared,
-  appointments_are_busy, filter_stays_distinct, is_mark, order_is_ignored,
+  appointments_are_busy, filter_stays_distinct, order_is_ignored,
 }
+import ./marks { end_of, is_mark, slot_count }
 import ./sections { plain_spelling }
 
 part proofs/option_rules, proofs/rules
@@ -108,7 +109,7 @@ pub proof fn no_opening_is_missed(
   only: [Text]?,
   start: Moment,
 ) {
-  spec end = start.micros() + length.micros().ceil_div(300_000_000) * 300_000_000
+  spec end = end_of(start, length)
 
   require stands_for(made, calendar, diaries)
 
@@ -117,14 +118,7 @@ pub proof fn no_opening_is_missed(
   }
 
   if made.can_search(length, only) and is_mark(start) {
-    open_slots_suit(
-      made,
-      calendar,
-      diaries,
-      only,
-      made.grid().slot_at(start),
-      length.micros().ceil_div(300_000_000),
-    )
+    open_slots_suit(made, calendar, diaries, only, made.grid().slot_at(start), slot_count(length))
   }
 }
 
@@ -223,11 +217,6 @@ pub spec fn are_within_limits(absent: [Text], diaries: Diaries, search: Search) 
     and every limit in search.section_limits {
       absent.count(name => diaries.get(name)?.section == limit.section) <= limit.most_absent
     }
-}
-
-// When a rehearsal ends, in microseconds, once its length is rounded up to whole slots.
-pub spec fn end_of(start: Moment, length: Duration) -> Int {
-  start.micros() + length.micros().ceil_div(300_000_000) * 300_000_000
 }
 
 pub spec fn offers(option: Option, start: Moment, length: Duration) -> Bool {

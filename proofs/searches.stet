@@ -61,7 +61,7 @@ proof fn starts_are_plain(
   edges: [u32],
   times: [Moment],
 ) {
-  spec needed = length.micros().ceil_div(300_000_000)
+  spec needed = slot_count(length)
   spec slots = slots_of(edges, edges.size / 2)
 
   require length > 0s, lists_starts(edges, choir, needed, only), times.size == slots.size
@@ -127,7 +127,7 @@ proof fn stretches_are_plain(
   edges: [u32],
   spans: [Span],
 ) {
-  spec needed = length.micros().ceil_div(300_000_000)
+  spec needed = slot_count(length)
   spec grid = choir.calendar
 
   require length > 0s, lists_starts(edges, choir, needed, only), spans.size == edges.size / 2
