@@ -4,16 +4,12 @@
 
 import choir { Choir, Span }
 import random
-import time
+import ./harness { WrongAnswer, january, numbered, report, time_taken, year_from }
 import /tests/plain { Singer }
 
 const singer_count = 60
 const booking_count = 3000
 const time_allowed = 1s
-const new_year = time.Date { year: 2027, month: 1, day: 1 }
-
-data WrongAnswer { name: Text }
-data TooSlow { ms: Int }
 
 data Booking { singer: Size, span: Span }
 
@@ -33,10 +29,10 @@ fn made_up_singer(edit rng: random.Rng, name: Str, year: Span) -> Singer {
 
 // Makes the bookings for the first `booking_singers` singers, and then cancels nine in ten of them.
 fn run(booking_singers: Int) {
-  year = Span { start: new_year.start_of_day(), end: new_year.start_of_day() + 365 * 24h }
+  year = year_from(january(1))
   var rng = random.new(2027), singers = List<Singer>(), made = Choir(year)
-  for number in 0..singer_count {
-    singer = made_up_singer(edit rng, "singer {number}", year)
+  for name in numbered("singer", singer_count) {
+    singer = made_up_singer(edit rng, name, year)
     made.add_singer(singer.name, singer.free)
     singers.push(singer)
   }
@@ -47,35 +43,33 @@ fn run(booking_singers: Int) {
     bookings.push(Booking { singer: rng.below(booking_singers), span })
   }
 
-  began = Clock.monotonic()
-  for booking in bookings {
-    made.book_appointment(singers[booking.singer].name, booking.span)
-  }
+  var cancelled = List<Booking>()
+  taken = time_taken(() => {
+    for booking in bookings {
+      made.book_appointment(singers[booking.singer].name, booking.span)
+    }
 
-  rng.shuffle(edit bookings)
-  cancelled = bookings.split_off(booking_count / 10)
-  for booking in cancelled {
-    made.cancel_appointment(singers[booking.singer].name, booking.span)
-  }
+    rng.shuffle(edit bookings)
+    cancelled = bookings.split_off(booking_count / 10)
+    for booking in cancelled {
+      made.cancel_appointment(singers[booking.singer].name, booking.span)
+    }
+  })
 
-  taken = Clock.monotonic() - began
-  Console.print(
-    "{booking_count} bookings and {cancelled.size} cancellations for {booking_singers} took {taken}"
-  )
+  what = "{booking_count} bookings and {cancelled.size} cancellations for {booking_singers}"
+  report(what, taken, time_allowed)
 
   for booking in bookings { singers[booking.singer].appointments.push(booking.span) }
   for singer in singers {
     expected = plain.stretches(plain.shared_slots(year, [singer]), 5m)
     if made.stretches(5m, only: [singer.name]) != expected {
-      fail WrongAnswer { name: singer.name }
+      fail WrongAnswer { what: singer.name }
     }
   }
 
   if made.starts(30m) != plain.starts(plain.shared_slots(year, singers), 30m) {
-    fail WrongAnswer { name: "everyone" }
+    fail WrongAnswer { what: "everyone" }
   }
-
-  if taken > time_allowed { fail TooSlow { ms: taken.ms() } }
 }
 
 fn main() {

@@ -6,7 +6,7 @@
 
 import choir { Choir, Span }
 import random
-import time
+import ./harness { january, numbered, time_taken, year_from }
 import /tests/plain { Singer }
 
 const singer_count = 60
@@ -14,7 +14,7 @@ const search_count = 3000
 const searches_per_update = 20
 
 // This is a Monday.
-const first_day = time.Date { year: 2027, month: 1, day: 4 }
+const first_day = january(4)
 
 // How much a choir's singers have in common: the odds that one keeps an evening free, how much the
 // hours at which they get home differ, and how long their evenings are at the least.
@@ -90,15 +90,13 @@ fn Totals.search(edit self, made: Choir, search: Search) {
 }
 
 fn Totals.run_choir(edit self, edit rng: random.Rng, habits: Habits) -> Choir {
-  year = Span { start: first_day.start_of_day(), end: first_day.start_of_day() + 365 * 24h }
-  names = List.filled_by(singer_count, number => "singer {number}")
+  year = year_from(first_day)
+  names = numbered("singer", singer_count)
 
   var made = Choir(year)
   for name in names {
     singer = made_up_singer(edit rng, name, year, habits)
-    began = Clock.monotonic()
-    made.add_singer(singer.name, singer.free, singer.busy)
-    @loading += Clock.monotonic() - began
+    @loading += time_taken(() => made.add_singer(singer.name, singer.free, singer.busy))
   }
 
   for _ in 0..search_count / searches_per_update {
@@ -106,12 +104,12 @@ fn Totals.run_choir(edit self, edit rng: random.Rng, habits: Habits) -> Choir {
     for _ in 0..searches_per_update { searches.push(made_up_search(edit rng, names)) }
     singer = made_up_singer(edit rng, names[rng.below(names.size)], year, habits)
 
-    began = Clock.monotonic()
-    for search in searches { @search(made, search) }
-    searched = Clock.monotonic()
-    made.update_singer(singer.name, singer.free, singer.busy)
-    @searching += searched - began
-    @updating += Clock.monotonic() - searched
+    searching = time_taken(() => {
+      for search in searches { @search(made, search) }
+    })
+
+    @searching += searching
+    @updating += time_taken(() => made.update_singer(singer.name, singer.free, singer.busy))
   }
 
   made

@@ -3,31 +3,26 @@
 
 import choir { Choir, Option, SectionLimit, Span }
 import random
+import ./harness { TooSlow, WrongAnswer, four_sections, numbered, report, time_taken, year_from }
+import /tests/calls { options }
 import /tests/plain { Search }
-
-const four_sections: List<Text> = ["soprano", "alto", "tenor", "bass"]
 
 // One way of asking for some options may take this many times as long as another, after some time
 // to read its limits.
 const most_slowdown = 3
 const time_per_limit = 1us
 
-data WrongAnswer { title: Text }
-data TooSlow { count: Int }
-
-fn numbered(word: Str, count: Size) -> List<Text> { List.filled_by(count, n => "{word} {n}") }
-
 // The singers take the sections in turn. Singer `n` is free on most evenings of a year, and is away
 // on each day that's a multiple of `n + 2`.
 fn made_up_choir(size: Size, sections: [Text]) -> Choir {
-  new_year = Moment.epoch()
-  var made = Choir(Span { start: new_year, end: new_year + 365 * 24h })
+  year = year_from(Moment.epoch())
+  var made = Choir(year)
   for n, name in numbered("singer", size) {
     var free = List<Span>()
     for day in 0..365 {
       if day % (n + 2) == 0 { continue }
 
-      midnight = new_year + day * 24h
+      midnight = year.start + day * 24h
       free.push(Span {
         start: midnight + 17h + (n + day) % 19 * 5m,
         end: midnight + 21h + (n + 2 * day) % 23 * 5m,
@@ -44,12 +39,6 @@ fn limits(sections: [Text], most_absent: Int) -> List<SectionLimit> {
   sections.map(section => SectionLimit { section, most_absent })
 }
 
-fn options(made: Choir, search: Search) -> List<Option> {
-  made.options(
-    search.length, search.most_absent, search.only, search.required, search.section_limits,
-  )
-}
-
 // A search has to find `count` options, which are those of `same_as`.
 data Case {
   title: Text,
@@ -60,19 +49,18 @@ data Case {
   time_allowed: Duration = 5s,
 }
 
-fn is_in_time(made: Choir, case: Case) -> Bool {
+fn time_case(made: Choir, case: Case) {
   if options(made, case.search) != options(made, case.same_as) {
-    fail WrongAnswer { title: case.title }
+    fail WrongAnswer { what: case.title }
   }
 
-  began = Clock.monotonic()
-  for _ in 0..case.repeats {
-    if options(made, case.search).size != case.count { fail WrongAnswer { title: case.title } }
-  }
+  taken = time_taken(() => {
+    for _ in 0..case.repeats {
+      if options(made, case.search).size != case.count { fail WrongAnswer { what: case.title } }
+    }
+  })
 
-  taken = Clock.monotonic() - began
-  Console.print("{case.title}: {case.repeats.with_noun("search", "searches")} in {taken}")
-  taken < case.time_allowed
+  report("{case.title}: {case.repeats.with_noun("search", "searches")}", taken, case.time_allowed)
 }
 
 fn cases_for_sixty() -> List<Case> {
@@ -127,8 +115,10 @@ fn any_search(edit rng: random.Rng, singers: [Text], sections: [Text]) -> Search
   }
 }
 
+data Way { name: Text, search: Search }
+
 // Returns the search, and others that add only limits which all of its options meet.
-fn ways_to_ask(search: Search, found: [Option], singers: [Text], sections: [Text]) -> List<Search> {
+fn ways_to_ask(search: Search, found: [Option], singers: [Text], sections: [Text]) -> List<Way> {
   var section_numbers = Map<Text, Int>()
   for n, name in singers { section_numbers[name] = n % sections.size }
 
@@ -142,23 +132,29 @@ fn ways_to_ask(search: Search, found: [Option], singers: [Text], sections: [Text
 
   given = search.section_limits
   [
-    search,
-    Search { ..search, most_absent },
-    Search { ..search, section_limits: given + tightest },
-    Search { ..search, section_limits: given + tightest[..1] },
-    Search { ..search, section_limits: given + limits(sections, singers.size) },
-    Search { ..search, section_limits: given.flat_map(limit => List.filled(20, limit)) },
+    Way { name: "as it was drawn", search },
+    Way { name: "with the tightest overall limit", search: Search { ..search, most_absent } },
+    limited_by("with the tightest limit on each section", search, given + tightest),
+    limited_by("with the tightest limit on one section", search, given + tightest[..1]),
+    limited_by(
+      "with a loose limit on each section",
+      search,
+      given + limits(sections, singers.size),
+    ),
+    limited_by("with each limit 20 times", search, given.flat_map(limit => List.filled(20, limit))),
   ]
 }
 
-// Returns each search's best time. They take turns, so that a busy machine slows them all alike.
-fn best_times(made: Choir, searches: [Search]) -> List<Duration> {
-  var best = List.filled(searches.size, 1h)
+fn limited_by(name: Str, search: Search, take section_limits: List<SectionLimit>) -> Way {
+  Way { name, search: Search { ..search, section_limits } }
+}
+
+// Returns each way's best time. They take turns, so that a busy machine slows them all alike.
+fn best_times(made: Choir, ways: [Way]) -> List<Duration> {
+  var best = List.filled(ways.size, 1h)
   for _ in 0..9 {
-    for index, search in searches {
-      began = Clock.monotonic()
-      _ = options(made, search)
-      best[index] = min(best[index], Clock.monotonic() - began)
+    for index, way in ways {
+      best[index] = min(best[index], time_taken(() => { _ = options(made, way.search) }))
     }
   }
 
@@ -177,13 +173,15 @@ fn count_slow_ways(edit rng: random.Rng, size: Size, section_count: Size) -> Int
     search = any_search(edit rng, singers, sections)
     found = options(made, search)
     ways = ways_to_ask(search, found, singers, sections)
-    if ways.any(way => options(made, way) != found) { fail WrongAnswer { title } }
+    for way in ways {
+      if options(made, way.search) != found { fail WrongAnswer { what: "{title}, {way.name}" } }
+    }
 
     times = best_times(made, ways)
     fastest = times.min() else panic("there's always a way to ask")
     for index, way in ways {
-      if times[index] > most_slowdown * fastest + way.section_limits.size * time_per_limit {
-        Console.print("{title}: way {index} took {times[index]}, and another took {fastest}")
+      if times[index] > most_slowdown * fastest + way.search.section_limits.size * time_per_limit {
+        Console.print("{title}: a search took {times[index]} {way.name}, and {fastest} at best")
         slow += 1
       }
     }
@@ -197,10 +195,10 @@ fn main() {
   sixty = made_up_choir(60, four_sections)
   festival = made_up_choir(1000, pairs)
 
-  var slow = cases_for_sixty().count(case => not is_in_time(sixty, case))
-  if not is_in_time(festival, festival_case(pairs)) { slow += 1 }
+  for case in cases_for_sixty() { time_case(sixty, case) }
+  time_case(festival, festival_case(pairs))
 
-  var rng = random.new(2027)
+  var rng = random.new(2027), slow = 0
   for (size, section_count) in [
     (60, 1),
     (60, 4),
@@ -212,5 +210,7 @@ fn main() {
     slow += count_slow_ways(edit rng, size, section_count)
   }
 
-  if slow > 0 { fail TooSlow { count: slow } }
+  if slow > 0 {
+    fail TooSlow { what: slow.with_noun("way of asking", "ways of asking") }
+  }
 }

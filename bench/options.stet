@@ -1,21 +1,16 @@
 // Searches a year for the rehearsals that nearly all of sixty singers can make. It checks the
 // answers against the plain search, and then times a few thousand searches with up to six absent.
 
-import choir { Choir, Option, SectionLimit, Span }
+import choir { Choir, SectionLimit, Span }
 import random
-import time
+import ./harness { WrongAnswer, four_sections, january, numbered, report, time_taken, year_from }
+import /tests/calls { options }
 import /tests/plain { Attendee, Search, Singer }
 
 const singer_count = 60
 const checked_count = 28
 const search_count = 3000
 const time_allowed = 5s
-
-const sections: List<Text> = ["soprano", "alto", "tenor", "bass"]
-const new_year = time.Date { year: 2027, month: 1, day: 1 }
-
-data WrongAnswer { search_number: Int }
-data TooSlow { ms: Int }
 
 // The singer is free from about six until about eleven, but is busy one evening in fourteen and
 // away for a fortnight.
@@ -35,7 +30,7 @@ fn made_up_singer(edit rng: random.Rng, name: Str, year: Span) -> Singer {
 // Any 28 numbers in a row give each limit from 0 to 6 with each kind of search.
 fn search_number(number: Int, names: [Text]) -> Search {
   search = Search { length: 30m + number % 43 * 5m, most_absent: number % 7 }
-  section_limits = sections.map(section => SectionLimit { section, most_absent: 2 })
+  section_limits = four_sections.map(section => SectionLimit { section, most_absent: 2 })
   match number % 4 {
     0 => search
     1 => Search { ..search, section_limits }
@@ -44,19 +39,13 @@ fn search_number(number: Int, names: [Text]) -> Search {
   }
 }
 
-fn options(made: Choir, search: Search) -> List<Option> {
-  made.options(
-    search.length, search.most_absent, search.only, search.required, search.section_limits,
-  )
-}
-
 fn main() {
-  year = Span { start: new_year.start_of_day(), end: new_year.start_of_day() + 365 * 24h }
-  names = List.filled_by(singer_count, number => "singer {number}")
+  year = year_from(january(1))
+  names = numbered("singer", singer_count)
   var rng = random.new(2027), everyone = List<Attendee>(), made = Choir(year)
   for number, name in names {
     singer = made_up_singer(edit rng, name, year)
-    section = sections[number % sections.size]
+    section = four_sections[number % four_sections.size]
     made.add_singer(name, singer.free, singer.busy, section)
     everyone.push(Attendee { ..plain.attendee(year, singer), section })
   }
@@ -64,15 +53,14 @@ fn main() {
   for number in 0..checked_count {
     search = search_number(number, names)
     if options(made, search) != plain.options(year, everyone, search) {
-      fail WrongAnswer { search_number: number }
+      fail WrongAnswer { what: "search {number}" }
     }
   }
 
-  began = Clock.monotonic()
   var found = 0
-  for number in 0..search_count { found += options(made, search_number(number, names)).size }
+  taken = time_taken(() => {
+    for number in 0..search_count { found += options(made, search_number(number, names)).size }
+  })
 
-  taken = Clock.monotonic() - began
-  Console.print("{search_count} searches found {found.with_commas()} options in {taken}")
-  if taken > time_allowed { fail TooSlow { ms: taken.ms() } }
+  report("{search_count} searches found {found.with_commas()} options", taken, time_allowed)
 }

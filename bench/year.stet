@@ -3,17 +3,12 @@
 
 import choir { Choir, Span }
 import random
-import time
+import ./harness { WrongAnswer, january, numbered, report, time_taken, year_from }
 import /tests/plain { Singer }
 
 const singer_count = 60
 const search_count = 5000
 const time_allowed = 5s
-
-const new_year = time.Date { year: 2027, month: 1, day: 1 }
-
-data WrongAnswer { length_in_minutes: Int }
-data TooSlow { ms: Int }
 
 // The singer is free from about six each evening until after midnight, and all through one week of
 // the summer, apart from some appointments.
@@ -41,34 +36,33 @@ fn check_answers(made: Choir, year: Span, singers: [Singer], only: [Text]?) {
     starts_agree = made.starts(length, only) == plain.starts(slots, length)
     stretches_agree = made.stretches(length, only) == plain.stretches(slots, length)
     if not (starts_agree and stretches_agree) {
-      fail WrongAnswer { length_in_minutes: length / 1m }
+      fail WrongAnswer { what: "a length of {length / 1m} minutes" }
     }
   }
 }
 
 // `search` returns how many results it found for a length, which is from 30 minutes to 4 hours.
 fn time_searches<E>(title: Str, search: fn(Duration) -> Int fails E) {
-  began = Clock.monotonic()
   var found = 0
-  for number in 0..search_count { found += search(30m + number % 43 * 5m) }
+  taken = time_taken(() => {
+    for number in 0..search_count { found += search(30m + number % 43 * 5m) }
+  })
 
-  taken = Clock.monotonic() - began
-  Console.print("{search_count} searches found {found.with_commas()} {title} in {taken}")
-  if taken > time_allowed { fail TooSlow { ms: taken.ms() } }
+  report("{search_count} searches found {found.with_commas()} {title}", taken, time_allowed)
 }
 
 fn main() {
-  year = Span { start: new_year.start_of_day(), end: new_year.start_of_day() + 365 * 24h }
+  year = year_from(january(1))
+  names = numbered("singer", singer_count)
   var rng = random.new(2027), singers = List<Singer>(), made = Choir(year)
-  for number in 0..singer_count {
-    singer = made_up_singer(edit rng, "singer {number}", year)
+  for name in names {
+    singer = made_up_singer(edit rng, name, year)
     made.add_singer(singer.name, singer.free, singer.busy)
     singers.push(singer)
   }
 
   // A search for everyone reads the kept copy of the shared slots, and one by name combines the
   // sets.
-  names = singers.map(singer => singer.name)
   check_answers(made, year, singers, only: none)
   check_answers(made, year, singers, only: names)
   check_answers(made, year, singers[..3], only: names[..3])

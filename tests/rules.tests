@@ -2,6 +2,7 @@
 
 import choir { Choir, Option, SectionLimit, Span, UnknownAppointment }
 import random
+import ./calls { options }
 import ./plain { Attendee, Search, Singer }
 
 // Short durations are as likely as long ones. Half are whole slots, so that edges often meet.
@@ -192,12 +193,6 @@ fn any_search(edit rng: random.Rng, singers: [Attendee]) -> Search {
   }
 
   search
-}
-
-fn options(made: Choir, search: Search) -> List<Option> {
-  made.options(
-    search.length, search.most_absent, search.only, search.required, search.section_limits,
-  )
 }
 
 // Says whether the search is refused for a spelling, and expects the plain search to agree.
