@@ -5,7 +5,7 @@ import choir { Choir, SectionLimit, Span }
 import random
 import ./harness { WrongAnswer, four_sections, january, numbered, report, time_taken, year_from }
 import /tests/calls { options }
-import /tests/plain { Attendee, Search, Singer }
+import /tests/plain { Search, Singer }
 
 const singer_count = 60
 const checked_count = 28
@@ -42,14 +42,15 @@ fn search_number(number: Int, names: [Text]) -> Search {
 fn main() {
   year = year_from(january(1))
   names = numbered("singer", singer_count)
-  var rng = random.new(2027), everyone = List<Attendee>(), made = Choir(year)
+  var rng = random.new(2027), singers = List<Singer>(), made = Choir(year)
   for number, name in names {
     singer = made_up_singer(edit rng, name, year)
     section = four_sections[number % four_sections.size]
     made.add_singer(name, singer.free, singer.busy, section)
-    everyone.push(Attendee { ..plain.attendee(year, singer), section })
+    singers.push(Singer { ..singer, section })
   }
 
+  everyone = plain.attendees(year, singers)
   for number in 0..checked_count {
     search = search_number(number, names)
     if options(made, search) != plain.options(year, everyone, search) {

@@ -3,7 +3,13 @@
 
 import choir { Option, OtherSpelling, SectionLimit, Span }
 
-pub data Singer { name: Text, free: List<Span>, busy: List<Span>, appointments: List<Span> = [] }
+pub data Singer {
+  name: Text,
+  free: List<Span>,
+  busy: List<Span>,
+  appointments: List<Span> = [],
+  section: Text? = none,
+}
 
 // Says whether the singer is free for every moment of the slot that begins at `start`.
 pub fn Singer.can_attend(self, start: Moment) -> Bool {
@@ -59,11 +65,16 @@ pub fn stretches(slots: [Slot], length: Duration) -> List<Span> {
   found.filter(span => span.end - span.start >= length)
 }
 
-// A singer, and each of the calendar's slots as it is for them alone.
+// A singer, and each of the calendar's slots as it is for them alone. Those take long to work
+// out, so a caller can keep them for several searches.
 pub data Attendee { name: Text, slots: List<Slot>, section: Text? = none }
 
-pub fn attendee(calendar: Span, singer: Singer) -> Attendee {
-  Attendee { name: singer.name, slots: shared_slots(calendar, [singer]) }
+pub fn attendees(calendar: Span, singers: [Singer]) -> List<Attendee> {
+  singers.map(singer => Attendee {
+    name: singer.name,
+    slots: shared_slots(calendar, [singer]),
+    section: singer.section,
+  })
 }
 
 pub data Search {
@@ -94,7 +105,7 @@ fn letters_of(section: Str) -> List<u8> {
 }
 
 // Returns each spelling that the search may be refused for. It's answered only if there are none.
-pub fn other_spellings(singers: [Attendee], search: Search) -> List<OtherSpelling> {
+pub fn other_spellings(singers: [Singer], search: Search) -> List<OtherSpelling> {
   var found = List<OtherSpelling>()
   for limit in search.section_limits {
     for singer in singers {
