@@ -36,7 +36,7 @@ BadLimit is Shown {
 }
 
 // The arguments of a call of `options`.
-internal spec data Search {
+internal data Search {
   length: Duration,
   most_absent: Int,
   only: [Text]?,

@@ -204,6 +204,13 @@ pub fn add_a_singer(edit made: Choir, name: Str, diary: Diary, length: Duration,
   proof stretches_only_shrink(old made, made, length, only)
 }
 
+// The public call, with its five arguments taken from a Search.
+pub fn options(made: Choir, search: Search) -> List<Option> {
+  made.options(
+    search.length, search.most_absent, search.only, search.required, search.section_limits,
+  )
+}
+
 // Whether the singer is asked, and isn't free for all of the microseconds in `start..end`.
 pub spec fn misses(diaries: Diaries, search: Search, name: Text, start: Int, end: Int) -> Bool {
   diaries.get(name) is some(diary)
@@ -231,39 +238,33 @@ pub proof fn options_are_exact(
   made: Choir,
   calendar: Span,
   diaries: Diaries,
-  length: Duration,
-  most_absent: Int,
-  only: [Text]?,
-  required: [Text],
-  section_limits: [SectionLimit],
+  search: Search,
   start: Moment,
 ) {
-  spec search = Search { length, most_absent, only, required, section_limits }
-  spec end = end_of(start, length)
+  spec end = end_of(start, search.length)
   spec absent = diaries.keys().filter(name => misses(diaries, search, name, start.micros(), end))
 
   require stands_for(made, calendar, diaries)
 
-  claim if made.options(length, most_absent, only, required, section_limits) returns found {
-    (any option in found { offers(option, start, length) })
+  claim if options(made, search) returns found {
+    (any option in found { offers(option, start, search.length) })
       == (is_mark(start)
         and calendar.start <= start
         and end <= calendar.end.micros()
         and are_within_limits(absent, diaries, search))
   }
 
-  claim if made.options(length, most_absent, only, required, section_limits) returns found {
+  claim if options(made, search) returns found {
     every j, option in found {
-      if offers(option, start, length) {
-        (every i in 0..j { not offers(found[i], start, length) }) and every name: Text {
+      if offers(option, start, search.length) {
+        (every i in 0..j { not offers(found[i], start, search.length) }) and every name: Text {
           option.absent.has(name) == misses(diaries, search, name, start.micros(), end)
         }
       }
     }
   }
 
-  if made.options(length, most_absent, only, required, section_limits) returns found
-      and is_mark(start) {
+  if options(made, search) returns found and is_mark(start) {
     offers_are_slots(made, search, found, start)
     slot_is_acceptable(made, calendar, diaries, search, start)
   }
@@ -276,30 +277,23 @@ pub proof fn every_option_is_harmless(
   made: Choir,
   calendar: Span,
   diaries: Diaries,
-  length: Duration,
-  most_absent: Int,
-  only: [Text]?,
-  required: [Text],
-  section_limits: [SectionLimit],
+  search: Search,
   option: Option,
 ) {
-  spec search = Search { length, most_absent, only, required, section_limits }
   spec (start, end) = (option.span.start.micros(), option.span.end.micros())
 
   require stands_for(made, calendar, diaries)
 
-  claim if made.options(length, most_absent, only, required, section_limits) returns found
-      and found.has(option) {
+  claim if options(made, search) returns found and found.has(option) {
     calendar.start.micros() <= start
-      and start + length.micros() <= end <= calendar.end.micros()
+      and start + search.length.micros() <= end <= calendar.end.micros()
       and (every name: Text {
         option.absent.has(name) or not misses(diaries, search, name, start, end)
       })
       and are_within_limits(option.absent, diaries, search)
   }
 
-  if made.options(length, most_absent, only, required, section_limits) returns found
-      and found.has(option) {
+  if options(made, search) returns found and found.has(option) {
     option_suits(made, calendar, diaries, search, option)
   }
 }
@@ -315,30 +309,23 @@ pub proof fn no_spelling_escapes_a_limit(
   made: Choir,
   calendar: Span,
   diaries: Diaries,
-  length: Duration,
-  most_absent: Int,
-  only: [Text]?,
-  required: [Text],
-  section_limits: [SectionLimit],
+  search: Search,
   limit: SectionLimit,
   option: Option,
 ) {
-  require stands_for(made, calendar, diaries), section_limits.has(limit)
+  require stands_for(made, calendar, diaries), search.section_limits.has(limit)
 
-  claim if made.options(length, most_absent, only, required, section_limits) returns _ {
+  claim if options(made, search) returns _ {
     every name: Text {
       sings_in(diaries, name, limit.section) == (diaries.get(name)?.section == limit.section)
     }
   }
 
-  claim if made.options(length, most_absent, only, required, section_limits) returns found
-      and found.has(option) {
+  claim if options(made, search) returns found and found.has(option) {
     option.absent.count(name => sings_in(diaries, name, limit.section)) <= limit.most_absent
   }
 
-  if made.options(length, most_absent, only, required, section_limits) returns found
-      and found.has(option) {
-    search = Search { length, most_absent, only, required, section_limits }
+  if options(made, search) returns found and found.has(option) {
     option_suits(made, calendar, diaries, search, option)
   }
 }
@@ -365,32 +352,18 @@ pub fn add_a_singer_to_options(
   edit made: Choir,
   name: Str,
   diary: Diary,
-  length: Duration,
-  most_absent: Int,
-  only: [Text]?,
-  required: [Text],
-  section_limits: [SectionLimit],
+  search: Search,
   start: Moment,
 ) {
-  claim if (old made).options(length, most_absent, only, required, section_limits) returns before
-      and made.options(length, most_absent, only, required, section_limits) returns after {
-    if any option in after { offers(option, start, length) } {
-      any option in before { offers(option, start, length) }
+  claim if options(old made, search) returns before and options(made, search) returns after {
+    if any option in after { offers(option, start, search.length) } {
+      any option in before { offers(option, start, search.length) }
     }
   }
 
   made.add_singer(name, diary.free, diary.busy, diary.section) catch _ { return }
 
-  proof options_only_shrink(
-    old made,
-    made,
-    length,
-    most_absent,
-    only,
-    required,
-    section_limits,
-    start,
-  )
+  proof options_only_shrink(old made, made, search, start)
 }
 
 // Rule 4: booking an appointment never creates an opening.
@@ -421,30 +394,16 @@ pub fn book_an_appointment_in_options(
   edit made: Choir,
   name: Str,
   span: Span,
-  length: Duration,
-  most_absent: Int,
-  only: [Text]?,
-  required: [Text],
-  section_limits: [SectionLimit],
+  search: Search,
   start: Moment,
 ) {
-  claim if (old made).options(length, most_absent, only, required, section_limits) returns before
-      and made.options(length, most_absent, only, required, section_limits) returns after {
-    if any option in after { offers(option, start, length) } {
-      any option in before { offers(option, start, length) }
+  claim if options(old made, search) returns before and options(made, search) returns after {
+    if any option in after { offers(option, start, search.length) } {
+      any option in before { offers(option, start, search.length) }
     }
   }
 
   made.book_appointment(name, span) catch _ { return }
 
-  proof options_only_shrink(
-    old made,
-    made,
-    length,
-    most_absent,
-    only,
-    required,
-    section_limits,
-    start,
-  )
+  proof options_only_shrink(old made, made, search, start)
 }

@@ -129,18 +129,7 @@ proof fn option_suits(
   }
 }
 
-proof fn options_only_shrink(
-  was: Choir,
-  now: Choir,
-  length: Duration,
-  most_absent: Int,
-  only: [Text]?,
-  required: [Text],
-  section_limits: [SectionLimit],
-  start: Moment,
-) {
-  spec search = Search { length, most_absent, only, required, section_limits }
-
+proof fn options_only_shrink(was: Choir, now: Choir, search: Search, start: Moment) {
   require was.grid() == now.grid()
   require every name: Text {
     if was.has_singer(name) {
@@ -150,16 +139,13 @@ proof fn options_only_shrink(
     }
   }
 
-  claim if was.options(length, most_absent, only, required, section_limits) returns before
-      and now.options(length, most_absent, only, required, section_limits) returns after {
-    if any option in after { offers(option, start, length) } {
-      any option in before { offers(option, start, length) }
+  claim if options(was, search) returns before and options(now, search) returns after {
+    if any option in after { offers(option, start, search.length) } {
+      any option in before { offers(option, start, search.length) }
     }
   }
 
-  if was.options(length, most_absent, only, required, section_limits) returns before
-      and now.options(length, most_absent, only, required, section_limits) returns after
-      and is_mark(start) {
+  if options(was, search) returns before and options(now, search) returns after and is_mark(start) {
     slot = was.grid().slot_at(start)
     offers_are_slots(was, search, before, start)
     offers_are_slots(now, search, after, start)
