@@ -187,11 +187,22 @@ pub spec fn is_inside_one(span: Span, stretches: [Span]) -> Bool {
   any around in stretches { around.start <= span.start and span.end <= around.end }
 }
 
-// Rule 4: adding a singer never creates an opening. It may shorten a stretch, or split it.
-pub fn add_a_singer(edit made: Choir, name: Str, diary: Diary, length: Duration, only: [Text]?) {
+pub type Addition = singer(Text, List<Span>, List<Span>, Text?) | appointment(Text, Span)
+
+// Rule 4: adding a singer, in any section, or booking an appointment never creates an opening, or
+// makes a start acceptable. It may shorten a stretch, or split it.
+pub fn no_addition_creates_an_opening(
+  edit made: Choir,
+  addition: Addition,
+  search: Search,
+  start: Moment,
+) {
+  spec length = search.length
+  spec only = search.only
+
   claim if (old made).starts(length, only) returns before
       and made.starts(length, only) returns after {
-    every start in after { before.has(start) }
+    every time in after { before.has(time) }
   }
 
   claim if (old made).stretches(length, only) returns before
@@ -199,9 +210,23 @@ pub fn add_a_singer(edit made: Choir, name: Str, diary: Diary, length: Duration,
     every stretch in after { is_inside_one(stretch, before) }
   }
 
-  made.add_singer(name, diary.free, diary.busy, diary.section) catch _ { return }
+  claim if options(old made, search) returns before and options(made, search) returns after {
+    if any option in after { offers(option, start, length) } {
+      any option in before { offers(option, start, length) }
+    }
+  }
 
-  proof stretches_only_shrink(old made, made, length, only)
+  match addition {
+    :singer(name, free, busy, section) => made.add_singer(name, free, busy, section) catch _ {
+      return
+    }
+    :appointment(name, span) => made.book_appointment(name, span) catch _ { return }
+  }
+
+  proof {
+    stretches_only_shrink(old made, made, length, only)
+    options_only_shrink(old made, made, search, start)
+  }
 }
 
 // The public call, with its five arguments taken from a Search.
@@ -345,65 +370,4 @@ pub proof fn full_options_are_stretches(made: Choir, length: Duration, only: [Te
 
     if spans.has(span) { stretch_is_option(made, search, found, span) }
   }
-}
-
-// Rule 4 for options: adding a singer, in any section, never makes a start acceptable.
-pub fn add_a_singer_to_options(
-  edit made: Choir,
-  name: Str,
-  diary: Diary,
-  search: Search,
-  start: Moment,
-) {
-  claim if options(old made, search) returns before and options(made, search) returns after {
-    if any option in after { offers(option, start, search.length) } {
-      any option in before { offers(option, start, search.length) }
-    }
-  }
-
-  made.add_singer(name, diary.free, diary.busy, diary.section) catch _ { return }
-
-  proof options_only_shrink(old made, made, search, start)
-}
-
-// Rule 4: booking an appointment never creates an opening.
-pub fn book_an_appointment(
-  edit made: Choir,
-  name: Str,
-  span: Span,
-  length: Duration,
-  only: [Text]?,
-) {
-  claim if (old made).starts(length, only) returns before
-      and made.starts(length, only) returns after {
-    every start in after { before.has(start) }
-  }
-
-  claim if (old made).stretches(length, only) returns before
-      and made.stretches(length, only) returns after {
-    every stretch in after { is_inside_one(stretch, before) }
-  }
-
-  made.book_appointment(name, span) catch _ { return }
-
-  proof stretches_only_shrink(old made, made, length, only)
-}
-
-// Rule 4 for options: booking an appointment never makes a start acceptable.
-pub fn book_an_appointment_in_options(
-  edit made: Choir,
-  name: Str,
-  span: Span,
-  search: Search,
-  start: Moment,
-) {
-  claim if options(old made, search) returns before and options(made, search) returns after {
-    if any option in after { offers(option, start, search.length) } {
-      any option in before { offers(option, start, search.length) }
-    }
-  }
-
-  made.book_appointment(name, span) catch _ { return }
-
-  proof options_only_shrink(old made, made, search, start)
 }
