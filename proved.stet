@@ -1,5 +1,8 @@
 // The rules of NOTES.md, in terms of the spans that a caller gives and the times that come back.
 // This file is only here for its proofs, and the package's users can't import it.
+//
+// First come the words that the rules use, and then the rules, in order. Rules 5 and 6 are claims
+// on the calls themselves, in choir.stet and appointments.stet, and rule 8 is only tested.
 
 import ./availability { is_free }
 import ./choir {
@@ -87,39 +90,37 @@ fn apply(change: Edit, edit made: Choir, calendar: Span, edit diaries: Diaries) 
   proof edit_is_recorded(old made, made, calendar, old diaries, diaries, change.singer())
 }
 
+// The public call, with its five arguments taken from a Search.
+pub fn options(made: Choir, search: Search) -> List<Option> {
+  made.options(
+    search.length, search.most_absent, search.only, search.required, search.section_limits,
+  )
+}
+
 pub spec fn is_asked(name: Text, only: [Text]?) -> Bool {
   if only is some(names) { names.has(name) }
 }
 
-// Whether the microseconds in `start..end` are in the calendar, and free for everyone who's asked.
-pub spec fn suits(calendar: Span, diaries: Diaries, only: [Text]?, start: Int, end: Int) -> Bool {
-  calendar.start.micros() <= start
-    and end <= calendar.end.micros()
-    and every name, diary in diaries {
-      if is_asked(name, only) { is_free(diary.free, diary.all_busy(), start, end) }
+// Whether the singer is asked, and isn't free for all of the microseconds in `start..end`.
+pub spec fn misses(diaries: Diaries, search: Search, name: Text, start: Int, end: Int) -> Bool {
+  diaries.get(name) is some(diary)
+    and (is_asked(name, search.only) or search.required.has(name))
+    and not is_free(diary.free, diary.all_busy(), start, end)
+}
+
+pub spec fn are_within_limits(absent: [Text], diaries: Diaries, search: Search) -> Bool {
+  absent.size <= search.most_absent
+    and (every name in search.required { not absent.has(name) })
+    and every limit in search.section_limits {
+      absent.count(name => diaries.get(name)?.section == limit.section) <= limit.most_absent
     }
 }
 
-// Rule 2: the starts are exactly the five-minute marks from which enough whole slots suit everyone.
-pub proof fn no_opening_is_missed(
-  made: Choir,
-  calendar: Span,
-  diaries: Diaries,
-  length: Duration,
-  only: [Text]?,
-  start: Moment,
-) {
-  spec end = end_of(start, length)
-
-  require stands_for(made, calendar, diaries)
-
-  claim if made.starts(length, only) returns starts {
-    starts.has(start) == (is_mark(start) and suits(calendar, diaries, only, start.micros(), end))
-  }
-
-  if made.can_search(length, only) and is_mark(start) {
-    open_slots_suit(made, calendar, diaries, only, made.grid().slot_at(start), slot_count(length))
-  }
+// Whether the option has a rehearsal that starts at this time.
+pub spec fn offers(option: Option, start: Moment, length: Duration) -> Bool {
+  is_mark(start)
+    and option.span.start <= start
+    and end_of(start, length) <= option.span.end.micros()
 }
 
 // Rules 1 and 3, with no word of slots or rounding: the time is inside the calendar, and at each
@@ -183,6 +184,146 @@ pub proof fn every_stretch_is_harmless(
   }
 }
 
+// Rules 1 and 3 for an option, with no word of slots or rounding. It's long enough and inside the
+// calendar, whoever is asked and isn't listed is free for every moment of it, and the list is one
+// that the director allowed.
+pub proof fn every_option_is_harmless(
+  made: Choir,
+  calendar: Span,
+  diaries: Diaries,
+  search: Search,
+  option: Option,
+) {
+  spec (start, end) = (option.span.start.micros(), option.span.end.micros())
+
+  require stands_for(made, calendar, diaries)
+
+  claim if options(made, search) returns found and found.has(option) {
+    calendar.start.micros() <= start
+      and start + search.length.micros() <= end <= calendar.end.micros()
+      and (every name: Text {
+        option.absent.has(name) or not misses(diaries, search, name, start, end)
+      })
+      and are_within_limits(option.absent, diaries, search)
+  }
+
+  if options(made, search) returns found and found.has(option) {
+    option_suits(made, calendar, diaries, search, option)
+  }
+}
+
+// Rule 1: at each of an option's starts, it lists exactly the singers who would miss some of the
+// rehearsal.
+pub proof fn absent_lists_are_exact(
+  made: Choir,
+  calendar: Span,
+  diaries: Diaries,
+  search: Search,
+  start: Moment,
+) {
+  spec end = end_of(start, search.length)
+
+  require stands_for(made, calendar, diaries)
+
+  claim if options(made, search) returns found {
+    every option in found {
+      if offers(option, start, search.length) {
+        every name: Text {
+          option.absent.has(name) == misses(diaries, search, name, start.micros(), end)
+        }
+      }
+    }
+  }
+
+  if options(made, search) returns found and is_mark(start) {
+    offers_are_slots(made, search, found, start)
+    slot_is_acceptable(made, calendar, diaries, search, start)
+  }
+}
+
+// Whether the microseconds in `start..end` are in the calendar, and free for everyone who's asked.
+pub spec fn suits(calendar: Span, diaries: Diaries, only: [Text]?, start: Int, end: Int) -> Bool {
+  calendar.start.micros() <= start
+    and end <= calendar.end.micros()
+    and every name, diary in diaries {
+      if is_asked(name, only) { is_free(diary.free, diary.all_busy(), start, end) }
+    }
+}
+
+// Rule 2: the starts are exactly the five-minute marks from which enough whole slots suit everyone.
+pub proof fn no_opening_is_missed(
+  made: Choir,
+  calendar: Span,
+  diaries: Diaries,
+  length: Duration,
+  only: [Text]?,
+  start: Moment,
+) {
+  spec end = end_of(start, length)
+
+  require stands_for(made, calendar, diaries)
+
+  claim if made.starts(length, only) returns starts {
+    starts.has(start) == (is_mark(start) and suits(calendar, diaries, only, start.micros(), end))
+  }
+
+  if made.can_search(length, only) and is_mark(start) {
+    open_slots_suit(made, calendar, diaries, only, made.grid().slot_at(start), slot_count(length))
+  }
+}
+
+// Rule 2 for options: a start is in an option exactly when it's acceptable, and it's never in two.
+pub proof fn no_option_is_missed(
+  made: Choir,
+  calendar: Span,
+  diaries: Diaries,
+  search: Search,
+  start: Moment,
+) {
+  spec end = end_of(start, search.length)
+  spec absent = diaries.keys().filter(name => misses(diaries, search, name, start.micros(), end))
+
+  require stands_for(made, calendar, diaries)
+
+  claim if options(made, search) returns found {
+    (any option in found { offers(option, start, search.length) })
+      == (is_mark(start)
+        and calendar.start <= start
+        and end <= calendar.end.micros()
+        and are_within_limits(absent, diaries, search))
+  }
+
+  claim if options(made, search) returns found {
+    every j, option in found {
+      if offers(option, start, search.length) {
+        every i in 0..j { not offers(found[i], start, search.length) }
+      }
+    }
+  }
+
+  if options(made, search) returns found and is_mark(start) {
+    offers_are_slots(made, search, found, start)
+    slot_is_acceptable(made, calendar, diaries, search, start)
+  }
+}
+
+// The two halves of rule 2 agree: when nobody may be absent, the options are the stretches.
+pub proof fn full_options_are_stretches(made: Choir, length: Duration, only: [Text]?, span: Span) {
+  claim if made.options(length, 0, only) returns found
+      and made.stretches(length, only) returns spans {
+    spans.has(span) == any option in found { option.span == span }
+  }
+
+  if made.options(length, 0, only) returns found and made.stretches(length, only) returns spans {
+    search = Search { length, most_absent: 0, only, required: [], section_limits: [] }
+    prove every option in found { spans.has(option.span) } by {
+      option_is_stretch(made, search, option)
+    }
+
+    if spans.has(span) { stretch_is_option(made, search, found, span) }
+  }
+}
+
 pub spec fn is_inside_one(span: Span, stretches: [Span]) -> Bool {
   any around in stretches { around.start <= span.start and span.end <= around.end }
 }
@@ -229,100 +370,6 @@ pub fn no_addition_creates_an_opening(
   }
 }
 
-// The public call, with its five arguments taken from a Search.
-pub fn options(made: Choir, search: Search) -> List<Option> {
-  made.options(
-    search.length, search.most_absent, search.only, search.required, search.section_limits,
-  )
-}
-
-// Whether the singer is asked, and isn't free for all of the microseconds in `start..end`.
-pub spec fn misses(diaries: Diaries, search: Search, name: Text, start: Int, end: Int) -> Bool {
-  diaries.get(name) is some(diary)
-    and (is_asked(name, search.only) or search.required.has(name))
-    and not is_free(diary.free, diary.all_busy(), start, end)
-}
-
-pub spec fn are_within_limits(absent: [Text], diaries: Diaries, search: Search) -> Bool {
-  absent.size <= search.most_absent
-    and (every name in search.required { not absent.has(name) })
-    and every limit in search.section_limits {
-      absent.count(name => diaries.get(name)?.section == limit.section) <= limit.most_absent
-    }
-}
-
-pub spec fn offers(option: Option, start: Moment, length: Duration) -> Bool {
-  is_mark(start)
-    and option.span.start <= start
-    and end_of(start, length) <= option.span.end.micros()
-}
-
-// Rules 1 and 2: a start is in an option exactly when it's acceptable. It's never in two, and its
-// option lists exactly the singers who would miss some of the rehearsal.
-pub proof fn options_are_exact(
-  made: Choir,
-  calendar: Span,
-  diaries: Diaries,
-  search: Search,
-  start: Moment,
-) {
-  spec end = end_of(start, search.length)
-  spec absent = diaries.keys().filter(name => misses(diaries, search, name, start.micros(), end))
-
-  require stands_for(made, calendar, diaries)
-
-  claim if options(made, search) returns found {
-    (any option in found { offers(option, start, search.length) })
-      == (is_mark(start)
-        and calendar.start <= start
-        and end <= calendar.end.micros()
-        and are_within_limits(absent, diaries, search))
-  }
-
-  claim if options(made, search) returns found {
-    every j, option in found {
-      if offers(option, start, search.length) {
-        (every i in 0..j { not offers(found[i], start, search.length) }) and every name: Text {
-          option.absent.has(name) == misses(diaries, search, name, start.micros(), end)
-        }
-      }
-    }
-  }
-
-  if options(made, search) returns found and is_mark(start) {
-    offers_are_slots(made, search, found, start)
-    slot_is_acceptable(made, calendar, diaries, search, start)
-  }
-}
-
-// Rules 1 and 3 for an option, with no word of slots or rounding. It's long enough and inside the
-// calendar, whoever is asked and isn't listed is free for every moment of it, and the list is one
-// that the director allowed.
-pub proof fn every_option_is_harmless(
-  made: Choir,
-  calendar: Span,
-  diaries: Diaries,
-  search: Search,
-  option: Option,
-) {
-  spec (start, end) = (option.span.start.micros(), option.span.end.micros())
-
-  require stands_for(made, calendar, diaries)
-
-  claim if options(made, search) returns found and found.has(option) {
-    calendar.start.micros() <= start
-      and start + search.length.micros() <= end <= calendar.end.micros()
-      and (every name: Text {
-        option.absent.has(name) or not misses(diaries, search, name, start, end)
-      })
-      and are_within_limits(option.absent, diaries, search)
-  }
-
-  if options(made, search) returns found and found.has(option) {
-    option_suits(made, calendar, diaries, search, option)
-  }
-}
-
 // Whether the singer is in this section, or in another spelling of it.
 pub spec fn sings_in(diaries: Diaries, name: Text, section: Text) -> Bool {
   diaries.get(name)?.section is some(own) and plain_spelling(own) == plain_spelling(section)
@@ -352,22 +399,5 @@ pub proof fn no_spelling_escapes_a_limit(
 
   if options(made, search) returns found and found.has(option) {
     option_suits(made, calendar, diaries, search, option)
-  }
-}
-
-// When nobody may be absent, the options are the stretches. Both lists are earliest first.
-pub proof fn full_options_are_stretches(made: Choir, length: Duration, only: [Text]?, span: Span) {
-  claim if made.options(length, 0, only) returns found
-      and made.stretches(length, only) returns spans {
-    spans.has(span) == any option in found { option.span == span }
-  }
-
-  if made.options(length, 0, only) returns found and made.stretches(length, only) returns spans {
-    search = Search { length, most_absent: 0, only, required: [], section_limits: [] }
-    prove every option in found { spans.has(option.span) } by {
-      option_is_stretch(made, search, option)
-    }
-
-    if spans.has(span) { stretch_is_option(made, search, found, span) }
   }
 }
