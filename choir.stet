@@ -19,7 +19,7 @@ import ./slot_set {
   Move, Run, SlotSet, Tally, all_hold, are_in_order, intersection, read_below, source,
 }
 import ./turnout {
-  Invitee, Turnout, absent_at, are_alike, are_packed, covers, is_turnout, meet_limits, turnouts,
+  Invitee, Limits, Turnout, absent_at, are_alike, are_packed, covers, is_turnout, turnouts,
 }
 
 part appointments, options

@@ -46,6 +46,10 @@ internal data Search {
 
 internal spec fn Search.slot_count(self) -> Int { slot_count(@length) }
 
+internal spec fn Search.limits(self) -> Limits {
+  Limits { most_absent: @most_absent, by_section: @section_limits }
+}
+
 internal spec fn Search.names(self, name: Text) -> Bool {
   @required.has(name) or @only is some(names) and names.has(name)
 }
@@ -130,9 +134,9 @@ internal spec fn Choir.has_section(self, section: Text) -> Bool {
   any name: Text { @section_of(name) == section }
 }
 
-internal spec fn Choir.are_valid_limits(self, most_absent: Int, limits: [SectionLimit]) -> Bool {
-  most_absent >= 0
-    and every limit in limits { limit.most_absent >= 0 and @has_section(limit.section) }
+internal spec fn Choir.are_valid_limits(self, limits: Limits) -> Bool {
+  limits.most_absent >= 0
+    and every limit in limits.by_section { limit.most_absent >= 0 and @has_section(limit.section) }
 }
 
 internal spec fn Choir.has_other_spelling(self, section: Text) -> Bool {
@@ -144,18 +148,18 @@ internal spec fn Choir.has_other_spelling(self, section: Text) -> Bool {
 internal spec fn Choir.can_answer(self, search: Search) -> Bool {
   @can_search(search.length, search.only)
     and (every name in search.required { @has_singer(name) })
-    and @are_valid_limits(search.most_absent, search.section_limits)
+    and @are_valid_limits(search.limits())
     and every limit in search.section_limits { not @has_other_spelling(limit.section) }
 }
 
 // Whether it names one of these limits, and that one is really wrong in that way.
-spec fn BadLimit.blames(self, choir: Choir, most_absent: Int, limits: [SectionLimit]) -> Bool {
+spec fn BadLimit.blames(self, choir: Choir, limits: Limits) -> Bool {
   match self {
-    :negative_limit(most) => most == most_absent and most < 0
-    :negative_section_limit(limit) => limits.has(limit) and limit.most_absent < 0
+    :negative_limit(most) => most == limits.most_absent and most < 0
+    :negative_section_limit(limit) => limits.by_section.has(limit) and limit.most_absent < 0
     :unknown_section(section) => not choir.has_section(section)
-      and any limit in limits { limit.section == section }
-    :other_spelling(found) => found.blames(choir, limits)
+      and any limit in limits.by_section { limit.section == section }
+    :other_spelling(found) => found.blames(choir, limits.by_section)
   }
 }
 
@@ -183,7 +187,7 @@ pub fn Choir.options(
   claim never panics
   claim terminates
   claim succeeds == @can_answer(search)
-  claim if fails BadLimit(bad) { bad.blames(self, most_absent, section_limits) }
+  claim if fails BadLimit(bad) { bad.blames(self, search.limits()) }
   claim if fails Problem(problem) {
     problem.blames_search(self, length, only) or problem.blames_search(self, length, required)
   }
@@ -191,7 +195,8 @@ pub fn Choir.options(
   claim if succeeds { @are_the_options(result, search) }
 
   if length <= 0s { fail Problem.length_not_positive(length) }
-  @check_limits(most_absent, section_limits)
+  limits = Limits { most_absent, by_section: section_limits }
+  @check_limits(limits)
 
   needed = slots_needed(length)
   invitees = @invite(only, required, needed)
@@ -201,7 +206,7 @@ pub fn Choir.options(
 
   start_count = max(@calendar.size - needed + 1, 0)
   proof invitees_are_packed(self, invitees, needed)
-  runs = turnouts(invitees, @layout, start_count, most_absent, section_limits)
+  runs = turnouts(invitees, @layout, start_count, limits)
   spec all_runs = runs
 
   var found = List<Option>()
@@ -220,13 +225,13 @@ pub fn Choir.options(
   found
 }
 
-fn Choir.check_limits(self, most_absent: Int, section_limits: [SectionLimit]) fails BadLimit {
-  claim succeeds == @are_valid_limits(most_absent, section_limits)
-  claim if fails bad { bad.blames(self, most_absent, section_limits) }
+fn Choir.check_limits(self, limits: Limits) fails BadLimit {
+  claim succeeds == @are_valid_limits(limits)
+  claim if fails bad { bad.blames(self, limits) }
 
-  if most_absent < 0 { fail :negative_limit(most_absent) }
+  if limits.most_absent < 0 { fail :negative_limit(limits.most_absent) }
 
-  for limit in section_limits {
+  for limit in limits.by_section {
     if limit.most_absent < 0 { fail :negative_section_limit(limit) }
     if not @sections.has_anyone_in(limit.section) { fail :unknown_section(limit.section) }
   }

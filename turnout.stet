@@ -16,6 +16,9 @@ pub data Invitee { name: Text, section: Text?, is_required: Bool, starts: SlotSe
 // The most singers who may be absent from one section.
 pub data SectionLimit { section: Text, most_absent: Int }
 
+// The most singers who may be absent from a rehearsal, in all and from some sections.
+pub data Limits { most_absent: Int, by_section: [SectionLimit] }
+
 // A longest run of starts that have the same absent singers.
 pub data Turnout { starts: Run, absent: List<Text> }
 
@@ -41,10 +44,19 @@ pub spec fn are_alike(invitees: [Invitee], a: Int, b: Int) -> Bool {
   every invitee in invitees { invitee.starts.holds(a) == invitee.starts.holds(b) }
 }
 
+spec fn Limits.are_not_negative(self) -> Bool {
+  @most_absent >= 0 and every limit in @by_section { limit.most_absent >= 0 }
+}
+
 pub spec fn are_spared(absent: [Invitee], section_limits: [SectionLimit]) -> Bool {
   (every invitee in absent { not invitee.is_required }) and every limit in section_limits {
     absent.count(invitee => invitee.section == limit.section) <= limit.most_absent
   }
+}
+
+// Whether these invitees may all be absent at once.
+pub spec fn Limits.allow(self, absent: [Invitee]) -> Bool {
+  absent.size <= @most_absent and are_spared(absent, @by_section)
 }
 
 // Whether the same invitees are absent throughout the run, and others on either side of it.
@@ -56,25 +68,17 @@ pub spec fn is_longest(run: Run, invitees: [Invitee], gaps: Gaps, start_count: I
     and (run.end == start_count or not are_alike(invitees, gaps.place_of(run.end), first))
 }
 
-pub spec fn meet_limits(
-  absent: [Invitee],
-  most_absent: Int,
-  section_limits: [SectionLimit],
-) -> Bool {
-  absent.size <= most_absent and are_spared(absent, section_limits)
-}
-
+// Whether it's a longest run, the limits allow it, and it names just those who are absent.
 pub spec fn is_turnout(
   turnout: Turnout,
   invitees: [Invitee],
   gaps: Gaps,
   start_count: Int,
-  most_absent: Int,
-  section_limits: [SectionLimit],
+  limits: Limits,
 ) -> Bool {
   absent = absent_at(invitees, gaps.place_of(turnout.starts.start))
   is_longest(turnout.starts, invitees, gaps, start_count)
-    and meet_limits(absent, most_absent, section_limits)
+    and limits.allow(absent)
     and turnout.absent == absent.map(invitee => invitee.name)
 }
 
@@ -84,11 +88,10 @@ pub spec fn covers(
   invitees: [Invitee],
   gaps: Gaps,
   end: Int,
-  most_absent: Int,
-  section_limits: [SectionLimit],
+  limits: Limits,
 ) -> Bool {
   every slot in 0..end {
-    if meet_limits(absent_at(invitees, gaps.place_of(slot)), most_absent, section_limits) {
+    if limits.allow(absent_at(invitees, gaps.place_of(slot))) {
       any turnout in found { turnout.starts.holds(slot) }
     }
   }
@@ -100,24 +103,21 @@ pub fn turnouts(
   invitees: [Invitee],
   layout: Layout,
   start_count: Size,
-  most_absent: Int,
-  section_limits: [SectionLimit],
+  limits: Limits,
 ) -> List<Turnout> {
   spec gaps = layout.gaps
 
-  require most_absent >= 0
-  proved require every limit in section_limits { limit.most_absent >= 0 }
+  require limits.most_absent >= 0
+  proved require limits.are_not_negative()
   proved require are_packed(invitees, layout, start_count) and start_count <= max_set_slots
 
   claim never panics
-  claim every turnout in result {
-    is_turnout(turnout, invitees, gaps, start_count, most_absent, section_limits)
-  }
+  claim every turnout in result { is_turnout(turnout, invitees, gaps, start_count, limits) }
 
   claim every i in 1..result.size { result[i - 1].starts.end <= result[i].starts.start }
-  claim covers(result, invitees, gaps, start_count, most_absent, section_limits)
+  claim covers(result, invitees, gaps, start_count, limits)
 
-  allowed = allowed_places(invitees, layout.size, most_absent, section_limits)
+  allowed = allowed_places(invitees, layout.size, limits)
   changes = changing_places(invitees, layout.size)
 
   // Nobody can start just before a gap, so a gap is part of the run before it. The first run has
@@ -126,13 +126,12 @@ pub fn turnouts(
   while start < start_count {
     invariant start == start_count or begins_run(invitees, layout, place, start)
     invariant every turnout in found {
-      turnout.starts.end <= start
-        and is_turnout(turnout, invitees, gaps, start_count, most_absent, section_limits)
+      turnout.starts.end <= start and is_turnout(turnout, invitees, gaps, start_count, limits)
     }
 
     // No start so far has been missed, or listed twice.
     invariant every i in 1..found.size { found[i - 1].starts.end <= found[i].starts.start }
-    invariant covers(found, invitees, gaps, start, most_absent, section_limits)
+    invariant covers(found, invitees, gaps, start, limits)
     decreases layout.size - place
 
     next = changes.first_from(place + 1)
@@ -145,9 +144,7 @@ pub fn turnouts(
       found.push(Turnout { starts: Run { start, end }, absent: names })
     }
 
-    proof one_more_run(
-      before, found, invitees, gaps, place, start, end, most_absent, section_limits,
-    )
+    proof one_more_run(before, found, invitees, gaps, place, start, end, limits)
     (start, place) = (end, next)
   }
 
@@ -227,20 +224,15 @@ fn Allowed.limit_sections(edit self, invitees: [read Invitee], limits: Map<Text,
 
 // Returns the places at which no required invitee is absent, and every limit is met. However many
 // limits there are, an invitee is only counted once for their section.
-fn allowed_places(
-  invitees: [Invitee],
-  size: Size,
-  most_absent: Int,
-  section_limits: [SectionLimit],
-) -> Allowed {
-  proved require most_absent >= 0 and every limit in section_limits { limit.most_absent >= 0 }
+fn allowed_places(invitees: [Invitee], size: Size, limits: Limits) -> Allowed {
+  proved require limits.are_not_negative()
   proved require size <= max_set_slots and every invitee in invitees { invitee.starts.size == size }
 
   claim never panics
   claim every place: Int {
-    result.has(place) == meet_limits(absent_at(invitees, place), most_absent, section_limits)
+    result.has(place) == limits.allow(absent_at(invitees, place))
   } by {
-    groups_are_spared(invitees, section_limits, tightest_limits(section_limits), place)
+    groups_are_spared(invitees, limits.by_section, tightest_limits(limits.by_section), place)
   }
 
   // Groups are made of borrows, so that no set is copied.
@@ -249,9 +241,9 @@ fn allowed_places(
   prove identical(everyone, invitees)
 
   var allowed = Allowed { needs_nobody: true, places: SlotSet.full(size) }
-  allowed.limit(everyone, most_absent)
+  allowed.limit(everyone, limits.most_absent)
   allowed.limit(everyone.filter(invitee => invitee.is_required), 0)
-  allowed.limit_sections(everyone, tightest_limits(section_limits))
+  allowed.limit_sections(everyone, tightest_limits(limits.by_section))
   allowed
 }
 

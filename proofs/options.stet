@@ -183,8 +183,7 @@ proof fn absent_are_exact(choir: Choir, search: Search, invitees: [Invitee], slo
     names_of(absent).has(name) == choir.is_absent(name, slot, search)
   }
 
-  claim meet_limits(absent, search.most_absent, search.section_limits)
-    == choir.can_spare(choir.absentees(slot, search), search)
+  claim search.limits().allow(absent) == choir.can_spare(choir.absentees(slot, search), search)
 
   absent_stay_sorted(invitees, place)
   filter_is(invitees, invitee => not invitee.starts.holds(place))
@@ -205,8 +204,7 @@ proof fn absent_are_exact(choir: Choir, search: Search, invitees: [Invitee], slo
     same_sections(choir, absent, limit.section)
   }
 
-  prove meet_limits(absent, search.most_absent, search.section_limits)
-    == choir.can_spare(names_of(absent), search)
+  prove search.limits().allow(absent) == choir.can_spare(names_of(absent), search)
 }
 
 proof fn alike_have_same_absent(choir: Choir, search: Search, invitees: [Invitee], a: Int, b: Int) {
@@ -245,14 +243,7 @@ proof fn turnout_is_option(
 
   require search.length > 0s, are_asked(invitees, choir, search)
   require stands_for_run(option, run, choir.calendar, search.slot_count())
-  require is_turnout(
-    run,
-    invitees,
-    choir.layout.gaps,
-    count_starts(choir, search),
-    search.most_absent,
-    search.section_limits,
-  )
+  require is_turnout(run, invitees, choir.layout.gaps, count_starts(choir, search), search.limits())
 
   claim choir.first_start(option) == first and choir.last_start(option, search) == end - 1
   claim choir.is_option(option, search)
@@ -290,12 +281,10 @@ proof fn options_are_plain(
     stands_for_run(found[i], run, choir.calendar, search.slot_count())
   }
 
-  require every run in runs {
-    is_turnout(run, invitees, gaps, count, search.most_absent, search.section_limits)
-  }
+  require every run in runs { is_turnout(run, invitees, gaps, count, search.limits()) }
 
   require every i in 1..runs.size { runs[i - 1].starts.end <= runs[i].starts.start }
-  require covers(runs, invitees, gaps, count, search.most_absent, search.section_limits)
+  require covers(runs, invitees, gaps, count, search.limits())
 
   claim choir.are_the_options(found, search)
 

@@ -115,17 +115,16 @@ proof fn one_more_run(
   place: Int,
   start: Size,
   end: Size,
-  most_absent: Int,
-  section_limits: [SectionLimit],
+  limits: Limits,
 ) {
-  require covers(before, invitees, gaps, start, most_absent, section_limits)
+  require covers(before, invitees, gaps, start, limits)
   require every slot in start..end { are_alike(invitees, gaps.place_of(slot), place) }
   require after.size >= before.size and every i, turnout in before { after[i] == turnout }
-  require if start < end and meet_limits(absent_at(invitees, place), most_absent, section_limits) {
+  require if start < end and limits.allow(absent_at(invitees, place)) {
     after.last() is some(last) and last.starts.start == start and last.starts.end == end
   }
 
-  claim covers(after, invitees, gaps, end, most_absent, section_limits)
+  claim covers(after, invitees, gaps, end, limits)
   claim if start < end {
     identical(absent_at(invitees, gaps.place_of(start)), absent_at(invitees, place))
   }
