@@ -120,9 +120,9 @@ pub fn turnouts(
   allowed = allowed_places(invitees, layout.size, limits)
   changes = changing_places(invitees, layout.size)
 
-  // Nobody can start just before a gap, so a gap is part of the run before it. The first run has
-  // whatever comes before the first change, and place -1, which is in no set, stands for it.
-  var found = List<Turnout>(), absent = List<read Invitee>(), start: Size = 0, place = -1
+  // Nobody can start just before a gap, so a gap is part of the run before it.
+  var found = List<Turnout>(), absent = List<read Invitee>(), start: Size = 0
+  var place = before_any_change
   while start < start_count {
     invariant start == start_count or begins_run(invitees, layout, place, start)
     invariant every turnout in found {
@@ -151,16 +151,21 @@ pub fn turnouts(
   found
 }
 
-// The places that some limits allow. If those need nobody, that's every place, even outside the
-// set.
-data Allowed { needs_nobody: Bool, places: SlotSet }
+// Each run is looked up by the place at which it begins, but the first may have none, since the
+// layout can leave out the start of the calendar. So this stands for the time before the first
+// change. It's outside every set, so everyone is absent there, and `Allowed.outside` says whether
+// they may be.
+const before_any_change = -1
 
-fn Allowed.has(self, place: Int) -> Bool { @needs_nobody or @places.has(place) }
+// The places that some limits allow. `outside` is the answer for those that the set has no room
+// for, such as `before_any_change`.
+data Allowed { places: SlotSet, outside: Bool }
 
-spec fn Allowed.is_for(self, size: Int) -> Bool {
-  @places.size == size <= max_set_slots
-    and every place in 0..size { @has(place) == @places.holds(place) }
+fn Allowed.has(self, place: Int) -> Bool {
+  if 0 <= place < @places.size { @places.has(place) } else { @outside }
 }
+
+spec fn Allowed.is_for(self, size: Int) -> Bool { @places.size == size <= max_set_slots }
 
 // Keeps only the places at which at most `most_absent` of the group can't start.
 fn Allowed.limit(edit self, group: [read Invitee], most_absent: Int) {
@@ -189,7 +194,9 @@ fn Allowed.limit(edit self, group: [read Invitee], most_absent: Int) {
   }
 
   @places.keep_only(present.at_least(group.size - most_absent))
-  @needs_nobody = false
+
+  // Some of the group have to come, so they can't all be absent.
+  @outside = false
 }
 
 // Applies each section's limit to the invitees who are in it.
@@ -240,7 +247,7 @@ fn allowed_places(invitees: [Invitee], size: Size, limits: Limits) -> Allowed {
   for invitee in invitees { everyone.push(invitee) }
   prove identical(everyone, invitees)
 
-  var allowed = Allowed { needs_nobody: true, places: SlotSet.full(size) }
+  var allowed = Allowed { places: SlotSet.full(size), outside: true }
   allowed.limit(everyone, limits.most_absent)
   allowed.limit(everyone.filter(invitee => invitee.is_required), 0)
   allowed.limit_sections(everyone, tightest_limits(limits.by_section))

@@ -5,8 +5,8 @@ part of turnout
 
 // Whether `start` is the slot that this place stands for, and a run begins there.
 spec fn begins_run(invitees: [Invitee], layout: Layout, place: Int, start: Int) -> Bool {
-  -1 <= place < layout.size
-    and start == (if place < 0 { 0 } else { layout.gaps.slot_at(place) })
+  before_any_change <= place < layout.size
+    and start == (if place == before_any_change { 0 } else { layout.gaps.slot_at(place) })
     and (start == 0 or not are_alike(invitees, layout.gaps.place_of(start - 1), place))
 }
 
