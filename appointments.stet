@@ -123,8 +123,8 @@ pub fn Choir.cancel_appointment(edit self, name: Str, span: Span)
 }
 
 // Returns the run's slots that are available, and that no appointment touches, as a packed set.
-fn Bookings.free_during(self, run: Run, grid: Calendar, layout: Layout) -> SlotSet {
-  proved require @available.size == layout.size and run.end <= grid.size
+fn Bookings.free_during(self, run: Run, calendar: Calendar, layout: Layout) -> SlotSet {
+  proved require @available.size == layout.size and run.end <= calendar.size
 
   claim never panics
   claim result.size == layout.size
@@ -133,7 +133,7 @@ fn Bookings.free_during(self, run: Run, grid: Calendar, layout: Layout) -> SlotS
     result.holds(place)
       == (@available.holds(place)
         and run.holds(slot)
-        and not any_touches(grid, @appointments, slot))
+        and not any_touches(calendar, @appointments, slot))
   }
 
   var free = SlotSet.empty(layout.size)
@@ -145,11 +145,11 @@ fn Bookings.free_during(self, run: Run, grid: Calendar, layout: Layout) -> SlotS
       free.holds(place)
         == (@available.holds(place)
           and run.holds(slot)
-          and not any_touches(grid, @appointments[..done], slot))
+          and not any_touches(calendar, @appointments[..done], slot))
     }
 
     // Finding the places takes far longer than this test, which most appointments don't pass.
-    taken = grid.slots_touching(span)
+    taken = calendar.slots_touching(span)
     if taken.start < run.end and run.start < taken.end { free.remove(layout.places_of(taken)) }
   }
 

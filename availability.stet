@@ -16,52 +16,55 @@ pub spec fn is_free(free: [Span], busy: [Span], start: Int, end: Int) -> Bool {
 }
 
 // Whether the span and the slot share any time at all.
-pub spec fn touches(grid: Calendar, span: Span, slot: Int) -> Bool {
-  max(span.start.micros(), grid.begins(slot)) < min(span.end.micros(), grid.begins(slot + 1))
+pub spec fn touches(calendar: Calendar, span: Span, slot: Int) -> Bool {
+  max(span.start.micros(), calendar.begins(slot))
+    < min(span.end.micros(), calendar.begins(slot + 1))
 }
 
 // Returns the slots that the free spans cover between them, and that no busy span touches. No span
 // may end before it starts.
-pub simd fn free_slots(grid: Calendar, free: [Span], busy: [Span]) -> SlotSet {
+pub simd fn free_slots(calendar: Calendar, free: [Span], busy: [Span]) -> SlotSet {
   claim never panics
-  claim result.size == grid.size
-  claim every slot in 0..grid.size {
-    result.holds(slot) == is_free(free, busy, grid.begins(slot), grid.begins(slot + 1))
+  claim result.size == calendar.size
+  claim every slot in 0..calendar.size {
+    result.holds(slot) == is_free(free, busy, calendar.begins(slot), calendar.begins(slot + 1))
   }
 
-  var slots = SlotSet.empty(grid.size)
-  runs = free.map(span => grid.slots_within(span))
+  var slots = SlotSet.empty(calendar.size)
+  runs = free.map(span => calendar.slots_within(span))
   for run in runs { slots.add(run) }
 
   spec whole = slots
-  doubtful = spans_to_join(grid, free, runs, slots)
+  doubtful = spans_to_join(calendar, free, runs, slots)
   spec to_join = doubtful
   joined = merged(doubtful)
   for done, span in joined {
-    invariant every slot in 0..grid.size {
-      slots.holds(slot) == (whole.holds(slot) or one_covers(grid, joined, done, slot))
+    invariant every slot in 0..calendar.size {
+      slots.holds(slot) == (whole.holds(slot) or one_covers(calendar, joined, done, slot))
     }
 
-    slots.add(grid.slots_within(span))
+    slots.add(calendar.slots_within(span))
   }
 
-  prove every slot in 0..grid.size { slots.holds(slot) == cover_slot(grid, free, slot) } by {
-    joining_is_enough(grid, free, to_join, joined, slot)
+  prove every slot in 0..calendar.size {
+    slots.holds(slot) == cover_slot(calendar, free, slot)
+  } by {
+    joining_is_enough(calendar, free, to_join, joined, slot)
   }
 
   for done, span in busy {
-    invariant every slot in 0..grid.size {
+    invariant every slot in 0..calendar.size {
       slots.holds(slot)
-        == (cover_slot(grid, free, slot) and not one_touches(grid, busy, done, slot))
+        == (cover_slot(calendar, free, slot) and not one_touches(calendar, busy, done, slot))
     }
 
-    slots.remove(grid.slots_touching(span))
+    slots.remove(calendar.slots_touching(span))
   }
 
-  prove every slot in 0..grid.size {
-    slots.holds(slot) == is_free(free, busy, grid.begins(slot), grid.begins(slot + 1))
+  prove every slot in 0..calendar.size {
+    slots.holds(slot) == is_free(free, busy, calendar.begins(slot), calendar.begins(slot + 1))
   } by {
-    free_slot(grid, free, busy, slot)
+    free_slot(calendar, free, busy, slot)
   }
 
   slots
@@ -73,16 +76,18 @@ pub simd fn free_slots(grid: Calendar, free: [Span], busy: [Span]) -> SlotSet {
 //
 // One span reaches into such a slot from before it, and another from after it. If each has a whole
 // slot, the slot is a lone gap between two runs. Otherwise a span with no whole slot touches it.
-fn spans_to_join(grid: Calendar, spans: [Span], runs: [Run], slots: SlotSet) -> List<Span> {
+fn spans_to_join(calendar: Calendar, spans: [Span], runs: [Run], slots: SlotSet) -> List<Span> {
   require runs.size == spans.size
-  proved require slots.size == grid.size and are_runs_of(grid, spans, runs)
-  proved require every slot in 0..grid.size {
-    slots.holds(slot) == one_covers(grid, spans, spans.size, slot)
+  proved require slots.size == calendar.size and are_runs_of(calendar, spans, runs)
+  proved require every slot in 0..calendar.size {
+    slots.holds(slot) == one_covers(calendar, spans, spans.size, slot)
   }
 
   claim every span in result { spans.has(span) }
-  claim every slot in 0..grid.size {
-    if cover_slot(grid, spans, slot) and not slots.holds(slot) { cover_slot(grid, result, slot) }
+  claim every slot in 0..calendar.size {
+    if cover_slot(calendar, spans, slot) and not slots.holds(slot) {
+      cover_slot(calendar, result, slot)
+    }
   }
 
   var found = List<Span>(), doubtful = slots.lone_gaps()
@@ -98,21 +103,21 @@ fn spans_to_join(grid: Calendar, spans: [Span], runs: [Run], slots: SlotSet) -> 
     }
 
     invariant every i in 0..index {
-      every slot in 0..grid.size {
-        if runs[i].is_empty() and touches(grid, spans[i], slot) { doubtful.holds(slot) }
+      every slot in 0..calendar.size {
+        if runs[i].is_empty() and touches(calendar, spans[i], slot) { doubtful.holds(slot) }
       }
     }
 
     if run.is_empty() {
-      doubtful.add(grid.slots_touching(spans[index]))
+      doubtful.add(calendar.slots_touching(spans[index]))
       found.push(spans[index])
     }
   }
 
-  prove every slot in 0..grid.size {
-    if cover_slot(grid, spans, slot) and not slots.holds(slot) { doubtful.holds(slot) }
+  prove every slot in 0..calendar.size {
+    if cover_slot(calendar, spans, slot) and not slots.holds(slot) { doubtful.holds(slot) }
   } by {
-    shared_slot_is_doubtful(grid, spans, runs, slot)
+    shared_slot_is_doubtful(calendar, spans, runs, slot)
   }
 
   if doubtful.is_empty() { return [] }
@@ -130,10 +135,12 @@ fn spans_to_join(grid: Calendar, spans: [Span], runs: [Run], slots: SlotSet) -> 
     }
   }
 
-  prove every slot in 0..grid.size {
-    if cover_slot(grid, spans, slot) and not slots.holds(slot) { cover_slot(grid, found, slot) }
+  prove every slot in 0..calendar.size {
+    if cover_slot(calendar, spans, slot) and not slots.holds(slot) {
+      cover_slot(calendar, found, slot)
+    }
   } by {
-    neighbors_cover(grid, spans, runs, found, slot)
+    neighbors_cover(calendar, spans, runs, found, slot)
   }
 
   found

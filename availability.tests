@@ -5,19 +5,19 @@ fn minutes(start: Int, end: Int) -> Span {
 }
 
 // The plain version joins all of the free spans before it rounds any.
-fn plain_free_slots(grid: Calendar, free: [Span], busy: [Span]) -> SlotSet {
-  var slots = SlotSet.empty(grid.size)
-  for span in merged(free) { slots.add(grid.slots_within(span)) }
-  for span in busy { slots.remove(grid.slots_touching(span)) }
+fn plain_free_slots(calendar: Calendar, free: [Span], busy: [Span]) -> SlotSet {
+  var slots = SlotSet.empty(calendar.size)
+  for span in merged(free) { slots.add(calendar.slots_within(span)) }
+  for span in busy { slots.remove(calendar.slots_touching(span)) }
   slots
 }
 
 test "a span that's cut in three covers the same slots, wherever the cuts are" {
-  grid = Calendar(minutes(0, 20))
+  calendar = Calendar(minutes(0, 20))
   for first in -6..=26 {
     for second in first..=26 {
       pieces = [minutes(second, 26), minutes(-6, first), minutes(first, second)]
-      expect free_slots(grid, pieces, []) == SlotSet.full(4)
+      expect free_slots(calendar, pieces, []) == SlotSet.full(4)
     }
   }
 }
@@ -35,8 +35,8 @@ fn any_spans(edit rng: random.Rng, count: Int, until: Int) -> List<Span> {
 test "joining only some spans gives the same slots as joining them all" (seed: u32) {
   var rng = random.new(seed)
   until = rng.below(1 << rng.below(14))
-  grid = Calendar(minutes(rng.below(until + 1) / 100, until))
+  calendar = Calendar(minutes(rng.below(until + 1) / 100, until))
   free = any_spans(edit rng, rng.below(until / 4 + 10), until)
   busy = any_spans(edit rng, rng.below(3), until)
-  expect free_slots(grid, free, busy) == plain_free_slots(grid, free, busy)
+  expect free_slots(calendar, free, busy) == plain_free_slots(calendar, free, busy)
 }

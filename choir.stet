@@ -71,7 +71,7 @@ pub type Choir {
   claim every name: Text { @singers.has(name) or @sections.of(name) is none }
   claim is_tally_of(@everyone.tally, @singers) and @everyone.is_for(@layout)
 
-internal spec fn Choir.grid(self) -> Calendar { @calendar }
+internal spec fn Choir.calendar(self) -> Calendar { @calendar }
 
 internal spec fn Choir.has_singer(self, name: Str) -> Bool { @singers.has(name) }
 
@@ -170,7 +170,7 @@ pub fn Choir.new(span: Span) -> Choir fails Problem {
   claim if fails problem { problem == :backward_span(span) }
   claim if succeeds {
     every slot: Int {
-      (0 <= slot < result.grid().size) == result.grid().is_within(slot, span)
+      (0 <= slot < result.calendar().size) == result.calendar().is_within(slot, span)
     }
   }
 
@@ -179,10 +179,10 @@ pub fn Choir.new(span: Span) -> Choir fails Problem {
   }
 
   check_spans([span])
-  grid = Calendar(span)
+  calendar = Calendar(span)
   Choir {
-    calendar: grid,
-    layout: Layout.empty(grid.size),
+    calendar,
+    layout: Layout.empty(calendar.size),
     singers: Map(),
     sections: Sections(),
     everyone: Everyone(),

@@ -27,10 +27,11 @@ pub type Edit =
   | book(Text, Span)
   | cancel(Text, Span)
 
-// Whether the choir stands for this calendar and these singers. The rules below start from that.
-pub spec fn stands_for(made: Choir, calendar: Span, diaries: Diaries) -> Bool {
+// Whether the choir stands for this period's calendar and these singers. The rules below start from
+// that.
+pub spec fn stands_for(made: Choir, period: Span, diaries: Diaries) -> Bool {
   (every slot: Int {
-    (0 <= slot < made.grid().size) == made.grid().is_within(slot, calendar)
+    (0 <= slot < made.calendar().size) == made.calendar().is_within(slot, period)
   })
     and (every name: Text { made.has_singer(name) == diaries.has(name) })
     and every name, diary in diaries {
@@ -43,21 +44,21 @@ pub spec fn stands_for(made: Choir, calendar: Span, diaries: Diaries) -> Bool {
 
 // After any edits at all, a choir stands for the spans and section that it last accepted for each
 // singer, and the appointments that were booked since those spans and haven't been cancelled.
-pub fn replay(calendar: Span, edits: [Edit]) -> (Choir, Diaries) {
-  claim if succeeds { stands_for(result.0, calendar, result.1) }
+pub fn replay(period: Span, edits: [Edit]) -> (Choir, Diaries) {
+  claim if succeeds { stands_for(result.0, period, result.1) }
 
-  var made = Choir(calendar), diaries = Diaries()
-  for change in edits { apply(change, edit made, calendar, edit diaries) }
+  var made = Choir(period), diaries = Diaries()
+  for change in edits { apply(change, edit made, period, edit diaries) }
 
   (made, diaries)
 }
 
 // Makes the edit in the choir, and unless that's refused, in the diaries too.
-fn apply(change: Edit, edit made: Choir, calendar: Span, edit diaries: Diaries) {
-  proved require stands_for(made, calendar, diaries)
+fn apply(change: Edit, edit made: Choir, period: Span, edit diaries: Diaries) {
+  proved require stands_for(made, period, diaries)
 
   claim never panics
-  claim stands_for(made, calendar, diaries)
+  claim stands_for(made, period, diaries)
 
   match change {
     :add(name, free, busy, section) => {
@@ -87,7 +88,7 @@ fn apply(change: Edit, edit made: Choir, calendar: Span, edit diaries: Diaries) 
     }
   }
 
-  proof edit_is_recorded(old made, made, calendar, old diaries, diaries, change.singer())
+  proof edit_is_recorded(old made, made, period, old diaries, diaries, change.singer())
 }
 
 // The public call, with its five arguments taken from a Search.
@@ -127,13 +128,13 @@ pub spec fn offers(option: Option, start: Moment, length: Duration) -> Bool {
 // moment of it, everyone who's asked is in one of their free spans and none of their busy ones or
 // appointments.
 pub spec fn is_harmless(
-  calendar: Span,
+  period: Span,
   diaries: Diaries,
   only: [Text]?,
   start: Int,
   end: Int,
 ) -> Bool {
-  calendar.start.micros() <= start < end <= calendar.end.micros() and every name, diary in diaries {
+  period.start.micros() <= start < end <= period.end.micros() and every name, diary in diaries {
     if is_asked(name, only) {
       every time in start..end {
         (any span in diary.free { span.start.micros() <= time < span.end.micros() })
@@ -148,39 +149,39 @@ pub spec fn is_harmless(
 
 pub proof fn every_start_is_harmless(
   made: Choir,
-  calendar: Span,
+  period: Span,
   diaries: Diaries,
   length: Duration,
   only: [Text]?,
   start: Moment,
 ) {
-  require stands_for(made, calendar, diaries)
+  require stands_for(made, period, diaries)
 
   claim if made.starts(length, only) returns starts and starts.has(start) {
-    is_harmless(calendar, diaries, only, start.micros(), start.micros() + length.micros())
+    is_harmless(period, diaries, only, start.micros(), start.micros() + length.micros())
   }
 
-  no_opening_is_missed(made, calendar, diaries, length, only, start)
+  no_opening_is_missed(made, period, diaries, length, only, start)
 }
 
 pub proof fn every_stretch_is_harmless(
   made: Choir,
-  calendar: Span,
+  period: Span,
   diaries: Diaries,
   length: Duration,
   only: [Text]?,
   stretch: Span,
 ) {
-  require stands_for(made, calendar, diaries)
+  require stands_for(made, period, diaries)
 
   claim if made.stretches(length, only) returns stretches and stretches.has(stretch) {
-    is_harmless(calendar, diaries, only, stretch.start.micros(), stretch.end.micros())
+    is_harmless(period, diaries, only, stretch.start.micros(), stretch.end.micros())
   }
 
-  first = made.grid().slot_at(stretch.start)
-  end = made.grid().slot_at(stretch.end)
+  first = made.calendar().slot_at(stretch.start)
+  end = made.calendar().slot_at(stretch.end)
   if made.can_search(length, only) and first < end {
-    open_slots_suit(made, calendar, diaries, only, first, end - first)
+    open_slots_suit(made, period, diaries, only, first, end - first)
   }
 }
 
@@ -189,18 +190,18 @@ pub proof fn every_stretch_is_harmless(
 // that the director allowed.
 pub proof fn every_option_is_harmless(
   made: Choir,
-  calendar: Span,
+  period: Span,
   diaries: Diaries,
   search: Search,
   option: Option,
 ) {
   spec (start, end) = (option.span.start.micros(), option.span.end.micros())
 
-  require stands_for(made, calendar, diaries)
+  require stands_for(made, period, diaries)
 
   claim if options(made, search) returns found and found.has(option) {
-    calendar.start.micros() <= start
-      and start + search.length.micros() <= end <= calendar.end.micros()
+    period.start.micros() <= start
+      and start + search.length.micros() <= end <= period.end.micros()
       and (every name: Text {
         option.absent.has(name) or not misses(diaries, search, name, start, end)
       })
@@ -208,7 +209,7 @@ pub proof fn every_option_is_harmless(
   }
 
   if options(made, search) returns found and found.has(option) {
-    option_suits(made, calendar, diaries, search, option)
+    option_suits(made, period, diaries, search, option)
   }
 }
 
@@ -216,14 +217,14 @@ pub proof fn every_option_is_harmless(
 // rehearsal.
 pub proof fn absent_lists_are_exact(
   made: Choir,
-  calendar: Span,
+  period: Span,
   diaries: Diaries,
   search: Search,
   start: Moment,
 ) {
   spec end = end_of(start, search.length)
 
-  require stands_for(made, calendar, diaries)
+  require stands_for(made, period, diaries)
 
   claim if options(made, search) returns found {
     every option in found {
@@ -237,23 +238,21 @@ pub proof fn absent_lists_are_exact(
 
   if options(made, search) returns found and is_mark(start) {
     offers_are_slots(made, search, found, start)
-    slot_is_acceptable(made, calendar, diaries, search, start)
+    slot_is_acceptable(made, period, diaries, search, start)
   }
 }
 
 // Whether the microseconds in `start..end` are in the calendar, and free for everyone who's asked.
-pub spec fn suits(calendar: Span, diaries: Diaries, only: [Text]?, start: Int, end: Int) -> Bool {
-  calendar.start.micros() <= start
-    and end <= calendar.end.micros()
-    and every name, diary in diaries {
-      if is_asked(name, only) { is_free(diary.free, diary.all_busy(), start, end) }
-    }
+pub spec fn suits(period: Span, diaries: Diaries, only: [Text]?, start: Int, end: Int) -> Bool {
+  period.start.micros() <= start and end <= period.end.micros() and every name, diary in diaries {
+    if is_asked(name, only) { is_free(diary.free, diary.all_busy(), start, end) }
+  }
 }
 
 // Rule 2: the starts are exactly the five-minute marks from which enough whole slots suit everyone.
 pub proof fn no_opening_is_missed(
   made: Choir,
-  calendar: Span,
+  period: Span,
   diaries: Diaries,
   length: Duration,
   only: [Text]?,
@@ -261,21 +260,21 @@ pub proof fn no_opening_is_missed(
 ) {
   spec end = end_of(start, length)
 
-  require stands_for(made, calendar, diaries)
+  require stands_for(made, period, diaries)
 
   claim if made.starts(length, only) returns starts {
-    starts.has(start) == (is_mark(start) and suits(calendar, diaries, only, start.micros(), end))
+    starts.has(start) == (is_mark(start) and suits(period, diaries, only, start.micros(), end))
   }
 
   if made.can_search(length, only) and is_mark(start) {
-    open_slots_suit(made, calendar, diaries, only, made.grid().slot_at(start), slot_count(length))
+    open_slots_suit(made, period, diaries, only, made.calendar().slot_at(start), slot_count(length))
   }
 }
 
 // Rule 2 for options: a start is in an option exactly when it's acceptable, and it's never in two.
 pub proof fn no_option_is_missed(
   made: Choir,
-  calendar: Span,
+  period: Span,
   diaries: Diaries,
   search: Search,
   start: Moment,
@@ -283,13 +282,13 @@ pub proof fn no_option_is_missed(
   spec end = end_of(start, search.length)
   spec absent = diaries.keys().filter(name => misses(diaries, search, name, start.micros(), end))
 
-  require stands_for(made, calendar, diaries)
+  require stands_for(made, period, diaries)
 
   claim if options(made, search) returns found {
     (any option in found { offers(option, start, search.length) })
       == (is_mark(start)
-        and calendar.start <= start
-        and end <= calendar.end.micros()
+        and period.start <= start
+        and end <= period.end.micros()
         and are_within_limits(absent, diaries, search))
   }
 
@@ -303,7 +302,7 @@ pub proof fn no_option_is_missed(
 
   if options(made, search) returns found and is_mark(start) {
     offers_are_slots(made, search, found, start)
-    slot_is_acceptable(made, calendar, diaries, search, start)
+    slot_is_acceptable(made, period, diaries, search, start)
   }
 }
 
@@ -379,13 +378,13 @@ pub spec fn sings_in(diaries: Diaries, name: Text, section: Text) -> Bool {
 // option loses more of a section than its limit allows, however its singers' sections were spelt.
 pub proof fn no_spelling_escapes_a_limit(
   made: Choir,
-  calendar: Span,
+  period: Span,
   diaries: Diaries,
   search: Search,
   limit: SectionLimit,
   option: Option,
 ) {
-  require stands_for(made, calendar, diaries), search.section_limits.has(limit)
+  require stands_for(made, period, diaries), search.section_limits.has(limit)
 
   claim if options(made, search) returns _ {
     every name: Text {
@@ -398,6 +397,6 @@ pub proof fn no_spelling_escapes_a_limit(
   }
 
   if options(made, search) returns found and found.has(option) {
-    option_suits(made, calendar, diaries, search, option)
+    option_suits(made, period, diaries, search, option)
   }
 }

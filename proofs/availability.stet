@@ -3,22 +3,22 @@
 part of availability
 
 // Whether the spans cover all of the slot between them.
-spec fn cover_slot(grid: Calendar, spans: [Span], slot: Int) -> Bool {
+spec fn cover_slot(calendar: Calendar, spans: [Span], slot: Int) -> Bool {
   opaque
-  every time in grid.begins(slot)..grid.begins(slot + 1) { cover(spans, time) }
+  every time in calendar.begins(slot)..calendar.begins(slot + 1) { cover(spans, time) }
 }
 
 // Whether one of the first `count` spans covers all of the slot by itself.
-spec fn one_covers(grid: Calendar, spans: [Span], count: Int, slot: Int) -> Bool {
+spec fn one_covers(calendar: Calendar, spans: [Span], count: Int, slot: Int) -> Bool {
   require count <= spans.size
 
-  any index in 0..count { grid.is_within(slot, spans[index]) }
+  any index in 0..count { calendar.is_within(slot, spans[index]) }
 }
 
-spec fn one_touches(grid: Calendar, spans: [Span], count: Int, slot: Int) -> Bool {
+spec fn one_touches(calendar: Calendar, spans: [Span], count: Int, slot: Int) -> Bool {
   require count <= spans.size
 
-  any index in 0..count { touches(grid, spans[index], slot) }
+  any index in 0..count { touches(calendar, spans[index], slot) }
 }
 
 spec fn are_apart(spans: [Span]) -> Bool {
@@ -28,10 +28,11 @@ spec fn are_apart(spans: [Span]) -> Bool {
 }
 
 // Whether each run has its span's whole slots.
-spec fn are_runs_of(grid: Calendar, spans: [Span], runs: [Run]) -> Bool {
+spec fn are_runs_of(calendar: Calendar, spans: [Span], runs: [Run]) -> Bool {
   runs.size == spans.size and every index, run in runs {
-    run.end <= grid.size
-      and every slot in 0..grid.size { run.holds(slot) == grid.is_within(slot, spans[index]) }
+    run.end <= calendar.size and every slot in 0..calendar.size {
+      run.holds(slot) == calendar.is_within(slot, spans[index])
+    }
   }
 }
 
@@ -44,83 +45,100 @@ spec fn covering(spans: [Span], time: Int) -> Int {
 }
 
 // A span that has some whole slots, and only a part of this one, has the slot next to it.
-proof fn part_is_next_to_run(grid: Calendar, spans: [Span], runs: [Run], index: Int, slot: Int) {
-  require are_runs_of(grid, spans, runs), 0 <= index < spans.size, 0 <= slot < grid.size
-  require touches(grid, spans[index], slot), not grid.is_within(slot, spans[index])
+proof fn part_is_next_to_run(
+  calendar: Calendar,
+  spans: [Span],
+  runs: [Run],
+  index: Int,
+  slot: Int,
+) {
+  require are_runs_of(calendar, spans, runs), 0 <= index < spans.size, 0 <= slot < calendar.size
+  require touches(calendar, spans[index], slot), not calendar.is_within(slot, spans[index])
 
   spec run = runs[index]
   claim run.start == run.end
-    or run.end == slot and grid.is_within(slot - 1, spans[index])
-    or run.start == slot + 1 and grid.is_within(slot + 1, spans[index])
+    or run.end == slot and calendar.is_within(slot - 1, spans[index])
+    or run.start == slot + 1 and calendar.is_within(slot + 1, spans[index])
 
   if run.start < run.end {
-    prove run.holds(run.start) and grid.is_within(run.start, spans[index])
+    prove run.holds(run.start) and calendar.is_within(run.start, spans[index])
   }
 }
 
 // A slot that takes several spans to cover is a lone gap, or a span with no whole slot touches it.
-proof fn shared_slot_is_doubtful(grid: Calendar, spans: [Span], runs: [Run], slot: Int) {
-  require are_runs_of(grid, spans, runs), 0 <= slot < grid.size
-  require cover_slot(grid, spans, slot), not one_covers(grid, spans, spans.size, slot)
+proof fn shared_slot_is_doubtful(calendar: Calendar, spans: [Span], runs: [Run], slot: Int) {
+  require are_runs_of(calendar, spans, runs), 0 <= slot < calendar.size
+  require cover_slot(calendar, spans, slot), not one_covers(calendar, spans, spans.size, slot)
 
-  claim (any index, run in runs { run.start == run.end and touches(grid, spans[index], slot) })
-    or 0 < slot < grid.size - 1
-      and one_covers(grid, spans, spans.size, slot - 1)
-      and one_covers(grid, spans, spans.size, slot + 1)
+  claim (any index, run in runs {
+    run.start == run.end and touches(calendar, spans[index], slot)
+  })
+    or 0 < slot < calendar.size - 1
+      and one_covers(calendar, spans, spans.size, slot - 1)
+      and one_covers(calendar, spans, spans.size, slot + 1)
 
-  first = covering(spans, grid.begins(slot))
-  last = covering(spans, grid.begins(slot + 1) - 1)
-  part_is_next_to_run(grid, spans, runs, first, slot)
-  part_is_next_to_run(grid, spans, runs, last, slot)
+  first = covering(spans, calendar.begins(slot))
+  last = covering(spans, calendar.begins(slot + 1) - 1)
+  part_is_next_to_run(calendar, spans, runs, first, slot)
+  part_is_next_to_run(calendar, spans, runs, last, slot)
 }
 
 // Such a slot is covered by the spans whose runs are empty or next to it.
-proof fn neighbors_cover(grid: Calendar, spans: [Span], runs: [Run], found: [Span], slot: Int) {
-  require are_runs_of(grid, spans, runs), 0 <= slot < grid.size
-  require cover_slot(grid, spans, slot), not one_covers(grid, spans, spans.size, slot)
+proof fn neighbors_cover(calendar: Calendar, spans: [Span], runs: [Run], found: [Span], slot: Int) {
+  require are_runs_of(calendar, spans, runs), 0 <= slot < calendar.size
+  require cover_slot(calendar, spans, slot), not one_covers(calendar, spans, spans.size, slot)
   require every index, run in runs {
     if run.start == run.end or run.end == slot or run.start == slot + 1 { found.has(spans[index]) }
   }
 
-  claim cover_slot(grid, found, slot)
+  claim cover_slot(calendar, found, slot)
 
-  prove every time in grid.begins(slot)..grid.begins(slot + 1) { cover(found, time) } by {
-    part_is_next_to_run(grid, spans, runs, covering(spans, time), slot)
+  prove every time in calendar.begins(slot)..calendar.begins(slot + 1) { cover(found, time) } by {
+    part_is_next_to_run(calendar, spans, runs, covering(spans, time), slot)
   }
 }
 
 // Spans that are apart can only cover a slot if one of them does alone.
-proof fn apart_spans_cover_alone(grid: Calendar, spans: [Span], slot: Int) {
-  require are_apart(spans), cover_slot(grid, spans, slot)
+proof fn apart_spans_cover_alone(calendar: Calendar, spans: [Span], slot: Int) {
+  require are_apart(spans), cover_slot(calendar, spans, slot)
 
-  claim one_covers(grid, spans, spans.size, slot)
+  claim one_covers(calendar, spans, spans.size, slot)
 
-  unfold cover_slot(grid, spans, slot)
-  first = covering(spans, grid.begins(slot))
+  unfold cover_slot(calendar, spans, slot)
+  first = covering(spans, calendar.begins(slot))
   end = spans[first].end.micros()
-  if end < grid.begins(slot + 1) {
+  if end < calendar.begins(slot + 1) {
     next = covering(spans, end)
     prove next == first
   }
 }
 
-proof fn joining_is_enough(grid: Calendar, free: [Span], found: [Span], joined: [Span], slot: Int) {
-  spec is_whole = one_covers(grid, free, free.size, slot)
+proof fn joining_is_enough(
+  calendar: Calendar,
+  free: [Span],
+  found: [Span],
+  joined: [Span],
+  slot: Int,
+) {
+  spec is_whole = one_covers(calendar, free, free.size, slot)
 
-  require 0 <= slot < grid.size, are_apart(joined), every span in found { free.has(span) }
+  require 0 <= slot < calendar.size, are_apart(joined), every span in found { free.has(span) }
   require every time: Int { cover(joined, time) == cover(found, time) }
-  require if cover_slot(grid, free, slot) and not is_whole { cover_slot(grid, found, slot) }
+  require if cover_slot(calendar, free, slot) and not is_whole { cover_slot(calendar, found, slot) }
 
-  claim cover_slot(grid, free, slot) == (is_whole or one_covers(grid, joined, joined.size, slot))
+  claim cover_slot(calendar, free, slot)
+    == (is_whole or one_covers(calendar, joined, joined.size, slot))
 
-  if cover_slot(grid, joined, slot) { apart_spans_cover_alone(grid, joined, slot) }
+  if cover_slot(calendar, joined, slot) { apart_spans_cover_alone(calendar, joined, slot) }
 }
 
-proof fn free_slot(grid: Calendar, free: [Span], busy: [Span], slot: Int) {
-  claim is_free(free, busy, grid.begins(slot), grid.begins(slot + 1))
-    == (cover_slot(grid, free, slot) and not one_touches(grid, busy, busy.size, slot))
+proof fn free_slot(calendar: Calendar, free: [Span], busy: [Span], slot: Int) {
+  claim is_free(free, busy, calendar.begins(slot), calendar.begins(slot + 1))
+    == (cover_slot(calendar, free, slot) and not one_touches(calendar, busy, busy.size, slot))
 
   prove every span in busy {
-    if touches(grid, span, slot) { cover(busy, max(span.start.micros(), grid.begins(slot))) }
+    if touches(calendar, span, slot) {
+      cover(busy, max(span.start.micros(), calendar.begins(slot)))
+    }
   }
 }

@@ -5,9 +5,9 @@ part of choir
 type Singers = Map<Text, Singer>
 
 // Whether the set is packed by the layout, and has only slots of the calendar.
-spec fn is_singer(grid: Calendar, layout: Layout, packed: SlotSet) -> Bool {
+spec fn is_singer(calendar: Calendar, layout: Layout, packed: SlotSet) -> Bool {
   layout.fits(packed) and every slot: Int {
-    if layout.gaps.shows(packed, slot) { slot < grid.size }
+    if layout.gaps.shows(packed, slot) { slot < calendar.size }
   }
 }
 
@@ -27,15 +27,15 @@ spec fn is_shared(slots: SlotSet, gaps: Gaps, singers: Singers, layout: Layout) 
     and every slot: Int { gaps.shows(slots, slot) == all_attend(singers, layout, slot) }
 }
 
-proof fn common_is_shared(tally: Tally, singers: Singers, grid: Calendar, layout: Layout) {
+proof fn common_is_shared(tally: Tally, singers: Singers, calendar: Calendar, layout: Layout) {
   require is_tally_of(tally, singers), tally.common.size == layout.size
-  require every _, singer in singers { is_singer(grid, layout, singer.slots) }
+  require every _, singer in singers { is_singer(calendar, layout, singer.slots) }
 
   claim singers.is_empty() or is_shared(tally.common, layout.gaps, singers, layout)
 
   if not singers.is_empty() {
     members = singers.values()
-    prove is_singer(grid, layout, members[0].slots)
+    prove is_singer(calendar, layout, members[0].slots)
     prove every place: Int {
       tally.common.holds(place) == every singer in members { singer.slots.holds(place) }
     }
@@ -72,15 +72,15 @@ proof fn singers_repacked(
   before: Singers,
   after: Singers,
   moves: [Move],
-  grid: Calendar,
+  calendar: Calendar,
   layout: Layout,
   wider: Layout,
 ) {
   require wider.includes(layout), repacks(moves, layout, wider, layout.size)
   require are_moved(before, after, moves, wider.size)
-  require every _, singer in before { is_singer(grid, layout, singer.slots) }
+  require every _, singer in before { is_singer(calendar, layout, singer.slots) }
 
-  claim every _, singer in after { is_singer(grid, wider, singer.slots) }
+  claim every _, singer in after { is_singer(calendar, wider, singer.slots) }
   claim every name: Text {
     after.has(name) == before.has(name)
       and if after.has(name) {
@@ -104,17 +104,17 @@ proof fn bookings_repacked(
   before: Singers,
   after: Singers,
   moves: [Move],
-  grid: Calendar,
+  calendar: Calendar,
   layout: Layout,
   wider: Layout,
 ) {
   require wider.includes(layout), repacks(moves, layout, wider, layout.size)
   require are_moved(before, after, moves, wider.size)
   require every _, singer in before {
-    layout.fits(singer.slots) and follows_bookings(grid, layout, singer)
+    layout.fits(singer.slots) and follows_bookings(calendar, layout, singer)
   }
 
-  claim every _, singer in after { follows_bookings(grid, wider, singer) }
+  claim every _, singer in after { follows_bookings(calendar, wider, singer) }
   claim every name: Text {
     if after.has(name) {
       before.has(name)
@@ -127,7 +127,7 @@ proof fn bookings_repacked(
   }
 
   prove every i, entry in after.entry_list() {
-    follows_bookings(grid, wider, entry.value) and every slot: Int {
+    follows_bookings(calendar, wider, entry.value) and every slot: Int {
       wider.gaps.shows(entry.value.available(), slot)
         == layout.gaps.shows(before.entry_list()[i].value.available(), slot)
     }

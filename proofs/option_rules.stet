@@ -3,7 +3,7 @@
 part of proved
 
 proof fn offers_are_slots(made: Choir, search: Search, found: [Option], start: Moment) {
-  spec slot = made.grid().slot_at(start)
+  spec slot = made.calendar().slot_at(start)
 
   require search.length > 0s, made.are_the_options(found, search), is_mark(start)
 
@@ -28,45 +28,39 @@ proof fn offers_are_slots(made: Choir, search: Search, found: [Option], start: M
 }
 
 proof fn staying_is_free(made: Choir, name: Text, diary: Diary, first: Int, count: Int) {
-  spec grid = made.grid()
+  spec calendar = made.calendar()
 
   require made.has_spans(name, diary.free, diary.all_busy())
-  require first >= 0, count >= 0, first + count <= grid.size
+  require first >= 0, count >= 0, first + count <= calendar.size
 
   claim made.can_stay(name, first, count)
-    == is_free(diary.free, diary.all_busy(), grid.begins(first), grid.begins(first + count))
+    == is_free(diary.free, diary.all_busy(), calendar.begins(first), calendar.begins(first + count))
 
   if count > 0 { staying_is_free(made, name, diary, first, count - 1) }
 }
 
-proof fn same_limits(
-  made: Choir,
-  calendar: Span,
-  diaries: Diaries,
-  search: Search,
-  absent: [Text],
-) {
-  require stands_for(made, calendar, diaries), every name in absent { diaries.has(name) }
+proof fn same_limits(made: Choir, period: Span, diaries: Diaries, search: Search, absent: [Text]) {
+  require stands_for(made, period, diaries), every name in absent { diaries.has(name) }
 
   claim made.can_spare(absent, search) == are_within_limits(absent, diaries, search)
 }
 
 proof fn slot_is_acceptable(
   made: Choir,
-  calendar: Span,
+  period: Span,
   diaries: Diaries,
   search: Search,
   start: Moment,
 ) {
-  spec slot = made.grid().slot_at(start)
+  spec slot = made.calendar().slot_at(start)
   spec end = end_of(start, search.length)
   spec absent = diaries.keys().filter(name => misses(diaries, search, name, start.micros(), end))
 
-  require stands_for(made, calendar, diaries), search.length > 0s, is_mark(start)
+  require stands_for(made, period, diaries), search.length > 0s, is_mark(start)
 
   claim made.accepts(slot, search)
-    == (calendar.start <= start
-      and end <= calendar.end.micros()
+    == (period.start <= start
+      and end <= period.end.micros()
       and are_within_limits(absent, diaries, search))
   claim if made.accepts(slot, search) {
     every name: Text {
@@ -75,8 +69,8 @@ proof fn slot_is_acceptable(
   }
 
   last = slot + search.slot_count() - 1
-  prove made.grid().begins(slot) == start.micros() and made.grid().begins(last + 1) == end
-  if 0 <= slot and last < made.grid().size {
+  prove made.calendar().begins(slot) == start.micros() and made.calendar().begins(last + 1) == end
+  if 0 <= slot and last < made.calendar().size {
     prove every name: Text {
       made.is_absent(name, slot, search) == misses(diaries, search, name, start.micros(), end)
     } by {
@@ -90,23 +84,17 @@ proof fn slot_is_acceptable(
       name => misses(diaries, search, name, start.micros(), end),
     )
     order_is_ignored(made, absent, slot, search)
-    same_limits(made, calendar, diaries, search, absent)
+    same_limits(made, period, diaries, search, absent)
   }
 }
 
-proof fn option_suits(
-  made: Choir,
-  calendar: Span,
-  diaries: Diaries,
-  search: Search,
-  option: Option,
-) {
+proof fn option_suits(made: Choir, period: Span, diaries: Diaries, search: Search, option: Option) {
   spec (start, end) = (option.span.start.micros(), option.span.end.micros())
 
-  require stands_for(made, calendar, diaries), search.length > 0s, made.is_option(option, search)
+  require stands_for(made, period, diaries), search.length > 0s, made.is_option(option, search)
 
-  claim calendar.start.micros() <= start
-    and start + search.length.micros() <= end <= calendar.end.micros()
+  claim period.start.micros() <= start
+    and start + search.length.micros() <= end <= period.end.micros()
   claim every name: Text {
     option.absent.has(name) or not misses(diaries, search, name, start, end)
   }
@@ -118,7 +106,7 @@ proof fn option_suits(
   after = last + search.slot_count()
   prove made.accepts_without(option.absent, first, search)
     and made.accepts_without(option.absent, last, search)
-  prove made.grid().begins(first) == start and made.grid().begins(after) == end
+  prove made.calendar().begins(first) == start and made.calendar().begins(after) == end
   order_is_ignored(made, option.absent, first, search)
   prove every name: Text {
     if not option.absent.has(name) and made.asks(name, search) {
@@ -130,7 +118,7 @@ proof fn option_suits(
 }
 
 proof fn options_only_shrink(was: Choir, now: Choir, search: Search, start: Moment) {
-  require was.grid() == now.grid()
+  require was.calendar() == now.calendar()
   require every name: Text {
     if was.has_singer(name) {
       now.has_singer(name) and now.section_of(name) == was.section_of(name) and every slot: Int {
@@ -146,7 +134,7 @@ proof fn options_only_shrink(was: Choir, now: Choir, search: Search, start: Mome
   }
 
   if options(was, search) returns before and options(now, search) returns after and is_mark(start) {
-    slot = was.grid().slot_at(start)
+    slot = was.calendar().slot_at(start)
     offers_are_slots(was, search, before, start)
     offers_are_slots(now, search, after, start)
     absentees_are_exact(was, slot, search)
@@ -206,7 +194,7 @@ proof fn stretch_is_option(made: Choir, search: Search, found: [Option], span: S
 
   claim any option in found { option.span == span }
 
-  first = made.grid().slot_at(span.start)
+  first = made.calendar().slot_at(span.start)
   accepted_is_open(made, search, first)
   prove every option in found {
     if made.first_start(option) <= first <= made.last_start(option, search) { option.span == span }

@@ -222,9 +222,9 @@ proof fn alike_have_same_absent(choir: Choir, search: Search, invitees: [Invitee
   }
 }
 
-spec fn stands_for_run(option: Option, run: Turnout, grid: Calendar, needed: Int) -> Bool {
-  option.span.start.micros() == grid.begins(run.starts.start)
-    and option.span.end.micros() == grid.begins(run.starts.end - 1 + needed)
+spec fn stands_for_run(option: Option, run: Turnout, calendar: Calendar, needed: Int) -> Bool {
+  option.span.start.micros() == calendar.begins(run.starts.start)
+    and option.span.end.micros() == calendar.begins(run.starts.end - 1 + needed)
     and option.absent == run.absent
 }
 

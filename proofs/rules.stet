@@ -13,12 +13,12 @@ spec fn Edit.singer(self) -> Text {
 proof fn edit_is_recorded(
   was: Choir,
   now: Choir,
-  calendar: Span,
+  period: Span,
   before: Diaries,
   after: Diaries,
   name: Text,
 ) {
-  require stands_for(was, calendar, before), now.differs_only_in(name, was)
+  require stands_for(was, period, before), now.differs_only_in(name, was)
   require every other: Text {
     other == name or identical(after.get(other), before.get(other))
   }
@@ -30,7 +30,7 @@ proof fn edit_is_recorded(
       and now.section_of(name) == diary.section
   }
 
-  claim stands_for(now, calendar, after)
+  claim stands_for(now, period, after)
 
   prove every other, diary in after { now.has_availability(other, diary.free, diary.busy) }
   prove every other, diary in after { now.has_spans(other, diary.free, diary.all_busy()) } by {
@@ -38,53 +38,53 @@ proof fn edit_is_recorded(
   }
 }
 
-proof fn open_slot_suits(made: Choir, calendar: Span, diaries: Diaries, only: [Text]?, slot: Int) {
-  require stands_for(made, calendar, diaries), -(1 << 50) < slot < 1 << 50
+proof fn open_slot_suits(made: Choir, period: Span, diaries: Diaries, only: [Text]?, slot: Int) {
+  require stands_for(made, period, diaries), -(1 << 50) < slot < 1 << 50
   require if only is some(names) {
     every name in names { made.has_singer(name) }
   }
 
   claim made.is_open(slot, only)
-    == suits(calendar, diaries, only, made.grid().begins(slot), made.grid().begins(slot + 1))
+    == suits(period, diaries, only, made.calendar().begins(slot), made.calendar().begins(slot + 1))
 }
 
 proof fn open_slots_suit(
   made: Choir,
-  calendar: Span,
+  period: Span,
   diaries: Diaries,
   only: [Text]?,
   first: Int,
   count: Int,
 ) {
-  spec grid = made.grid()
+  spec calendar = made.calendar()
 
-  require stands_for(made, calendar, diaries), -(1 << 40) < first < 1 << 40, 1 <= count < 1 << 40
+  require stands_for(made, period, diaries), -(1 << 40) < first < 1 << 40, 1 <= count < 1 << 40
   require if only is some(names) {
     every name in names { made.has_singer(name) }
   }
 
   claim made.are_open(first, count, only)
-    == suits(calendar, diaries, only, grid.begins(first), grid.begins(first + count))
+    == suits(period, diaries, only, calendar.begins(first), calendar.begins(first + count))
 
   last = first + count - 1
-  open_slot_suits(made, calendar, diaries, only, last)
+  open_slot_suits(made, period, diaries, only, last)
   if count > 1 {
-    open_slots_suit(made, calendar, diaries, only, first, count - 1)
+    open_slots_suit(made, period, diaries, only, first, count - 1)
   }
 }
 
 // Open time that's long enough can be extended a slot at a time, until it's a whole stretch.
 proof fn open_time_is_in_a_stretch(made: Choir, length: Duration, only: [Text]?, span: Span) {
-  spec first = made.grid().slot_at(span.start)
-  spec end = made.grid().slot_at(span.end)
+  spec first = made.calendar().slot_at(span.start)
+  spec end = made.calendar().slot_at(span.end)
 
   require made.can_search(length, only), is_mark(span.start), is_mark(span.end)
   require span.end.micros() - span.start.micros() >= length.micros()
-  require 0 <= first < end <= made.grid().size, made.are_open(first, end - first, only)
+  require 0 <= first < end <= made.calendar().size, made.are_open(first, end - first, only)
 
   claim if made.stretches(length, only) returns stretches { is_inside_one(span, stretches) }
 
-  decreases made.grid().size - (end - first)
+  decreases made.calendar().size - (end - first)
 
   if made.is_open(first - 1, only) {
     open_time_is_in_a_stretch(made, length, only, Span { ..span, start: span.start - 5m })
@@ -94,7 +94,7 @@ proof fn open_time_is_in_a_stretch(made: Choir, length: Duration, only: [Text]?,
 }
 
 proof fn stretches_only_shrink(was: Choir, now: Choir, length: Duration, only: [Text]?) {
-  require was.grid() == now.grid()
+  require was.calendar() == now.calendar()
   require every slot: Int {
     if was.can_search(length, only) and now.is_open(slot, only) { was.is_open(slot, only) }
   }
@@ -107,8 +107,8 @@ proof fn stretches_only_shrink(was: Choir, now: Choir, length: Duration, only: [
   if was.stretches(length, only) returns before and now.stretches(length, only) returns after {
     prove every stretch in after { is_inside_one(stretch, before) } by {
       prove now.is_stretch(stretch, only)
-      prove now.is_open(now.grid().slot_at(stretch.start), only)
-      prove now.is_open(now.grid().slot_at(stretch.end) - 1, only)
+      prove now.is_open(now.calendar().slot_at(stretch.start), only)
+      prove now.is_open(now.calendar().slot_at(stretch.end) - 1, only)
       open_time_is_in_a_stretch(was, length, only, stretch)
     }
   }

@@ -128,12 +128,12 @@ proof fn stretches_are_plain(
   spans: [Span],
 ) {
   spec needed = slot_count(length)
-  spec grid = choir.calendar
+  spec calendar = choir.calendar
 
   require length > 0s, lists_starts(edges, choir, needed, only), spans.size == edges.size / 2
   require every run, span in spans {
-    span.start.micros() == grid.begins(edges[2 * run])
-      and span.end.micros() == grid.begins(edges[2 * run + 1] + needed - 1)
+    span.start.micros() == calendar.begins(edges[2 * run])
+      and span.end.micros() == calendar.begins(edges[2 * run + 1] + needed - 1)
   }
 
   claim every span: Span {
@@ -148,8 +148,8 @@ proof fn stretches_are_plain(
     choir.is_stretch(span, only) and span.end.micros() - span.start.micros() >= length.micros()
   } by {
     run_is_stretch(choir, needed, only, edges, run)
-    prove grid.slot_at(span.start) == edges[2 * run]
-      and grid.slot_at(span.end) == edges[2 * run + 1] + needed - 1
+    prove calendar.slot_at(span.start) == edges[2 * run]
+      and calendar.slot_at(span.end) == edges[2 * run + 1] + needed - 1
   }
 
   prove every span: Span {
@@ -157,9 +157,10 @@ proof fn stretches_are_plain(
       spans.has(span)
     }
   } by {
-    first = grid.slot_at(span.start)
-    end = grid.slot_at(span.end)
-    prove span.start.micros() == grid.begins(first) and span.end.micros() == grid.begins(end)
+    first = calendar.slot_at(span.start)
+    end = calendar.slot_at(span.end)
+    prove span.start.micros() == calendar.begins(first)
+      and span.end.micros() == calendar.begins(end)
     prove end - first >= needed
     prove choir.are_open(first, needed, only)
     run = run_with(edges, first)

@@ -29,9 +29,9 @@ pub fn Singer.can_attend(self, start: Moment) -> Bool {
 pub data Slot { start: Moment, is_free: Bool }
 
 // Returns each of the calendar's slots, and whether all of the singers can attend it.
-pub fn shared_slots(calendar: Span, singers: [Singer]) -> List<Slot> {
-  var slots = List<Slot>(), start = calendar.start.round_up(5m)
-  while start + 5m <= calendar.end {
+pub fn shared_slots(period: Span, singers: [Singer]) -> List<Slot> {
+  var slots = List<Slot>(), start = period.start.round_up(5m)
+  while start + 5m <= period.end {
     slots.push(Slot { start, is_free: singers.all(singer => singer.can_attend(start)) })
     start += 5m
   }
@@ -69,10 +69,10 @@ pub fn stretches(slots: [Slot], length: Duration) -> List<Span> {
 // out, so a caller can keep them for several searches.
 pub data Attendee { name: Text, slots: List<Slot>, section: Text? = none }
 
-pub fn attendees(calendar: Span, singers: [Singer]) -> List<Attendee> {
+pub fn attendees(period: Span, singers: [Singer]) -> List<Attendee> {
   singers.map(singer => Attendee {
     name: singer.name,
-    slots: shared_slots(calendar, [singer]),
+    slots: shared_slots(period, [singer]),
     section: singer.section,
   })
 }
@@ -120,9 +120,9 @@ pub fn other_spellings(singers: [Singer], search: Search) -> List<OtherSpelling>
 }
 
 // Tries each start in turn, and joins it to the one before if they have the same absent singers.
-pub fn options(calendar: Span, singers: [Attendee], search: Search) -> List<Option> {
+pub fn options(period: Span, singers: [Attendee], search: Search) -> List<Option> {
   asked = singers.filter(singer => search.asks(singer.name))
-  slots = shared_slots(calendar, [])
+  slots = shared_slots(period, [])
   var count = 1
   while count * 5m < search.length { count += 1 }
 

@@ -4,7 +4,7 @@ import choir { Choir, Option, Span, UnknownAppointment }
 import random
 import ./calls { options }
 import ./made_up {
-  any_appointment, any_calendar, any_length, any_regular, any_search, any_section, any_singer,
+  any_appointment, any_period, any_length, any_regular, any_search, any_section, any_singer,
   any_singers, any_span,
 }
 import ./plain { Search, Singer }
@@ -13,8 +13,8 @@ fn join(edit made: Choir, singer: Singer) {
   made.add_singer(singer.name, singer.free, singer.busy, singer.section)
 }
 
-fn choir_of(calendar: Span, singers: [Singer]) -> Choir {
-  var made = Choir(calendar)
+fn choir_of(period: Span, singers: [Singer]) -> Choir {
+  var made = Choir(period)
   for singer in singers { join(edit made, singer) }
   made
 }
@@ -26,8 +26,8 @@ fn update(edit made: Choir, edit singer: Singer, other: Singer) {
 }
 
 // Makes the same change to the choir and to the plain singer.
-fn change_free_time(edit rng: random.Rng, edit made: Choir, calendar: Span, edit singer: Singer) {
-  span = any_appointment(edit rng, calendar, singer)
+fn change_free_time(edit rng: random.Rng, edit made: Choir, period: Span, edit singer: Singer) {
+  span = any_appointment(edit rng, period, singer)
   match rng.below(10) {
     0..=4 => {
       made.book_appointment(singer.name, span)
@@ -42,7 +42,7 @@ fn change_free_time(edit rng: random.Rng, edit made: Choir, calendar: Span, edit
         expect made.cancel_appointment(singer.name, chosen) fails UnknownAppointment(_)
       }
     }
-    else => update(edit made, edit singer, any_regular(edit rng, singer.name, calendar, [span]))
+    else => update(edit made, edit singer, any_regular(edit rng, singer.name, period, [span]))
   }
 }
 
@@ -76,10 +76,10 @@ fn starts_of(found: [Option], length: Duration) -> List<Moment> {
 
 test "starts and stretches are exactly those of a slot-by-slot search" (seed: u32) {
   var rng = random.new(seed)
-  calendar = any_calendar(edit rng)
-  singers = any_singers(edit rng, calendar)
-  made = choir_of(calendar, singers)
-  slots = plain.shared_slots(calendar, singers)
+  period = any_period(edit rng)
+  singers = any_singers(edit rng, period)
+  made = choir_of(period, singers)
+  slots = plain.shared_slots(period, singers)
 
   for _ in 0..4 {
     length = any_length(edit rng)
@@ -90,26 +90,26 @@ test "starts and stretches are exactly those of a slot-by-slot search" (seed: u3
 
 test "no suggestion leaves the calendar or meets anyone's busy time" (seed: u32) {
   var rng = random.new(seed)
-  calendar = any_calendar(edit rng)
-  singers = any_singers(edit rng, calendar)
-  made = choir_of(calendar, singers)
+  period = any_period(edit rng)
+  singers = any_singers(edit rng, period)
+  made = choir_of(period, singers)
   length = any_length(edit rng)
 
   rehearsals = made.starts(length).map(start => Span { start, end: start + length })
   all_busy = singers.flat_map(singer => singer.busy)
   for suggestion in rehearsals + made.stretches(length) {
-    expect calendar.start <= suggestion.start and suggestion.end <= calendar.end
+    expect period.start <= suggestion.start and suggestion.end <= period.end
     expect all_busy.all(busy => min(busy.end, suggestion.end) <= max(busy.start, suggestion.start))
   }
 }
 
 test "adding a singer never creates an opening" (seed: u32) {
   var rng = random.new(seed)
-  calendar = any_calendar(edit rng)
+  period = any_period(edit rng)
   length = any_length(edit rng)
 
-  var growing = Choir(calendar)
-  for singer in any_singers(edit rng, calendar) {
+  var growing = Choir(period)
+  for singer in any_singers(edit rng, period) {
     before = Set.of(growing.starts(length))
     join(edit growing, singer)
     expect growing.starts(length).all(start => before.has(start))
@@ -118,9 +118,9 @@ test "adding a singer never creates an opening" (seed: u32) {
 
 test "searches follow the singers who are updated and removed" (seed: u32) {
   var rng = random.new(seed)
-  calendar = any_calendar(edit rng)
-  var singers = any_singers(edit rng, calendar)
-  var changing = choir_of(calendar, singers)
+  period = any_period(edit rng)
+  var singers = any_singers(edit rng, period)
+  var changing = choir_of(period, singers)
 
   for _ in 0..min(singers.size, 3) {
     index = rng.below(singers.size)
@@ -129,29 +129,29 @@ test "searches follow the singers who are updated and removed" (seed: u32) {
       changing.remove_singer(name)
       singers.remove(index)
     } else {
-      update(edit changing, edit singers[index], any_singer(edit rng, name, calendar))
+      update(edit changing, edit singers[index], any_singer(edit rng, name, period))
     }
 
     length = any_length(edit rng)
-    expect changing.starts(length) == plain.starts(plain.shared_slots(calendar, singers), length)
+    expect changing.starts(length) == plain.starts(plain.shared_slots(period, singers), length)
 
     // An edit may repack the other singers.
     chosen = rng.sample(singers, min(singers.size, 2))
     expect changing.stretches(length, only: chosen.map(singer => singer.name))
-      == plain.stretches(plain.shared_slots(calendar, chosen), length)
+      == plain.stretches(plain.shared_slots(period, chosen), length)
   }
 }
 
 test "a search for some of the singers agrees with a slot-by-slot one for them" (seed: u32) {
   var rng = random.new(seed)
-  calendar = any_calendar(edit rng)
-  singers = any_singers(edit rng, calendar)
+  period = any_period(edit rng)
+  singers = any_singers(edit rng, period)
   chosen = rng.sample(singers, rng.below(singers.size + 1))
   names = chosen.map(singer => singer.name)
   length = any_length(edit rng)
 
-  made = choir_of(calendar, singers)
-  slots = plain.shared_slots(calendar, chosen)
+  made = choir_of(period, singers)
+  slots = plain.shared_slots(period, chosen)
   expect made.starts(length, only: names) == plain.starts(slots, length)
   expect made.stretches(length, only: names) == plain.stretches(slots, length)
 }
@@ -159,14 +159,13 @@ test "a search for some of the singers agrees with a slot-by-slot one for them" 
 test "the options are exactly those of a slot-by-slot search, through any edits" (seed: u32) {
   set_time_limit(120s)
   var rng = random.new(seed)
-  calendar = any_calendar(edit rng)
-  var singers = any_singers(edit rng, calendar)
-  var made = choir_of(calendar, singers)
+  period = any_period(edit rng)
+  var singers = any_singers(edit rng, period)
+  var made = choir_of(period, singers)
 
   for _ in 0..4 {
     search = draw_until_answered(edit rng, made, singers)
-    expect options(made, search)
-      == plain.options(calendar, plain.attendees(calendar, singers), search)
+    expect options(made, search) == plain.options(period, plain.attendees(period, singers), search)
     if singers.is_empty() { break }
 
     index = rng.below(singers.size)
@@ -177,7 +176,7 @@ test "the options are exactly those of a slot-by-slot search, through any edits"
         made.set_section(name, singers[index].section)
       }
       1 => {
-        other = any_regular(edit rng, name, calendar, [any_span(edit rng, calendar)])
+        other = any_regular(edit rng, name, period, [any_span(edit rng, period)])
         update(edit made, edit singers[index], other)
       }
       else => {
@@ -191,9 +190,9 @@ test "the options are exactly those of a slot-by-slot search, through any edits"
 test "adding a singer, in any section, never makes a start acceptable" (seed: u32) {
   set_time_limit(120s)
   var rng = random.new(seed)
-  calendar = any_calendar(edit rng)
-  var made = Choir(calendar), singers = List<Singer>()
-  for singer in any_singers(edit rng, calendar) {
+  period = any_period(edit rng)
+  var made = Choir(period), singers = List<Singer>()
+  for singer in any_singers(edit rng, period) {
     search = draw_until_answered(edit rng, made, singers)
     before = Set.of(starts_of(options(made, search), search.length))
     join(edit made, singer)
@@ -206,8 +205,8 @@ test "adding a singer, in any section, never makes a start acceptable" (seed: u3
 
 test "when nobody may be absent, the options are the stretches" (seed: u32) {
   var rng = random.new(seed)
-  calendar = any_calendar(edit rng)
-  made = choir_of(calendar, any_singers(edit rng, calendar))
+  period = any_period(edit rng)
+  made = choir_of(period, any_singers(edit rng, period))
   length = any_length(edit rng)
   expect made.options(length, most_absent: 0)
     == made.stretches(length).map(span => Option { span, absent: [] })
@@ -216,40 +215,40 @@ test "when nobody may be absent, the options are the stretches" (seed: u32) {
 test "all three searches follow any mix of bookings, cancellations and updates" (seed: u32) {
   set_time_limit(120s)
   var rng = random.new(seed)
-  calendar = any_calendar(edit rng)
-  var singers = any_singers(edit rng, calendar)
+  period = any_period(edit rng)
+  var singers = any_singers(edit rng, period)
   singers.truncate(4)
-  var made = choir_of(calendar, singers)
+  var made = choir_of(period, singers)
 
   for _ in 0..singers.size {
     for _ in 0..12 {
-      change_free_time(edit rng, edit made, calendar, edit singers[rng.below(singers.size)])
+      change_free_time(edit rng, edit made, period, edit singers[rng.below(singers.size)])
     }
 
-    attendees = plain.attendees(calendar, singers)
+    attendees = plain.attendees(period, singers)
     for attendee in attendees {
       expect made.stretches(5m, only: [attendee.name]) == plain.stretches(attendee.slots, 5m)
     }
 
     search = draw_until_answered(edit rng, made, singers)
-    expect options(made, search) == plain.options(calendar, attendees, search)
+    expect options(made, search) == plain.options(period, attendees, search)
     expect made.starts(search.length)
-      == plain.starts(plain.shared_slots(calendar, singers), search.length)
+      == plain.starts(plain.shared_slots(period, singers), search.length)
   }
 }
 
 test "booking never creates an opening, and cancelling in any order undoes it" (seed: u32) {
   set_time_limit(120s)
   var rng = random.new(seed)
-  calendar = any_calendar(edit rng)
-  singers = any_singers(edit rng, calendar)
-  var made = choir_of(calendar, singers), booked = List<(Text, Span)>()
+  period = any_period(edit rng)
+  singers = any_singers(edit rng, period)
+  var made = choir_of(period, singers), booked = List<(Text, Span)>()
 
   search = draw_until_answered(edit rng, made, singers)
   at_first = options(made, search)
   for _ in 0..6 {
     singer = rng.choice(singers) else break
-    span = any_span(edit rng, calendar)
+    span = any_span(edit rng, period)
     openings = Set.of(made.starts(search.length))
     acceptable = Set.of(starts_of(options(made, search), search.length))
     made.book_appointment(singer.name, span)

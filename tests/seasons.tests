@@ -11,27 +11,27 @@ data Diary { free: List<Span>, busy: List<Span>, slots: List<Slot> }
 
 // Everyone has the first evening of the week, so that even a large choir has openings. The other
 // evenings vary, and so do the hours, so a new diary often brings times that nobody had.
-fn any_diary(edit rng: random.Rng, calendar: Span) -> Diary {
+fn any_diary(edit rng: random.Rng, period: Span) -> Diary {
   other_day = 1 + rng.below(6)
   home = 17h + rng.below(120) * 1m
   var free = List<Span>()
-  for day in 0..=(calendar.end - calendar.start) / 24h {
+  for day in 0..=(period.end - period.start) / 24h {
     if day % 7 != 0 and day % 7 != other_day { continue }
 
-    start = calendar.start + day * 24h + home
+    start = period.start + day * 24h + home
     late = if rng.chance(0.2) { rng.below(300) * 1m } else { 0s }
     free.push(Span { start, end: start + 4h + late })
   }
 
   rng.shuffle(edit free)
-  away = calendar.start + rng.below((calendar.end - calendar.start) / 1m) * 1m
+  away = period.start + rng.below((period.end - period.start) / 1m) * 1m
   busy: List<Span> = [Span { start: away, end: away + rng.below(600) * 1m }]
-  Diary { free, busy, slots: plain.shared_slots(calendar, [Singer { name: "", free, busy }]) }
+  Diary { free, busy, slots: plain.shared_slots(period, [Singer { name: "", free, busy }]) }
 }
 
 // A real choir, and beside it the number of each singer's diary.
 type Season {
-  calendar: Span,
+  period: Span,
   diaries: List<Diary>,
   made: Choir,
   members: Map<Text, Int> = Map(),
@@ -40,15 +40,15 @@ type Season {
 
 fn any_season(edit rng: random.Rng) -> Season {
   start = Moment.epoch() - 10 * 24h + rng.below(24 * 60) * 1m
-  calendar = Span { start, end: start + rng.between(15, 30) * 24h + rng.below(24 * 60) * 1m }
-  Season { calendar, diaries: [any_diary(edit rng, calendar)], made: Choir(calendar) }
+  period = Span { start, end: start + rng.between(15, 30) * 24h + rng.below(24 * 60) * 1m }
+  Season { period, diaries: [any_diary(edit rng, period)], made: Choir(period) }
 }
 
 // Returns the number of a diary, which is a new one with these odds.
 fn Season.pick_diary(edit self, edit rng: random.Rng, odds: F64) -> Int {
   if not rng.chance(odds) { return rng.below(@diaries.size) }
 
-  @diaries.push(any_diary(edit rng, @calendar))
+  @diaries.push(any_diary(edit rng, @period))
   @diaries.size - 1
 }
 
@@ -73,11 +73,11 @@ fn Season.anyone(self, edit rng: random.Rng) -> Text { @members.keys()[rng.below
 
 // Each of these would widen the layout, if it were let in.
 fn Season.try_refused_edits(edit self, name: Str) {
-  backward = Span { start: @calendar.end, end: @calendar.start }
-  expect @made.add_singer(name, [@calendar]) fails :duplicate_singer(_)
-  expect @made.add_singer("stranger", [@calendar], busy: [backward]) fails :backward_span(_)
-  expect @made.update_singer(name, [@calendar, backward]) fails :backward_span(_)
-  expect @made.update_singer("stranger", [@calendar]) fails :unknown_singer(_)
+  backward = Span { start: @period.end, end: @period.start }
+  expect @made.add_singer(name, [@period]) fails :duplicate_singer(_)
+  expect @made.add_singer("stranger", [@period], busy: [backward]) fails :backward_span(_)
+  expect @made.update_singer(name, [@period, backward]) fails :backward_span(_)
+  expect @made.update_singer("stranger", [@period]) fails :unknown_singer(_)
 }
 
 fn Season.plain_slots(self, names: [Text]) -> List<Slot> {
@@ -106,7 +106,7 @@ fn Season.check_options(self, edit rng: random.Rng) {
   everyone = @members.map((name, diary) => Attendee { name, slots: @diaries[diary].slots })
   search = Search { length: rng.between(1, 60) * 1m, most_absent: rng.below(@members.size + 1) }
   expect @made.options(search.length, search.most_absent)
-    == plain.options(@calendar, everyone, search)
+    == plain.options(@period, everyone, search)
 }
 
 test "searches follow a choir through any mix of edits" (seed: u32) {
