@@ -39,7 +39,7 @@ internal spec fn Choir.has_same_availability(self, name: Str, before: Choir) -> 
     and every slot: Int { @is_available(name, slot) == before.is_available(name, slot) }
 }
 
-internal spec fn Choir.has_same_diary(self, name: Str, before: Choir) -> Bool {
+internal spec fn Choir.has_same_bookings(self, name: Str, before: Choir) -> Bool {
   @has_same_availability(name, before) and @appointments_of(name) == before.appointments_of(name)
 }
 

@@ -97,7 +97,7 @@ internal spec fn Choir.differs_only_in(self, name: Str, before: Choir) -> Bool {
 
 internal spec fn Choir.agrees_on(self, name: Str, before: Choir) -> Bool {
   @has_same_slots(name, before)
-    and @has_same_diary(name, before)
+    and @has_same_bookings(name, before)
     and @section_of(name) == before.section_of(name)
 }
 
@@ -261,7 +261,7 @@ pub fn Choir.set_section(edit self, name: Str, section: Str?) fails Problem {
   claim if fails problem { problem == :unknown_singer(name) }
   claim if succeeds { @section_of(name) == section }
   claim @has_same_slots(name, old self) and @differs_only_in(name, old self)
-  claim @has_same_diary(name, old self)
+  claim @has_same_bookings(name, old self)
 
   if not @singers.has(name) { fail :unknown_singer(name) }
   @sections.set(name, section)

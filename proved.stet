@@ -14,10 +14,11 @@ import ./sections { plain_spelling }
 
 part proofs/option_rules, proofs/rules
 
-pub data Diary { free: List<Span>, busy: List<Span>, section: Text?, appointments: List<Span> }
-pub type Diaries = Map<Text, Diary>
+// All that a caller has told the choir about one singer.
+pub data Profile { free: List<Span>, busy: List<Span>, section: Text?, appointments: List<Span> }
+pub type Roster = Map<Text, Profile>
 
-pub spec fn Diary.all_busy(self) -> [Span] { @busy + @appointments }
+pub spec fn Profile.all_busy(self) -> [Span] { @busy + @appointments }
 
 pub type Edit =
   | add(Text, List<Span>, List<Span>, Text?)
@@ -29,66 +30,66 @@ pub type Edit =
 
 // Whether the choir stands for this period's calendar and these singers. The rules below start from
 // that.
-pub spec fn stands_for(made: Choir, period: Span, diaries: Diaries) -> Bool {
+pub spec fn stands_for(made: Choir, period: Span, roster: Roster) -> Bool {
   (every slot: Int {
     (0 <= slot < made.calendar().size) == made.calendar().is_within(slot, period)
   })
-    and (every name: Text { made.has_singer(name) == diaries.has(name) })
-    and every name, diary in diaries {
-      made.has_spans(name, diary.free, diary.all_busy())
-        and made.has_availability(name, diary.free, diary.busy)
-        and made.appointments_of(name) == diary.appointments
-        and made.section_of(name) == diary.section
+    and (every name: Text { made.has_singer(name) == roster.has(name) })
+    and every name, profile in roster {
+      made.has_spans(name, profile.free, profile.all_busy())
+        and made.has_availability(name, profile.free, profile.busy)
+        and made.appointments_of(name) == profile.appointments
+        and made.section_of(name) == profile.section
     }
 }
 
 // After any edits at all, a choir stands for the spans and section that it last accepted for each
 // singer, and the appointments that were booked since those spans and haven't been cancelled.
-pub fn replay(period: Span, edits: [Edit]) -> (Choir, Diaries) {
+pub fn replay(period: Span, edits: [Edit]) -> (Choir, Roster) {
   claim if succeeds { stands_for(result.0, period, result.1) }
 
-  var made = Choir(period), diaries = Diaries()
-  for change in edits { apply(change, edit made, period, edit diaries) }
+  var made = Choir(period), roster = Roster()
+  for change in edits { apply(change, edit made, period, edit roster) }
 
-  (made, diaries)
+  (made, roster)
 }
 
-// Makes the edit in the choir, and unless that's refused, in the diaries too.
-fn apply(change: Edit, edit made: Choir, period: Span, edit diaries: Diaries) {
-  proved require stands_for(made, period, diaries)
+// Makes the edit in the choir, and unless that's refused, in the roster too.
+fn apply(change: Edit, edit made: Choir, period: Span, edit roster: Roster) {
+  proved require stands_for(made, period, roster)
 
   claim never panics
-  claim stands_for(made, period, diaries)
+  claim stands_for(made, period, roster)
 
   match change {
     :add(name, free, busy, section) => {
       made.add_singer(name, free, busy, section) catch _ { return }
-      diaries[name] = Diary { free, busy, section, appointments: [] }
+      roster[name] = Profile { free, busy, section, appointments: [] }
     }
     :update(name, free, busy) => {
       made.update_singer(name, free, busy) catch _ { return }
-      diaries[name] = Diary { free, busy, section: diaries[name].section, appointments: [] }
+      roster[name] = Profile { free, busy, section: roster[name].section, appointments: [] }
     }
     :set_section(name, section) => {
       made.set_section(name, section) catch _ { return }
-      diaries[name].section = section
+      roster[name].section = section
     }
     :remove(name) => {
       made.remove_singer(name) catch _ { return }
-      diaries.swap_remove(name)
+      roster.swap_remove(name)
     }
     :book(name, span) => {
       made.book_appointment(name, span) catch _ { return }
-      diaries[name].appointments.push(span)
+      roster[name].appointments.push(span)
     }
     :cancel(name, span) => {
       made.cancel_appointment(name, span) catch _ { return }
-      edit booked = diaries[name].appointments
+      edit booked = roster[name].appointments
       booked.remove(booked.find(span) else panic("only an appointment can be cancelled"))
     }
   }
 
-  proof edit_is_recorded(old made, made, period, old diaries, diaries, change.singer())
+  proof edit_is_recorded(old made, made, period, old roster, roster, change.singer())
 }
 
 // The public call, with its five arguments taken from a Search.
@@ -103,17 +104,17 @@ pub spec fn is_asked(name: Text, only: [Text]?) -> Bool {
 }
 
 // Whether the singer is asked, and isn't free for all of the microseconds in `start..end`.
-pub spec fn misses(diaries: Diaries, search: Search, name: Text, start: Int, end: Int) -> Bool {
-  diaries.get(name) is some(diary)
+pub spec fn misses(roster: Roster, search: Search, name: Text, start: Int, end: Int) -> Bool {
+  roster.get(name) is some(profile)
     and (is_asked(name, search.only) or search.required.has(name))
-    and not is_free(diary.free, diary.all_busy(), start, end)
+    and not is_free(profile.free, profile.all_busy(), start, end)
 }
 
-pub spec fn are_within_limits(absent: [Text], diaries: Diaries, search: Search) -> Bool {
+pub spec fn are_within_limits(absent: [Text], roster: Roster, search: Search) -> Bool {
   absent.size <= search.most_absent
     and (every name in search.required { not absent.has(name) })
     and every limit in search.section_limits {
-      absent.count(name => diaries.get(name)?.section == limit.section) <= limit.most_absent
+      absent.count(name => roster.get(name)?.section == limit.section) <= limit.most_absent
     }
 }
 
@@ -127,19 +128,15 @@ pub spec fn offers(option: Option, start: Moment, length: Duration) -> Bool {
 // Rules 1 and 3, with no word of slots or rounding: the time is inside the calendar, and at each
 // moment of it, everyone who's asked is in one of their free spans and none of their busy ones or
 // appointments.
-pub spec fn is_harmless(
-  period: Span,
-  diaries: Diaries,
-  only: [Text]?,
-  start: Int,
-  end: Int,
-) -> Bool {
-  period.start.micros() <= start < end <= period.end.micros() and every name, diary in diaries {
+pub spec fn is_harmless(period: Span, roster: Roster, only: [Text]?, start: Int, end: Int) -> Bool {
+  period.start.micros() <= start < end <= period.end.micros() and every name, profile in roster {
     if is_asked(name, only) {
       every time in start..end {
-        (any span in diary.free { span.start.micros() <= time < span.end.micros() })
-          and (every span in diary.busy { time < span.start.micros() or span.end.micros() <= time })
-          and every span in diary.appointments {
+        (any span in profile.free { span.start.micros() <= time < span.end.micros() })
+          and (every span in profile.busy {
+            time < span.start.micros() or span.end.micros() <= time
+          })
+          and every span in profile.appointments {
             time < span.start.micros() or span.end.micros() <= time
           }
       }
@@ -150,38 +147,38 @@ pub spec fn is_harmless(
 pub proof fn every_start_is_harmless(
   made: Choir,
   period: Span,
-  diaries: Diaries,
+  roster: Roster,
   length: Duration,
   only: [Text]?,
   start: Moment,
 ) {
-  require stands_for(made, period, diaries)
+  require stands_for(made, period, roster)
 
   claim if made.starts(length, only) returns starts and starts.has(start) {
-    is_harmless(period, diaries, only, start.micros(), start.micros() + length.micros())
+    is_harmless(period, roster, only, start.micros(), start.micros() + length.micros())
   }
 
-  no_opening_is_missed(made, period, diaries, length, only, start)
+  no_opening_is_missed(made, period, roster, length, only, start)
 }
 
 pub proof fn every_stretch_is_harmless(
   made: Choir,
   period: Span,
-  diaries: Diaries,
+  roster: Roster,
   length: Duration,
   only: [Text]?,
   stretch: Span,
 ) {
-  require stands_for(made, period, diaries)
+  require stands_for(made, period, roster)
 
   claim if made.stretches(length, only) returns stretches and stretches.has(stretch) {
-    is_harmless(period, diaries, only, stretch.start.micros(), stretch.end.micros())
+    is_harmless(period, roster, only, stretch.start.micros(), stretch.end.micros())
   }
 
   first = made.calendar().slot_at(stretch.start)
   end = made.calendar().slot_at(stretch.end)
   if made.can_search(length, only) and first < end {
-    open_slots_suit(made, period, diaries, only, first, end - first)
+    open_slots_suit(made, period, roster, only, first, end - first)
   }
 }
 
@@ -191,25 +188,25 @@ pub proof fn every_stretch_is_harmless(
 pub proof fn every_option_is_harmless(
   made: Choir,
   period: Span,
-  diaries: Diaries,
+  roster: Roster,
   search: Search,
   option: Option,
 ) {
   spec (start, end) = (option.span.start.micros(), option.span.end.micros())
 
-  require stands_for(made, period, diaries)
+  require stands_for(made, period, roster)
 
   claim if options(made, search) returns found and found.has(option) {
     period.start.micros() <= start
       and start + search.length.micros() <= end <= period.end.micros()
       and (every name: Text {
-        option.absent.has(name) or not misses(diaries, search, name, start, end)
+        option.absent.has(name) or not misses(roster, search, name, start, end)
       })
-      and are_within_limits(option.absent, diaries, search)
+      and are_within_limits(option.absent, roster, search)
   }
 
   if options(made, search) returns found and found.has(option) {
-    option_suits(made, period, diaries, search, option)
+    option_suits(made, period, roster, search, option)
   }
 }
 
@@ -218,19 +215,19 @@ pub proof fn every_option_is_harmless(
 pub proof fn absent_lists_are_exact(
   made: Choir,
   period: Span,
-  diaries: Diaries,
+  roster: Roster,
   search: Search,
   start: Moment,
 ) {
   spec end = end_of(start, search.length)
 
-  require stands_for(made, period, diaries)
+  require stands_for(made, period, roster)
 
   claim if options(made, search) returns found {
     every option in found {
       if offers(option, start, search.length) {
         every name: Text {
-          option.absent.has(name) == misses(diaries, search, name, start.micros(), end)
+          option.absent.has(name) == misses(roster, search, name, start.micros(), end)
         }
       }
     }
@@ -238,14 +235,14 @@ pub proof fn absent_lists_are_exact(
 
   if options(made, search) returns found and is_mark(start) {
     offers_are_slots(made, search, found, start)
-    slot_is_acceptable(made, period, diaries, search, start)
+    slot_is_acceptable(made, period, roster, search, start)
   }
 }
 
 // Whether the microseconds in `start..end` are in the calendar, and free for everyone who's asked.
-pub spec fn suits(period: Span, diaries: Diaries, only: [Text]?, start: Int, end: Int) -> Bool {
-  period.start.micros() <= start and end <= period.end.micros() and every name, diary in diaries {
-    if is_asked(name, only) { is_free(diary.free, diary.all_busy(), start, end) }
+pub spec fn suits(period: Span, roster: Roster, only: [Text]?, start: Int, end: Int) -> Bool {
+  period.start.micros() <= start and end <= period.end.micros() and every name, profile in roster {
+    if is_asked(name, only) { is_free(profile.free, profile.all_busy(), start, end) }
   }
 }
 
@@ -253,21 +250,21 @@ pub spec fn suits(period: Span, diaries: Diaries, only: [Text]?, start: Int, end
 pub proof fn no_opening_is_missed(
   made: Choir,
   period: Span,
-  diaries: Diaries,
+  roster: Roster,
   length: Duration,
   only: [Text]?,
   start: Moment,
 ) {
   spec end = end_of(start, length)
 
-  require stands_for(made, period, diaries)
+  require stands_for(made, period, roster)
 
   claim if made.starts(length, only) returns starts {
-    starts.has(start) == (is_mark(start) and suits(period, diaries, only, start.micros(), end))
+    starts.has(start) == (is_mark(start) and suits(period, roster, only, start.micros(), end))
   }
 
   if made.can_search(length, only) and is_mark(start) {
-    open_slots_suit(made, period, diaries, only, made.calendar().slot_at(start), slot_count(length))
+    open_slots_suit(made, period, roster, only, made.calendar().slot_at(start), slot_count(length))
   }
 }
 
@@ -275,21 +272,21 @@ pub proof fn no_opening_is_missed(
 pub proof fn no_option_is_missed(
   made: Choir,
   period: Span,
-  diaries: Diaries,
+  roster: Roster,
   search: Search,
   start: Moment,
 ) {
   spec end = end_of(start, search.length)
-  spec absent = diaries.keys().filter(name => misses(diaries, search, name, start.micros(), end))
+  spec absent = roster.keys().filter(name => misses(roster, search, name, start.micros(), end))
 
-  require stands_for(made, period, diaries)
+  require stands_for(made, period, roster)
 
   claim if options(made, search) returns found {
     (any option in found { offers(option, start, search.length) })
       == (is_mark(start)
         and period.start <= start
         and end <= period.end.micros()
-        and are_within_limits(absent, diaries, search))
+        and are_within_limits(absent, roster, search))
   }
 
   claim if options(made, search) returns found {
@@ -302,7 +299,7 @@ pub proof fn no_option_is_missed(
 
   if options(made, search) returns found and is_mark(start) {
     offers_are_slots(made, search, found, start)
-    slot_is_acceptable(made, period, diaries, search, start)
+    slot_is_acceptable(made, period, roster, search, start)
   }
 }
 
@@ -370,8 +367,8 @@ pub fn no_addition_creates_an_opening(
 }
 
 // Whether the singer is in this section, or in another spelling of it.
-pub spec fn sings_in(diaries: Diaries, name: Text, section: Text) -> Bool {
-  diaries.get(name)?.section is some(own) and plain_spelling(own) == plain_spelling(section)
+pub spec fn sings_in(roster: Roster, name: Text, section: Text) -> Bool {
+  roster.get(name)?.section is some(own) and plain_spelling(own) == plain_spelling(section)
 }
 
 // Rule 7: a search is never answered while a section that it limits has another spelling. So no
@@ -379,24 +376,24 @@ pub spec fn sings_in(diaries: Diaries, name: Text, section: Text) -> Bool {
 pub proof fn no_spelling_escapes_a_limit(
   made: Choir,
   period: Span,
-  diaries: Diaries,
+  roster: Roster,
   search: Search,
   limit: SectionLimit,
   option: Option,
 ) {
-  require stands_for(made, period, diaries), search.section_limits.has(limit)
+  require stands_for(made, period, roster), search.section_limits.has(limit)
 
   claim if options(made, search) returns _ {
     every name: Text {
-      sings_in(diaries, name, limit.section) == (diaries.get(name)?.section == limit.section)
+      sings_in(roster, name, limit.section) == (roster.get(name)?.section == limit.section)
     }
   }
 
   claim if options(made, search) returns found and found.has(option) {
-    option.absent.count(name => sings_in(diaries, name, limit.section)) <= limit.most_absent
+    option.absent.count(name => sings_in(roster, name, limit.section)) <= limit.most_absent
   }
 
   if options(made, search) returns found and found.has(option) {
-    option_suits(made, period, diaries, search, option)
+    option_suits(made, period, roster, search, option)
   }
 }

@@ -27,44 +27,48 @@ proof fn offers_are_slots(made: Choir, search: Search, found: [Option], start: M
   }
 }
 
-proof fn staying_is_free(made: Choir, name: Text, diary: Diary, first: Int, count: Int) {
+proof fn staying_is_free(made: Choir, name: Text, profile: Profile, first: Int, count: Int) {
   spec calendar = made.calendar()
 
-  require made.has_spans(name, diary.free, diary.all_busy())
+  require made.has_spans(name, profile.free, profile.all_busy())
   require first >= 0, count >= 0, first + count <= calendar.size
 
-  claim made.can_stay(name, first, count)
-    == is_free(diary.free, diary.all_busy(), calendar.begins(first), calendar.begins(first + count))
+  claim made.can_stay(name, first, count) == is_free(
+    profile.free,
+    profile.all_busy(),
+    calendar.begins(first),
+    calendar.begins(first + count),
+  )
 
-  if count > 0 { staying_is_free(made, name, diary, first, count - 1) }
+  if count > 0 { staying_is_free(made, name, profile, first, count - 1) }
 }
 
-proof fn same_limits(made: Choir, period: Span, diaries: Diaries, search: Search, absent: [Text]) {
-  require stands_for(made, period, diaries), every name in absent { diaries.has(name) }
+proof fn same_limits(made: Choir, period: Span, roster: Roster, search: Search, absent: [Text]) {
+  require stands_for(made, period, roster), every name in absent { roster.has(name) }
 
-  claim made.can_spare(absent, search) == are_within_limits(absent, diaries, search)
+  claim made.can_spare(absent, search) == are_within_limits(absent, roster, search)
 }
 
 proof fn slot_is_acceptable(
   made: Choir,
   period: Span,
-  diaries: Diaries,
+  roster: Roster,
   search: Search,
   start: Moment,
 ) {
   spec slot = made.calendar().slot_at(start)
   spec end = end_of(start, search.length)
-  spec absent = diaries.keys().filter(name => misses(diaries, search, name, start.micros(), end))
+  spec absent = roster.keys().filter(name => misses(roster, search, name, start.micros(), end))
 
-  require stands_for(made, period, diaries), search.length > 0s, is_mark(start)
+  require stands_for(made, period, roster), search.length > 0s, is_mark(start)
 
   claim made.accepts(slot, search)
     == (period.start <= start
       and end <= period.end.micros()
-      and are_within_limits(absent, diaries, search))
+      and are_within_limits(absent, roster, search))
   claim if made.accepts(slot, search) {
     every name: Text {
-      made.is_absent(name, slot, search) == misses(diaries, search, name, start.micros(), end)
+      made.is_absent(name, slot, search) == misses(roster, search, name, start.micros(), end)
     }
   }
 
@@ -72,34 +76,31 @@ proof fn slot_is_acceptable(
   prove made.calendar().begins(slot) == start.micros() and made.calendar().begins(last + 1) == end
   if 0 <= slot and last < made.calendar().size {
     prove every name: Text {
-      made.is_absent(name, slot, search) == misses(diaries, search, name, start.micros(), end)
+      made.is_absent(name, slot, search) == misses(roster, search, name, start.micros(), end)
     } by {
-      if diaries.has(name) {
-        staying_is_free(made, name, diaries[name], slot, search.slot_count())
+      if roster.has(name) {
+        staying_is_free(made, name, roster[name], slot, search.slot_count())
       }
     }
 
-    filter_stays_distinct(
-      diaries.keys(),
-      name => misses(diaries, search, name, start.micros(), end),
-    )
+    filter_stays_distinct(roster.keys(), name => misses(roster, search, name, start.micros(), end))
     order_is_ignored(made, absent, slot, search)
-    same_limits(made, period, diaries, search, absent)
+    same_limits(made, period, roster, search, absent)
   }
 }
 
-proof fn option_suits(made: Choir, period: Span, diaries: Diaries, search: Search, option: Option) {
+proof fn option_suits(made: Choir, period: Span, roster: Roster, search: Search, option: Option) {
   spec (start, end) = (option.span.start.micros(), option.span.end.micros())
 
-  require stands_for(made, period, diaries), search.length > 0s, made.is_option(option, search)
+  require stands_for(made, period, roster), search.length > 0s, made.is_option(option, search)
 
   claim period.start.micros() <= start
     and start + search.length.micros() <= end <= period.end.micros()
   claim every name: Text {
-    option.absent.has(name) or not misses(diaries, search, name, start, end)
+    option.absent.has(name) or not misses(roster, search, name, start, end)
   }
 
-  claim are_within_limits(option.absent, diaries, search)
+  claim are_within_limits(option.absent, roster, search)
 
   first = made.first_start(option)
   last = made.last_start(option, search)
@@ -110,10 +111,10 @@ proof fn option_suits(made: Choir, period: Span, diaries: Diaries, search: Searc
   order_is_ignored(made, option.absent, first, search)
   prove every name: Text {
     if not option.absent.has(name) and made.asks(name, search) {
-      not misses(diaries, search, name, start, end)
+      not misses(roster, search, name, start, end)
     }
   } by {
-    staying_is_free(made, name, diaries[name], first, after - first)
+    staying_is_free(made, name, roster[name], first, after - first)
   }
 }
 

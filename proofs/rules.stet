@@ -9,13 +9,13 @@ spec fn Edit.singer(self) -> Text {
   }
 }
 
-// After an edit of one singer, it's enough that the choir agrees with that singer's diary.
+// After an edit of one singer, it's enough that the choir agrees with that singer's profile.
 proof fn edit_is_recorded(
   was: Choir,
   now: Choir,
   period: Span,
-  before: Diaries,
-  after: Diaries,
+  before: Roster,
+  after: Roster,
   name: Text,
 ) {
   require stands_for(was, period, before), now.differs_only_in(name, was)
@@ -24,52 +24,54 @@ proof fn edit_is_recorded(
   }
 
   require now.has_singer(name) == after.has(name)
-  require if after.get(name) is some(diary) {
-    now.has_availability(name, diary.free, diary.busy)
-      and now.appointments_of(name) == diary.appointments
-      and now.section_of(name) == diary.section
+  require if after.get(name) is some(profile) {
+    now.has_availability(name, profile.free, profile.busy)
+      and now.appointments_of(name) == profile.appointments
+      and now.section_of(name) == profile.section
   }
 
   claim stands_for(now, period, after)
 
-  prove every other, diary in after { now.has_availability(other, diary.free, diary.busy) }
-  prove every other, diary in after { now.has_spans(other, diary.free, diary.all_busy()) } by {
-    appointments_are_busy(now, other, diary.free, diary.busy)
+  prove every other, profile in after { now.has_availability(other, profile.free, profile.busy) }
+  prove every other, profile in after {
+    now.has_spans(other, profile.free, profile.all_busy())
+  } by {
+    appointments_are_busy(now, other, profile.free, profile.busy)
   }
 }
 
-proof fn open_slot_suits(made: Choir, period: Span, diaries: Diaries, only: [Text]?, slot: Int) {
-  require stands_for(made, period, diaries), -(1 << 50) < slot < 1 << 50
+proof fn open_slot_suits(made: Choir, period: Span, roster: Roster, only: [Text]?, slot: Int) {
+  require stands_for(made, period, roster), -(1 << 50) < slot < 1 << 50
   require if only is some(names) {
     every name in names { made.has_singer(name) }
   }
 
   claim made.is_open(slot, only)
-    == suits(period, diaries, only, made.calendar().begins(slot), made.calendar().begins(slot + 1))
+    == suits(period, roster, only, made.calendar().begins(slot), made.calendar().begins(slot + 1))
 }
 
 proof fn open_slots_suit(
   made: Choir,
   period: Span,
-  diaries: Diaries,
+  roster: Roster,
   only: [Text]?,
   first: Int,
   count: Int,
 ) {
   spec calendar = made.calendar()
 
-  require stands_for(made, period, diaries), -(1 << 40) < first < 1 << 40, 1 <= count < 1 << 40
+  require stands_for(made, period, roster), -(1 << 40) < first < 1 << 40, 1 <= count < 1 << 40
   require if only is some(names) {
     every name in names { made.has_singer(name) }
   }
 
   claim made.are_open(first, count, only)
-    == suits(period, diaries, only, calendar.begins(first), calendar.begins(first + count))
+    == suits(period, roster, only, calendar.begins(first), calendar.begins(first + count))
 
   last = first + count - 1
-  open_slot_suits(made, period, diaries, only, last)
+  open_slot_suits(made, period, roster, only, last)
   if count > 1 {
-    open_slots_suit(made, period, diaries, only, first, count - 1)
+    open_slots_suit(made, period, roster, only, first, count - 1)
   }
 }
 

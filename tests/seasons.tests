@@ -6,12 +6,12 @@ import random
 import ./plain { Attendee, Search, Singer, Slot }
 
 // A week's habits, kept up through the calendar. The plain slots are worked out once, since several
-// singers share each diary.
-data Diary { free: List<Span>, busy: List<Span>, slots: List<Slot> }
+// singers share each routine.
+data Routine { free: List<Span>, busy: List<Span>, slots: List<Slot> }
 
 // Everyone has the first evening of the week, so that even a large choir has openings. The other
-// evenings vary, and so do the hours, so a new diary often brings times that nobody had.
-fn any_diary(edit rng: random.Rng, period: Span) -> Diary {
+// evenings vary, and so do the hours, so a new routine often brings times that nobody had.
+fn any_routine(edit rng: random.Rng, period: Span) -> Routine {
   other_day = 1 + rng.below(6)
   home = 17h + rng.below(120) * 1m
   var free = List<Span>()
@@ -26,13 +26,13 @@ fn any_diary(edit rng: random.Rng, period: Span) -> Diary {
   rng.shuffle(edit free)
   away = period.start + rng.below((period.end - period.start) / 1m) * 1m
   busy: List<Span> = [Span { start: away, end: away + rng.below(600) * 1m }]
-  Diary { free, busy, slots: plain.shared_slots(period, [Singer { name: "", free, busy }]) }
+  Routine { free, busy, slots: plain.shared_slots(period, [Singer { name: "", free, busy }]) }
 }
 
-// A real choir, and beside it the number of each singer's diary.
+// A real choir, and beside it the number of each singer's routine.
 type Season {
   period: Span,
-  diaries: List<Diary>,
+  routines: List<Routine>,
   made: Choir,
   members: Map<Text, Int> = Map(),
   names_given: Int = 0,
@@ -41,27 +41,27 @@ type Season {
 fn any_season(edit rng: random.Rng) -> Season {
   start = Moment.epoch() - 10 * 24h + rng.below(24 * 60) * 1m
   period = Span { start, end: start + rng.between(15, 30) * 24h + rng.below(24 * 60) * 1m }
-  Season { period, diaries: [any_diary(edit rng, period)], made: Choir(period) }
+  Season { period, routines: [any_routine(edit rng, period)], made: Choir(period) }
 }
 
-// Returns the number of a diary, which is a new one with these odds.
-fn Season.pick_diary(edit self, edit rng: random.Rng, odds: F64) -> Int {
-  if not rng.chance(odds) { return rng.below(@diaries.size) }
+// Returns the number of a routine, which is a new one with these odds.
+fn Season.pick_routine(edit self, edit rng: random.Rng, odds: F64) -> Int {
+  if not rng.chance(odds) { return rng.below(@routines.size) }
 
-  @diaries.push(any_diary(edit rng, @period))
-  @diaries.size - 1
+  @routines.push(any_routine(edit rng, @period))
+  @routines.size - 1
 }
 
-fn Season.add(edit self, diary: Int) {
+fn Season.add(edit self, routine: Int) {
   name = "singer {@names_given}"
   @names_given += 1
-  @made.add_singer(name, @diaries[diary].free, @diaries[diary].busy)
-  @members[name] = diary
+  @made.add_singer(name, @routines[routine].free, @routines[routine].busy)
+  @members[name] = routine
 }
 
-fn Season.update(edit self, name: Str, diary: Int) {
-  @made.update_singer(name, @diaries[diary].free, @diaries[diary].busy)
-  @members[name] = diary
+fn Season.update(edit self, name: Str, routine: Int) {
+  @made.update_singer(name, @routines[routine].free, @routines[routine].busy)
+  @members[name] = routine
 }
 
 fn Season.remove(edit self, name: Str) {
@@ -81,9 +81,9 @@ fn Season.try_refused_edits(edit self, name: Str) {
 }
 
 fn Season.plain_slots(self, names: [Text]) -> List<Slot> {
-  var slots = @diaries[0].slots.map(slot => Slot { ..slot, is_free: true })
-  for diary in Set.of(names.map(name => @members[name])) {
-    for index, slot in @diaries[diary].slots {
+  var slots = @routines[0].slots.map(slot => Slot { ..slot, is_free: true })
+  for routine in Set.of(names.map(name => @members[name])) {
+    for index, slot in @routines[routine].slots {
       if not slot.is_free { slots[index].is_free = false }
     }
   }
@@ -103,7 +103,7 @@ fn Season.check(self, edit rng: random.Rng) {
 }
 
 fn Season.check_options(self, edit rng: random.Rng) {
-  everyone = @members.map((name, diary) => Attendee { name, slots: @diaries[diary].slots })
+  everyone = @members.map((name, routine) => Attendee { name, slots: @routines[routine].slots })
   search = Search { length: rng.between(1, 60) * 1m, most_absent: rng.below(@members.size + 1) }
   expect @made.options(search.length, search.most_absent)
     == plain.options(@period, everyone, search)
@@ -113,10 +113,10 @@ test "searches follow a choir through any mix of edits" (seed: u32) {
   set_time_limit(120s)
   var rng = random.new(seed), season = any_season(edit rng)
   for _ in 0..40 {
-    diary = season.pick_diary(edit rng, odds: 0.2)
+    routine = season.pick_routine(edit rng, odds: 0.2)
     match if season.members.is_empty() { 0 } else { rng.below(6) } {
-      0..=1 => season.add(diary)
-      2 => season.update(season.anyone(edit rng), diary)
+      0..=1 => season.add(routine)
+      2 => season.update(season.anyone(edit rng), routine)
       3..=4 => season.remove(season.anyone(edit rng))
       else => season.try_refused_edits(season.anyone(edit rng))
     }
@@ -131,9 +131,9 @@ test "searches follow a choir that grows past 128 singers, and then loses them a
   set_time_limit(120s)
   var rng = random.new(seed), season = any_season(edit rng)
   for size in 1..=140 {
-    season.add(season.pick_diary(edit rng, odds: if size > 135 { 1.0 } else { 0.03 }))
+    season.add(season.pick_routine(edit rng, odds: if size > 135 { 1.0 } else { 0.03 }))
     if rng.chance(0.1) {
-      season.update(season.anyone(edit rng), rng.below(season.diaries.size))
+      season.update(season.anyone(edit rng), rng.below(season.routines.size))
     }
 
     if size.count_ones() == 1 or size == 140 { season.check(edit rng) }
@@ -148,6 +148,6 @@ test "searches follow a choir that grows past 128 singers, and then loses them a
 test "a choir of more than 128 has the options of a slot-by-slot search" (seed: u32) {
   set_time_limit(120s)
   var rng = random.new(seed), season = any_season(edit rng)
-  for _ in 0..130 { season.add(season.pick_diary(edit rng, odds: 0.05)) }
+  for _ in 0..130 { season.add(season.pick_routine(edit rng, odds: 0.05)) }
   season.check_options(edit rng)
 }
