@@ -332,13 +332,13 @@ pub simd fn Layout.squeeze(self, packed: SlotSet) -> Squeezed? {
   (slots, words) = try packed.without_empty_words()
 
   var before_cell = List.filled(max(words.size * word_cells, 1), u32(0))
-  for place, word in words {
-    invariant every cell in 0..8 * place { before_cell[cell] == squeezed_gap(@gaps, words, cell) }
+  for index, word in words {
+    invariant every cell in 0..8 * index { before_cell[cell] == squeezed_gap(@gaps, words, cell) }
 
-    proof words_spread(words, 0, place)
-    dropped = (word - u32(place)) * word_bits
+    proof words_spread(words, 0, index)
+    dropped = (word - u32(index)) * word_bits
     for k in 0..word_cells {
-      before_cell[place * word_cells + k] = @gaps.before(Int(word) * word_cells + k) + dropped
+      before_cell[index * word_cells + k] = @gaps.before(Int(word) * word_cells + k) + dropped
     }
   }
 

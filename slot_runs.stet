@@ -128,7 +128,7 @@ inline fn list_marks(edit edges: List<u32>, start: Size, word: Size, word_marks:
 
   claim never panics
 
-  // A word uses no more than two places of the room that there was.
+  // A word uses no more than two entries of the room that there was.
   claim edges.size - word_marks.count_ones() >= old edges.size - 2
   claim edges.size - word_marks.count_ones() <= old edges.size
   claim edges[..start + word_marks.count_ones()]

@@ -5,7 +5,7 @@ part of slot_set
 // How many of a group of sets have each slot. It keeps the slots that they all share up to date as
 // sets come and go, without reading the other sets again.
 //
-// The counts are in binary, and `digits[n]` has the slots whose count has bit `n` set.
+// The counts are in binary, and `digits[power]` has the slots whose count has that bit set.
 pub type Tally { pub readonly set_count: Size, digits: List<SlotSet>, pub readonly common: SlotSet }
   claim @digits.size == @set_count.bit_width()
   claim every digit in @digits { digit.size == @common.size }
@@ -99,10 +99,10 @@ pub fn Tally.at_least(self, least: Size) -> SlotSet {
   // It compares from the lowest digit up. A digit that differs from `least`'s overrules the lower
   // ones, and one that's the same leaves the answer as it was.
   var enough = SlotSet.full(@common.size), rest = least
-  for place, digit in @digits {
-    invariant enough.size == @common.size and rest == least >> place
+  for power, digit in @digits {
+    invariant enough.size == @common.size and rest == least >> power
     invariant every slot in 0..@common.size {
-      (@count(slot) >= least) == (count_from(@digits, place, slot) + Int(enough.holds(slot)) > rest)
+      (@count(slot) >= least) == (count_from(@digits, power, slot) + Int(enough.holds(slot)) > rest)
     }
 
     if rest % 2 == 1 { enough.keep_only(digit) } else { enough.add_all(digit) }
@@ -164,8 +164,8 @@ simd fn recount(
   var at: Size = 0
   while at + row_bytes <= common.bytes.size {
     // Each digit is new in the rows below `at`, and old in the rest.
-    invariant every place in 0..digits.size {
-      is_recounted(digits[place], old digits, place, before, after, 8 * at)
+    invariant every power in 0..digits.size {
+      is_recounted(digits[power], old digits, power, before, after, 8 * at)
     }
 
     invariant every n: Int {
@@ -188,7 +188,7 @@ simd fn recount(
       carry[k] ^= gained[k]
     }
 
-    for place, edit digit in digits {
+    for power, edit digit in digits {
       invariant every other in 0..digits.size {
         is_recounted(
           digits[other],
@@ -196,22 +196,22 @@ simd fn recount(
           other,
           before,
           after,
-          if other < place { 8 * at + 512 } else { 8 * at },
+          if other < power { 8 * at + 512 } else { 8 * at },
         )
       }
 
       invariant every n in 0..512 {
-        row_bit(carry, n) == carries(old digits, place, before, after, 8 * at + n)
+        row_bit(carry, n) == carries(old digits, power, before, after, 8 * at + n)
       }
 
       invariant every n in 0..512 {
-        row_bit(is_total, n) == spells(old digits, place, before, after, 8 * at + n, total)
+        row_bit(is_total, n) == spells(old digits, power, before, after, 8 * at + n, total)
       }
 
       var row = load_row(digit.bytes, at)
-      recount_row(edit row, edit carry, edit is_total, gained, (total >> place) & 1 == 1)
+      recount_row(edit row, edit carry, edit is_total, gained, (total >> power) & 1 == 1)
       prove every n in 8 * at..8 * at + 512 {
-        row_bit(row, n - 8 * at) == new_digit(old digits, place, before, after, n)
+        row_bit(row, n - 8 * at) == new_digit(old digits, power, before, after, n)
       }
 
       store_row(edit digit.bytes, at, row)

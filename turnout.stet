@@ -179,7 +179,7 @@ fn Allowed.limit(edit self, group: [read Invitee], most_absent: Int) {
   claim every place: Int {
     @has(place) == ((old self).has(place) and absent_at(group, place).size <= most_absent)
   } by {
-    quorum_is_limit(group, place)
+    the_rest_are_absent(group, place)
   }
 
   if group.size <= most_absent { return }

@@ -254,6 +254,7 @@ proof fn turnout_is_option(
     alike_have_same_absent(choir, search, invitees, slot, first)
   }
 
+  // The option can't be extended at its start.
   prove not choir.accepts_without(option.absent, first - 1, search) by {
     if first > 0 {
       alike_have_same_absent(choir, search, invitees, first - 1, first)

@@ -2,13 +2,13 @@
 
 part of slot_set
 
-// The number that a slot's digits make, from `place` up.
-spec fn count_from(digits: [SlotSet], place: Int, slot: Int) -> Int {
-  decreases digits.size - place
+// The number that a slot's digits make, from the one for 2^`power` up.
+spec fn count_from(digits: [SlotSet], power: Int, slot: Int) -> Int {
+  decreases digits.size - power
   claim result >= 0
 
-  if not (0 <= place < digits.size) { return 0 }
-  Int(digits[place].holds(slot)) + 2 * count_from(digits, place + 1, slot)
+  if not (0 <= power < digits.size) { return 0 }
+  Int(digits[power].holds(slot)) + 2 * count_from(digits, power + 1, slot)
 }
 
 spec fn change(before: SlotSet, after: SlotSet, slot: Int) -> Int {
@@ -16,25 +16,25 @@ spec fn change(before: SlotSet, after: SlotSet, slot: Int) -> Int {
 }
 
 // Whether the change to a slot's count reaches this digit.
-spec fn carries(digits: [SlotSet], place: Int, before: SlotSet, after: SlotSet, slot: Int) -> Bool {
-  require 0 <= place <= digits.size
+spec fn carries(digits: [SlotSet], power: Int, before: SlotSet, after: SlotSet, slot: Int) -> Bool {
+  require 0 <= power <= digits.size
   claim if result { before.holds(slot) != after.holds(slot) }
 
-  if place == 0 { return before.holds(slot) != after.holds(slot) }
-  carries(digits, place - 1, before, after, slot)
-    and digits[place - 1].holds(slot) == after.holds(slot)
+  if power == 0 { return before.holds(slot) != after.holds(slot) }
+  carries(digits, power - 1, before, after, slot)
+    and digits[power - 1].holds(slot) == after.holds(slot)
 }
 
 spec fn new_digit(
   digits: [SlotSet],
-  place: Int,
+  power: Int,
   before: SlotSet,
   after: SlotSet,
   slot: Int,
 ) -> Bool {
-  require 0 <= place < digits.size
+  require 0 <= power < digits.size
 
-  digits[place].holds(slot) != carries(digits, place, before, after, slot)
+  digits[power].holds(slot) != carries(digits, power, before, after, slot)
 }
 
 // Whether a slot's first `count` new digits are those of the total.
@@ -57,48 +57,48 @@ spec fn spells(
 spec fn is_recounted(
   digit: SlotSet,
   digits: [SlotSet],
-  place: Int,
+  power: Int,
   before: SlotSet,
   after: SlotSet,
   done: Int,
 ) -> Bool {
-  require 0 <= place < digits.size
+  require 0 <= power < digits.size
 
-  digit.size == digits[place].size and every n: Int {
+  digit.size == digits[power].size and every n: Int {
     bit(digit.bytes, n)
-      == if n < done { new_digit(digits, place, before, after, n) } else { digits[place].holds(n) }
+      == if n < done { new_digit(digits, power, before, after, n) } else { digits[power].holds(n) }
   }
 }
 
-proof fn top_digit(digits: [SlotSet], place: Int, slot: Int) {
-  require 0 <= place < digits.size
-  decreases digits.size - place
+proof fn top_digit(digits: [SlotSet], power: Int, slot: Int) {
+  require 0 <= power < digits.size
+  decreases digits.size - power
 
-  claim count_from(digits, place, slot)
-    == count_from(digits[..digits.size - 1], place, slot)
-      + if digits[digits.size - 1].holds(slot) { 1 << (digits.size - 1 - place) } else { 0 }
+  claim count_from(digits, power, slot)
+    == count_from(digits[..digits.size - 1], power, slot)
+      + if digits[digits.size - 1].holds(slot) { 1 << (digits.size - 1 - power) } else { 0 }
 
-  if place + 1 < digits.size { top_digit(digits, place + 1, slot) }
+  if power + 1 < digits.size { top_digit(digits, power + 1, slot) }
 }
 
-proof fn same_digits(a: [SlotSet], slot_a: Int, b: [SlotSet], slot_b: Int, place: Int) {
+proof fn same_digits(a: [SlotSet], slot_a: Int, b: [SlotSet], slot_b: Int, power: Int) {
   require a.size == b.size,
-    0 <= place,
+    0 <= power,
     every i in 0..a.size { a[i].holds(slot_a) == b[i].holds(slot_b) }
-  decreases a.size - place
+  decreases a.size - power
 
-  claim count_from(a, place, slot_a) == count_from(b, place, slot_b)
+  claim count_from(a, power, slot_a) == count_from(b, power, slot_b)
 
-  if place < a.size { same_digits(a, slot_a, b, slot_b, place + 1) }
+  if power < a.size { same_digits(a, slot_a, b, slot_b, power + 1) }
 }
 
-proof fn no_digits(digits: [SlotSet], place: Int, slot: Int) {
-  require 0 <= place
-  decreases digits.size - place
+proof fn no_digits(digits: [SlotSet], power: Int, slot: Int) {
+  require 0 <= power
+  decreases digits.size - power
 
-  claim if every digit in digits { not digit.holds(slot) } { count_from(digits, place, slot) == 0 }
+  claim if every digit in digits { not digit.holds(slot) } { count_from(digits, power, slot) == 0 }
 
-  if place < digits.size { no_digits(digits, place + 1, slot) }
+  if power < digits.size { no_digits(digits, power + 1, slot) }
 }
 
 // The carries add the change to the count, as long as the new count has room.
@@ -108,19 +108,19 @@ proof fn carries_add(
   before: SlotSet,
   after: SlotSet,
   slot: Int,
-  place: Int,
+  power: Int,
 ) {
-  spec sum = count_from(was, place, slot)
-    + if carries(was, place, before, after, slot) { change(before, after, slot) } else { 0 }
+  spec sum = count_from(was, power, slot)
+    + if carries(was, power, before, after, slot) { change(before, after, slot) } else { 0 }
 
-  require 0 <= place <= was.size, now.size == was.size
+  require 0 <= power <= was.size, now.size == was.size
   require every i in 0..was.size { now[i].holds(slot) == new_digit(was, i, before, after, slot) }
-  require 0 <= sum < 1 << (was.size - place)
-  decreases was.size - place
+  require 0 <= sum < 1 << (was.size - power)
+  decreases was.size - power
 
-  claim count_from(now, place, slot) == sum
+  claim count_from(now, power, slot) == sum
 
-  if place < was.size { carries_add(was, now, before, after, slot, place + 1) }
+  if power < was.size { carries_add(was, now, before, after, slot, power + 1) }
 }
 
 proof fn digits_match(
@@ -130,18 +130,18 @@ proof fn digits_match(
   after: SlotSet,
   slot: Int,
   total: Size,
-  place: Int,
+  power: Int,
 ) {
-  require 0 <= place <= was.size < 64, now.size == was.size
+  require 0 <= power <= was.size < 64, now.size == was.size
   require every i in 0..was.size { now[i].holds(slot) == new_digit(was, i, before, after, slot) }
 
   claim (count_from(now, 0, slot) == total)
-    == (spells(was, place, before, after, slot, total)
-      and count_from(now, place, slot) == total >> place)
+    == (spells(was, power, before, after, slot, total)
+      and count_from(now, power, slot) == total >> power)
 
-  if place > 0 {
-    digits_match(was, now, before, after, slot, total, place - 1)
-    prove total >> (place - 1) == 2 * (total >> place) + Int((total >> (place - 1)) & 1 == 1)
+  if power > 0 {
+    digits_match(was, now, before, after, slot, total, power - 1)
+    prove total >> (power - 1) == 2 * (total >> power) + Int((total >> (power - 1)) & 1 == 1)
   }
 }
 

@@ -48,7 +48,7 @@ proof fn one_run(
   }
 }
 
-proof fn quorum_is_limit(invitees: [Invitee], place: Int) {
+proof fn the_rest_are_absent(invitees: [Invitee], place: Int) {
   claim absent_at(invitees, place).size
     == invitees.size - invitees.count(invitee => invitee.starts.holds(place))
 }
