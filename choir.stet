@@ -392,7 +392,6 @@ fn Choir.start_slots(self, length: Duration, only: [Text]?) -> List<u32> fails P
 
   needed = slots_needed(length)
   if (only?.size else @singers.size) == 0 {
-    proof nobody_to_suit(self, needed, only)
     @starts_for_nobody(needed)
   } else if only is some(names) {
     @starts_for_named(names, needed)

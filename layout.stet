@@ -267,7 +267,6 @@ pub fn Layout.moves_to(self, wider: Layout) -> List<Move> {
       moves.push(Move { from: piece.to, to, count: piece.count })
     }
 
-    proof one_more_move(before, moves, piece.to, to, piece.count)
     proof one_more_piece(before, moves, self, wider, done, to)
   }
 

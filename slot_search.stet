@@ -179,6 +179,8 @@ inline fn run_starts(word: u64, length: Size) -> u64 {
   // Each step names the length of the runs so far, and the shift that extends them.
   proof shift_joins_runs(word, starts, 1, (length - 1).clamp(0, 1))
   starts &= starts >> (length - 1).clamp(0, 1)
+
+  // Runs of two become runs of four, and each later step doubles them again.
   proof shift_joins_runs(word, starts, min(length, 2), (length - 2).clamp(0, 2))
   starts &= starts >> (length - 2).clamp(0, 2)
   proof shift_joins_runs(word, starts, min(length, 4), (length - 4).clamp(0, 4))

@@ -129,8 +129,10 @@ pub fn turnouts(
       turnout.starts.end <= start and is_turnout(turnout, invitees, gaps, start_count, limits)
     }
 
-    // No start so far has been missed, or listed twice.
+    // No start so far has been listed twice.
     invariant every i in 1..found.size { found[i - 1].starts.end <= found[i].starts.start }
+
+    // Nor has any been missed.
     invariant covers(found, invitees, gaps, start, limits)
     decreases layout.size - place
 

@@ -146,25 +146,6 @@ spec fn adds_move(before: [Move], after: [Move], from: Int, to: Int, count: Int)
   }
 }
 
-proof fn one_more_move(before: [Move], after: [Move], from: Int, to: Int, count: Int) {
-  require count >= 0, after.size > 0
-  require after[..after.size - 1] == before
-      and after[before.size].from == from
-      and after[before.size].to == to
-      and after[before.size].count == count
-    or before.size == after.size
-      and after[..after.size - 1] == before[..after.size - 1]
-      and before.last() is some(was)
-      and after.last() is some(now)
-      and now.from == was.from
-      and now.to == was.to
-      and now.count == was.count + count
-      and was.from + was.count == from
-      and was.to + was.count == to
-
-  claim adds_move(before, after, from, to, count)
-}
-
 proof fn one_more_piece(
   before: [Move],
   after: [Move],
@@ -222,6 +203,5 @@ pub proof fn repacking(
     }
   } by {
     wider_has_place(layout, wider, layout.gaps.place_of(gaps.slot_at(place)) + 1)
-    next_place(gaps, place)
   }
 }

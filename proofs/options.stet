@@ -49,7 +49,6 @@ proof fn starts_of_singer(choir: Choir, name: Text, starts: SlotSet, needed: Int
   claim are_starts_of(starts, choir, name, needed)
 
   slots = choir.singers[name].slots
-  prove is_singer(choir.calendar, choir.layout, slots)
   prove every slot: Int {
     choir.layout.gaps.shows(starts, slot) == choir.can_stay(name, slot, needed)
   } by {

@@ -8,22 +8,12 @@ spec fn lists_starts(edges: [u32], choir: Choir, needed: Int, only: [Text]?) -> 
     and every slot: Int { in_runs(edges, slot) == choir.are_open(slot, needed, only) }
 }
 
-proof fn nobody_to_suit(choir: Choir, needed: Int, only: [Text]?) {
-  require needed >= 1, (only?.size else choir.singers.size) == 0
-
-  claim every slot: Int {
-    choir.are_open(slot, needed, only) == (0 <= slot <= choir.calendar.size - needed)
-  }
-}
-
 proof fn everyone_is_open(choir: Choir) {
   require not choir.singers.is_empty()
 
   claim every slot: Int {
     choir.is_open(slot, none) == all_attend(choir.singers, choir.layout, slot)
   }
-
-  prove is_singer(choir.calendar, choir.layout, choir.singers.entry_list()[0].value.slots)
 }
 
 proof fn named_are_open(choir: Choir, names: [Text], sets: [read SlotSet]) {
@@ -36,8 +26,6 @@ proof fn named_are_open(choir: Choir, names: [Text], sets: [read SlotSet]) {
   claim every slot: Int {
     choir.is_open(slot, names) == all_hold(sets, sets.size, choir.layout.gaps.place_of(slot))
   }
-
-  prove is_singer(choir.calendar, choir.layout, sets[0])
 }
 
 proof fn open_runs(choir: Choir, only: [Text]?, common: SlotSet, gaps: Gaps, needed: Int) {
