@@ -56,8 +56,9 @@ data Singer { slots: SlotSet, bookings: Bookings? = none }
 
 // A calendar, and each singer's free time in it. All of the sets are packed by the layout.
 //
-// An edit checks its arguments, then passes the singer's old and new sets to `everyone.follow`, and
-// then stores the new one. The claims below don't let it leave either of those out.
+// An edit checks all of its arguments before it changes anything. If it changes a singer's set, it
+// passes the old and new ones to `everyone.follow`, and the claims below won't be proved if it
+// doesn't.
 pub type Choir {
   calendar: Calendar,
   layout: Layout,
@@ -406,7 +407,7 @@ fn Choir.starts_for_nobody(self, needed: Size) -> List<u32> {
 }
 
 fn Choir.starts_for_named(self, names: [Text], needed: Size) -> List<u32> fails Problem {
-  proved require needed >= 1 and names.size > 0
+  require needed >= 1, not names.is_empty()
 
   claim succeeds == every name in names { @has_singer(name) }
   claim if fails problem {
@@ -434,7 +435,8 @@ fn Choir.starts_for_named(self, names: [Text], needed: Size) -> List<u32> fails 
 }
 
 fn Choir.starts_for_everyone(self, needed: Size) -> List<u32> {
-  proved require needed >= 1 and not @singers.is_empty()
+  require needed >= 1
+  proved require not @singers.is_empty()
 
   claim lists_starts(result, self, needed, none)
 
