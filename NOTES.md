@@ -10,7 +10,8 @@
    calendar, no required singer is absent, and every limit is met.
 3. No suggestion begins before the calendar does, or runs past its end.
 4. Adding a singer, in any section, or booking an appointment never creates an opening, or makes a
-   start acceptable that the same search for options ruled out before.
+   start acceptable that the same search for options ruled out before. A search that's refused rules
+   nothing out.
 5. A call that's refused changes nothing.
 6. Booking or cancelling changes no other singer, and nobody's section.
 7. A search is never answered while a section that it limits has another spelling in the choir.
